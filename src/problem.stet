@@ -1,0 +1,53 @@
+// The question that the planners ask, with every name replaced by a position in a list.
+//
+// All money is in cents. Roads join places, which are numbered with the depots first and the towns
+// after them.
+
+// The limits are far above any real relief budget, and keep the arithmetic exact.
+pub const max_pallets = 1_000_000_000
+pub const max_price = 1_000_000_000
+pub const max_total = 100_000_000_000_000
+pub const max_total_weight = 1_000_000_000_000_000
+
+pub type Pallets = Int where 0 <= it <= max_pallets
+
+// Cents for one pallet.
+pub type Price = Int where 0 <= it <= max_price
+
+// Cents for a whole budget, or for all that a scenario loses.
+pub type Total = Int where 0 <= it <= max_total
+
+// How likely a scenario is, relative to the others.
+pub type Weight = Int where 1 <= it <= max_total_weight
+
+pub data Supply { name: Text, cost: Price, shortage_cost: Price }
+pub data Depot { name: Text, space: Pallets }
+
+// A road can be driven both ways.
+pub data Road { name: Text, ends: (Size, Size), cost: Price }
+
+pub data Scenario {
+  name: Text,
+  weight: Weight,
+  needs: List<List<Pallets>>,  // by supply, and then by town
+  washed_out_roads: Set<Int>,
+  lost_depots: Set<Int>,
+}
+
+pub data Problem {
+  budget: Total,
+  supplies: List<Supply>,
+  depots: List<Depot>,
+  towns: List<Text>,
+  roads: List<Road>,
+  scenarios: List<Scenario>,
+}
+
+pub fn Problem.place_of_town(self, town: Int) -> Int { @depots.size + town }
+
+// What the scenario loses if nothing is delivered. No stock makes it lose more.
+pub fn Scenario.loss_without_stock(self, supplies: [Supply]) -> i128 {
+  var loss: i128 = 0
+  for supply, needs in @needs { loss += i128(needs.sum()) * supplies[supply].shortage_cost }
+  loss
+}
