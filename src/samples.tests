@@ -1,0 +1,54 @@
+// Problems that several modules' tests use.
+import random
+import ./input
+import ./problem { Depot, Pallets, Problem, Road, Scenario, Supply }
+
+pub const harbor_json: Str = embed "../examples/harbor.json"
+
+pub fn harbor() -> Problem {
+  input.read_problem(harbor_json) catch e { panic("{e.message}") }
+}
+
+// A problem that's small enough to solve by trying everything. Its numbers come from short ranges
+// that include 0, so ties, free supplies, full depots and cut-off towns are all common.
+pub fn tiny(seed: Int) -> Problem {
+  var rng = random.new(seed)
+  supply_count = rng.between(1, 2)
+  depot_count = rng.between(1, 3)
+  town_count = rng.between(1, 3)
+  place_count = depot_count + town_count
+
+  supplies = List.filled_by(supply_count, i => {
+    Supply { name: "supply {i}", cost: rng.below(8), shortage_cost: rng.below(40) }
+  })
+
+  depots = List.filled_by(depot_count, i => Depot { name: "depot {i}", space: rng.below(4) })
+  roads = List.filled_by(rng.between(2, 8), i => {
+    start = rng.below(place_count)
+    end = (start + rng.between(1, place_count - 1)) % place_count
+    Road { name: "road {i}", ends: (start, end), cost: rng.below(7) }
+  })
+
+  scenarios = List.filled_by(rng.between(1, 4), i => Scenario {
+    name: "scenario {i}",
+    weight: rng.between(1, 5),
+    needs: List.filled_by(
+      supply_count,
+      _ => List.filled_by(town_count, _ => Pallets(rng.below(3))),
+    ),
+    washed_out_roads: some_of(roads.size, edit rng),
+    lost_depots: some_of(depot_count, edit rng),
+  })
+
+  towns = List.filled_by(town_count, i => "town {i}")
+  Problem { budget: rng.below(30), supplies, depots, towns, roads, scenarios }
+}
+
+fn some_of(count: Size, edit rng: random.Rng) -> Set<Int> {
+  var chosen = Set<Int>()
+  for i in 0..count {
+    if rng.chance(0.2) { chosen.add(i) }
+  }
+
+  chosen
+}

@@ -1,0 +1,92 @@
+// What's stored in each depot. No Stock can exist that breaks a depot's space or the budget.
+import ./problem { Pallets, Price, Problem, Total }
+
+// What a depot's pallets cost, for the first `count` supplies.
+spec fn price_of(pallets: [Pallets], prices: [Price], count: Int) -> Int {
+  if count <= 0 { return 0 }
+  price_of(pallets, prices, count - 1)
+    + (pallets.get(count - 1) else 0) * (prices.get(count - 1) else 0)
+}
+
+pub type Stock {
+  pub readonly pallets: List<List<Pallets>>,  // by depot, and then by supply
+  pub readonly spent: Total,
+  pub readonly spaces: List<Pallets>,
+  pub readonly prices: List<Price>,
+  pub readonly budget: Total,
+}
+  claim @pallets.size == @spaces.size
+  claim every held in @pallets { held.size == @prices.size }
+  claim every depot in 0..@spaces.size { @pallets[depot].sum() <= @spaces[depot] }
+  claim @spent == @pallets.sum(held => price_of(held, @prices, @prices.size))
+  claim @spent <= @budget
+
+pub spec fn Stock.has_limits_of(self, problem: Problem) -> Bool {
+  @budget == problem.budget
+    and @spaces == problem.depots.map(depot => depot.space)
+    and @prices == problem.supplies.map(supply => supply.cost)
+}
+
+pub fn Stock.empty(problem: Problem) -> Stock {
+  claim result.has_limits_of(problem)
+
+  nothing: List<Pallets> = List.filled(problem.supplies.size, 0)
+  proof price_of_nothing(nothing, problem.supplies.map(supply => supply.cost), nothing.size)
+  Stock {
+    pallets: List.filled(problem.depots.size, nothing),
+    spent: 0,
+    spaces: problem.depots.map(depot => depot.space),
+    prices: problem.supplies.map(supply => supply.cost),
+    budget: problem.budget,
+  }
+}
+
+// Buys the pallets if there's space and money for all of them, and says whether it did.
+pub fn Stock.add(edit self, depot: Size, supply: Size, count: Pallets) -> Bool {
+  require depot < @spaces.size, supply < @prices.size
+  claim @spaces == old @spaces and @prices == old @prices and @budget == old @budget
+  claim result
+    == ((old @pallets[depot]).sum() + count <= @spaces[depot]
+      and old @spent + count * @prices[supply] <= @budget)
+  claim @pallets[depot][supply] == old @pallets[depot][supply] + if result { count } else { 0 }
+
+  price = count * @prices[supply]
+  if @pallets[depot].sum() + count > @spaces[depot] or @spent + price > @budget { return false }
+
+  spec before = @pallets[depot]
+  @pallets[depot][supply] += count
+  @spent += price
+  proof price_of_more(before, @pallets[depot], @prices, @prices.size, supply, count)
+  true
+}
+
+// The pallets of one supply, by depot.
+pub fn Stock.of_supply(self, supply: Size) -> List<Pallets> { @pallets.map(held => held[supply]) }
+
+proof fn price_of_nothing(pallets: [Pallets], prices: [Price], count: Int) {
+  require every held in pallets { held == 0 }
+  claim price_of(pallets, prices, count) == 0
+
+  if count > 0 { price_of_nothing(pallets, prices, count - 1) }
+}
+
+proof fn price_of_more(
+  before: [Pallets],
+  after: [Pallets],
+  prices: [Price],
+  count: Int,
+  supply: Int,
+  added: Int,
+) {
+  require before.size == after.size == prices.size, 0 <= supply < prices.size, count <= prices.size
+  require every i in 0..before.size {
+    after[i] == before[i] + if i == supply { added } else { 0 }
+  }
+
+  claim price_of(after, prices, count)
+    == price_of(before, prices, count) + if supply < count { added * prices[supply] } else { 0 }
+
+  if count > 0 {
+    price_of_more(before, after, prices, count - 1, supply, added)
+  }
+}
