@@ -1,0 +1,33 @@
+import ./model
+import ./problem { Road }
+import ./samples
+
+test "a route goes around a washed-out road, but not through a lost depot" {
+  var harbor = samples.harbor()
+  harbor.roads.push(Road { name: "Steps", ends: (0, 1), cost: 100 })
+  var scenario = copy harbor.scenarios[0]
+  expect RoadMap(harbor, scenario).route(1, 2) == [2, 0]
+
+  scenario.lost_depots.add(0)
+  expect RoadMap(harbor, scenario).route(1, 2) == [1]
+  expect RoadMap(harbor, scenario).links(harbor) == [[Link { depot: 1, cost: 4000 }]]
+
+  scenario.washed_out_roads.add(1)
+  expect RoadMap(harbor, scenario).route(1, 2) is none
+
+  scenario.lost_depots.clear()
+  expect RoadMap(harbor, scenario).route(1, 2) == [2, 0]
+}
+
+test "links match the model" (seed: Int) {
+  tiny = samples.tiny(seed)
+  for scenario in tiny.scenarios {
+    for town, links in RoadMap(tiny, scenario).links(tiny) {
+      expect links.map(link => link.cost).is_sorted()
+      for depot in 0..tiny.depots.size {
+        cost: Int? = links.first_where(link => link.depot == depot).map(link => Int(link.cost))
+        expect cost == model.route_cost(tiny, scenario, depot, town)
+      }
+    }
+  }
+}
