@@ -19,3 +19,37 @@ pub fn route_cost(problem: Problem, scenario: Scenario, depot: Int, town: Int) -
 
   costs.get(problem.depots.size + town)
 }
+
+// The least that a scenario can lose with this stock, which goes by supply and then by depot.
+pub fn loss(problem: Problem, scenario: Scenario, stock: [List<Int>]) -> Int {
+  var total = 0
+  for supply, needs in scenario.needs {
+    // For each pallet that's needed, what it costs from each depot.
+    var wanted = List<List<Int?>>()
+    for town, need in needs {
+      costs =
+        List.filled_by(problem.depots.size, depot => route_cost(problem, scenario, depot, town))
+      wanted.grow_by(need, costs)
+    }
+
+    var left = copy stock[supply]
+    total += cheapest(wanted, edit left, problem.supplies[supply].shortage_cost)
+  }
+
+  total
+}
+
+// Tries leaving the first pallet short, and sending it from each depot.
+fn cheapest(wanted: [List<Int?>], edit left: List<Int>, shortage_cost: Int) -> Int {
+  costs = wanted.first() else return 0
+  var best = shortage_cost + cheapest(wanted[1..], edit left, shortage_cost)
+  for depot, route in costs {
+    cost = route else continue
+    if left[depot] == 0 { continue }
+    left[depot] -= 1
+    best = min(best, cost + cheapest(wanted[1..], edit left, shortage_cost))
+    left[depot] += 1
+  }
+
+  best
+}
