@@ -53,3 +53,17 @@ fn cheapest(wanted: [List<Int?>], edit left: List<Int>, shortage_cost: Int) -> I
 
   best
 }
+
+// The blend of the average loss and the worst ones, rounded up, for whole percentages.
+pub fn blend(problem: Problem, losses: [Int], caution: Int, worst: Int) -> Int {
+  // Cut each unit of weight into 100 equally likely slivers, so that the worst are a whole number.
+  var slivers = List<i128>()
+  for index, scenario in problem.scenarios { slivers.grow_by(100 * scenario.weight, losses[index]) }
+  slivers.sort()
+  worst_slivers = slivers.last_items(slivers.size * worst / 100)
+
+  numerator = (100 - caution) * slivers.sum() * worst_slivers.size
+    + caution * worst_slivers.sum() * slivers.size
+  denominator = 100 * slivers.size * worst_slivers.size
+  Int(-(-numerator).floor_div(denominator))
+}
