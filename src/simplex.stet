@@ -1,0 +1,205 @@
+// Minimizes a linear cost over a box and some rows, by the dual simplex method in floating point.
+//
+// Its answers are only proposals, and nothing relies on their accuracy. The basis is a set of
+// constraints that hold with equality, one for each variable. It stays usable when rows are added
+// or the box changes, so each solve starts where the last one ended.
+import math
+
+// These suit rows of length 1, and costs of about 1 or less.
+const feasibility_tolerance = 1e-11
+const cost_tolerance = 1e-13
+const smallest_pivot = 1e-9
+
+// Rounding errors build up with each pivot, until the basis is inverted afresh.
+const pivots_between_inversions = 300
+
+// Says that the sum of each coefficient times its variable is at least `floor`.
+pub data Row { coefficients: List<F64>, floor: F64 }
+
+type Constraint = low(variable: Size) | high(variable: Size) | row(index: Size)
+
+// A constraint in the basis. Moving along `direction` loosens it by 1 and keeps the others tight,
+// and `price` is what that costs.
+type Tight { constraint: Constraint, direction: List<F64>, price: F64 }
+
+pub type Simplex {
+  costs: List<F64>,
+  rows: List<Row> = [],
+  low: List<F64> = [],
+  high: List<F64> = [],
+  basis: List<Tight>,
+  pivots_since_inversion: Int = 0,
+  pub readonly point: List<F64>,
+}
+
+pub fn Simplex.new(costs: [F64]) -> Simplex {
+  require costs.all(cost => cost >= 0.0)  // This makes the box's lowest corner a valid start.
+
+  Simplex { costs, basis: lowest_corner(costs), point: List.filled(costs.size, 0.0) }
+}
+
+fn lowest_corner(costs: [F64]) -> List<Tight> {
+  List.filled_by(costs.size, variable => {
+    var direction = List.filled(costs.size, 0.0)
+    direction[variable] = 1.0
+    Tight { constraint: :low(variable), direction, price: costs[variable] }
+  })
+}
+
+pub fn Simplex.add_row(edit self, take row: Row) { @rows.push(row) }
+
+// Removes a row that isn't in the basis, and moves the last row into its place.
+pub fn Simplex.swap_remove_row(edit self, index: Size) {
+  require @basis.all(tight => tight.constraint != :row(index))
+
+  _ = @rows.swap_remove(index)
+  for edit tight in @basis {
+    if tight.constraint == :row(@rows.size) { tight.constraint = :row(index) }
+  }
+}
+
+// The rows in the basis, each with its dual price.
+pub fn Simplex.tight_rows(self) -> List<(Size, F64)> {
+  @basis.filter_map(tight => if tight.constraint is :row(index) {
+    (index, tight.price)
+  } else {
+    none
+  })
+}
+
+// Moves `point` to the cheapest one in the box that meets every row, and says whether it got there.
+pub fn Simplex.solve(edit self, low: [F64], high: [F64]) -> Bool {
+  @low = low
+  @high = high
+  if @pivot_until_feasible() { return true }
+
+  @basis = lowest_corner(@costs)
+  @pivot_until_feasible()
+}
+
+fn Simplex.pivot_until_feasible(edit self) -> Bool {
+  @locate_point()
+
+  // The method can cycle, so give up after many more pivots than it usually takes.
+  for _ in 0..20 * (@costs.size + @rows.size) {
+    if @pivots_since_inversion >= pivots_between_inversions { @invert_basis() }
+    (entering, shortfall) = @most_violated() else return true
+    rates = @rates(entering)
+    leaving = @choose_leaving(rates) else return false
+    @exchange(leaving, entering, rates)
+    add_scaled(edit @point, @basis[leaving].direction, shortfall)
+    @pivots_since_inversion += 1
+  }
+
+  false
+}
+
+// How far the point is from meeting a constraint, which is negative if it has room to spare.
+fn Simplex.shortfall(self, constraint: Constraint) -> F64 {
+  match constraint {
+    :low(variable) => @low[variable] - @point[variable]
+    :high(variable) => @point[variable] - @high[variable]
+    :row(index) => @rows[index].floor - dot(@rows[index].coefficients, @point)
+  }
+}
+
+// Makes every constraint in the basis tight. The second pass mends the first one's rounding errors.
+fn Simplex.locate_point(edit self) {
+  for _ in 0..2 {
+    for tight in @basis {
+      shortfall = @shortfall(tight.constraint)
+      add_scaled(edit @point, tight.direction, shortfall)
+    }
+  }
+}
+
+fn Simplex.most_violated(self) -> (Constraint, F64)? {
+  var worst: (Constraint, F64)? = none
+  var most = feasibility_tolerance * (1.0 + dot(@point, @point).sqrt())
+  for number in 0..2 * @costs.size + @rows.size {
+    constraint: Constraint = if number < 2 * @costs.size {
+      if number % 2 == 0 { :low(number / 2) } else { :high(number / 2) }
+    } else {
+      :row(number - 2 * @costs.size)
+    }
+
+    shortfall = @shortfall(constraint)
+    if shortfall > most {
+      most = shortfall
+      worst = (constraint, shortfall)
+    }
+  }
+
+  worst
+}
+
+// How fast a constraint is loosened along each of the basis's directions.
+fn Simplex.rates(self, constraint: Constraint) -> List<F64> {
+  @basis.map(tight => match constraint {
+    :low(variable) => tight.direction[variable]
+    :high(variable) => -tight.direction[variable]
+    :row(index) => dot(@rows[index].coefficients, tight.direction)
+  })
+}
+
+// Harris's ratio test: of the directions that are nearly the cheapest, take the steadiest.
+fn Simplex.choose_leaving(self, rates: [F64]) -> Size? {
+  var limit = F64.infinity()
+  for position, rate in rates {
+    if rate > smallest_pivot {
+      limit = min(limit, (@basis[position].price + cost_tolerance) / rate)
+    }
+  }
+
+  var leaving: Size? = none, largest = smallest_pivot
+  for position, rate in rates {
+    if rate > largest and @basis[position].price / rate <= limit {
+      leaving = position
+      largest = rate
+    }
+  }
+
+  leaving
+}
+
+fn Simplex.exchange(edit self, leaving: Size, entering: Constraint, rates: [F64]) {
+  direction = @basis[leaving].direction.map(step => step / rates[leaving])
+  price = @basis[leaving].price / rates[leaving]
+  for position, rate in rates {
+    if rate == 0.0 { continue }
+    edit tight = @basis[position]
+    add_scaled(edit tight.direction, direction, -rate)
+    tight.price = max(tight.price - rate * price, 0.0)
+  }
+
+  @basis[leaving] = Tight { constraint: entering, direction, price }
+}
+
+// Works out the directions and prices afresh, by Gauss-Jordan elimination from the lowest corner.
+fn Simplex.invert_basis(edit self) {
+  // Bounds go first, since each can only replace its own variable's.
+  constraints = @basis.map(tight => tight.constraint).sorted_by(each => each is :row(_))
+  @basis = lowest_corner(@costs)
+  var is_free = List.filled(@costs.size, true)
+  for constraint in constraints {
+    rates = @rates(constraint)
+    sizes = List.filled_by(rates.size, i => if is_free[i] { rates[i].abs() } else { 0.0 })
+    position = sizes.find_max_by(size => size) else panic("there's a rate for each constraint")
+    if sizes[position] < smallest_pivot * smallest_pivot { break }
+    @exchange(position, constraint, rates)
+    is_free[position] = false
+  }
+
+  for edit tight in @basis { tight.price = max(dot(@costs, tight.direction), 0.0) }
+  if is_free.has(true) { @basis = lowest_corner(@costs) }  // The basis was singular.
+  @pivots_since_inversion = 0
+  @locate_point()
+}
+
+simd fn dot(a: [F64], b: [F64]) -> F64 { math.dot(a, b) }
+
+simd fn add_scaled(edit target: [F64], source: [F64], factor: F64) {
+  require target.size == source.size
+
+  for i in 0..target.size { target[i] += factor * source[i] }
+}

@@ -1,0 +1,45 @@
+import random
+
+test "it finds a corner, and follows it as rows and bounds change" {
+  var simplex = Simplex([1.0, 1.0])
+  simplex.add_row(Row { coefficients: [1.0, 0.0], floor: -5.0 })
+  simplex.add_row(Row { coefficients: [2.0, 1.0], floor: 4.0 })
+  expect simplex.solve([0.0, 0.0], [9.0, 9.0]) and simplex.point == [2.0, 0.0]
+  expect simplex.tight_rows() == [(1, 0.5)]
+
+  simplex.swap_remove_row(0)
+  expect simplex.solve([0.0, 0.0], [1.0, 9.0]) and simplex.point == [1.0, 2.0]
+  expect simplex.tight_rows() == [(0, 1.0)]
+  expect not simplex.solve([0.0, 0.0], [1.0, 1.0])
+}
+
+test "each answer is feasible, and its prices show that it's the cheapest" (seed: Int) {
+  var rng = random.new(seed)
+  size = rng.between(1, 8)
+  costs = List.filled_by(size, _ => F64(rng.below(4)))
+  inside = costs.map(_ => F64(rng.below(5)))  // Every row and box allows this point.
+  var simplex = Simplex(costs)
+  for round in 0..20 {
+    coefficients = costs.map(_ => F64(rng.between(-3, 3)))
+    simplex.add_row(Row { coefficients, floor: dot(coefficients, inside) - F64(rng.below(3)) })
+    low = inside.map(value => value - F64(rng.below(4)))
+    high = inside.map(value => value + F64(rng.below(4)))
+    if round % 5 == 4 { simplex.invert_basis() }
+    expect simplex.solve(low, high)
+    expect simplex.rows.all(row => dot(row.coefficients, simplex.point) >= row.floor - 1e-8)
+
+    var reduced = copy costs, bound = 0.0
+    for (index, price) in simplex.tight_rows() {
+      expect price >= 0.0
+      add_scaled(edit reduced, simplex.rows[index].coefficients, -price)
+      bound += price * simplex.rows[index].floor
+    }
+
+    for i, cost in reduced {
+      expect low[i] - 1e-8 <= simplex.point[i] <= high[i] + 1e-8
+      bound += min(cost * low[i], cost * high[i])
+    }
+
+    expect (dot(costs, simplex.point) - bound).abs() < 1e-8
+  }
+}
