@@ -1,0 +1,23 @@
+test "the bound is rounded up, but a rounding error never pushes it past the true cost" {
+  variables = [Variable { cost: 7, unit: 1.0 }, Variable { cost: 70, unit: 1000.0 }]
+  region = Region { low: [0, 0], high: [100, 100] }
+  var relaxation = Relaxation(variables, 7)
+  relaxation.add_rule(Row { coefficients: [3, 1], floor: 30 })
+  expect relaxation.solve(region).bound.to_int() == 10
+
+  relaxation.add_cut(Row { coefficients: [3, 1], floor: 31 })
+  solution = relaxation.solve(region)
+  expect solution.bound.to_int() == 11 and solution.point[0].is_near(31.0 / 3.0, 1e-9)
+}
+
+test "slack cuts are forgotten, while rules and tight cuts stay" {
+  var relaxation = Relaxation([Variable { cost: 1, unit: 1.0 }], 1)
+  relaxation.add_cut(Row { coefficients: [1], floor: 2 })
+  relaxation.add_rule(Row { coefficients: [1], floor: 1 })
+  relaxation.add_cut(Row { coefficients: [1], floor: 3 })
+  for _ in 0..=most_idle_solves + 1 {
+    expect relaxation.solve(Region { low: [0], high: [9] }).bound.to_int() == 3
+  }
+
+  expect relaxation.rows.map(row => row.floor).sorted() == [1, 3]
+}
