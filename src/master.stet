@@ -1,0 +1,192 @@
+// The Benders master problem: it chooses stock, knowing the scenarios only by their cuts.
+//
+// Its variables are, in order:
+// - the pallets in each slot, by supply and then by depot
+// - the pallets bought of each supply, which are what the budget limits
+// - the threshold above which a loss is among the worst (see risk.stet)
+// - the weighted loss of each group of scenarios
+//
+// The first two kinds have to be whole in a plan. Here they may be fractions.
+import ./certificate { Region, Row }
+import ./cuts { Cut }
+import ./problem { Problem }
+import ./relaxation { Relaxation, Variable }
+import ./risk { Share, Weighting }
+
+// More groups learn more from each round, but make the master slower to solve.
+const most_groups = 40
+
+// Narrows one variable to a range.
+pub data Limit { variable: Size, low: Int, high: Int }
+
+pub data Proposal {
+  point: List<F64>,
+  bound: Int,  // No plan in the region costs fewer cents.
+}
+
+pub type Master {
+  problem: read Problem,
+  weighting: Weighting,
+  groups: List<List<Int>>,
+  widest: Region,
+  relaxation: Relaxation,
+}
+
+pub fn slot_count(problem: Problem) -> Int { problem.supplies.size * problem.depots.size }
+
+pub fn slot_of(problem: Problem, supply: Int, depot: Int) -> Int {
+  supply * problem.depots.size + depot
+}
+
+pub fn purchase_of(problem: Problem, supply: Int) -> Int { slot_count(problem) + supply }
+fn threshold_of(problem: Problem) -> Int { slot_count(problem) + problem.supplies.size }
+fn loss_of(problem: Problem, group: Int) -> Int { threshold_of(problem) + 1 + group }
+
+pub fn Master.new(problem: Problem, weighting: Weighting) -> Master {
+  groups = group_scenarios(problem)
+  var variables = List.filled(slot_count(problem), Variable { cost: 0, unit: 1.0 })
+  for supply in problem.supplies {
+    variables.push(Variable { cost: weighting.scale * supply.cost, unit: 1.0 })
+  }
+
+  // Counting money in pallets short gives every variable a similar size.
+  pallet_short = F64(max(problem.supplies.map(supply => Int(supply.shortage_cost)).max() else 1, 1))
+  variables.push(Variable { cost: weighting.tail, unit: pallet_short })
+  group_unit = pallet_short * F64(weighting.scale) / F64(groups.size)
+  variables.grow_by(groups.size, Variable { cost: 1, unit: group_unit })
+
+  var relaxation = Relaxation(variables, weighting.scale)
+  for rule in rules(problem, variables.size) { relaxation.add_rule(rule) }
+  widest = widest_region(problem, weighting, groups)
+  Master { problem, weighting, groups, widest, relaxation }
+}
+
+// Puts scenarios of a similar size together.
+fn group_scenarios(problem: Problem) -> List<List<Int>> {
+  losses = problem.scenarios.map(scenario => scenario.loss_without_stock(problem.supplies))
+  var groups = List.filled(min(losses.size, most_groups), List<Int>())
+  for rank, scenario in List.filled_by(losses.size, i => i).sorted_by(i => losses[i]) {
+    groups[rank * groups.size / losses.size].push(scenario)
+  }
+
+  groups
+}
+
+// The rows that hold for every plan.
+fn rules(problem: Problem, variable_count: Size) -> List<Row> {
+  blank = Row { coefficients: List.filled(variable_count, 0), floor: 0 }
+  var fits_space = problem.depots.map(depot => Row { ..blank, floor: -depot.space })
+  var is_bought = problem.supplies.map(_ => blank)
+  var fits_budget = Row { ..blank, floor: -problem.budget }
+  for supply in 0..problem.supplies.size {
+    fits_budget.coefficients[purchase_of(problem, supply)] = -problem.supplies[supply].cost
+    is_bought[supply].coefficients[purchase_of(problem, supply)] = 1
+    for depot in 0..problem.depots.size {
+      is_bought[supply].coefficients[slot_of(problem, supply, depot)] = -1
+      fits_space[depot].coefficients[slot_of(problem, supply, depot)] = -1
+    }
+  }
+
+  fits_space + is_bought + [fits_budget]
+}
+
+// This leaves out plans in which a depot holds more than any scenario needs, since the same plan
+// without the surplus costs no more.
+fn widest_region(problem: Problem, weighting: Weighting, groups: [List<Int>]) -> Region {
+  most_needed = List.filled_by(problem.supplies.size, supply => {
+    problem.scenarios.map(scenario => scenario.needs[supply].sum()).max() else 0
+  })
+
+  losses = problem.scenarios.map(scenario => scenario.loss_without_stock(problem.supplies))
+
+  var high = List<i128>()
+  for need in most_needed {
+    for depot in problem.depots { high.push(min(need, depot.space)) }
+  }
+
+  for need in most_needed {
+    high.push(problem.depots.sum(depot => min(need, depot.space)))
+  }
+
+  high.push(losses.max() else 0)
+  for group in groups {
+    high.push(group.sum(i => (weighting.shares[i].base + weighting.shares[i].extra) * losses[i]))
+  }
+
+  Region { low: List.filled(high.size, 0), high }
+}
+
+// Each limit replaces any earlier one on its variable.
+pub fn Master.region(self, limits: [Limit]) -> Region {
+  var region = @widest
+  for Limit { variable, low, high } in limits {
+    region.low[variable] = low
+    region.high[variable] = high
+  }
+
+  region
+}
+
+// More stock never helps to meet a rule, so it's enough to try the least that the region allows.
+fn Master.has_room(self, region: Region) -> Bool {
+  var held = List.filled(@problem.depots.size, i128(0)), spent: i128 = 0
+  for supply in 0..@problem.supplies.size {
+    least = region.low[slot_of(@problem, supply, 0)..slot_of(@problem, supply + 1, 0)]
+    for depot, pallets in least { held[depot] += pallets }
+
+    purchase = purchase_of(@problem, supply)
+    if least.sum() > region.high[purchase] { return false }
+    spent += max(least.sum(), region.low[purchase]) * @problem.supplies[supply].cost
+  }
+
+  for depot, pallets in held {
+    if pallets > @problem.depots[depot].space { return false }
+  }
+
+  spent <= @problem.budget
+}
+
+// The best stock in the region as far as the cuts know, or none if the region has no plan.
+pub fn Master.propose(edit self, region: Region) -> Proposal? {
+  if not @has_room(region) { return none }
+  solution = @relaxation.solve(region)
+  if solution.bound.negative { return Proposal { point: solution.point, bound: 0 } }
+
+  bound = solution.bound.to_int() else panic("a bound is no more than a plan's cost")
+  Proposal { point: solution.point, bound }
+}
+
+// Takes a cut from each scenario, and keeps what shows that the proposal was too hopeful. Returns
+// by about how many cents it was.
+pub fn Master.learn(edit self, cuts: [Cut], proposal: Proposal) -> F64 {
+  var surprise = 0.0
+  for group in 0..@groups.size {
+    row = @combine(group, cuts, proposal.point)
+    var shortfall = F64(row.floor)
+    for i, coefficient in row.coefficients { shortfall -= F64(coefficient) * proposal.point[i] }
+    if shortfall > F64(row.floor) * 1e-13 {
+      surprise += shortfall / F64(@weighting.scale)
+      @relaxation.add_cut(row)
+    }
+  }
+
+  surprise
+}
+
+// Adds up a group's cuts. The row is true whichever scenarios are counted among the worst, and is
+// tightest at the point if they're the ones whose loss passes its threshold.
+fn Master.combine(self, group: Size, cuts: [Cut], point: [F64]) -> Row {
+  threshold = threshold_of(@problem)
+  var row = Row { coefficients: List.filled(point.size, 0), floor: 0 }
+  row.coefficients[loss_of(@problem, group)] = 1
+  for scenario in @groups[group] {
+    cut = cuts[scenario]
+    Share { base, extra } = @weighting.shares[scenario]
+    counted_extra = if cut.loss_at(point) > point[threshold] { extra } else { 0 }
+    row.coefficients[threshold] += counted_extra
+    row.floor += (base + counted_extra) * cut.constant
+    for slot, saving in cut.savings { row.coefficients[slot] += (base + counted_extra) * saving }
+  }
+
+  row
+}

@@ -1,0 +1,34 @@
+import ./risk { Risk }
+import ./samples
+
+const even_blend = Risk { caution: 5000, worst: 1000 }
+
+test "it buys nothing until it has learned of a shortage" {
+  harbor = samples.harbor()
+  var master = Master(harbor, Weighting(harbor.scenarios, Risk { caution: 0, worst: 1000 }))
+  first = master.propose(master.region([])) else panic("an empty stock fits")
+  expect first.bound == 0 and first.point[..2] == [0.0, 0.0]
+
+  // These are the cuts at an empty stock, whose average loss is 5,400.
+  gale = Cut { constant: 500_000, savings: [49_500, 46_000] }
+  surge = Cut { constant: 900_000, savings: [0, 46_000] }
+  expect master.learn([gale, surge], first).is_near(540_000.0, 0.01)
+
+  // The cheapest way to cover the gale is 500 / 46 pallets on the hill, which leaves 4,000 of the
+  // surge's loss.
+  second = master.propose(master.region([])) else panic("an empty stock fits")
+  expect second.point[1].is_near(500.0 / 46.0, 1e-9) and second.bound == 108_696 + 40_000
+  expect master.learn([gale, surge], second) < 0.01
+}
+
+test "a region that breaks the budget has no proposal" {
+  var harbor = samples.harbor()
+  harbor.budget = 200_000
+  var master = Master(harbor, Weighting(harbor.scenarios, even_blend))
+  quay = Limit { variable: 0, low: 10, high: 18 }
+  expect master.propose(master.region([quay, Limit { variable: 1, low: 10, high: 15 }]))?.bound
+    == 200_000
+  expect master.propose(master.region([quay, Limit { variable: 1, low: 11, high: 15 }])) is none
+  expect master.propose(master.region([Limit { variable: 2, low: 21, high: 33 }])) is none
+  expect master.propose(master.region([quay, Limit { variable: 2, low: 0, high: 9 }])) is none
+}
