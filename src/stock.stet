@@ -60,8 +60,10 @@ pub fn Stock.add(edit self, depot: Size, supply: Size, count: Pallets) -> Bool {
   true
 }
 
-// The pallets of one supply, by depot.
-pub fn Stock.of_supply(self, supply: Size) -> List<Pallets> { @pallets.map(held => held[supply]) }
+// The pallets by supply, and then by depot.
+pub fn Stock.by_supply(self) -> List<List<Int>> {
+  List.filled_by(@prices.size, supply => @pallets.map(held => Int(held[supply])))
+}
 
 proof fn price_of_nothing(pallets: [Pallets], prices: [Price], count: Int) {
   require every held in pallets { held == 0 }

@@ -7,7 +7,7 @@ test "a depot can be filled, and the budget spent, to the last pallet and no fur
   expect not stock.add(0, 0, 1)
   expect not stock.add(1, 0, 11)
   expect stock.add(1, 0, 10)
-  expect stock.of_supply(0) == [20, 10] and stock.spent == 300_000
+  expect stock.by_supply() == [[20, 10]] and stock.spent == 300_000
 }
 
 test "supplies share a depot's space and the budget" (seed: Int, purchases: List<(u8, u8, u8)>) {
