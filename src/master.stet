@@ -43,6 +43,8 @@ fn threshold_of(problem: Problem) -> Int { slot_count(problem) + problem.supplie
 fn loss_of(problem: Problem, group: Int) -> Int { threshold_of(problem) + 1 + group }
 
 pub fn Master.new(problem: Problem, weighting: Weighting) -> Master {
+  from problem
+
   groups = group_scenarios(problem)
   var variables = List.filled(slot_count(problem), Variable { cost: 0, unit: 1.0 })
   for supply in problem.supplies {

@@ -67,3 +67,37 @@ pub fn blend(problem: Problem, losses: [Int], caution: Int, worst: Int) -> Int {
   denominator = 100 * slivers.size * worst_slivers.size
   Int(-(-numerator).floor_div(denominator))
 }
+
+// A stock's purchase price and blended loss, or none if it breaks the budget or a depot's space.
+pub fn cost(problem: Problem, stock: [List<Int>], caution: Int, worst: Int) -> Int? {
+  for index, depot in problem.depots {
+    if stock.sum(held => held[index]) > depot.space { return none }
+  }
+
+  var price = 0
+  for index, supply in problem.supplies { price += stock[index].sum() * supply.cost }
+  if price > problem.budget { return none }
+
+  losses = problem.scenarios.map(scenario => loss(problem, scenario, stock))
+  price + blend(problem, losses, caution, worst)
+}
+
+// The cost of the best plan, found by counting through every stock like an odometer.
+pub fn best_cost(problem: Problem, caution: Int, worst: Int) -> Int {
+  var stock = problem.supplies.map(_ => problem.depots.map(_ => 0)), best = Int.max_value()
+  loop {
+    if cost(problem, stock, caution, worst) is some(total) { best = min(best, total) }
+    if not advance(edit stock, problem) { return best }
+  }
+}
+
+fn advance(edit stock: List<List<Int>>, problem: Problem) -> Bool {
+  for edit held in stock {
+    for index, depot in problem.depots {
+      held[index] = (held[index] + 1) % (depot.space + 1)
+      if held[index] > 0 { return true }
+    }
+  }
+
+  false
+}
