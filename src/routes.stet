@@ -44,8 +44,8 @@ pub fn RoadMap.links(self, problem: Problem) -> List<List<Link>> {
   links
 }
 
-// The roads of the cheapest route between two places, in the order that they're driven.
-pub fn RoadMap.route(self, start: Size, end: Size) -> List<Size>? {
-  path = try @network.shortest_path(start, end, @costs)
-  path.edges.map(edge => @roads[edge])
+// The cheapest route from one place to each of some others, as roads in the order they're driven.
+pub fn RoadMap.routes(self, start: Size, ends: [Int]) -> List<List<Size>?> {
+  paths = @network.shortest_paths([start], @costs)
+  ends.map(end => paths.path(end).map(path => path.edges.map(edge => @roads[edge])))
 }

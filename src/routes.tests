@@ -6,17 +6,17 @@ test "a route goes around a washed-out road, but not through a lost depot" {
   var harbor = samples.harbor()
   harbor.roads.push(Road { name: "Steps", ends: (0, 1), cost: 100 })
   var scenario = copy harbor.scenarios[0]
-  expect RoadMap(harbor, scenario).route(1, 2) == [2, 0]
+  expect RoadMap(harbor, scenario).routes(1, [2])[0] == [2, 0]
 
   scenario.lost_depots.add(0)
-  expect RoadMap(harbor, scenario).route(1, 2) == [1]
+  expect RoadMap(harbor, scenario).routes(1, [2])[0] == [1]
   expect RoadMap(harbor, scenario).links(harbor) == [[Link { depot: 1, cost: 4000 }]]
 
   scenario.washed_out_roads.add(1)
-  expect RoadMap(harbor, scenario).route(1, 2) is none
+  expect RoadMap(harbor, scenario).routes(1, [2])[0] is none
 
   scenario.lost_depots.clear()
-  expect RoadMap(harbor, scenario).route(1, 2) == [2, 0]
+  expect RoadMap(harbor, scenario).routes(1, [2])[0] == [2, 0]
 }
 
 test "links match the model" (seed: Int) {

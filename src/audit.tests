@@ -1,0 +1,36 @@
+import ./problem { Road }
+import ./rounding
+import ./samples
+
+// Audits one delivery in the harbor's surge, with 5 pallets on the quay and 12 on the hill. Road 2
+// joins the two depots, and road 3 is washed out.
+fn passes(depot: Size, pallets: Int, roads: List<Size>, short: Int) -> Bool {
+  var harbor = samples.harbor()
+  harbor.roads.push(Road { name: "Steps", ends: (0, 1), cost: 1 })
+  harbor.roads.push(Road { name: "Ford", ends: (2, 1), cost: 1 })
+  harbor.scenarios[1].washed_out_roads.add(3)
+
+  stock = rounding.round_to_pallets(harbor, [[5.0, 12.0]])
+  deliveries: List<Delivery> = [Delivery { supply: 0, depot, town: 0, pallets, roads }]
+  is_valid(harbor, harbor.scenarios[1], stock, Response { deliveries, shortages: [[short]] })
+}
+
+expect passes(1, 12, [1], short: 6)
+
+test "the audit refuses anything that the scenario destroyed" {
+  expect not passes(0, 5, [0], short: 13)
+  expect not passes(1, 12, [3], short: 6)
+  expect not passes(1, 12, [2, 0], short: 6)
+}
+
+test "the audit refuses a route that doesn't arrive" {
+  expect not passes(1, 12, [], short: 6)
+  expect not passes(1, 12, [0], short: 6)
+  expect not passes(1, 12, [1, 1], short: 6)
+}
+
+test "the audit refuses pallets that don't add up" {
+  expect not passes(1, 13, [1], short: 5)
+  expect not passes(1, 12, [1], short: 5)
+  expect not passes(1, -1, [1], short: 19)
+}

@@ -1,0 +1,52 @@
+// Spells out a plan's deliveries, road by road.
+import ./audit { Delivery, Response }
+import ./disaster { Disaster }
+import ./problem { Problem }
+import ./routes { RoadMap }
+import ./season { Plan }
+
+// The deliveries and shortages in one scenario. They're audited on every call.
+pub fn respond(problem: Problem, plan: Plan, index: Size) -> Response {
+  claim audit.is_valid(problem, problem.scenarios[index], plan.stock, result)
+  claim audit.avoids_damage(problem.scenarios[index], result)
+  claim result.loss(problem) == plan.losses[index]
+
+  response = propose(problem, plan, index)
+  if not audit.is_valid(problem, problem.scenarios[index], plan.stock, response) {
+    panic("the deliveries failed their audit")
+  }
+
+  if response.loss(problem) != plan.losses[index] {
+    panic("the deliveries don't match the plan's cost")
+  }
+
+  response
+}
+
+fn propose(problem: Problem, plan: Plan, index: Size) -> Response {
+  scenario = problem.scenarios[index]
+  road_map = RoadMap(problem, scenario)
+  transports = Disaster(problem, scenario).respond(plan.stock.by_supply()).transports
+
+  var deliveries = List<Delivery>()
+  for supply, transport in transports {
+    for depot, shipments in transport.shipments {
+      if shipments.is_empty() { continue }
+      routes =
+        road_map.routes(depot, shipments.map(shipment => problem.place_of_town(shipment.town)))
+      for i, shipment in shipments {
+        roads = routes[i] else panic("a shipment follows a link")
+        deliveries.push(Delivery {
+          supply,
+          depot,
+          town: shipment.town,
+          pallets: shipment.amount,
+          roads,
+        })
+      }
+    }
+  }
+
+  deliveries.sort_by(delivery => (delivery.town, delivery.supply, delivery.depot))
+  Response { deliveries, shortages: transports.map(transport => transport.shortages) }
+}
