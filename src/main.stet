@@ -1,27 +1,79 @@
-// relief FILE
+// relief [OPTIONS] FILE
 import cli
 import io
 import system
 import ./input
+import ./report
+import ./risk { Risk }
+import ./search { Search }
+
+type Percent = Decimal(2)
+type FinePercent = Decimal(4)
+type Caution = Percent where 0 <= it <= 100
+type Worst = Percent where 0 < it <= 100
+type Tolerance = FinePercent where 0 <= it <= 100
+type Rounds = Int where it >= 1
 
 // Decides where to store relief supplies before knowing which disaster will come.
 data Options {
-  file: cli.FileOrDash,  // the problem, as JSON, or - for standard input
+  file: cli.FileOrDash,         // the problem, as JSON, or - for standard input
+  caution: Caution = 50,        // how much the worst losses count against the average
+  worst: Worst = 10,            // how much of the scenarios' weight counts as the worst
+  tolerance: Tolerance = 0.01,  // how near the bounds have to be for a plan to be optimal
+  time_limit: Duration = 1m,    // stop after this long, with the best plan so far
+  rounds: Rounds?,              // stop after N rounds, with the best plan so far
 }
 
-Options is cli.Cli { file as "FILE" }
+Options is cli.Cli {
+  file as "FILE",
+  caution as "--caution PERCENT",
+  worst as "--worst PERCENT",
+  tolerance as "--tolerance PERCENT",
+  rounds as "--rounds N"
+}
 
-fn report_error(exit_code: u8, message: Str) -> u8 {
-  io.report(exit_code, "relief: {system.unquoted_line(message)}")
+table Exit      | code: u8 {
+  optimal       | 0
+  stopped_early | 1
+  bad_input     | 2
+  lost_output   | 3
+}
+
+fn report_error(exit: Exit, message: Str) -> u8 {
+  io.report(exit.code, "relief: {system.unquoted_line(message)}")
+}
+
+// Runs rounds until the bounds meet or a limit is reached, and says whether they met.
+fn run_rounds(edit search: Search, options: Options) -> Bool {
+  claim result == search.bounds().agree_within(options.tolerance.units)
+
+  start = Clock.monotonic()
+  while not search.bounds().agree_within(options.tolerance.units) {
+    if search.rounds == options.rounds or Clock.monotonic() - start >= options.time_limit {
+      return false
+    }
+
+    search.run_round()
+  }
+
+  true
 }
 
 fn main() -> u8 {
   options = cli.read<Options>("relief") catch e { return cli.report(e) }
   source = io.reader_or_stdin(options.file.path()).read_all() catch e {
-    return report_error(2, "{e}")
+    return report_error(:bad_input, "{e}")
   }
 
-  problem = input.read_problem(source) catch e { return report_error(2, e.message) }
-  Console.print("{problem.depots.size} depots, {problem.scenarios.size} scenarios")
-  0
+  problem = input.read_problem(source) catch e { return report_error(:bad_input, e.message) }
+  risk = Risk { caution: options.caution.units, worst: options.worst.units }
+  var search = Search(problem, risk)
+  is_optimal = run_rounds(edit search, options)
+
+  text = report.render(search, risk, options.tolerance.units)
+  io.with_stdout(add => add(text)) catch e {
+    return report_error(:lost_output, "the output is incomplete: {e.text()}")
+  }
+
+  if is_optimal { Exit.optimal.code } else { Exit.stopped_early.code }
 }

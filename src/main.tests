@@ -1,16 +1,87 @@
 // These tests run the real main on a simulated machine.
-import server/scenarios { CommandResult, run_command }
-
-const harbor: Str = embed "../examples/harbor.json"
+import server/scenarios { CommandResult, run_command, start_command }
+import ./samples { harbor_json }
 
 fn with_tool(scene: fn()) {
-  scenarios.run(main, autostart: false, files: [("harbor.json", harbor)], scene)
+  scenarios.run(main, autostart: false, files: [("harbor.json", harbor_json)], scene)
+}
+
+// The hill's 15 pallets cover the gale at 40 each, and leave the surge 3 short at 500 each.
+const harbor_report = """
+  Optimal plan: its cost bounds agree within the tolerance.
+
+  Pallets per depot
+  Depot       water  Total  Space
+  Quay            0      0     20
+  Hill           15     15     15
+  All depots     15     15     35
+
+  Pallets short, by scenario
+  Scenario  Chance  water      Loss
+  Gale      90.00%      0    400.00
+  Surge     10.00%      3  2,100.00
+
+  Cost
+  Purchases, from a budget of 3,000.00     1,500.00
+  Average loss                               570.00
+  Average loss in the worst 10%            2,100.00
+  Blended loss, 50% average and 50% worst  1,335.00
+  Purchases and blended loss               2,835.00
+
+  Bounds after 3 rounds
+  This plan costs                 2,835.00
+  No plan costs less than         2,835.00
+  Another could save at most          0.00
+  Gap, with a tolerance of 0.01%        0%
+
+  """
+
+// Whether the output has this line, with any amount of space between its words.
+fn has_line(output: Str, words: Str) -> Bool {
+  output.lines().any(line => line.words().list().join(" ") == words)
 }
 
 test "the problem comes from a file or from standard input" with scenarios {
   with_tool(() => {
-    expect run_command("harbor.json") == CommandResult { stdout: "2 depots, 2 scenarios\n" }
-    expect run_command("-", input: harbor) == run_command("harbor.json")
+    expect run_command("harbor.json") == CommandResult { stdout: harbor_report }
+    expect run_command("-", input: harbor_json) == CommandResult { stdout: harbor_report }
+  })
+}
+
+test "the options set how the worst losses count" with scenarios {
+  with_tool(() => {
+    expect has_line(run_command("harbor.json --caution 0").stdout, "Hill 10 10 15")
+
+    output = run_command("harbor.json --caution 80 --worst 12.5").stdout
+    expect has_line(output, "Average loss in the worst 12.5% 1,760.00")
+    expect has_line(output, "Blended loss, 20% average and 80% worst 1,522.00")
+  })
+}
+
+test "a search that's stopped early isn't called optimal, and exits with 1" with scenarios {
+  with_tool(() => {
+    stopped = run_command("harbor.json {each("--rounds 1", "--time-limit 0s")}")
+    expect stopped.exit_code == 1 and stopped.stdout.starts_with("Best plan so far")
+    expect has_line(stopped.stdout, "This plan costs 7,200.00")
+    expect has_line(stopped.stdout, "Another could save at most 7,200.00")
+    expect has_line(stopped.stdout, "Gap, with a tolerance of 0.01% 100%")
+  })
+}
+
+test "the tolerance decides whether the same bounds are optimal" with scenarios {
+  with_tool(() => {
+    expect run_command("harbor.json --rounds 1 --tolerance 99.9999").exit_code == 1
+
+    loose = run_command("harbor.json --rounds 1 --tolerance 100")
+    expect loose.exit_code == 0 and loose.stdout.starts_with("Optimal plan")
+  })
+}
+
+test "with no money, everything is short" with scenarios {
+  with_tool(() => {
+    broke = run_command("-", input: harbor_json.replace("3000", "99.99"))
+    expect broke.exit_code == 0 and has_line(broke.stdout, "All depots 0 0 35")
+    expect has_line(broke.stdout, "Surge 10.00% 18 9,000.00")
   })
 }
 
@@ -18,9 +89,21 @@ test "input that can't be used exits with 2" with scenarios {
   with_tool(() => {
     expect run_command("x")
       == CommandResult { exit_code: 2, stderr: "relief: \"x\": no such file or folder\n" }
-    expect run_command("-", input: harbor.replace("Surge", "Gale")) == CommandResult {
+    expect run_command("-", input: harbor_json.replace("Surge", "Gale")) == CommandResult {
       exit_code: 2,
       stderr: "relief: more than one scenario is named \"Gale\"\n",
     }
+
+    for option in ["--worst 0", "--caution 101", "--tolerance x", "--rounds 0"] {
+      expect run_command("harbor.json {option}").exit_code == 2
+    }
+  })
+}
+
+test "a reader that goes away ends the tool with 141" with scenarios {
+  with_tool(() => {
+    process = start_command("harbor.json")
+    process.close_output()
+    expect process.wait_for_exit(1m) == 141
   })
 }

@@ -1,0 +1,108 @@
+// Writes the result for the planners.
+import unicode { Align }
+import ./audit { Response }
+import ./bounds { Bounds, Gap }
+import ./dispatch
+import ./problem { Problem }
+import ./risk { Risk, Weighting, whole }
+import ./search { Search }
+import ./season { Plan }
+
+type Money = Decimal(2)
+type Percent = Decimal(4)
+
+pub fn money(cents: Int) -> Text { Money.units(cents).text().with_commas() }
+
+pub fn percent(millionths: Int) -> Text {
+  Percent.units(millionths).text().without_trailing_zeros() + "%"
+}
+
+// A table whose first column is names, and whose others are numbers.
+fn number_table(rows: [List<Text>]) -> Text {
+  unicode.format_table(rows, List.filled_by(rows[0].size, i => if i == 0 {
+    Align.left
+  } else {
+    Align.right
+  }))
+}
+
+pub fn render(search: Search, risk: Risk, tolerance: Gap) -> Text {
+  problem = search.problem
+  plan = search.best
+  responses =
+    List.filled_by(problem.scenarios.size, index => dispatch.respond(problem, plan, index))
+  sections: List<Text> = [
+    headline(search.bounds(), tolerance),
+    stock_section(problem, plan),
+    shortage_section(problem, plan, responses),
+    cost_section(problem, plan, risk),
+    bounds_section(search.bounds(), tolerance, search.rounds),
+  ]
+  sections.join("\n")
+}
+
+fn headline(bounds: Bounds, tolerance: Gap) -> Text {
+  claim result.starts_with("Optimal")
+    == ((bounds.upper - bounds.lower) * 1_000_000 <= tolerance * bounds.upper)
+
+  if bounds.agree_within(tolerance) {
+    "Optimal plan: its cost bounds agree within the tolerance.\n"
+  } else {
+    "Best plan so far: the search stopped before its cost bounds met.\n"
+  }
+}
+
+fn stock_section(problem: Problem, plan: Plan) -> Text {
+  var rows: List<List<Text>> = [count_headings(problem, ["Depot"], ["Total", "Space"])]
+  for index, depot in problem.depots {
+    held = plan.stock.pallets[index].map(pallets => Int(pallets))
+    rows.push(count_row([depot.name], held + [held.sum(), depot.space]))
+  }
+
+  totals = plan.stock.by_supply().map(held => held.sum())
+  space = problem.depots.sum(depot => Int(depot.space))
+  rows.push(count_row(["All depots"], totals + [totals.sum(), space]))
+  "Pallets per depot\n{number_table(rows)}"
+}
+
+fn shortage_section(problem: Problem, plan: Plan, responses: [Response]) -> Text {
+  total_weight = problem.scenarios.sum(scenario => Int(scenario.weight))
+  var rows: List<List<Text>> = [count_headings(problem, ["Scenario", "Chance"], ["Loss"])]
+  for index, scenario in problem.scenarios {
+    chance = (100.0 * F64(scenario.weight) / F64(total_weight)).to_fixed(2)
+    short = responses[index].shortages.map(by_town => by_town.sum())
+    rows.push(count_row([scenario.name, "{chance}%"], short) + [money(plan.losses[index])])
+  }
+
+  "Pallets short, by scenario\n{number_table(rows)}"
+}
+
+fn count_headings(problem: Problem, before: List<Text>, after: List<Text>) -> List<Text> {
+  before + problem.supplies.map(supply => supply.name) + after
+}
+
+fn count_row(labels: List<Text>, counts: [Int]) -> List<Text> {
+  labels + counts.map(count => count.with_commas())
+}
+
+fn cost_section(problem: Problem, plan: Plan, risk: Risk) -> Text {
+  average = Weighting(problem.scenarios, Risk { ..risk, caution: 0 }).blend(plan.losses)
+  worst = Weighting(problem.scenarios, Risk { ..risk, caution: whole }).blend(plan.losses)
+  blend = "{percent((whole - risk.caution) * 100)} average and {percent(risk.caution * 100)} worst"
+  "Cost\n" + number_table([
+    ["Purchases, from a budget of {money(problem.budget)}", money(plan.stock.spent)],
+    ["Average loss", money(average)],
+    ["Average loss in the worst {percent(risk.worst * 100)}", money(worst)],
+    ["Blended loss, {blend}", money(plan.cost - plan.stock.spent)],
+    ["Purchases and blended loss", money(plan.cost)],
+  ])
+}
+
+fn bounds_section(bounds: Bounds, tolerance: Gap, rounds: Int) -> Text {
+  "Bounds after {rounds.with_noun("round", "rounds")}\n" + number_table([
+    ["This plan costs", money(bounds.upper)],
+    ["No plan costs less than", money(bounds.lower)],
+    ["Another could save at most", money(bounds.upper - bounds.lower)],
+    ["Gap, with a tolerance of {percent(tolerance)}", percent(bounds.gap())],
+  ])
+}
