@@ -47,6 +47,5 @@ fn propose(problem: Problem, plan: Plan, index: Size) -> Response {
     }
   }
 
-  deliveries.sort_by(delivery => (delivery.town, delivery.supply, delivery.depot))
   Response { deliveries, shortages: transports.map(transport => transport.shortages) }
 }

@@ -22,6 +22,8 @@ data Options {
   tolerance: Tolerance = 0.01,  // how near the bounds have to be for a plan to be optimal
   time_limit: Duration = 1m,    // stop after this long, with the best plan so far
   rounds: Rounds?,              // stop after N rounds, with the best plan so far
+  deliveries: Bool,             // also list each scenario's deliveries and shortages, by town
+  progress: Bool,               // print the bounds on standard error whenever they move
 }
 
 Options is cli.Cli {
@@ -53,7 +55,11 @@ fn run_rounds(edit search: Search, options: Options) -> Bool {
       return false
     }
 
+    before = search.bounds()
     search.run_round()
+    if options.progress and search.bounds() != before {
+      io.print_error(report.progress_line(search.rounds, search.bounds()))
+    }
   }
 
   true
@@ -70,7 +76,7 @@ fn main() -> u8 {
   var search = Search(problem, risk)
   is_optimal = run_rounds(edit search, options)
 
-  text = report.render(search, risk, options.tolerance.units)
+  text = report.render(search, risk, options.tolerance.units, options.deliveries)
   io.with_stdout(add => add(text)) catch e {
     return report_error(:lost_output, "the output is incomplete: {e.text()}")
   }

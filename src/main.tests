@@ -77,6 +77,41 @@ test "the tolerance decides whether the same bounds are optimal" with scenarios 
   })
 }
 
+test "--deliveries lists what each town gets, and what it doesn't" with scenarios {
+  deliveries = """
+
+    Deliveries in Gale
+    Harbor  water  10  from Hill by Hill Road
+
+    Deliveries in Surge
+    Harbor  water  15  from Hill by Hill Road
+    Harbor  water   3  short
+
+    """
+  with_tool(() => {
+    expect run_command("harbor.json --deliveries").stdout == harbor_report + deliveries
+
+    calm = harbor_json.replace(`{"Harbor": {"water": 10}}`, "\{}")
+    expect run_command("- --deliveries", input: calm).stdout.contains("Gale\nNothing is needed.\n")
+  })
+}
+
+test "--progress shows the bounds as they meet" with scenarios {
+  with_tool(() => {
+    outcome = run_command("harbor.json --progress")
+    expect outcome.stdout == harbor_report
+    expect outcome.stderr.ends_with("round 3: 2,835.00 to 2,835.00, a gap of 0%\n")
+  })
+}
+
+test "a name can't send control characters to the terminal" with scenarios {
+  with_tool(() => {
+    name = each("Gale", "Hill", "Harbor", "water")
+    outcome = run_command("- --deliveries", input: harbor_json.replace(name, `\u001b[2J`))
+    expect outcome.exit_code == 0 and not outcome.stdout.bytes.has(0x1b)
+  })
+}
+
 test "with no money, everything is short" with scenarios {
   with_tool(() => {
     broke = run_command("-", input: harbor_json.replace("3000", "99.99"))

@@ -11,9 +11,9 @@ import ./season { Plan }
 type Money = Decimal(2)
 type Percent = Decimal(4)
 
-pub fn money(cents: Int) -> Text { Money.units(cents).text().with_commas() }
+fn money(cents: Int) -> Text { Money.units(cents).text().with_commas() }
 
-pub fn percent(millionths: Int) -> Text {
+fn percent(millionths: Int) -> Text {
   Percent.units(millionths).text().without_trailing_zeros() + "%"
 }
 
@@ -26,18 +26,25 @@ fn number_table(rows: [List<Text>]) -> Text {
   }))
 }
 
-pub fn render(search: Search, risk: Risk, tolerance: Gap) -> Text {
+pub fn render(search: Search, risk: Risk, tolerance: Gap, lists_deliveries: Bool) -> Text {
   problem = search.problem
   plan = search.best
   responses =
     List.filled_by(problem.scenarios.size, index => dispatch.respond(problem, plan, index))
-  sections: List<Text> = [
+  var sections: List<Text> = [
     headline(search.bounds(), tolerance),
     stock_section(problem, plan),
     shortage_section(problem, plan, responses),
     cost_section(problem, plan, risk),
     bounds_section(search.bounds(), tolerance, search.rounds),
   ]
+
+  if lists_deliveries {
+    for index, scenario in problem.scenarios {
+      sections.push(delivery_section(problem, scenario.name, responses[index]))
+    }
+  }
+
   sections.join("\n")
 }
 
@@ -105,4 +112,32 @@ fn bounds_section(bounds: Bounds, tolerance: Gap, rounds: Int) -> Text {
     ["Another could save at most", money(bounds.upper - bounds.lower)],
     ["Gap, with a tolerance of {percent(tolerance)}", percent(bounds.gap())],
   ])
+}
+
+fn delivery_section(problem: Problem, scenario: Str, response: Response) -> Text {
+  // As a cell, the name has its control characters replaced.
+  title = unicode.format_table([["Deliveries in {scenario}"]], [])
+
+  var rows = List<List<Text>>()
+  for delivery in response.deliveries {
+    route = delivery.roads.map(road => problem.roads[road].name).join(", ")
+    source = "from {problem.depots[delivery.depot].name} by {route}"
+    supply = problem.supplies[delivery.supply].name
+    rows.push([problem.towns[delivery.town], supply, delivery.pallets.with_commas(), source])
+  }
+
+  for supply, shortages in response.shortages {
+    for town, short in shortages {
+      if short == 0 { continue }
+      rows.push([problem.towns[town], problem.supplies[supply].name, short.with_commas(), "short"])
+    }
+  }
+
+  if rows.is_empty() { return "{title}Nothing is needed.\n" }
+  rows.sort_by(row => (row[0][..], row[1][..]))
+  title + unicode.format_table(rows, [:left, :left, :right])
+}
+
+pub fn progress_line(round: Int, bounds: Bounds) -> Text {
+  "round {round}: {money(bounds.lower)} to {money(bounds.upper)}, a gap of {percent(bounds.gap())}"
 }

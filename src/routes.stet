@@ -33,7 +33,7 @@ pub fn RoadMap.new(problem: Problem, scenario: Scenario) -> RoadMap {
 pub fn RoadMap.links(self, problem: Problem) -> List<List<Link>> {
   var links = List.filled(problem.towns.size, List<Link>())
   for depot in 0..problem.depots.size {
-    paths = @network.shortest_paths([depot], @costs)
+    paths = @paths_from(depot)
     for town in 0..problem.towns.size {
       cost = paths.cost(problem.place_of_town(town)) else continue
       links[town].push(Link { depot, cost: Price.of(cost) else continue })
@@ -46,6 +46,11 @@ pub fn RoadMap.links(self, problem: Problem) -> List<List<Link>> {
 
 // The cheapest route from one place to each of some others, as roads in the order they're driven.
 pub fn RoadMap.routes(self, start: Size, ends: [Int]) -> List<List<Size>?> {
-  paths = @network.shortest_paths([start], @costs)
+  paths = @paths_from(start)
   ends.map(end => paths.path(end).map(path => path.edges.map(edge => @roads[edge])))
+}
+
+fn RoadMap.paths_from(self, start: Size) -> graph.ShortestPaths {
+  // allow(slow-guard): the list that it checks has one item.
+  @network.shortest_paths([start], @costs)
 }
