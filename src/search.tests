@@ -1,4 +1,5 @@
 import random
+import ./input
 import ./model
 import ./samples
 
@@ -52,4 +53,17 @@ test "it does so when costs range from a cent to millions" (seed: Int) {
   for edit road in tiny.roads { road.cost *= sizes[rng.below(3)] }
   tiny.budget *= sizes[rng.below(3)]
   expect_best_plan(tiny, rng.between(0, 100), rng.between(1, 100))
+}
+
+const dear_shortages: Str = embed "../test/cases/dear_shortages.json"
+
+// Its cuts are nearly parallel. That once spoiled the simplex method's prices for good, and the
+// lower bound stopped rising.
+test "the bounds meet when shortages cost far more than anything else" {
+  dear = input.read_problem(dear_shortages)
+  var search = Search(dear, Risk { caution: 5000, worst: 100 })
+  while not search.bounds().agree_within(100) {
+    expect search.rounds < 500
+    search.run_round()
+  }
 }

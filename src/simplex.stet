@@ -13,6 +13,12 @@ const smallest_pivot = 1e-9
 // Rounding errors build up with each pivot, until the basis is inverted afresh.
 const pivots_between_inversions = 300
 
+// A smaller pivot may be nothing but such an error, so it's only taken from a fresh inverse.
+const smallest_trusted_pivot = 1e-6
+
+// An answer is accepted if its prices account for all but this share of its cost.
+const duality_tolerance = 1e-8
+
 // Says that the sum of each coefficient times its variable is at least `floor`.
 pub data Row { coefficients: List<F64>, floor: F64 }
 
@@ -71,10 +77,33 @@ pub fn Simplex.tight_rows(self) -> List<(Size, F64)> {
 pub fn Simplex.solve(edit self, low: [F64], high: [F64]) -> Bool {
   @low = low
   @high = high
-  if @pivot_until_feasible() { return true }
+  if @pivot_until_feasible() and @prices_agree() { return true }
 
+  @invert_basis()
+  if @pivot_until_feasible() and @prices_agree() { return true }
+
+  // Pivots never mend prices that have gone wrong, so every later solve would suffer too.
+  @restart()
+  @pivot_until_feasible() and @prices_agree()
+}
+
+fn Simplex.restart(edit self) {
   @basis = lowest_corner(@costs)
-  @pivot_until_feasible()
+  @point = @low
+  @pivots_since_inversion = 0
+}
+
+// Whether the lower bound that the prices give is close to the point's cost.
+fn Simplex.prices_agree(self) -> Bool {
+  var remaining = copy @costs, bound = 0.0
+  for (index, price) in @tight_rows() {
+    add_scaled(edit remaining, @rows[index].coefficients, -price)
+    bound += price * @rows[index].floor
+  }
+
+  for variable, cost in remaining { bound += min(cost * @low[variable], cost * @high[variable]) }
+  cost = dot(@costs, @point)
+  (cost - bound).abs() <= duality_tolerance * (1.0 + cost.abs())
 }
 
 fn Simplex.pivot_until_feasible(edit self) -> Bool {
@@ -86,6 +115,11 @@ fn Simplex.pivot_until_feasible(edit self) -> Bool {
     (entering, shortfall) = @most_violated() else return true
     rates = @rates(entering)
     leaving = @choose_leaving(rates) else return false
+    if rates[leaving] < smallest_trusted_pivot and @pivots_since_inversion > 0 {
+      @invert_basis()
+      continue
+    }
+
     @exchange(leaving, entering, rates)
     add_scaled(edit @point, @basis[leaving].direction, shortfall)
     @pivots_since_inversion += 1
@@ -191,7 +225,7 @@ fn Simplex.invert_basis(edit self) {
   }
 
   for edit tight in @basis { tight.price = max(dot(@costs, tight.direction), 0.0) }
-  if is_free.has(true) { @basis = lowest_corner(@costs) }  // The basis was singular.
+  if is_free.has(true) { @restart() }  // The basis was singular.
   @pivots_since_inversion = 0
   @locate_point()
 }
