@@ -1,6 +1,7 @@
 import random
 import ./input
 import ./model
+import ./problem { Depot, Road, Scenario, Supply }
 import ./samples
 
 // Runs the search to its end, and compares each round with the model.
@@ -53,6 +54,45 @@ test "it does so when costs range from a cent to millions" (seed: Int) {
   for edit road in tiny.roads { road.cost *= sizes[rng.below(3)] }
   tiny.budget *= sizes[rng.below(3)]
   expect_best_plan(tiny, rng.between(0, 100), rng.between(1, 100))
+}
+
+test "it does so when there are more scenarios than the master has groups" (seed: Int) {
+  var rng = random.stream(seed, 1), tiny = samples.tiny(seed)
+
+  // This keeps the model quick.
+  for edit depot in tiny.depots { depot.space = min(depot.space, 1) }
+  while tiny.scenarios.size < 50 {
+    var scenario = tiny.scenarios[rng.below(tiny.scenarios.size)]
+    scenario.needs[rng.below(tiny.supplies.size)][rng.below(tiny.towns.size)] = rng.below(3)
+    tiny.scenarios.push(scenario)
+  }
+
+  expect_best_plan(tiny, rng.between(0, 100), rng.between(1, 100))
+}
+
+// A town needs one pallet, and each of three scenarios loses a different depot. Half a pallet in
+// each would always be enough, for 15 cents, but whole pallets cost more.
+test "it doesn't trust a plan in fractions" {
+  supplies: List<Supply> = [Supply { name: "water", cost: 10, shortage_cost: 100 }]
+  scenarios = List.filled_by(3, lost => Scenario {
+    name: "{lost}",
+    weight: 1,
+    needs: [[1]],
+    washed_out_roads: Set(),
+    lost_depots: Set.of([lost]),
+  })
+
+  triangle = Problem {
+    budget: each(15, 20),
+    supplies,
+    depots: List.filled_by(3, i => Depot { name: "{i}", space: 1 }),
+    towns: ["town"],
+    roads: List.filled_by(3, i => Road { name: "{i}", ends: (i, 3), cost: 0 }),
+    scenarios,
+  }
+
+  expect_best_plan(triangle, 50, 10)
+  expect best_stock(triangle, Risk { caution: 5000, worst: 1000 })[0].sum() == triangle.budget / 10
 }
 
 const dear_shortages: Str = embed "../test/cases/dear_shortages.json"
