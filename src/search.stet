@@ -41,8 +41,11 @@ pub type Search {
   brancher: Brancher,
   open: Heap<Node>,
 }
+  claim @best.stock.has_limits_of(@problem)
 
 pub fn Search.new(problem: Problem, risk: Risk) -> Search {
+  claim identical(result.problem, problem)
+
   weighting = Weighting(problem.scenarios, risk)
   season = Season(problem, weighting)
   (best, _) = season.price(Stock.empty(problem))
@@ -65,6 +68,8 @@ pub fn Search.bounds(self) -> Bounds {
 
 // Works on the region with the lowest bound.
 pub fn Search.run_round(edit self) {
+  claim identical(@problem, old @problem) and @best.cost <= old @best.cost
+
   var node = @open.pop(is_more_promising) else return
   @rounds += 1
 
