@@ -1,4 +1,6 @@
 // Benders cuts: what one scenario's deliveries teach about every other stock.
+part cut_proof
+
 import ./routes { Link }
 
 // Whatever the stock, the scenario loses at least `constant`, less `savings[i]` for each pallet in
@@ -13,16 +15,43 @@ pub fn Cut.loss_at(self, amounts: [F64]) -> F64 {
 
 // The least that a pallet of a town's need can cost, if the depots charge these prices.
 fn least_cost(links: [Link], prices: [Int], shortage_cost: Int) -> Int {
+  claim is_no_dearer(result, links, prices, shortage_cost)
+
   var least = shortage_cost
-  for link in links { least = min(least, link.cost + prices[link.depot]) }
+  for at, link in links {
+    invariant is_no_dearer(least, links[..at], prices, shortage_cost)
+
+    least = min(least, link.cost + prices[link.depot])
+  }
+
   least
 }
 
 // One supply's part of a cut's constant, where the depots' prices are its savings.
 pub fn cost_of_needs(links: [List<Link>], needs: [Int], prices: [Int], shortage_cost: Int) -> Int {
+  require links.size == needs.size, prices.all(price => price >= 0)
+
+  // Whatever the stock, no way to deliver it loses less than the cut says.
+  claim every stock: List<Int>, trips: List<Trip> {
+    if stock.size == prices.size and are_possible(trips, links, needs, stock) {
+      result - dot(prices, stock, prices.size) <= loss_of(trips, needs, shortage_cost)
+    }
+  }
+
+  values = links.map(town_links => least_cost(town_links, prices, shortage_cost))
   var total = 0
   for town, need in needs {
-    total += need * least_cost(links[town], prices, shortage_cost)
+    invariant total == dot(values, needs, town)
+
+    total += values[town] * need
+  }
+
+  prove every stock: List<Int>, trips: List<Trip> {
+    if stock.size == prices.size and are_possible(trips, links, needs, stock) {
+      total - dot(prices, stock, prices.size) <= loss_of(trips, needs, shortage_cost)
+    }
+  } by {
+    weak_duality(trips, links, needs, stock, prices, values, shortage_cost)
   }
 
   total
