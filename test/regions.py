@@ -1,0 +1,167 @@
+#!/usr/bin/env python3
+"""Runs the built program, $PROGRAM, on generated regions of a real size and on the largest numbers
+that it accepts. Each printed report is then checked against its problem, from the text alone."""
+import json
+import math
+import os
+import random
+import re
+import subprocess
+from collections import Counter
+from fractions import Fraction
+
+
+def region(depot_count, town_count, supply_count, scenario_count, town_size):
+    """Scatters places over a square. Each storm does the most harm near its eye."""
+    rng = random.Random(1)
+    depots = [f"Depot {i}" for i in range(depot_count)]
+    towns = [f"Town {i}" for i in range(town_count)]
+    at = {place: (rng.random(), rng.random()) for place in depots + towns}
+    pairs = {
+        tuple(sorted((a, b)))
+        for a in at
+        for b in sorted(at, key=lambda b: math.dist(at[a], at[b]))[1:5]
+    }
+    roads = [
+        {"name": f"Road {i}", "between": [a, b], "cost": round(200 * math.dist(at[a], at[b]))}
+        for i, (a, b) in enumerate(sorted(pairs))
+    ]
+    costs = [rng.randint(100, 900) for _ in range(supply_count)]
+    supplies = [
+        {"name": f"supply {i}", "cost": cost, "shortage_cost": cost * rng.randint(4, 12)}
+        for i, cost in enumerate(costs)
+    ]
+
+    def storm(number):
+        eye, radius = (rng.random(), rng.random()), rng.uniform(0.15, 0.5)
+        harm = {place: max(0, 1 - math.dist(eye, at[place]) / radius) for place in at}
+        return {
+            "name": f"Storm {number}",
+            "weight": rng.randint(1, 20),
+            "needs": {
+                town: {s["name"]: int(town_size * harm[town] * rng.random()) for s in supplies}
+                for town in towns
+                if harm[town] > 0
+            },
+            "washed_out_roads": [r["name"] for r in roads if rng.random() < harm[r["between"][0]] / 2],
+            "lost_depots": [depot for depot in depots if rng.random() < harm[depot] * 0.7],
+        }
+
+    scenarios = [storm(number) for number in range(scenario_count)]
+    peak = max(sum(sum(needs.values()) for needs in s["needs"].values()) for s in scenarios)
+    return {
+        "budget": int(0.6 * peak * sum(costs) / supply_count),
+        "supplies": supplies,
+        "depots": [{"name": d, "space": int(rng.uniform(0.5, 2.5) * peak / depot_count)} for d in depots],
+        "towns": towns,
+        "roads": roads,
+        "scenarios": scenarios,
+    }
+
+
+def largest_numbers():
+    """Every number is at its limit, and each scenario could lose the most that's allowed."""
+    return {
+        "budget": 10**12,
+        "supplies": [
+            {"name": "water", "cost": 1, "shortage_cost": 1000},
+            {"name": "serum", "cost": 10**6, "shortage_cost": 10**7},
+        ],
+        "depots": [{"name": name, "space": 10**9} for name in ["East", "West"]],
+        "towns": ["City"],
+        "roads": [
+            {"name": "East Road", "between": ["East", "City"], "cost": 3},
+            {"name": "West Road", "between": ["West", "City"], "cost": 7},
+            {"name": "Air Bridge", "between": ["West", "East"], "cost": 10**7},
+        ],
+        "scenarios": [
+            {"name": "Drought", "weight": 10**9 - 1, "needs": {"City": {"water": 10**9}}},
+            {"name": "Plague", "weight": 1, "needs": {"City": {"serum": 10**5}}, "lost_depots": ["East"]},
+        ],
+    }
+
+
+def number(cell):
+    return Fraction(cell.replace(",", "").rstrip("%"))
+
+
+def check_scenario(problem, scenario, stock, rows, summary):
+    """Checks a scenario's deliveries and its line in the table of shortages. Returns its loss."""
+    roads = {road["name"]: road for road in problem["roads"]}
+    shortage_costs = {supply["name"]: supply["shortage_cost"] for supply in problem["supplies"]}
+    sent, listed, short, loss = Counter(), Counter(), Counter(), 0
+    for town, supply, cell, source in [row for row in rows if row != ["Nothing is needed."]]:
+        pallets = number(cell)
+        listed[town, supply] += pallets
+        if source == "short":
+            short[supply] += pallets
+            loss += pallets * shortage_costs[supply]
+            continue
+
+        place, route = re.fullmatch("from (.*) by (.*)", source).groups()
+        sent[place, supply] += pallets
+        for name in route.split(", "):
+            assert place not in scenario.get("lost_depots", [])
+            assert name not in scenario.get("washed_out_roads", [])
+            ends = roads[name]["between"]
+            place = ends[1 - ends.index(place)]
+            loss += pallets * roads[name]["cost"]
+        assert place == town
+
+    needs = {(town, s): n for town, each in scenario["needs"].items() for s, n in each.items() if n}
+    assert dict(listed) == needs
+    assert all(pallets <= stock[slot] for slot, pallets in sent.items())
+    assert [number(cell) for cell in summary[2:]] == [short[s] for s in shortage_costs] + [loss]
+    return loss
+
+
+def blended(losses, weights):
+    """Half of the average loss, and half of the average in the worst tenth."""
+    tail = left = Fraction(sum(weights), 10)
+    worst = 0
+    for loss, weight in sorted(zip(losses, weights), reverse=True):
+        worst += loss * min(weight, left)
+        left -= min(weight, left)
+    average = Fraction(sum(loss * weight for loss, weight in zip(losses, weights)), sum(weights))
+    return (average + worst / tail) / 2
+
+
+def check(problem, options, is_optimal):
+    command = [os.environ["PROGRAM"], "-", "--deliveries", "--time-limit", "10m", *options]
+    run = subprocess.run(command, input=json.dumps(problem), capture_output=True, text=True)
+    assert run.returncode == (0 if is_optimal else 1), run.stderr
+    headline, *sections = run.stdout.split("\n\n")
+    tables = [[re.split("  +", line) for line in s.splitlines()[1:]] for s in sections]
+    depot_rows, scenario_rows, _, bound_rows, *delivery_tables = tables
+
+    stock, spent = {}, 0
+    for depot, row in zip(problem["depots"], depot_rows[1:-1], strict=True):
+        held = [int(cell.replace(",", "")) for cell in row[1:-2]]
+        assert row[0] == depot["name"] and min(held) >= 0 and sum(held) <= depot["space"]
+        for supply, pallets in zip(problem["supplies"], held, strict=True):
+            stock[depot["name"], supply["name"]] = pallets
+            spent += pallets * supply["cost"]
+    assert spent <= problem["budget"]
+
+    scenarios = problem["scenarios"]
+    losses = [
+        check_scenario(problem, scenario, stock, rows, summary)
+        for scenario, rows, summary in zip(scenarios, delivery_tables, scenario_rows[1:], strict=True)
+    ]
+    cost = spent + blended(losses, [scenario["weight"] for scenario in scenarios])
+    upper, lower = number(bound_rows[0][1]), number(bound_rows[1][1])
+    assert upper * 100 == math.ceil(cost * 100) and lower <= upper
+    assert headline.startswith("Optimal") == is_optimal == (upper - lower <= upper / 10_000)
+    return lower, upper
+
+
+with open(os.path.join(os.path.dirname(__file__), "../examples/coast.json")) as example:
+    check(json.load(example), [], is_optimal=True)
+
+check(largest_numbers(), [], is_optimal=True)
+check(region(10, 40, 3, 100, town_size=8), [], is_optimal=True)
+
+large = region(20, 100, 4, 200, town_size=100)
+early_lower, _ = check(large, ["--rounds", "8"], is_optimal=False)
+_, final_upper = check(large, [], is_optimal=True)
+assert early_lower <= final_upper
