@@ -14,3 +14,14 @@
 4. No plan within my limits costs less than the lower bound that I'm shown.
 5. The cost that I'm shown is the cost of the very plan that I'm shown.
 6. A plan is called optimal only when its bounds agree within the tolerance after rounding.
+
+## Other rules
+- A plan's cost is rounded up to a whole cent, and the lower bound is a bound on that rounded cost. The two average losses are each rounded up too.
+- A pallet isn't delivered if that would cost more than its shortage, even when it's in stock.
+- A pallet of any supply takes the same space, and costs the same to move.
+- Stock that a scenario doesn't use, or that's lost with its depot, costs nothing beyond its purchase.
+- If the worst share ends partway through a scenario's weight, just that part of it counts.
+- The same file and options give the same report, unless the time limit stops the search. Among equally good plans, none is preferred.
+- A search that's stopped before it finds anything better reports the plan that stores nothing.
+- A file is refused if it has an unknown field, an unknown or repeated name, a depot and a town with one name, a road from a place to itself, or no supply, depot or scenario. Names have to match exactly.
+- So that the arithmetic stays exact, a file is also refused beyond these limits: 1,000,000,000 pallets in one space or need; 10,000,000 for any cost of one pallet; 1,000,000,000,000 for the budget, or for all of one scenario's needs going short; and 1,000,000,000 for the weights together.

@@ -1,3 +1,106 @@
 # relief
 
-Decides where to store relief supplies before knowing which disaster will come. SPEC.md describes it.
+Decides where to store relief supplies before knowing which disaster will come. You give it depots, supplies, roads, a budget and weighted scenarios. It reports the pallets to put in each depot, what would run short in each scenario, and how far the plan might be from the best possible.
+
+    stet build -o tmp/relief
+    tmp/relief examples/coast.json
+
+```
+Optimal plan: its cost bounds agree within the tolerance.
+
+Pallets per depot
+Depot          water  food  medicine  Total  Space
+Docks              0     0         0      0    120
+Fairground        50    15         5     70     70
+Airfield          79    27         4    110    110
+Island School     18     5         2     25     25
+All depots       147    47        11    205    325
+
+Pallets short, by scenario
+Scenario         Chance  water  food  medicine        Loss
+Quiet season     45.00%      0     0         0        0.00
+Tropical storm   30.00%      0     0         0    5,610.00
+River flood      15.00%      0     0         0   28,675.00
+Hurricane         8.00%      0     4         0   41,735.00
+Major hurricane   2.00%     38    42        13  649,380.00
+
+Cost
+Purchases, from a budget of 150,000.00   120,150.00
+Average loss                              22,310.65
+Average loss in the worst 10%            163,264.00
+Blended loss, 50% average and 50% worst   92,787.33
+Purchases and blended loss               212,937.33
+
+Bounds after 12 rounds
+This plan costs                 212,937.33
+No plan costs less than         212,937.33
+Another could save at most            0.00
+Gap, with a tolerance of 0.01%          0%
+```
+
+## What it minimizes
+
+A scenario's **loss** is the cost of its deliveries, plus the `shortage_cost` of each pallet that's needed and doesn't arrive. A plan's **cost** is its purchases plus a blend of two averages: the loss over all scenarios, and the loss over only the worst of them (conditional value at risk).
+
+| Option | Default | Meaning |
+|-|-|-|
+| `--caution PERCENT` | 50 | How much the worst losses count. 0 plans for the average, and 100 only for the worst |
+| `--worst PERCENT` | 10 | How much of the scenarios' weight counts as the worst |
+| `--tolerance PERCENT` | 0.01 | The largest gap, as a share of the plan's cost, that counts as optimal. 0 means to the cent |
+| `--time-limit TIME` | 60s | Start no more rounds after this long, and report the best plan so far |
+| `--rounds N` | | Stop after N rounds, and report the best plan so far |
+| `--deliveries` | | Also list each scenario's deliveries, routes and shortages, by town |
+| `--progress` | | Print the bounds on standard error as they move |
+
+    tmp/relief examples/coast.json --caution 0 --deliveries --progress
+
+It exits with 0 for an optimal plan, 1 for a plan whose bounds haven't met, 2 for bad input and 3 if the output was lost.
+
+## The problem file
+
+It's JSON, read from a file or, with `-`, from standard input. This is examples/harbor.json:
+
+```json
+{
+  "budget": 3000,
+  "supplies": [{"name": "water", "cost": 100, "shortage_cost": 500}],
+  "depots": [{"name": "Quay", "space": 20}, {"name": "Hill", "space": 15}],
+  "towns": ["Harbor"],
+  "roads": [
+    {"name": "Dock Street", "between": ["Quay", "Harbor"], "cost": 5},
+    {"name": "Hill Road", "between": ["Hill", "Harbor"], "cost": 40}
+  ],
+  "scenarios": [
+    {"name": "Gale", "weight": 0.9, "needs": {"Harbor": {"water": 10}}},
+    {"name": "Surge", "weight": 0.1, "needs": {"Harbor": {"water": 18}}, "lost_depots": ["Quay"]}
+  ]
+}
+```
+
+- All costs are for one pallet, with up to two decimal places. `space` and `needs` are in whole pallets.
+- A road joins any two depots or towns, both ways, and its `cost` is 0 if it's left out. A route can take several roads. For a junction, list a town that has no needs.
+- Weights are relative, so they needn't add up to 1. They're above 0, with up to six decimal places.
+- A scenario may list `washed_out_roads` and `lost_depots` by name.
+
+## How it works
+
+It uses Benders decomposition inside branch and bound (src/search.stet). In each round, a master problem proposes stock, and every scenario's deliveries are solved exactly. Each scenario returns a *cut*, which says what one more pallet in each depot would have saved, and the master learns from those. The proposal, rounded to whole pallets, gives an upper bound, and the master gives a lower one. Floating point only makes proposals: both bounds are worked out in whole numbers.
+
+On four cores, generated regions with 20 depots, 100 towns, 4 supplies and 200 scenarios took 1 or 2 seconds. One with 50 depots, 300 towns, 5 supplies and 1,000 scenarios took 50 seconds and 420 MB. Closing the last hundredth of a percent can take far longer.
+
+## What's proved, checked and tested
+
+**Proved**
+- Every plan that the search keeps is in whole pallets, within each depot's space and the budget.
+- The report's first line says "Optimal" exactly when the bounds, in whole cents, agree within the tolerance. The gap is never rounded down.
+- Two steps of the lower bound. One supply's part of a cut never overstates what any stock loses over the routes that were found. And the bound on the master's rows is true whatever prices floating point proposes.
+- When a region of plans is split, its two halves cover the whole range that was split.
+
+**Checked on every run,** where a failure stops the program before it prints a plan
+- No delivery starts at or passes through a lost depot, or uses a washed-out road, and each route leads to its town.
+- No depot sends more than it holds, and each pallet that's needed is delivered or reported as short.
+- Each scenario's loss is what those deliveries and shortages cost, and it meets the scenario's cut.
+
+**Only tested**
+- That no plan costs less than the lower bound that's printed. The steps between the proved ones, which find the cheapest routes, combine the cuts and close regions, are compared with trying every plan on small generated problems. So is the blend of losses.
+- Reading the file and printing the tables. test/regions.py checks the printed reports of large problems against their files.
