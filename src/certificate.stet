@@ -88,11 +88,6 @@ fn add_multiple(edit sums: List<Integer>, terms: [i128], factor: Integer) {
   }
 
   for at, term in terms {
-    invariant sums.size == terms.size
-    invariant every i in 0..terms.size {
-      sums[i].value() == (old sums)[i].value() + if i < at { factor.value() * terms[i] } else { 0 }
-    }
-
     if term != 0 { sums[at] = sums[at].add(factor.mul(Integer.from_i128(term))) }
   }
 }

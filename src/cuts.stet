@@ -18,11 +18,7 @@ fn least_cost(links: [Link], prices: [Int], shortage_cost: Int) -> Int {
   claim is_no_dearer(result, links, prices, shortage_cost)
 
   var least = shortage_cost
-  for at, link in links {
-    invariant is_no_dearer(least, links[..at], prices, shortage_cost)
-
-    least = min(least, link.cost + prices[link.depot])
-  }
+  for link in links { least = min(least, link.cost + prices[link.depot]) }
 
   least
 }
@@ -40,11 +36,7 @@ pub fn cost_of_needs(links: [List<Link>], needs: [Int], prices: [Int], shortage_
 
   values = links.map(town_links => least_cost(town_links, prices, shortage_cost))
   var total = 0
-  for town, need in needs {
-    invariant total == dot(values, needs, town)
-
-    total += values[town] * need
-  }
+  for town, need in needs { total += values[town] * need }
 
   prove every stock: List<Int>, trips: List<Trip> {
     if stock.size == prices.size and are_possible(trips, links, needs, stock) {

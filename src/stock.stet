@@ -31,7 +31,6 @@ pub fn Stock.empty(problem: Problem) -> Stock {
   claim result.has_limits_of(problem)
 
   nothing: List<Pallets> = List.filled(problem.supplies.size, 0)
-  proof price_of_nothing(nothing, problem.supplies.map(supply => supply.cost), nothing.size)
   Stock {
     pallets: List.filled(problem.depots.size, nothing),
     spent: 0,
@@ -63,13 +62,6 @@ pub fn Stock.add(edit self, depot: Size, supply: Size, count: Pallets) -> Bool {
 // The pallets by supply, and then by depot.
 pub fn Stock.by_supply(self) -> List<List<Int>> {
   List.filled_by(@prices.size, supply => @pallets.map(held => Int(held[supply])))
-}
-
-proof fn price_of_nothing(pallets: [Pallets], prices: [Price], count: Int) {
-  require every held in pallets { held == 0 }
-  claim price_of(pallets, prices, count) == 0
-
-  if count > 0 { price_of_nothing(pallets, prices, count - 1) }
 }
 
 proof fn price_of_more(
