@@ -92,7 +92,7 @@ On four cores, generated regions with 20 depots, 100 towns, 4 supplies and 200 s
 
 **Proved**
 - Every plan that the search keeps is in whole pallets, within each depot's space and the budget.
-- The report's first line says "Optimal" exactly when the bounds, in whole cents, agree within the tolerance. The gap is never rounded down.
+- The headline that's chosen says "Optimal" exactly when the bounds, in whole cents, agree within the tolerance. The upper bound is the kept plan's cost, and the gap is never rounded down.
 - Two steps of the lower bound. One supply's part of a cut never overstates what any stock loses over the routes that were found. And the bound on the master's rows is true whatever prices floating point proposes.
 - When a region of plans is split, its two halves cover the whole range that was split.
 
@@ -103,4 +103,4 @@ On four cores, generated regions with 20 depots, 100 towns, 4 supplies and 200 s
 
 **Only tested**
 - That no plan costs less than the lower bound that's printed. The steps between the proved ones, which find the cheapest routes, combine the cuts and close regions, are compared with trying every plan on small generated problems. So is the blend of losses.
-- Reading the file and printing the tables. test/regions.py checks the printed reports of large problems against their files.
+- Reading the file, and putting the headline and the numbers into the report. test/regions.py checks the printed reports of large problems against their files.
