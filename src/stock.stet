@@ -29,6 +29,9 @@ pub spec fn Stock.has_limits_of(self, problem: Problem) -> Bool {
 
 pub fn Stock.empty(problem: Problem) -> Stock {
   claim result.has_limits_of(problem)
+  claim every held in result.pallets {
+    every count in held { count == 0 }
+  }
 
   nothing: List<Pallets> = List.filled(problem.supplies.size, 0)
   Stock {
@@ -49,6 +52,11 @@ pub fn Stock.add(edit self, depot: Size, supply: Size, count: Pallets) -> Bool {
       and old @spent + count * @prices[supply] <= @budget)
   claim @pallets[depot][supply] == old @pallets[depot][supply] + if result { count } else { 0 }
 
+  // No other slot changes.
+  claim every d in 0..@spaces.size, s in 0..@prices.size {
+    (d == depot and s == supply) or @pallets[d][s] == (old @pallets)[d][s]
+  }
+
   price = count * @prices[supply]
   if @pallets[depot].sum() + count > @spaces[depot] or @spent + price > @budget { return false }
 
@@ -59,8 +67,13 @@ pub fn Stock.add(edit self, depot: Size, supply: Size, count: Pallets) -> Bool {
   true
 }
 
-// The pallets by supply, and then by depot.
+// The pallets by supply, and then by depot. This view is what's priced, and `pallets` is printed.
 pub fn Stock.by_supply(self) -> List<List<Int>> {
+  claim result.size == @prices.size
+  claim every supply, held in result {
+    held.size == @spaces.size and every depot, count in held { count == @pallets[depot][supply] }
+  }
+
   List.filled_by(@prices.size, supply => @pallets.map(held => Int(held[supply])))
 }
 
