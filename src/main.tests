@@ -1,4 +1,5 @@
 // These tests run the real main on a simulated machine.
+import clock { FakeClock }
 import server/scenarios { CommandResult, run_command, start_command }
 import ./samples { harbor_json }
 
@@ -65,6 +66,36 @@ test "a search that's stopped early isn't called optimal, and exits with 1" with
     expect has_line(stopped.stdout, "This plan costs 7,200.00")
     expect has_line(stopped.stdout, "Another could save at most 7,200.00")
     expect has_line(stopped.stdout, "Gap, with a tolerance of 0.01% 100%")
+  })
+}
+
+const coast_json: Str = embed "../examples/coast.json"
+
+// Each look at the clock takes this long. There's one before each round, so round n would start
+// after n of them.
+fn with_slow_clock(look: Duration, scene: fn()) {
+  files: List<(Str, [u8])> = [("coast.json", coast_json)]
+  scenarios.run(() => {
+    with Clock = FakeClock { step: look.ms() } { main() }
+  }, autostart: false, files: files, scene)
+}
+
+test "no round starts once the time is up, and none is refused before then" with scenarios {
+  with_slow_clock(1s, () => {
+    (time_limit, rounds) = each((1001ms, 1), (5s, 4), (5001ms, 5), (12s, 11), (13s, 12))
+    timed = run_command("coast.json --time-limit {time_limit}")
+    expect timed.stdout.contains("Bounds after {rounds} round")
+    expect timed == run_command("coast.json --rounds {rounds}")
+
+    // The bounds meet in round 12.
+    expect timed.exit_code == if rounds == 12 { 0 } else { 1 }
+  })
+}
+
+test "the time limit is a minute unless another is given" with scenarios {
+  (look, rounds) = each((15s, 3), (14_999ms, 4))
+  with_slow_clock(look, () => {
+    expect run_command("coast.json").stdout.contains("Bounds after {rounds} rounds")
   })
 }
 

@@ -7,6 +7,7 @@ import os
 import random
 import re
 import subprocess
+import time
 from collections import Counter
 from fractions import Fraction
 
@@ -126,8 +127,9 @@ def blended(losses, weights):
     return (average + worst / tail) / 2
 
 
-def check(problem, options, is_optimal):
-    command = [os.environ["PROGRAM"], "-", "--deliveries", "--time-limit", "10m", *options]
+def check(problem, options, is_optimal, time_limit="10m", tolerance="0.01"):
+    limits = ["--time-limit", time_limit, "--tolerance", tolerance]
+    command = [os.environ["PROGRAM"], "-", "--deliveries", *limits, *options]
     run = subprocess.run(command, input=json.dumps(problem), capture_output=True, text=True)
     assert run.returncode == (0 if is_optimal else 1), run.stderr
     headline, *sections = run.stdout.split("\n\n")
@@ -151,7 +153,7 @@ def check(problem, options, is_optimal):
     cost = spent + blended(losses, [scenario["weight"] for scenario in scenarios])
     upper, lower = number(bound_rows[0][1]), number(bound_rows[1][1])
     assert upper * 100 == math.ceil(cost * 100) and lower <= upper
-    assert headline.startswith("Optimal") == is_optimal == (upper - lower <= upper / 10_000)
+    assert headline.startswith("Optimal") == is_optimal == (upper - lower <= upper * number(tolerance) / 100)
     return lower, upper
 
 
@@ -165,3 +167,8 @@ large = region(20, 100, 4, 200, town_size=100)
 early_lower, _ = check(large, ["--rounds", "8"], is_optimal=False)
 _, final_upper = check(large, [], is_optimal=True)
 assert early_lower <= final_upper
+
+# This one takes over a minute to solve to the cent, so the real clock has to stop it partway.
+started = time.monotonic()
+timed_lower, _ = check(large, [], is_optimal=False, time_limit="500ms", tolerance="0")
+assert 0.5 <= time.monotonic() - started < 60 and timed_lower <= final_upper
