@@ -1,36 +1,34 @@
 // Checks a scenario's deliveries against the problem itself, trusting none of the solver's code.
 import ./problem { Problem, Scenario }
+import ./response { Delivery, Response, avoids_damage, received, sent }
 import ./stock { Stock }
 
-pub data Delivery { supply: Size, depot: Size, town: Size, pallets: Int, roads: List<Size> }
-
-pub data Response {
-  deliveries: List<Delivery>,
-  shortages: List<List<Int>>,  // by supply, and then by town
-}
-
-pub spec fn avoids_damage(scenario: Scenario, response: Response) -> Bool {
-  every delivery in response.deliveries {
-    not scenario.lost_depots.has(delivery.depot)
-      and every road in delivery.roads { not scenario.washed_out_roads.has(road) }
-  }
-}
-
 pub fn is_valid(problem: Problem, scenario: Scenario, stock: Stock, response: Response) -> Bool {
+  proved require stock.has_limits_of(problem), scenario.fits(problem)
+  claim result == response.is_possible(problem, scenario, stock)
   claim if result { avoids_damage(scenario, response) }
 
   response.deliveries.all(delivery => can_be_driven(problem, scenario, delivery))
-    and accounts_for_every_pallet(scenario, stock, response)
+    and accounts_for_every_pallet(problem, scenario, stock, response)
 }
 
 // Follows the roads from the depot, and sees whether they lead to the town.
 fn can_be_driven(problem: Problem, scenario: Scenario, delivery: Delivery) -> Bool {
+  claim result == delivery.arrives(problem, scenario)
+
   if scenario.lost_depots.has(delivery.depot) { return false }
   if delivery.roads.any(road => scenario.washed_out_roads.has(road)) { return false }
 
   var place: Int = delivery.depot
-  for road in delivery.roads {
+  for count, road in delivery.roads {
+    invariant delivery.stop(problem, count) == place
+    invariant every k in 0..=count {
+      delivery.stop(problem, k) is some(stop) and not scenario.lost_depots.has(stop)
+    }
+
     (start, end) = problem.roads[road].ends
+    prove delivery.stop(problem, count + 1)
+      == if place == start { Int(end) } else if place == end { Int(start) } else { none }
     if place != start and place != end { return false }
     place = if place == start { end } else { start }
     if scenario.lost_depots.has(place) { return false }
@@ -40,9 +38,34 @@ fn can_be_driven(problem: Problem, scenario: Scenario, delivery: Delivery) -> Bo
 }
 
 // No depot sends more than it holds, and each need is delivered or counted as short.
-fn accounts_for_every_pallet(scenario: Scenario, stock: Stock, response: Response) -> Bool {
+fn accounts_for_every_pallet(
+  problem: Problem,
+  scenario: Scenario,
+  stock: Stock,
+  response: Response,
+) -> Bool {
+  proved require stock.has_limits_of(problem), scenario.fits(problem)
+  claim result == (response.covers(problem, scenario) and response.draws_on(stock))
+
   var left = stock.by_supply(), unmet = scenario.needs.map(needs => needs.map(need => Int(need)))
-  for Delivery { supply, depot, town, pallets, .. } in response.deliveries {
+  for at, delivery in response.deliveries {
+    spec done = response.deliveries[..at]
+
+    invariant every each in done { each.is_of(problem) }
+    invariant left.size == unmet.size == problem.supplies.size
+    invariant every s in 0..left.size {
+      left[s].size == problem.depots.size and unmet[s].size == problem.towns.size
+    }
+
+    invariant every s in 0..left.size, d in 0..problem.depots.size {
+      0 <= left[s][d] == stock.pallets[d][s] - sent(done, s, d)
+    }
+
+    invariant every s in 0..left.size, t in 0..problem.towns.size {
+      0 <= unmet[s][t] == scenario.needs[s][t] - received(done, s, t)
+    }
+
+    Delivery { supply, depot, town, pallets, .. } = delivery
     if pallets <= 0 or pallets > left[supply][depot] or pallets > unmet[supply][town] {
       return false
     }
@@ -52,15 +75,4 @@ fn accounts_for_every_pallet(scenario: Scenario, stock: Stock, response: Respons
   }
 
   unmet == response.shortages
-}
-
-// What the deliveries and the shortages cost, in cents.
-pub fn Response.loss(self, problem: Problem) -> Int {
-  var loss =
-    @deliveries.sum(each => each.pallets * each.roads.sum(road => Int(problem.roads[road].cost)))
-  for supply, shortages in @shortages {
-    loss += shortages.sum() * problem.supplies[supply].shortage_cost
-  }
-
-  loss
 }

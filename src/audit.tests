@@ -34,3 +34,11 @@ test "the audit refuses pallets that don't add up" {
   expect not passes(1, 12, [1], short: 5)
   expect not passes(1, -1, [1], short: 19)
 }
+
+test "the audit refuses more pallets than the town needs" {
+  harbor = samples.harbor()
+  stock = rounding.round_to_pallets(harbor, [[0.0, 12.0]])
+  deliveries: List<Delivery> = [Delivery { supply: 0, depot: 1, town: 0, pallets: 6, roads: [1] }]
+  twice = Response { deliveries: deliveries + deliveries, shortages: [[each(-2, 0)]] }
+  expect not is_valid(harbor, harbor.scenarios[0], stock, twice)
+}

@@ -1,15 +1,17 @@
 // Spells out a plan's deliveries, road by road.
-import ./audit { Delivery, Response }
+import ./audit
 import ./disaster { Disaster }
 import ./problem { Problem }
+import ./response { Delivery, Response, avoids_damage }
 import ./routes { RoadMap }
 import ./season { Plan }
 
 // The deliveries and shortages in one scenario. They're audited on every call.
 pub fn respond(problem: Problem, plan: Plan, index: Size) -> Response {
-  claim audit.is_valid(problem, problem.scenarios[index], plan.stock, result)
-  claim audit.avoids_damage(problem.scenarios[index], result)
-  claim result.loss(problem) == plan.losses[index]
+  proved require plan.stock.has_limits_of(problem)
+  claim result.is_possible(problem, problem.scenarios[index], plan.stock)
+  claim avoids_damage(problem.scenarios[index], result)
+  claim result.exact_loss(problem) == plan.losses[index]
 
   response = propose(problem, plan, index)
   if not audit.is_valid(problem, problem.scenarios[index], plan.stock, response) {

@@ -42,6 +42,16 @@ pub data Problem {
   roads: List<Road>,
   scenarios: List<Scenario>,
 }
+  where every scenario in scenarios {
+    scenario.needs.size == supplies.size
+      and every needs in scenario.needs { needs.size == towns.size }
+  }
+
+// It has a need for each of the problem's supplies and towns, as the problem's own scenarios do.
+pub spec fn Scenario.fits(self, problem: Problem) -> Bool {
+  @needs.size == problem.supplies.size
+    and every needs in @needs { needs.size == problem.towns.size }
+}
 
 pub fn Problem.place_of_town(self, town: Int) -> Int { @depots.size + town }
 

@@ -1,9 +1,9 @@
 // Writes the result for the planners.
 import unicode { Align }
-import ./audit { Response }
 import ./bounds { Bounds, Gap }
 import ./dispatch
 import ./problem { Problem }
+import ./response { Response }
 import ./risk { Risk, Weighting, whole }
 import ./search { Search }
 import ./season { Plan }

@@ -1,0 +1,104 @@
+// A scenario's deliveries and shortages: when they're possible, and what they cost.
+import ./problem { Problem, Scenario }
+import ./stock { Stock }
+
+pub data Delivery { supply: Size, depot: Size, town: Size, pallets: Int, roads: List<Size> }
+
+pub data Response {
+  deliveries: List<Delivery>,
+  shortages: List<List<Int>>,  // by supply, and then by town
+}
+
+pub spec fn avoids_damage(scenario: Scenario, response: Response) -> Bool {
+  every delivery in response.deliveries {
+    not scenario.lost_depots.has(delivery.depot)
+      and every road in delivery.roads { not scenario.washed_out_roads.has(road) }
+  }
+}
+
+// It carries some of one of the problem's supplies, between one of its depots and one of its towns.
+pub spec fn Delivery.is_of(self, problem: Problem) -> Bool {
+  @pallets > 0
+    and @supply < problem.supplies.size
+    and @depot < problem.depots.size
+    and @town < problem.towns.size
+}
+
+// Where the truck is after the first `count` of its roads, or none if they don't join up.
+pub spec fn Delivery.stop(self, problem: Problem, count: Int) -> Int? {
+  if count <= 0 { return Int(@depot) }
+
+  place = try @stop(problem, count - 1)
+  (start, end) = (try problem.roads.get(try @roads.get(count - 1))).ends
+  if place == start { Int(end) } else if place == end { Int(start) } else { none }
+}
+
+// It ends at its town, and meets no washed-out road and no lost depot from start to finish.
+pub spec fn Delivery.arrives(self, problem: Problem, scenario: Scenario) -> Bool {
+  (@stop(problem, @roads.size) is some(end) and end == problem.depots.size + @town)
+    and (every road in @roads { not scenario.washed_out_roads.has(road) })
+    and every count in 0..=@roads.size {
+      @stop(problem, count) is some(place) and not scenario.lost_depots.has(place)
+    }
+}
+
+pub spec fn sent(deliveries: [Delivery], supply: Int, depot: Int) -> Int {
+  deliveries.sum(each => if each.supply == supply and each.depot == depot {
+    each.pallets
+  } else {
+    0
+  })
+}
+
+pub spec fn received(deliveries: [Delivery], supply: Int, town: Int) -> Int {
+  deliveries.sum(each => if each.supply == supply and each.town == town { each.pallets } else { 0 })
+}
+
+// Each pallet that's needed is either delivered or counted as short.
+pub spec fn Response.covers(self, problem: Problem, scenario: Scenario) -> Bool {
+  (every delivery in @deliveries { delivery.is_of(problem) })
+    and @shortages.size == scenario.needs.size
+    and every supply, needs in scenario.needs {
+      @shortages[supply].size == needs.size and every town, short in @shortages[supply] {
+        short >= 0 and received(@deliveries, supply, town) + short == needs[town]
+      }
+    }
+}
+
+// No depot sends more than it holds.
+pub spec fn Response.draws_on(self, stock: Stock) -> Bool {
+  every depot, held in stock.pallets {
+    every supply, count in held { sent(@deliveries, supply, depot) <= count }
+  }
+}
+
+// A response that the agency could really make, with this stock.
+pub spec fn Response.is_possible(self, problem: Problem, scenario: Scenario, stock: Stock) -> Bool {
+  (every delivery in @deliveries { delivery.arrives(problem, scenario) })
+    and @covers(problem, scenario)
+    and @draws_on(stock)
+}
+
+pub spec fn Delivery.route_cost(self, problem: Problem) -> Int {
+  @roads.sum(road => problem.roads.get(road)?.cost else 0)
+}
+
+pub spec fn Response.exact_loss(self, problem: Problem) -> Int {
+  @deliveries.sum(delivery => delivery.pallets * delivery.route_cost(problem))
+    + range_list(0, @shortages.size).sum(supply => {
+      (@shortages.get(supply) else []).sum() * (problem.supplies.get(supply)?.shortage_cost else 0)
+    })
+}
+
+// What the deliveries and the shortages cost, in cents.
+pub fn Response.loss(self, problem: Problem) -> Int {
+  claim result == @exact_loss(problem)
+
+  var loss =
+    @deliveries.sum(each => each.pallets * each.roads.sum(road => Int(problem.roads[road].cost)))
+  for supply, shortages in @shortages {
+    loss += shortages.sum() * problem.supplies[supply].shortage_cost
+  }
+
+  loss
+}
