@@ -56,6 +56,10 @@ test "the options set how the worst losses count" with scenarios {
     output = run_command("harbor.json --caution 80 --worst 12.5").stdout
     expect has_line(output, "Average loss in the worst 12.5% 1,760.00")
     expect has_line(output, "Blended loss, 20% average and 80% worst 1,522.00")
+
+    fine = run_command("harbor.json --caution 80.01 --worst 12.51").stdout
+    expect has_line(fine, "Average loss in the worst 12.51% 1,758.92")
+    expect has_line(fine, "Blended loss, 19.99% average and 80.01% worst 1,521.25")
   })
 }
 

@@ -54,18 +54,29 @@ fn cheapest(wanted: [List<Int?>], edit left: List<Int>, shortage_cost: Int) -> I
   best
 }
 
-// The blend of the average loss and the worst ones, rounded up, for whole percentages.
+// The blend of the average loss and the worst ones, rounded up. The shares are in hundredths of a
+// percent.
 pub fn blend(problem: Problem, losses: [Int], caution: Int, worst: Int) -> Int {
-  // Cut each unit of weight into 100 equally likely slivers, so that the worst are a whole number.
-  var slivers = List<i128>()
-  for index, scenario in problem.scenarios { slivers.grow_by(100 * scenario.weight, losses[index]) }
-  slivers.sort()
-  worst_slivers = slivers.last_items(slivers.size * worst / 100)
+  // Cut each unit of weight into 10,000 equally likely slivers, so that the worst are a whole
+  // number.
+  var slivers = List<(Int, i128)>()
+  for index, scenario in problem.scenarios {
+    slivers.push((losses[index], i128(scenario.weight) * 10_000))
+  }
 
-  numerator = (100 - caution) * slivers.sum() * worst_slivers.size
-    + caution * worst_slivers.sum() * slivers.size
-  denominator = 100 * slivers.size * worst_slivers.size
-  Int(-(-numerator).floor_div(denominator))
+  count = slivers.sum(((_, size)) => size)
+  worst_count = count * worst / 10_000
+  var total: i128 = 0, worst_total: i128 = 0, room = worst_count
+  for (each_loss, size) in reverse slivers.sorted() {
+    total += size * each_loss
+    worst_total += min(size, room) * each_loss
+    room -= min(size, room)
+  }
+
+  // The averages are total / count and worst_total / worst_count, and count / worst_count is
+  // 10,000 / worst.
+  numerator = total / 10_000 * (10_000 - caution) * worst + worst_total * caution
+  Int(-(-numerator).floor_div(worst_count * 10_000))
 }
 
 // A stock's purchase price and blended loss, or none if it breaks the budget or a depot's space.

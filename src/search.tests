@@ -7,7 +7,7 @@ import ./samples
 // Runs the search to its end, and compares each round with the model.
 fn expect_best_plan(tiny: Problem, caution: Int, worst: Int) {
   best_cost = model.best_cost(tiny, caution, worst)
-  var search = Search(tiny, Risk { caution: caution * 100, worst: worst * 100 })
+  var search = Search(tiny, Risk { caution, worst })
   while not search.bounds().agree_within(0) {
     before = search.bounds()
     search.run_round()
@@ -38,8 +38,8 @@ test "caution moves the stock from the quay to the hill" {
 
 test "it finds the best plan, and its lower bound never passes it" (seed: Int) {
   var rng = random.stream(seed, 1)
-  caution = [0, 100, rng.below(100)][rng.below(3)]
-  expect_best_plan(samples.tiny(seed), caution, rng.between(1, 100))
+  caution = [0, 10_000, rng.below(10_000)][rng.below(3)]
+  expect_best_plan(samples.tiny(seed), caution, rng.between(1, 10_000))
 }
 
 // Floating point can't tell these costs apart, so the exact checks and the splits have to.
@@ -53,7 +53,7 @@ test "it does so when costs range from a cent to millions" (seed: Int) {
 
   for edit road in tiny.roads { road.cost *= sizes[rng.below(3)] }
   tiny.budget *= sizes[rng.below(3)]
-  expect_best_plan(tiny, rng.between(0, 100), rng.between(1, 100))
+  expect_best_plan(tiny, rng.between(0, 10_000), rng.between(1, 10_000))
 }
 
 test "it does so when there are more scenarios than the master has groups" (seed: Int) {
@@ -67,7 +67,7 @@ test "it does so when there are more scenarios than the master has groups" (seed
     tiny.scenarios.push(scenario)
   }
 
-  expect_best_plan(tiny, rng.between(0, 100), rng.between(1, 100))
+  expect_best_plan(tiny, rng.between(0, 10_000), rng.between(1, 10_000))
 }
 
 // A town needs one pallet, and each of three scenarios loses a different depot. Half a pallet in
@@ -91,7 +91,7 @@ test "it doesn't trust a plan in fractions" {
     scenarios,
   }
 
-  expect_best_plan(triangle, 50, 10)
+  expect_best_plan(triangle, 5000, 1000)
   expect best_stock(triangle, Risk { caution: 5000, worst: 1000 })[0].sum() == triangle.budget / 10
 }
 
