@@ -76,7 +76,7 @@ fn main() -> u8 {
   var search = Search(problem, risk)
   is_optimal = run_rounds(edit search, options)
 
-  text = report.render(search, risk, options.tolerance.units, options.deliveries)
+  text = report.render(search, options.tolerance.units, options.deliveries)
   io.with_stdout(add => add(text)) catch e {
     return report_error(:lost_output, "the output is incomplete: {e.text()}")
   }

@@ -26,7 +26,7 @@ fn number_table(rows: [List<Text>]) -> Text {
   }))
 }
 
-pub fn render(search: Search, risk: Risk, tolerance: Gap, lists_deliveries: Bool) -> Text {
+pub fn render(search: Search, tolerance: Gap, lists_deliveries: Bool) -> Text {
   problem = search.problem
   plan = search.best
   responses =
@@ -35,7 +35,7 @@ pub fn render(search: Search, risk: Risk, tolerance: Gap, lists_deliveries: Bool
     headline(search.bounds(), tolerance),
     stock_section(problem, plan),
     shortage_section(problem, plan, responses),
-    cost_section(problem, plan, risk),
+    cost_section(problem, plan, search.risk),
     bounds_section(search.bounds(), tolerance, search.rounds),
   ]
 

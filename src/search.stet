@@ -34,6 +34,7 @@ fn is_more_promising(a: Node, b: Node) -> Bool {
 
 pub type Search {
   pub readonly problem: read Problem,
+  pub readonly risk: Risk,
   pub readonly best: Plan,
   pub readonly rounds: Int = 0,
   season: Season,
@@ -42,9 +43,11 @@ pub type Search {
   open: Heap<Node>,
 }
   claim @best.stock.has_limits_of(@problem)
+  claim @best.adds_up(@problem, @risk)
+  claim identical(@season.problem, @problem) and @season.weighting.risk == @risk
 
 pub fn Search.new(problem: Problem, risk: Risk) -> Search {
-  claim identical(result.problem, problem)
+  claim identical(result.problem, problem) and result.risk == risk
 
   weighting = Weighting(problem.scenarios, risk)
   season = Season(problem, weighting)
@@ -52,6 +55,7 @@ pub fn Search.new(problem: Problem, risk: Risk) -> Search {
   open = Heap.of([Node { limits: [], bound: 0 }], is_more_promising)
   Search {
     problem,
+    risk,
     best,
     season,
     master: Master(problem, weighting),
@@ -68,7 +72,7 @@ pub fn Search.bounds(self) -> Bounds {
 
 // Works on the region with the lowest bound.
 pub fn Search.run_round(edit self) {
-  claim identical(@problem, old @problem) and @best.cost <= old @best.cost
+  claim identical(@problem, old @problem) and @risk == old @risk and @best.cost <= old @best.cost
 
   var node = @open.pop(is_more_promising) else return
   @rounds += 1

@@ -3,7 +3,7 @@ import parallel
 import ./cuts { Cut }
 import ./disaster { Disaster }
 import ./problem { Problem }
-import ./risk { Weighting }
+import ./risk { Risk, Weighting, blended_loss, weights_of }
 import ./stock { Stock }
 
 // Fractions of a pallet are tried to the nearest of this many parts.
@@ -16,16 +16,31 @@ pub type Plan {
   pub readonly cost: Int,          // the purchase price and the blended loss, in cents
 }
 
-pub type Season { disasters: List<Disaster>, weighting: Weighting }
+// Its cost is the price of its own stock, and the blend of its own losses.
+pub spec fn Plan.adds_up(self, problem: Problem, risk: Risk) -> Bool {
+  @losses.size == problem.scenarios.size
+    and @cost == @stock.spent + blended_loss(weights_of(problem.scenarios), risk, @losses)
+}
+
+pub type Season {
+  pub readonly problem: ProofOnly<Problem>,
+  pub readonly weighting: Weighting,
+  disasters: List<Disaster>,
+}
+  claim @weighting.weights == weights_of(@problem.scenarios)
 
 pub fn Season.new(problem: Problem, weighting: Weighting) -> Season {
+  proved require weighting.weights == weights_of(problem.scenarios)
+  claim identical(result.problem, problem) and identical(result.weighting, weighting)
+
   disasters = parallel.map(problem.scenarios, scenario => Disaster(problem, scenario))
-  Season { disasters, weighting }
+  Season { problem: proof_only(problem), weighting, disasters }
 }
 
 // Returns the plan, and a cut from each scenario.
 pub fn Season.price(self, take stock: Stock) -> (Plan, List<Cut>) {
   claim result.0.stock == old stock
+  claim result.0.adds_up(@problem, @weighting.risk)
 
   held = stock.by_supply()
   results = parallel.map(@disasters, disaster => {
