@@ -1,20 +1,58 @@
 // Finds the cheapest ways from depots to towns over the roads that a scenario leaves.
+part route_proof
+
 import graph
-import ./problem { Price, Problem, Scenario }
+import ./problem { Price, Problem, Road, Scenario, max_price }
+import ./response { Delivery }
 
 // A depot that can reach some town, and the cost of sending a pallet there.
 pub data Link { depot: Size, cost: Price }
 
+// One of a town's links is from this depot and costs no more, unless no shortage costs as much.
+pub spec fn has_link(links: [Link], depot: Int, cost: Int) -> Bool {
+  cost > max_price or any link in links { link.depot == depot and link.cost <= cost }
+}
+
+// No truck has a cheaper way to a town than the links know of.
+pub spec fn miss_no_route(links: [List<Link>], problem: Problem, scenario: Scenario) -> Bool {
+  links.size == problem.towns.size and every delivery: Delivery {
+    if delivery.is_of(problem) and delivery.arrives(problem, scenario) {
+      has_link(links[delivery.town], delivery.depot, delivery.route_cost(problem))
+    }
+  }
+}
+
 pub type RoadMap {
+  pub readonly problem: ProofOnly<Problem>,
+  pub readonly scenario: ProofOnly<Scenario>,
   network: graph.Network,
   roads: List<Size>,  // which of the problem's roads each edge of the network is
   costs: List<u32>,
 }
+  claim every index, road in @problem.roads {
+    if is_open(@scenario, index, road) {
+      has_edge(@network, @costs, road.ends.0, road.ends.1, road.cost)
+        and has_edge(@network, @costs, road.ends.1, road.ends.0, road.cost)
+    }
+  }
 
 // The roads into a lost depot are left out too, so that no route starts there or passes through.
 pub fn RoadMap.new(problem: Problem, scenario: Scenario) -> RoadMap {
+  claim identical(result.problem, problem) and identical(result.scenario, scenario)
+
   var roads = List<Size>(), edges = List<(Int, Int)>(), costs = List<u32>()
   for index, road in problem.roads {
+    invariant edges.size == costs.size
+    invariant every i in 0..index {
+      if is_open(scenario, i, problem.roads[i]) {
+        any e in 0..edges.size {
+          edges[e].0 == problem.roads[i].ends.0
+            and edges[e].1 == problem.roads[i].ends.1
+            and costs[e] == problem.roads[i].cost
+        }
+      }
+    }
+
     (start, end) = road.ends
     if scenario.washed_out_roads.has(index) { continue }
     if scenario.lost_depots.has(start) or scenario.lost_depots.has(end) { continue }
@@ -25,18 +63,43 @@ pub fn RoadMap.new(problem: Problem, scenario: Scenario) -> RoadMap {
 
   network = graph.Network.undirected(problem.depots.size + problem.towns.size, edges)
     else panic("every road joins two places")
-  RoadMap { network, roads, costs }
+  RoadMap { problem: proof_only(problem), scenario: proof_only(scenario), network, roads, costs }
 }
 
 // For each town, the depots that can reach it, cheapest first. A route that costs more than any
 // shortage can is left out, since it would never be driven.
 pub fn RoadMap.links(self, problem: Problem) -> List<List<Link>> {
+  proved require identical(problem, @problem)
+  claim miss_no_route(result, problem, @scenario)
+
   var links = List.filled(problem.towns.size, List<Link>())
   for depot in 0..problem.depots.size {
+    invariant links.size == problem.towns.size
+    invariant every d in 0..depot, t in 0..links.size {
+      is_linked(links[t], problem, @scenario, d, t)
+    }
+
     paths = @paths_from(depot)
     for town in 0..problem.towns.size {
+      invariant links.size == problem.towns.size
+      invariant every d in 0..depot, t in 0..links.size {
+        is_linked(links[t], problem, @scenario, d, t)
+      }
+
+      invariant every t in 0..town { is_linked(links[t], problem, @scenario, depot, t) }
+
+      prove every delivery: Delivery {
+        if delivery.depot == depot
+            and delivery.town == town
+            and delivery.arrives(problem, @scenario) {
+          is_reached(paths, problem.depots.size + town, delivery.route_cost(problem))
+        }
+      } by {
+        follow_route(paths, problem, @scenario, delivery, delivery.roads.size)
+      }
+
       cost = paths.cost(problem.place_of_town(town)) else continue
-      links[town].push(Link { depot, cost: Price.of(cost) else continue })
+      if cost <= max_price { links[town].push(Link { depot, cost }) }
     }
   }
 
@@ -51,6 +114,22 @@ pub fn RoadMap.routes(self, start: Size, ends: [Int]) -> List<List<Size>?> {
 }
 
 fn RoadMap.paths_from(self, start: Size) -> graph.ShortestPaths {
+  claim result.cost(start) == 0
+  claim leaves_no_shortcut(result, @problem, @scenario)
+
   // allow(slow-guard): the list that it checks has one item.
-  @network.shortest_paths([start], @costs)
+  paths = @network.shortest_paths([start], @costs)
+  prove every place: Size {
+    if paths.cost(place) is some(cost) and place < @network.graph.node_count {
+      every k in 0..@network.successors(place).size {
+        is_reached(
+          paths,
+          @network.successors(place)[k],
+          cost + @costs[Int(@network.out_edges(place)[k])],
+        )
+      }
+    }
+  }
+
+  paths
 }

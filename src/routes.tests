@@ -19,6 +19,14 @@ test "a route goes around a washed-out road, but not through a lost depot" {
   expect RoadMap(harbor, scenario).routes(1, [2])[0] == [2, 0]
 }
 
+test "a route is kept while some shortage could cost as much" {
+  var harbor = samples.harbor()
+  harbor.roads[0].cost = max_price
+  harbor.roads[1] = Road { name: "Steps", ends: (1, 0), cost: 1 }
+  expect RoadMap(harbor, harbor.scenarios[0]).links(harbor)
+    == [[Link { depot: 0, cost: max_price }]]
+}
+
 test "links match the model" (seed: Int) {
   tiny = samples.tiny(seed)
   for scenario in tiny.scenarios {
