@@ -1,35 +1,49 @@
 // Why a cut never overstates a loss. This is weak duality for the transportation problem.
 part of cuts
 
-// Some pallets of one supply, sent to a town over one of its links.
-pub data Trip { town: Size, link: Link, pallets: Size }
+// Some pallets of one supply, sent to a town by a route that costs this much.
+spec data Trip { depot: Size, town: Size, cost: Int, pallets: Int }
 
-spec fn received(trips: [Trip], town: Int) -> Int {
+spec data Trips { stock: List<Int>, all: List<Trip> }
+
+spec fn carried_to(trips: [Trip], town: Int) -> Int {
   trips.sum(trip => if trip.town == town { trip.pallets } else { 0 })
 }
 
-spec fn sent(trips: [Trip], depot: Int) -> Int {
-  trips.sum(trip => if trip.link.depot == depot { trip.pallets } else { 0 })
+spec fn carried_from(trips: [Trip], depot: Int) -> Int {
+  trips.sum(trip => if trip.depot == depot { trip.pallets } else { 0 })
 }
 
-pub spec fn are_possible(trips: [Trip], links: [List<Link>], needs: [Int], stock: [Int]) -> Bool {
+spec fn are_possible(trips: [Trip], links: [List<Link>], needs: [Int], stock: [Int]) -> Bool {
   (every trip in trips {
-    trip.town < links.size and trip.link.depot < stock.size and links[trip.town].has(trip.link)
+    trip.town < links.size
+      and trip.depot < stock.size
+      and trip.pallets >= 0
+      and has_link(links[trip.town], trip.depot, trip.cost)
   })
-    and (every town in 0..needs.size { received(trips, town) <= needs[town] })
-    and (every depot in 0..stock.size { sent(trips, depot) <= stock[depot] })
+    and (every town in 0..needs.size { carried_to(trips, town) <= needs[town] })
+    and (every depot in 0..stock.size { carried_from(trips, depot) <= stock[depot] })
 }
 
 // The cost of the trips, and of the needs that they leave unmet.
-pub spec fn loss_of(trips: [Trip], needs: [Int], shortage_cost: Int) -> Int {
-  trips.sum(trip => trip.pallets * trip.link.cost)
+spec fn loss_of(trips: [Trip], needs: [Int], shortage_cost: Int) -> Int {
+  trips.sum(trip => trip.pallets * trip.cost)
     + shortage_cost * (needs.sum() - trips.sum(trip => trip.pallets))
 }
 
-// The sum of the first `count` products.
-pub spec fn dot(a: [Int], b: [Int], count: Int) -> Int {
-  if count <= 0 or count > a.size or count > b.size { return 0 }
-  dot(a, b, count - 1) + a[count - 1] * b[count - 1]
+// Whatever the stock, no way to deliver it loses less than the constant, less the stock's prices.
+pub spec fn never_overstates(
+  constant: Int,
+  prices: [Int],
+  links: [List<Link>],
+  needs: [Int],
+  shortage_cost: Int,
+) -> Bool {
+  every trips: Trips {
+    if trips.stock.size == prices.size and are_possible(trips.all, links, needs, trips.stock) {
+      constant - dot(prices, trips.stock, prices.size) <= loss_of(trips.all, needs, shortage_cost)
+    }
+  }
 }
 
 spec fn is_no_dearer(value: Int, links: [Link], prices: [Int], shortage_cost: Int) -> Bool {
@@ -52,7 +66,7 @@ spec fn relief(trips: [Trip], values: [Int], shortage_cost: Int, count: Int) -> 
 // What the first `count` depots charge for the trips.
 spec fn charges(trips: [Trip], prices: [Int], count: Int) -> Int {
   trips.sum(trip => {
-    if trip.link.depot < count { trip.pallets * (prices.get(trip.link.depot) else 0) } else { 0 }
+    if trip.depot < count { trip.pallets * (prices.get(trip.depot) else 0) } else { 0 }
   })
 }
 
@@ -65,7 +79,9 @@ proof fn weak_duality(
   values: [Int],
   shortage_cost: Int,
 ) {
-  require links.size == needs.size == values.size, stock.size == prices.size
+  require links.size == needs.size == values.size,
+    stock.size == prices.size,
+    shortage_cost <= max_price
   require are_possible(trips, links, needs, stock), every price in prices { price >= 0 }
   require every town in 0..links.size {
     is_no_dearer(values[town], links[town], prices, shortage_cost)
@@ -82,13 +98,14 @@ proof fn weak_duality(
 proof fn no_trip_profits(trips: [Trip], prices: [Int], values: [Int], shortage_cost: Int) {
   require every trip in trips {
     trip.town < values.size
-      and trip.link.depot < prices.size
-      and values[trip.town] <= trip.link.cost + prices[trip.link.depot]
+      and trip.pallets >= 0
+      and trip.depot < prices.size
+      and values[trip.town] <= trip.cost + prices[trip.depot]
   }
 
   claim shortage_cost * trips.sum(trip => trip.pallets)
       - relief(trips, values, shortage_cost, values.size)
-    <= trips.sum(trip => trip.pallets * trip.link.cost) + charges(trips, prices, prices.size)
+    <= trips.sum(trip => trip.pallets * trip.cost) + charges(trips, prices, prices.size)
 
   if trips.size > 0 {
     no_trip_profits(trips[..trips.size - 1], prices, values, shortage_cost)
@@ -104,7 +121,7 @@ proof fn relief_is_limited(
 ) {
   require 0 <= count <= needs.size, needs.size == values.size
   require every town in 0..needs.size {
-    received(trips, town) <= needs[town] and values[town] <= shortage_cost
+    carried_to(trips, town) <= needs[town] and values[town] <= shortage_cost
   }
 
   claim relief(trips, values, shortage_cost, count)
@@ -120,7 +137,7 @@ proof fn one_more_town(trips: [Trip], values: [Int], shortage_cost: Int, town: I
   require 0 <= town < values.size
   claim relief(trips, values, shortage_cost, town + 1)
     == relief(trips, values, shortage_cost, town)
-      + received(trips, town) * (shortage_cost - values[town])
+      + carried_to(trips, town) * (shortage_cost - values[town])
 
   if trips.size > 0 {
     one_more_town(trips[..trips.size - 1], values, shortage_cost, town)
@@ -129,7 +146,10 @@ proof fn one_more_town(trips: [Trip], values: [Int], shortage_cost: Int, town: I
 
 proof fn charges_are_limited(trips: [Trip], stock: [Int], prices: [Int], count: Int) {
   require 0 <= count <= stock.size, stock.size == prices.size
-  require every depot in 0..stock.size { sent(trips, depot) <= stock[depot] and prices[depot] >= 0 }
+  require every depot in 0..stock.size {
+    carried_from(trips, depot) <= stock[depot] and prices[depot] >= 0
+  }
+
   claim charges(trips, prices, count) <= dot(prices, stock, count)
 
   if count > 0 {
@@ -141,7 +161,7 @@ proof fn charges_are_limited(trips: [Trip], stock: [Int], prices: [Int], count: 
 proof fn one_more_depot(trips: [Trip], prices: [Int], depot: Int) {
   require 0 <= depot < prices.size
   claim charges(trips, prices, depot + 1)
-    == charges(trips, prices, depot) + sent(trips, depot) * prices[depot]
+    == charges(trips, prices, depot) + carried_from(trips, depot) * prices[depot]
 
   if trips.size > 0 { one_more_depot(trips[..trips.size - 1], prices, depot) }
 }

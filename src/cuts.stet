@@ -1,11 +1,28 @@
 // Benders cuts: what one scenario's deliveries teach about every other stock.
-part cut_proof
+part cut_proof, scenario_proof
 
-import ./routes { Link }
+import ./problem { Problem, Scenario, max_price }
+import ./response { Response, received, sent }
+import ./routes { Link, has_link, miss_no_route }
+import ./sums { Point, dot, dot_of_next_supply }
 
 // Whatever the stock, the scenario loses at least `constant`, less `savings[i]` for each pallet in
 // slot i. A slot is one supply in one depot, and they go by supply and then by depot.
 pub data Cut { constant: Int, savings: List<Int> }
+
+pub spec fn Cut.exact_loss_at(self, point: Point) -> Int {
+  @constant - dot(@savings, point.values, @savings.size)
+}
+
+// Whatever the stock, no possible response loses less than the cut says.
+pub spec fn Cut.never_overstates(self, problem: Problem, scenario: Scenario) -> Bool {
+  opaque
+  every response: Response, point: Point {
+    if response.can_come_from(point, problem, scenario) {
+      @exact_loss_at(point) <= response.exact_loss(problem)
+    }
+  }
+}
 
 pub fn Cut.loss_at(self, amounts: [F64]) -> F64 {
   var loss = F64(@constant)
@@ -25,25 +42,19 @@ fn least_cost(links: [Link], prices: [Int], shortage_cost: Int) -> Int {
 
 // One supply's part of a cut's constant, where the depots' prices are its savings.
 pub fn cost_of_needs(links: [List<Link>], needs: [Int], prices: [Int], shortage_cost: Int) -> Int {
-  require links.size == needs.size, prices.all(price => price >= 0)
-
-  // Whatever the stock, no way to deliver it loses less than the cut says.
-  claim every stock: List<Int>, trips: List<Trip> {
-    if stock.size == prices.size and are_possible(trips, links, needs, stock) {
-      result - dot(prices, stock, prices.size) <= loss_of(trips, needs, shortage_cost)
-    }
-  }
+  require links.size == needs.size, prices.all(price => price >= 0), shortage_cost <= max_price
+  claim never_overstates(result, prices, links, needs, shortage_cost)
 
   values = links.map(town_links => least_cost(town_links, prices, shortage_cost))
   var total = 0
   for town, need in needs { total += values[town] * need }
 
-  prove every stock: List<Int>, trips: List<Trip> {
-    if stock.size == prices.size and are_possible(trips, links, needs, stock) {
-      total - dot(prices, stock, prices.size) <= loss_of(trips, needs, shortage_cost)
+  prove every trips: Trips {
+    if trips.stock.size == prices.size and are_possible(trips.all, links, needs, trips.stock) {
+      total - dot(prices, trips.stock, prices.size) <= loss_of(trips.all, needs, shortage_cost)
     }
   } by {
-    weak_duality(trips, links, needs, stock, prices, values, shortage_cost)
+    weak_duality(trips.all, links, needs, trips.stock, prices, values, shortage_cost)
   }
 
   total

@@ -1,14 +1,30 @@
 // The Benders subproblem: what a given stock loses in one scenario.
 import ./cuts { Cut }
 import ./problem { Problem, Scenario }
-import ./routes { Link, RoadMap }
+import ./routes { Link, RoadMap, miss_no_route }
+import ./sums { Point, dot, dot_of_next_supply }
 import ./transport { Transport }
 
 // A scenario whose routes have been worked out.
-pub type Disaster { links: List<List<Link>>, needs: List<List<Int>>, shortage_costs: List<Int> }
+pub type Disaster {
+  pub readonly problem: ProofOnly<Problem>,
+  pub readonly scenario: ProofOnly<Scenario>,
+  links: List<List<Link>>,
+  needs: List<List<Int>>,
+  shortage_costs: List<Int>,
+}
+  claim @scenario.fits(@problem) and miss_no_route(@links, @problem, @scenario)
+  claim @needs.size == @scenario.needs.size
+    and every supply, needs in @needs { needs == @scenario.needs[supply] }
+  claim @shortage_costs == @problem.supplies.map(supply => Int(supply.shortage_cost))
 
 pub fn Disaster.new(problem: Problem, scenario: Scenario) -> Disaster {
+  proved require scenario.fits(problem)
+  claim identical(result.problem, problem) and identical(result.scenario, scenario)
+
   Disaster {
+    problem: proof_only(problem),
+    scenario: proof_only(scenario),
     links: RoadMap(problem, scenario).links(problem),
     needs: scenario.needs.map(needs => needs.map(need => Int(need))),
     shortage_costs: problem.supplies.map(supply => Int(supply.shortage_cost)),
@@ -26,21 +42,57 @@ pub data Outcome {
 // The stock, the transports and the loss are all in units of 1/`parts`, so that the master's
 // fractions of a pallet can be tried in exact arithmetic. The cut is always for whole pallets.
 pub fn Disaster.respond(self, stock: [List<Int>], parts: Int = 1) -> Outcome {
+  spec depot_count = @problem.depots.size
+  proved require stock.size == @problem.supplies.size,
+    every held in stock { held.size == depot_count }
+  claim result.cut.savings.size == stock.size * depot_count
+  claim result.cut.never_overstates(@problem, @scenario)
+
+  // The loss is just what the cut says of this stock, so no response loses less.
+  claim every point: Point {
+    if parts == 1 and point.stores(stock) { result.loss == result.cut.exact_loss_at(point) }
+  }
+
   var outcome = Outcome { transports: [], loss: 0, cut: Cut { constant: 0, savings: [] } }
   var saved: i128 = 0
+  proof cuts.start_cut(outcome.cut, @problem, @scenario)
   for supply, held in stock {
+    invariant outcome.cut.savings.size == supply * depot_count
+    invariant outcome.cut.is_true_so_far(@problem, @scenario, supply)
+    invariant every point: Point {
+      if point.stores(stock) {
+        saved == dot(outcome.cut.savings, point.values, outcome.cut.savings.size)
+      }
+    }
+
+    spec before = outcome.cut
+    spec saved_before = saved
     shortage_cost = @shortage_costs[supply]
     needs = @needs[supply]
     solved = transport.solve(@links, needs.map(need => need * parts), held, shortage_cost)
 
     outcome.loss += solved.shortages.sum(short => i128(short) * shortage_cost)
     for depot, shipments in solved.shipments {
+      invariant saved == saved_before + dot(solved.prices, held, depot)
+      invariant outcome.cut == before
+
       outcome.loss += shipments.sum(shipment => i128(shipment.amount) * shipment.cost)
       saved += i128(held[depot]) * solved.prices[depot]
     }
 
     outcome.cut.constant += cuts.cost_of_needs(@links, needs, solved.prices, shortage_cost)
     outcome.cut.savings.extend(solved.prices)
+    proof cuts.extend_cut(
+      before, outcome.cut, solved.prices, @links, needs, @problem, @scenario, supply,
+    )
+    prove every point: Point {
+      if point.stores(stock) {
+        saved == dot(outcome.cut.savings, point.values, outcome.cut.savings.size)
+      }
+    } by {
+      dot_of_next_supply(before.savings, solved.prices, point, supply, depot_count)
+    }
+
     outcome.transports.push(solved)
   }
 
@@ -49,5 +101,6 @@ pub fn Disaster.respond(self, stock: [List<Int>], parts: Int = 1) -> Outcome {
     panic("the deliveries aren't the cheapest possible")
   }
 
+  proof cuts.finish_cut(outcome.cut, @problem, @scenario)
   outcome
 }

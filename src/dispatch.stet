@@ -26,6 +26,8 @@ pub fn respond(problem: Problem, plan: Plan, index: Size) -> Response {
 }
 
 fn propose(problem: Problem, plan: Plan, index: Size) -> Response {
+  proved require plan.stock.has_limits_of(problem)
+
   scenario = problem.scenarios[index]
   road_map = RoadMap(problem, scenario)
   transports = Disaster(problem, scenario).respond(plan.stock.by_supply()).transports

@@ -1,6 +1,7 @@
 // A scenario's deliveries and shortages: when they're possible, and what they cost.
 import ./problem { Problem, Scenario }
 import ./stock { Stock }
+import ./sums { Point }
 
 pub data Delivery { supply: Size, depot: Size, town: Size, pallets: Int, roads: List<Size> }
 
@@ -79,15 +80,31 @@ pub spec fn Response.is_possible(self, problem: Problem, scenario: Scenario, sto
     and @draws_on(stock)
 }
 
+// The same, for the stock in one of the master's points.
+pub spec fn Response.can_come_from(
+  self,
+  point: Point,
+  problem: Problem,
+  scenario: Scenario,
+) -> Bool {
+  (every delivery in @deliveries { delivery.arrives(problem, scenario) })
+    and @covers(problem, scenario)
+    and every supply in 0..problem.supplies.size, depot in 0..problem.depots.size {
+      sent(@deliveries, supply, depot) <= point.held(supply, problem.depots.size)[depot]
+    }
+}
+
 pub spec fn Delivery.route_cost(self, problem: Problem) -> Int {
   @roads.sum(road => problem.roads.get(road)?.cost else 0)
 }
 
 pub spec fn Response.exact_loss(self, problem: Problem) -> Int {
   @deliveries.sum(delivery => delivery.pallets * delivery.route_cost(problem))
-    + range_list(0, @shortages.size).sum(supply => {
-      (@shortages.get(supply) else []).sum() * (problem.supplies.get(supply)?.shortage_cost else 0)
-    })
+    + range_list(0, @shortages.size).sum(supply => @shortage_loss(problem, supply))
+}
+
+pub spec fn Response.shortage_loss(self, problem: Problem, supply: Int) -> Int {
+  (@shortages.get(supply) else []).sum() * (problem.supplies.get(supply)?.shortage_cost else 0)
 }
 
 // What the deliveries and the shortages cost, in cents.
@@ -101,4 +118,45 @@ pub fn Response.loss(self, problem: Problem) -> Int {
   }
 
   loss
+}
+
+pub spec fn Response.delivered(self, supply: Int) -> Int {
+  @deliveries.sum(each => if each.supply == supply { each.pallets } else { 0 })
+}
+
+// What holds for each town holds for all of them together.
+pub proof fn Response.needs_are_shared(self, problem: Problem, scenario: Scenario, supply: Int) {
+  require scenario.fits(problem), 0 <= supply < problem.supplies.size, @covers(problem, scenario)
+  claim @delivered(supply) + @shortages[supply].sum() == scenario.needs[supply].sum()
+
+  towns_add_up(self, scenario.needs[supply], supply, problem.towns.size)
+}
+
+proof fn towns_add_up(response: Response, needs: [Int], supply: Int, count: Int) {
+  require 0 <= supply < response.shortages.size,
+    0 <= count <= needs.size,
+    needs.size == response.shortages[supply].size
+  require every town, short in response.shortages[supply] {
+    received(response.deliveries, supply, town) + short == needs[town]
+  }
+
+  claim response.deliveries.sum(each => if each.supply == supply and each.town < count {
+    each.pallets
+  } else {
+    0
+  }) + response.shortages[supply][..count].sum() == needs[..count].sum()
+
+  if count > 0 {
+    towns_add_up(response, needs, supply, count - 1)
+    prove response.deliveries.sum(each => if each.supply == supply and each.town < count {
+      each.pallets
+    } else {
+      0
+    })
+      == response.deliveries.sum(each => if each.supply == supply and each.town < count - 1 {
+        each.pallets
+      } else {
+        0
+      }) + received(response.deliveries, supply, count - 1)
+  }
 }

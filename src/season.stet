@@ -4,7 +4,9 @@ import ./cuts { Cut }
 import ./disaster { Disaster }
 import ./problem { Problem }
 import ./risk { Risk, Weighting, blended_loss, weights_of }
+import ./response { Response }
 import ./stock { Stock }
+import ./sums { Point }
 
 // Fractions of a pallet are tried to the nearest of this many parts.
 const parts_of_pallet = 1 << 20
@@ -28,6 +30,17 @@ pub type Season {
   disasters: List<Disaster>,
 }
   claim @weighting.weights == weights_of(@problem.scenarios)
+  claim @disasters.size == @problem.scenarios.size and every i, disaster in @disasters {
+    identical(disaster.problem, @problem) and identical(disaster.scenario, @problem.scenarios[i])
+  }
+
+// There's a cut for each scenario, which is true of it.
+pub spec fn are_true(cuts: [Cut], problem: Problem) -> Bool {
+  cuts.size == problem.scenarios.size and every i, cut in cuts {
+    cut.savings.size == problem.supplies.size * problem.depots.size
+      and cut.never_overstates(problem, problem.scenarios[i])
+  }
+}
 
 pub fn Season.new(problem: Problem, weighting: Weighting) -> Season {
   proved require weighting.weights == weights_of(problem.scenarios)
@@ -39,7 +52,15 @@ pub fn Season.new(problem: Problem, weighting: Weighting) -> Season {
 
 // Returns the plan, and a cut from each scenario.
 pub fn Season.price(self, take stock: Stock) -> (Plan, List<Cut>) {
+  proved require stock.has_limits_of(@problem)
   claim result.0.stock == old stock
+  claim are_true(result.1, @problem)
+  claim every point: Point {
+    if (old stock).is_at(point) {
+      every i, cut in result.1 { result.0.losses[i] == cut.exact_loss_at(point) }
+    }
+  }
+
   claim result.0.adds_up(@problem, @weighting.risk)
 
   held = stock.by_supply()
@@ -55,6 +76,10 @@ pub fn Season.price(self, take stock: Stock) -> (Plan, List<Cut>) {
 
 // Returns a cut from each scenario, for amounts that go by supply and then by depot.
 pub fn Season.cuts_at(self, amounts: [List<F64>]) -> List<Cut> {
+  proved require amounts.size == @problem.supplies.size
+  proved require every by_depot in amounts { by_depot.size == @problem.depots.size }
+  claim are_true(result, @problem)
+
   held = amounts.map(by_depot => by_depot.map(amount => {
     (amount * F64(parts_of_pallet)).round().to_int() else panic("an amount fits in its depot")
   }))

@@ -1,5 +1,6 @@
 // What's stored in each depot. No Stock can exist that breaks a depot's space or the budget.
 import ./problem { Pallets, Price, Problem, Total }
+import ./sums { Point }
 
 // What a depot's pallets cost, for the first `count` supplies.
 spec fn price_of(pallets: [Pallets], prices: [Price], count: Int) -> Int {
@@ -25,6 +26,13 @@ pub spec fn Stock.has_limits_of(self, problem: Problem) -> Bool {
   @budget == problem.budget
     and @spaces == problem.depots.map(depot => depot.space)
     and @prices == problem.supplies.map(supply => supply.cost)
+}
+
+// The point's slots hold just this stock.
+pub spec fn Stock.is_at(self, point: Point) -> Bool {
+  every supply in 0..@prices.size, depot in 0..@spaces.size {
+    point.held(supply, @spaces.size)[depot] == @pallets[depot][supply]
+  }
 }
 
 pub fn Stock.empty(problem: Problem) -> Stock {

@@ -2,3 +2,54 @@
 
 // An item of a list, or 0 beyond its ends.
 pub spec fn at(items: [Int], index: Int) -> Int { items.get(index) else 0 }
+
+// A value for each of the master's variables. The slots come first.
+pub spec data Point { values: List<Int> }
+
+// The sum of the first `count` products.
+pub spec fn dot(a: [Int], b: [Int], count: Int) -> Int {
+  if count <= 0 { return 0 }
+  dot(a, b, count - 1) + at(a, count - 1) * at(b, count - 1)
+}
+
+// One supply's pallets, by depot.
+pub spec fn Point.held(self, supply: Int, depot_count: Int) -> [Int] {
+  opaque
+
+  claim result.size == max(depot_count, 0)
+  claim every depot, count in result { count == at(@values, supply * depot_count + depot) }
+
+  range_list(0, depot_count).map(depot => at(@values, supply * depot_count + depot))
+}
+
+// Its slots hold this stock, which goes by supply and then by depot.
+pub spec fn Point.stores(self, stock: [List<Int>]) -> Bool {
+  every supply, held in stock { @held(supply, held.size) == held }
+}
+
+// A dot product only reads its first `count` items.
+pub proof fn dot_of_same(a: [Int], b: [Int], c: [Int], d: [Int], count: Int) {
+  require every i in 0..count { at(a, i) == at(c, i) and at(b, i) == at(d, i) }
+  claim dot(a, b, count) == dot(c, d, count)
+
+  if count > 0 { dot_of_same(a, b, c, d, count - 1) }
+}
+
+// Adds one more supply's coefficients to a dot product.
+pub proof fn dot_of_next_supply(
+  earlier: [Int],
+  next: [Int],
+  point: Point,
+  supply: Int,
+  count: Int,
+) {
+  require earlier.size == supply * next.size, 0 <= count <= next.size
+  claim dot(earlier + next, point.values, earlier.size + count)
+    == dot(earlier, point.values, earlier.size) + dot(next, point.held(supply, next.size), count)
+
+  if count > 0 {
+    dot_of_next_supply(earlier, next, point, supply, count - 1)
+  } else {
+    dot_of_same(earlier + next, point.values, earlier, point.values, earlier.size)
+  }
+}

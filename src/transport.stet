@@ -16,6 +16,8 @@ pub data Transport {
 
 // `links` and `needs` go by town, and `stock` by depot.
 pub fn solve(links: [List<Link>], needs: [Int], stock: [Int], shortage_cost: Int) -> Transport {
+  claim result.shipments.size == stock.size and result.prices.size == stock.size
+
   var solver = Solver {
     links,
     shortage_cost,
