@@ -43,7 +43,7 @@ pub type Search {
   open: Heap<Node>,
 }
   claim @best.stock.has_limits_of(@problem)
-  claim @best.adds_up(@problem, @risk)
+  claim @best.adds_up(@problem, @risk) and @best.cannot_do_better(@problem)
   claim identical(@season.problem, @problem) and @season.weighting.risk == @risk
 
 pub fn Search.new(problem: Problem, risk: Risk) -> Search {

@@ -6,7 +6,7 @@ import ./problem { Problem }
 import ./risk { Risk, Weighting, blended_loss, weights_of }
 import ./response { Response }
 import ./stock { Stock }
-import ./sums { Point }
+import ./sums { Point, stores_in_order }
 
 // Fractions of a pallet are tried to the nearest of this many parts.
 const parts_of_pallet = 1 << 20
@@ -22,6 +22,17 @@ pub type Plan {
 pub spec fn Plan.adds_up(self, problem: Problem, risk: Risk) -> Bool {
   @losses.size == problem.scenarios.size
     and @cost == @stock.spent + blended_loss(weights_of(problem.scenarios), risk, @losses)
+}
+
+// With its stock, no response to a scenario loses less than the plan says.
+pub spec fn Plan.cannot_do_better(self, problem: Problem) -> Bool {
+  opaque
+  @losses.size == problem.scenarios.size
+    and every i, scenario in problem.scenarios, response: Response {
+      if response.is_possible(problem, scenario, @stock) {
+        @losses[i] <= response.exact_loss(problem)
+      }
+    }
 }
 
 pub type Season {
@@ -61,7 +72,7 @@ pub fn Season.price(self, take stock: Stock) -> (Plan, List<Cut>) {
     }
   }
 
-  claim result.0.adds_up(@problem, @weighting.risk)
+  claim result.0.adds_up(@problem, @weighting.risk) and result.0.cannot_do_better(@problem)
 
   held = stock.by_supply()
   results = parallel.map(@disasters, disaster => {
@@ -71,7 +82,13 @@ pub fn Season.price(self, take stock: Stock) -> (Plan, List<Cut>) {
 
   losses = results.map(((loss, _)) => loss)
   cost = stock.spent + @weighting.blend(losses)
-  (Plan { stock, losses, cost }, results.map(((_, cut)) => cut))
+  plan = Plan { stock, losses, cost }
+  cuts = results.map(((_, cut)) => cut)
+
+  spec own = Point { values: held.flat_map(by_depot => by_depot) }
+  proof stores_in_order(own, held, @problem.depots.size)
+  proof meets_its_cuts(plan, cuts, own, @problem)
+  (plan, cuts)
 }
 
 // Returns a cut from each scenario, for amounts that go by supply and then by depot.
@@ -85,4 +102,22 @@ pub fn Season.cuts_at(self, amounts: [List<F64>]) -> List<Cut> {
   }))
 
   parallel.map(@disasters, disaster => disaster.respond(held, parts_of_pallet).cut)
+}
+
+proof fn meets_its_cuts(plan: Plan, cuts: [Cut], point: Point, problem: Problem) {
+  require plan.stock.has_limits_of(problem), plan.stock.is_at(point), are_true(cuts, problem)
+  require plan.losses.size == cuts.size,
+    every i, cut in cuts { plan.losses[i] == cut.exact_loss_at(point) }
+  claim plan.cannot_do_better(problem)
+
+  prove every i, scenario in problem.scenarios, response: Response {
+    if response.is_possible(problem, scenario, plan.stock) {
+      plan.losses[i] <= response.exact_loss(problem)
+    }
+  } by {
+    prove response.can_come_from(point, problem, scenario)
+    unfold cuts[i].never_overstates(problem, scenario)
+  }
+
+  unfold plan.cannot_do_better(problem)
 }

@@ -27,6 +27,21 @@ pub spec fn Point.stores(self, stock: [List<Int>]) -> Bool {
   every supply, held in stock { @held(supply, held.size) == held }
 }
 
+// A point that starts with one supply's pallets after another's stores that stock.
+pub proof fn stores_in_order(point: Point, stock: [List<Int>], depot_count: Int) {
+  require every held in stock { held.size == depot_count }
+  require stock.flat_map(held => held).is_prefix_of(point.values)
+  claim stock.flat_map(held => held).size == stock.size * depot_count
+  claim point.stores(stock)
+
+  if stock.size > 0 {
+    last = stock.size - 1
+    prove stock.flat_map(held => held) == stock[..last].flat_map(held => held) + stock[last]
+    stores_in_order(point, stock[..last], depot_count)
+    prove point.held(last, depot_count) == stock[last]
+  }
+}
+
 // A dot product only reads its first `count` items.
 pub proof fn dot_of_same(a: [Int], b: [Int], c: [Int], d: [Int], count: Int) {
   require every i in 0..count { at(a, i) == at(c, i) and at(b, i) == at(d, i) }
