@@ -4,6 +4,7 @@
 // corner of the box. That gives a true bound whatever the multiples are, so a rounding error in
 // them can only make it weaker. The idea is Neumaier and Shcherbina's.
 import big { Integer }
+import ./sums { Point, at, dot }
 
 // Says that the sum of each coefficient times its variable is at least `floor`.
 pub data Row { coefficients: List<i128>, floor: i128 }
@@ -14,26 +15,21 @@ pub data Region { low: List<i128>, high: List<i128> }
 // A row's multiple is `numerator` over a denominator that they all share.
 pub data Multiple { row: Size, numerator: Integer }
 
-// The sum of the first `count` coefficients, each times its variable.
-pub spec fn dot(coefficients: [i128], point: [i128], count: Int) -> Int {
-  if count <= 0 { return 0 }
-  dot(coefficients, point, count - 1)
-    + Int(coefficients.get(count - 1) else 0) * Int(point.get(count - 1) else 0)
-}
-
-spec fn big_dot(coefficients: [Integer], point: [i128], count: Int) -> Int {
+spec fn big_dot(coefficients: [Integer], point: Point, count: Int) -> Int {
   if count <= 0 or count > coefficients.size { return 0 }
   big_dot(coefficients, point, count - 1)
-    + coefficients[count - 1].value() * Int(point.get(count - 1) else 0)
+    + coefficients[count - 1].value() * at(point.values, count - 1)
 }
 
-pub spec fn Region.holds(self, point: [i128]) -> Bool {
-  point.size == @low.size == @high.size
-    and every i in 0..point.size { @low[i] <= point[i] <= @high[i] }
+pub spec fn Region.holds(self, point: Point) -> Bool {
+  point.values.size == @low.size == @high.size
+    and every i in 0..point.values.size { @low[i] <= point.values[i] <= @high[i] }
 }
 
-pub spec fn meets(point: [i128], rows: [Row]) -> Bool {
-  every row in rows { dot(row.coefficients, point, point.size) >= row.floor }
+pub spec fn meets(point: Point, rows: [Row]) -> Bool {
+  every row in rows {
+    dot(row.coefficients, point.values, point.values.size) >= row.floor
+  }
 }
 
 // Returns a lower bound on the cost, times `denominator`.
@@ -45,15 +41,15 @@ pub fn least_cost(
   denominator: Integer,
 ) -> Integer {
   require region.low.size == costs.size, region.high.size == costs.size
-  claim every point: List<i128> {
+  claim every point: Point {
     if region.holds(point) and meets(point, rows) {
-      result.value() <= denominator.value() * dot(costs, point, costs.size)
+      result.value() <= denominator.value() * dot(costs, point.values, costs.size)
     }
   }
 
   var remaining = List.filled(costs.size, Integer.from_int(0))
   spec zeros = remaining
-  prove every point: List<i128> { big_dot(zeros, point, costs.size) == 0 } by {
+  prove every point: Point { big_dot(zeros, point, costs.size) == 0 } by {
     dot_of_zeros(zeros, point, costs.size)
   }
 
@@ -61,10 +57,10 @@ pub fn least_cost(
   var taken = Integer.from_int(0)
   for multiple in multiples {
     invariant remaining.size == costs.size
-    invariant every point: List<i128> {
-      if point.size == costs.size and meets(point, rows) {
+    invariant every point: Point {
+      if point.values.size == costs.size and meets(point, rows) {
         taken.value() + big_dot(remaining, point, costs.size)
-          <= denominator.value() * dot(costs, point, costs.size)
+          <= denominator.value() * dot(costs, point.values, costs.size)
       }
     }
 
@@ -80,40 +76,41 @@ pub fn least_cost(
 fn add_multiple(edit sums: List<Integer>, terms: [i128], factor: Integer) {
   require terms.size == sums.size
   claim sums.size == terms.size
-  claim every point: List<i128> {
+  claim every point: Point {
     big_dot(sums, point, terms.size)
-      == big_dot(old sums, point, terms.size) + factor.value() * dot(terms, point, terms.size)
+      == big_dot(old sums, point, terms.size)
+        + factor.value() * dot(terms, point.values, terms.size)
   } by {
     dot_is_linear(old sums, sums, terms, factor.value(), point, terms.size)
   }
 
-  for at, term in terms {
-    if term != 0 { sums[at] = sums[at].add(factor.mul(Integer.from_i128(term))) }
+  for i, term in terms {
+    if term != 0 { sums[i] = sums[i].add(factor.mul(Integer.from_i128(term))) }
   }
 }
 
 fn least_in_region(coefficients: [Integer], region: Region) -> Integer {
   require region.low.size == coefficients.size, region.high.size == coefficients.size
-  claim every point: List<i128> {
+  claim every point: Point {
     if region.holds(point) {
       result.value() <= big_dot(coefficients, point, coefficients.size)
     }
   }
 
   var least = Integer.from_int(0)
-  for at, coefficient in coefficients {
-    invariant every point: List<i128> {
-      if region.holds(point) { least.value() <= big_dot(coefficients, point, at) }
+  for i, coefficient in coefficients {
+    invariant every point: Point {
+      if region.holds(point) { least.value() <= big_dot(coefficients, point, i) }
     }
 
-    corner = if coefficient.sign() < 0 { region.high[at] } else { region.low[at] }
+    corner = if coefficient.sign() < 0 { region.high[i] } else { region.low[i] }
     least = least.add(coefficient.mul(Integer.from_i128(corner)))
   }
 
   least
 }
 
-proof fn dot_of_zeros(zeros: [Integer], point: [i128], count: Int) {
+proof fn dot_of_zeros(zeros: [Integer], point: Point, count: Int) {
   require every zero in zeros { zero.value() == 0 }
   claim big_dot(zeros, point, count) == 0
 
@@ -125,13 +122,13 @@ proof fn dot_is_linear(
   after: [Integer],
   terms: [i128],
   factor: Int,
-  point: [i128],
+  point: Point,
   count: Int,
 ) {
   require before.size == after.size == terms.size, count <= terms.size
   require every i in 0..terms.size { after[i].value() == before[i].value() + factor * terms[i] }
   claim big_dot(after, point, count)
-    == big_dot(before, point, count) + factor * dot(terms, point, count)
+    == big_dot(before, point, count) + factor * dot(terms, point.values, count)
 
   if count > 0 {
     dot_is_linear(before, after, terms, factor, point, count - 1)

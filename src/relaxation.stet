@@ -1,8 +1,9 @@
 // A linear program in whole numbers. A scaled copy is solved in floating point, and its prices are
 // then checked against the exact rows.
 import big { Integer }
-import ./certificate { Multiple, Region, Row }
+import ./certificate { Multiple, Region, Row, meets }
 import ./simplex { Simplex }
+import ./sums { Point, dot }
 
 // A row's multiple is kept to this many binary places.
 const multiple_bits = 80
@@ -22,17 +23,33 @@ pub data Solution {
 type RowState { length: F64, idle_solves: Int? }
 
 pub type Relaxation {
-  costs: List<i128>,
+  pub readonly costs: List<i128>,
   units: List<F64>,
   cost_unit: F64,
-  cost_scale: i128,
-  rows: List<Row> = [],
+  pub readonly cost_scale: i128,
+  pub readonly rows: List<Row> = [],
   states: List<RowState> = [],
   simplex: Simplex,
+}
+  claim @cost_scale > 0
+  claim every method { @costs == old @costs and @cost_scale == old @cost_scale }
+
+// No point in the region that meets the rows costs less than the bound, once its cost is rounded
+// up.
+pub spec fn Relaxation.is_bound(self, bound: Int, region: Region) -> Bool {
+  every point: Point {
+    if region.holds(point) and meets(point, @rows) {
+      (bound - 1) * @cost_scale < dot(@costs, point.values, @costs.size)
+    }
+  }
 }
 
 // The cost of a point is the sum of its variables' costs, divided by `cost_scale`.
 pub fn Relaxation.new(variables: [Variable], cost_scale: i128) -> Relaxation {
+  require cost_scale > 0
+  claim result.costs == variables.map(variable => variable.cost) and result.cost_scale == cost_scale
+  claim result.rows.is_empty()
+
   scaled = variables.map(variable => F64(variable.cost) * variable.unit)
   cost_unit = max(scaled.max() else 1.0, 1.0)
   Relaxation {
@@ -44,10 +61,21 @@ pub fn Relaxation.new(variables: [Variable], cost_scale: i128) -> Relaxation {
   }
 }
 
-pub fn Relaxation.add_rule(edit self, take row: Row) { @add_row(row, none) }
-pub fn Relaxation.add_cut(edit self, take row: Row) { @add_row(row, 0) }
+pub fn Relaxation.add_rule(edit self, take row: Row) {
+  claim @rows == old @rows + [old row]
+
+  @add_row(row, none)
+}
+
+pub fn Relaxation.add_cut(edit self, take row: Row) {
+  claim @rows == old @rows + [old row]
+
+  @add_row(row, 0)
+}
 
 fn Relaxation.add_row(edit self, take row: Row, idle_solves: Int?) {
+  claim @rows == old @rows + [old row]
+
   scaled = List.filled_by(@units.size, i => F64(row.coefficients[i]) * @units[i])
   length = max(scaled.sum(each => each * each).sqrt(), 1.0)
   coefficients = scaled.map(each => each / length)
@@ -57,6 +85,9 @@ fn Relaxation.add_row(edit self, take row: Row, idle_solves: Int?) {
 }
 
 pub fn Relaxation.solve(edit self, region: Region) -> Solution {
+  claim (old self).is_bound(result.bound.value(), region)
+  claim every row in @rows { (old @rows).has(row) }
+
   // If this gives up, the point is a worse guess and the bound is weaker, but the bound is true.
   _ = @simplex.solve(@scaled(region.low), @scaled(region.high))
 
@@ -74,6 +105,8 @@ fn Relaxation.scaled(self, values: [i128]) -> List<F64> {
 }
 
 fn Relaxation.exact_bound(self, region: Region) -> Integer {
+  claim @is_bound(result.value(), region)
+
   multiples = @simplex.tight_rows().filter_map(((row, price)) => {
     multiple = price * @cost_unit / @states[row].length
     Multiple { row, numerator: try Integer.from_float(multiple.ldexp(multiple_bits)) }
@@ -86,6 +119,8 @@ fn Relaxation.exact_bound(self, region: Region) -> Integer {
 }
 
 fn Relaxation.forget_idle_cuts(edit self) {
+  claim every row in @rows { (old @rows).has(row) }
+
   var is_tight = List.filled(@rows.size, false)
   for (row, _) in @simplex.tight_rows() { is_tight[row] = true }
 
