@@ -57,7 +57,16 @@ pub fn Problem.place_of_town(self, town: Int) -> Int { @depots.size + town }
 
 // What the scenario loses if nothing is delivered. No stock makes it lose more.
 pub fn Scenario.loss_without_stock(self, supplies: [Supply]) -> i128 {
+  claim result == @worst_loss(supplies)
+
   var loss: i128 = 0
   for supply, needs in @needs { loss += i128(needs.sum()) * supplies[supply].shortage_cost }
   loss
+}
+
+pub spec fn Scenario.total_need(self, supply: Int) -> Int { (@needs.get(supply) else []).sum() }
+
+pub spec fn Scenario.worst_loss(self, supplies: [Supply]) -> Int {
+  range_list(0, @needs.size)
+    .sum(supply => @total_need(supply) * (supplies.get(supply)?.shortage_cost else 0))
 }

@@ -3,7 +3,7 @@
 part risk_proof
 
 import ./problem { Scenario }
-import ./sums { at }
+import ./sums { at, greatest }
 
 // 100%, in hundredths of a percent.
 pub const whole = 10_000
@@ -74,6 +74,7 @@ pub type Weighting {
   pub readonly risk: Risk,
   pub readonly weights: ProofOnly<List<Int>>,
 }
+  claim every share in @shares { share.base >= 0 and share.extra >= 0 }
   claim @shares.size == @weights.size and every weight in @weights { weight > 0 }
   claim every i, share in @shares {
     share.base == @weights[i] * (whole - @risk.caution) * @risk.worst

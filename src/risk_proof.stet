@@ -173,3 +173,62 @@ proof fn formula_is_least(weighting: Weighting, losses: [Int], threshold: Int) {
     <= caution * (count * threshold + excess(slivers, losses, threshold))
   prove weighting.scale == whole * count and weighting.tail == caution * count
 }
+
+// The greatest threshold up to `top` that parts the worst share from the rest.
+spec fn parting_threshold(weighting: Weighting, losses: [Int], top: Int) -> Int {
+  claim 0 <= result <= max(top, 0)
+  claim result == 0 or weighting.tail <= weighting.extra_above(losses, result - 1)
+  claim if top >= 0 and weighting.extra_above(losses, top) <= weighting.tail {
+    weighting.extra_above(losses, result) <= weighting.tail
+  }
+
+  if top <= 0 { return 0 }
+  if weighting.tail <= weighting.extra_above(losses, top - 1) { return top }
+  parting_threshold(weighting, losses, top - 1)
+}
+
+pub spec fn Weighting.best_threshold(self, losses: [Int]) -> Int {
+  claim 0 <= result <= greatest(losses)
+
+  parting_threshold(self, losses, greatest(losses))
+}
+
+pub proof fn Weighting.best_threshold_is_exact(self, losses: [Int]) {
+  require @scale > 0, every loss in losses { loss >= 0 }
+  claim 0
+    <= @formula(losses, @best_threshold(losses))
+    <= blended_loss(@weights, @risk, losses) * @scale
+
+  threshold = @best_threshold(losses)
+  prove @extra_above(losses, greatest(losses)) == 0
+  all_extra(self, losses, @shares.size)
+  prove @weights.sum() * @risk.caution >= 0
+  prove 0 <= @tail <= @extra_above(losses, -1)
+  formula_is_least(self, losses, threshold)
+  prove every i in 0..@shares.size { @term(i, at(losses, i), threshold) >= 0 }
+}
+
+proof fn all_extra(weighting: Weighting, losses: [Int], count: Int) {
+  require 0 <= count <= weighting.shares.size, every loss in losses { loss >= 0 }
+  claim range_list(0, count).sum(i => if at(losses, i) > -1 { weighting.extra_of(i) } else { 0 })
+    == weighting.weights[..count].sum() * weighting.risk.caution * whole
+
+  if count > 0 { all_extra(weighting, losses, count - 1) }
+}
+
+// Losing more in some scenarios never makes a plan look cheaper.
+pub proof fn Weighting.more_loss_costs_more(self, losses: [Int], more: [Int]) {
+  require @scale > 0,
+    losses.size == more.size,
+    every i, loss in more { 0 <= loss and losses[i] <= loss }
+  claim blended_loss(@weights, @risk, losses) <= blended_loss(@weights, @risk, more)
+
+  threshold = @best_threshold(more)
+  @best_threshold_is_exact(more)
+  formula_is_least(self, losses, threshold)
+  prove every i in 0..@shares.size {
+    @term(i, at(losses, i), threshold) <= @term(i, at(more, i), threshold)
+  }
+
+  prove @formula(losses, threshold) <= @formula(more, threshold)
+}

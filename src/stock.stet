@@ -85,6 +85,37 @@ pub fn Stock.by_supply(self) -> List<List<Int>> {
   List.filled_by(@prices.size, supply => @pallets.map(held => Int(held[supply])))
 }
 
+// One supply's pallets, by depot.
+pub spec fn Stock.held(self, supply: Int) -> [Int] {
+  @pallets.map(held => Int(held.get(supply) else 0))
+}
+
+// What's spent on the first `count` supplies.
+pub spec fn Stock.spent_on(self, count: Int) -> Int {
+  range_list(0, count).sum(supply => @held(supply).sum() * (@prices.get(supply) else 0))
+}
+
+// The spending adds up by supply as it does by depot.
+pub proof fn Stock.spent_by_supply(self, count: Int) {
+  require 0 <= count <= @prices.size
+  claim @spent_on(count) == @pallets.sum(held => price_of(held, @prices, count))
+  claim if count == @prices.size { @spent_on(count) == @spent }
+
+  if count > 0 {
+    @spent_by_supply(count - 1)
+    one_more_supply(@pallets, @prices, count - 1)
+  }
+}
+
+proof fn one_more_supply(pallets: [List<Pallets>], prices: [Price], supply: Int) {
+  require 0 <= supply < prices.size
+  claim pallets.sum(held => price_of(held, prices, supply + 1))
+    == pallets.sum(held => price_of(held, prices, supply))
+      + pallets.map(held => Int(held.get(supply) else 0)).sum() * prices[supply]
+
+  if pallets.size > 0 { one_more_supply(pallets[..pallets.size - 1], prices, supply) }
+}
+
 proof fn price_of_more(
   before: [Pallets],
   after: [Pallets],

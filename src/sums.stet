@@ -3,6 +3,15 @@
 // An item of a list, or 0 beyond its ends.
 pub spec fn at(items: [Int], index: Int) -> Int { items.get(index) else 0 }
 
+// The greatest of the items and 0.
+pub spec fn greatest(items: [Int]) -> Int {
+  claim result >= 0 and every item in items { item <= result }
+  claim result == 0 or any item in items { item == result }
+
+  last = items.last() else return 0
+  max(greatest(items[..items.size - 1]), last)
+}
+
 // A value for each of the master's variables. The slots come first.
 pub spec data Point { values: List<Int> }
 

@@ -1,0 +1,205 @@
+// Why each plan has a rival that costs no more. Its surplus is left unbought, and any response that
+// does worse than sending nothing is dropped.
+part of rivals
+
+// The stock without its surplus, by supply and then by depot.
+spec fn trimmed(stock: Stock, problem: Problem) -> [List<Int>] {
+  range_list(0, problem.supplies.size).map(supply => {
+    stock.held(supply).map(count => min(count, most_needed(problem, supply)))
+  })
+}
+
+spec fn capped(responses: [Response], problem: Problem) -> [Int] {
+  range_list(0, responses.size).map(i => {
+    if responses.get(i) is some(response) and problem.scenarios.get(i) is some(scenario) {
+      min(response.exact_loss(problem), scenario.worst_loss(problem.supplies))
+    } else {
+      0
+    }
+  })
+}
+
+spec fn point_of(layout: Layout, pallets: [List<Int>], losses: [Int]) -> Point {
+  opaque
+  threshold = layout.weighting.best_threshold(losses)
+  Point {
+    values: pallets.flat_map(held => held)
+      + pallets.map(held => held.sum())
+      + [threshold]
+      + layout.groups.map(group => layout.weighted_loss(group, losses, threshold)),
+  }
+}
+
+proof fn has_rival(layout: Layout, stock: Stock, responses: [Response]) {
+  spec problem = layout.problem
+  spec weighting = layout.weighting
+
+  require weighting.scale > 0, stock.has_limits_of(problem), are_possible(responses, problem, stock)
+
+  spec real_losses = responses.map(response => response.exact_loss(problem))
+  claim any rival: Rival {
+    layout.has(rival)
+      and rival.cost <= stock.spent + blended_loss(weighting.weights, weighting.risk, real_losses)
+  }
+
+  pallets = trimmed(stock, problem)
+  losses = capped(responses, problem)
+  point = point_of(layout, pallets, losses)
+  prove every i in 0..responses.size { 0 <= losses[i] <= real_losses[i] } by {
+    losses_are_positive(responses[i], problem, problem.scenarios[i])
+  }
+
+  parts_of_point(layout, pallets, losses)
+  trimming_keeps_limits(point, stock, problem)
+  prove every i, scenario in problem.scenarios {
+    can_lose(point, losses[i], problem, scenario)
+  } by {
+    trimming_keeps_response(point, stock, responses[i], problem, scenario)
+    nothing_can_be_sent(point, problem, scenario)
+    unfold can_lose(point, losses[i], problem, scenario)
+  }
+
+  weighting.best_threshold_is_exact(losses)
+  weighting.more_loss_costs_more(losses, real_losses)
+  cost = price(point, problem, problem.supplies.size)
+    + blended_loss(weighting.weights, weighting.risk, losses)
+  rival = Rival { point, losses, cost }
+  prove can_lose_each(point, losses, problem)
+  prove layout.weighs(rival)
+  prove layout.has(rival) by { unfold layout.has(rival) }
+}
+
+proof fn losses_are_positive(response: Response, problem: Problem, scenario: Scenario) {
+  require response.covers(problem, scenario)
+  claim response.exact_loss(problem) >= 0, scenario.worst_loss(problem.supplies) >= 0
+
+  prove every each in response.deliveries { each.pallets * each.route_cost(problem) >= 0 }
+  prove every supply in 0..response.shortages.size { response.shortage_loss(problem, supply) >= 0 }
+}
+
+proof fn parts_of_point(layout: Layout, pallets: [List<Int>], losses: [Int]) {
+  spec problem = layout.problem
+  spec point = point_of(layout, pallets, losses)
+  spec threshold = layout.weighting.best_threshold(losses)
+
+  require pallets.size == problem.supplies.size, every loss in losses { loss >= 0 }
+  require every held in pallets {
+    held.size == problem.depots.size and every count in held { count >= 0 }
+  }
+
+  claim point.values.size == threshold_at(problem) + 1 + layout.groups.size
+  claim every value in point.values { value >= 0 }
+  claim point.stores(pallets)
+  claim every supply, held in pallets {
+    at(point.values, purchase_at(problem, supply)) == held.sum()
+  }
+
+  claim at(point.values, threshold_at(problem)) == threshold
+  claim every g, group in layout.groups {
+    at(point.values, threshold_at(problem) + 1 + g)
+      == layout.weighted_loss(group, losses, threshold)
+  }
+
+  unfold point_of(layout, pallets, losses)
+  stores_in_order(point, pallets, problem.depots.size)
+  prove every count in pallets.flat_map(held => held) { count >= 0 }
+  prove every held in pallets { held.sum() >= 0 }
+  prove every group in layout.groups { layout.weighted_loss(group, losses, threshold) >= 0 }
+}
+
+proof fn trimming_keeps_limits(point: Point, stock: Stock, problem: Problem) {
+  spec count = problem.supplies.size
+
+  require stock.has_limits_of(problem), point.stores(trimmed(stock, problem))
+  require every supply, held in trimmed(stock, problem) {
+    at(point.values, purchase_at(problem, supply)) == held.sum()
+  }
+
+  claim keeps_limits(point, problem),
+    has_no_surplus(point, problem),
+    0 <= price(point, problem, count) <= stock.spent
+
+  prove every supply in 0..count {
+    point.held(supply, problem.depots.size) == trimmed(stock, problem)[supply]
+  }
+
+  prove every supply in 0..count {
+    0 <= at(point.values, purchase_at(problem, supply)) <= stock.held(supply).sum()
+  }
+
+  price_is_between(point, stock, problem, count)
+  stock.spent_by_supply(count)
+  prove every depot in 0..problem.depots.size {
+    load(point, problem, depot, count) <= stock.pallets[depot].sum()
+  } by {
+    load_is_no_more(point, stock.pallets[depot], problem, depot, count)
+  }
+}
+
+proof fn price_is_between(point: Point, stock: Stock, problem: Problem, count: Int) {
+  require stock.has_limits_of(problem), 0 <= count <= problem.supplies.size
+  require every supply in 0..count {
+    0 <= at(point.values, purchase_at(problem, supply)) <= stock.held(supply).sum()
+  }
+
+  claim 0 <= price(point, problem, count) <= stock.spent_on(count)
+
+  if count > 0 { price_is_between(point, stock, problem, count - 1) }
+}
+
+proof fn load_is_no_more(point: Point, held: [Int], problem: Problem, depot: Int, count: Int) {
+  require 0 <= count <= held.size
+  require every supply in 0..count {
+    at(point.held(supply, problem.depots.size), depot) <= held[supply]
+  }
+
+  claim load(point, problem, depot, count) <= held[..count].sum()
+
+  if count > 0 { load_is_no_more(point, held, problem, depot, count - 1) }
+}
+
+// A depot never sends more than the scenario needs, so it doesn't miss its surplus.
+proof fn trimming_keeps_response(
+  point: Point,
+  stock: Stock,
+  response: Response,
+  problem: Problem,
+  scenario: Scenario,
+) {
+  require stock.has_limits_of(problem), point.stores(trimmed(stock, problem))
+  require response.is_possible(problem, scenario, stock), scenario.fits(problem)
+  require every supply in 0..problem.supplies.size {
+    scenario.total_need(supply) <= most_needed(problem, supply)
+  }
+
+  claim response.can_come_from(point, problem, scenario)
+
+  prove every supply in 0..problem.supplies.size, depot in 0..problem.depots.size {
+    sent(response.deliveries, supply, depot) <= point.held(supply, problem.depots.size)[depot]
+  } by {
+    response.needs_are_shared(problem, scenario, supply)
+    prove sent(response.deliveries, supply, depot) <= response.delivered(supply)
+    prove response.shortages[supply].sum() >= 0
+    prove point.held(supply, problem.depots.size) == trimmed(stock, problem)[supply]
+  }
+}
+
+proof fn nothing_can_be_sent(point: Point, problem: Problem, scenario: Scenario) {
+  require every value in point.values { value >= 0 }
+  claim any response: Response {
+    response.can_come_from(point, problem, scenario)
+      and response.exact_loss(problem) <= scenario.worst_loss(problem.supplies)
+  }
+
+  response = Response {
+    deliveries: [],
+    shortages: scenario.needs.map(needs => needs.map(need => Int(need))),
+  }
+
+  prove response.can_come_from(point, problem, scenario)
+  prove every supply in 0..scenario.needs.size {
+    response.shortages[supply].sum() == scenario.total_need(supply)
+  }
+
+  prove response.exact_loss(problem) == scenario.worst_loss(problem.supplies)
+}

@@ -1,0 +1,136 @@
+// What a lower bound means, and the plans that the search has to account for to show one.
+part rival_proof
+
+import ./problem { Problem, Scenario }
+import ./response { Response, sent }
+import ./risk { Risk, Weighting, blended_loss, weights_of }
+import ./stock { Stock }
+import ./sums { Point, at, greatest, stores_in_order }
+
+// No stock within the problem's limits costs less, however it's delivered in each scenario.
+pub spec fn is_lower_bound(bound: Int, problem: Problem, risk: Risk) -> Bool {
+  every stock: Stock, responses: List<Response> {
+    if stock.has_limits_of(problem) and are_possible(responses, problem, stock) {
+      losses = responses.map(response => response.exact_loss(problem))
+      bound <= stock.spent + blended_loss(weights_of(problem.scenarios), risk, losses)
+    }
+  }
+}
+
+spec fn are_possible(responses: [Response], problem: Problem, stock: Stock) -> Bool {
+  responses.size == problem.scenarios.size and every i, response in responses {
+    response.is_possible(problem, problem.scenarios[i], stock)
+  }
+}
+
+// A plan with no plain waste in it, as values for the master's variables (see master.stet).
+pub spec data Rival { point: Point, losses: List<Int>, cost: Int }
+
+// What gives those variables their meaning.
+pub spec data Layout { problem: Problem, weighting: Weighting, groups: List<List<Int>> }
+
+pub spec fn Layout.has(self, rival: Rival) -> Bool {
+  opaque
+  rival.point.values.size == threshold_at(@problem) + 1 + @groups.size
+    and (every value in rival.point.values { value >= 0 })
+    and keeps_limits(rival.point, @problem)
+    and has_no_surplus(rival.point, @problem)
+    and can_lose_each(rival.point, rival.losses, @problem)
+    and @weighs(rival)
+}
+
+pub spec fn purchase_at(problem: Problem, supply: Int) -> Int {
+  problem.supplies.size * problem.depots.size + supply
+}
+
+pub spec fn threshold_at(problem: Problem) -> Int { purchase_at(problem, problem.supplies.size) }
+
+// The pallets that a depot holds of the first `count` supplies.
+pub spec fn load(point: Point, problem: Problem, depot: Int, count: Int) -> Int {
+  range_list(0, count).sum(supply => at(point.held(supply, problem.depots.size), depot))
+}
+
+// What's spent on the first `count` supplies.
+pub spec fn price(point: Point, problem: Problem, count: Int) -> Int {
+  range_list(0, count).sum(
+    supply => at(point.values, purchase_at(problem, supply))
+      * (problem.supplies.get(supply)?.cost else 0)
+  )
+}
+
+pub spec fn keeps_limits(point: Point, problem: Problem) -> Bool {
+  count = problem.supplies.size
+  (every supply in 0..count {
+    at(point.values, purchase_at(problem, supply)) == point.held(supply, problem.depots.size).sum()
+  })
+    and (every i, depot in problem.depots { load(point, problem, i, count) <= depot.space })
+    and price(point, problem, count) <= problem.budget
+}
+
+pub spec fn most_needed(problem: Problem, supply: Int) -> Int {
+  greatest(problem.scenarios.map(scenario => scenario.total_need(supply)))
+}
+
+// No depot holds more of a supply than any scenario needs.
+pub spec fn has_no_surplus(point: Point, problem: Problem) -> Bool {
+  every supply in 0..problem.supplies.size {
+    every count in point.held(supply, problem.depots.size) { count <= most_needed(problem, supply) }
+  }
+}
+
+// Some response loses no more than this.
+pub spec fn can_lose(point: Point, loss: Int, problem: Problem, scenario: Scenario) -> Bool {
+  opaque
+  any response: Response {
+    response.can_come_from(point, problem, scenario) and response.exact_loss(problem) <= loss
+  }
+}
+
+// Each loss is within reach, and is no worse than sending nothing.
+pub spec fn can_lose_each(point: Point, losses: [Int], problem: Problem) -> Bool {
+  losses.size == problem.scenarios.size and every i, scenario in problem.scenarios {
+    0 <= losses[i] <= scenario.worst_loss(problem.supplies)
+      and can_lose(point, losses[i], problem, scenario)
+  }
+}
+
+pub spec fn Layout.weighted_loss(self, group: [Int], losses: [Int], threshold: Int) -> Int {
+  group.sum(i => @weighting.term(i, at(losses, i), threshold))
+}
+
+// Its threshold, its groups' losses and its cost all follow from its losses.
+pub spec fn Layout.weighs(self, rival: Rival) -> Bool {
+  Rival { point, losses, cost } = rival
+  threshold = at(point.values, threshold_at(@problem))
+  blended = blended_loss(@weighting.weights, @weighting.risk, losses)
+  cost == price(point, @problem, @problem.supplies.size) + blended
+    and cost >= 0
+    and threshold <= greatest(losses)
+    and @weighting.formula(losses, threshold) <= blended * @weighting.scale
+    and every g, group in @groups {
+      at(point.values, threshold_at(@problem) + 1 + g) == @weighted_loss(group, losses, threshold)
+    }
+}
+
+// Each plan has a rival that costs no more, so it's enough to bound the rivals.
+pub proof fn Layout.rivals_are_enough(self, bound: Int) {
+  require @weighting.weights == weights_of(@problem.scenarios), @weighting.scale > 0
+  require every rival: Rival {
+    if @has(rival) { bound <= rival.cost }
+  }
+
+  claim is_lower_bound(bound, @problem, @weighting.risk)
+
+  prove every stock: Stock, responses: List<Response> {
+    if stock.has_limits_of(@problem) and are_possible(responses, @problem, stock) {
+      bound
+        <= stock.spent + blended_loss(
+          @weighting.weights,
+          @weighting.risk,
+          responses.map(response => response.exact_loss(@problem)),
+        )
+    }
+  } by {
+    has_rival(self, stock, responses)
+  }
+}
