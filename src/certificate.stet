@@ -4,7 +4,7 @@
 // corner of the box. That gives a true bound whatever the multiples are, so a rounding error in
 // them can only make it weaker. The idea is Neumaier and Shcherbina's.
 import big { Integer }
-import ./sums { Point, at, dot }
+import ./sums { Point, at, dot, dot_with_one_more, dot_with_zeros }
 
 // Says that the sum of each coefficient times its variable is at least `floor`.
 pub data Row { coefficients: List<i128>, floor: i128 }
@@ -26,10 +26,39 @@ pub spec fn Region.holds(self, point: Point) -> Bool {
     and every i in 0..point.values.size { @low[i] <= point.values[i] <= @high[i] }
 }
 
-pub spec fn meets(point: Point, rows: [Row]) -> Bool {
-  every row in rows {
-    dot(row.coefficients, point.values, point.values.size) >= row.floor
+pub spec fn Row.value_at(self, point: Point) -> Int {
+  dot(@coefficients, point.values, @coefficients.size)
+}
+
+pub fn Row.zeros(variable_count: Size) -> Row {
+  claim result.floor == 0 and result.coefficients.size == variable_count
+  claim every point: Point { result.value_at(point) == 0 } by {
+    dot_with_zeros(result.coefficients, point.values, variable_count)
   }
+
+  Row { coefficients: List.filled(variable_count, 0), floor: 0 }
+}
+
+pub fn Row.add(edit self, variable: Int, coefficient: i128) {
+  claim @floor == old @floor
+  claim every point: Point {
+    @value_at(point) == (old self).value_at(point) + coefficient * at(point.values, variable)
+  } by {
+    dot_with_one_more(
+      old @coefficients,
+      @coefficients,
+      point.values,
+      variable,
+      coefficient,
+      @coefficients.size,
+    )
+  }
+
+  @coefficients[variable] += coefficient
+}
+
+pub spec fn meets(point: Point, rows: [Row]) -> Bool {
+  every row in rows { row.value_at(point) >= row.floor }
 }
 
 // Returns a lower bound on the cost, times `denominator`.

@@ -7,11 +7,13 @@
 // - the weighted loss of each group of scenarios
 //
 // The first two kinds have to be whole in a plan. Here they may be fractions.
-import ./certificate { Region, Row }
+import ./certificate { Region, Row, meets }
 import ./cuts { Cut }
 import ./problem { Problem }
 import ./relaxation { Relaxation, Variable }
 import ./risk { Share, Weighting }
+import ./rivals { keeps_limits, load, price, purchase_at }
+import ./sums { Point, at }
 
 // More groups learn more from each round, but make the master slower to solve.
 const most_groups = 40
@@ -76,20 +78,68 @@ fn group_scenarios(problem: Problem) -> List<List<Int>> {
 
 // The rows that hold for every plan.
 fn rules(problem: Problem, variable_count: Size) -> List<Row> {
-  blank = Row { coefficients: List.filled(variable_count, 0), floor: 0 }
-  var fits_space = problem.depots.map(depot => Row { ..blank, floor: -depot.space })
-  var is_bought = problem.supplies.map(_ => blank)
-  var fits_budget = Row { ..blank, floor: -problem.budget }
-  for supply in 0..problem.supplies.size {
-    fits_budget.coefficients[purchase_of(problem, supply)] = -problem.supplies[supply].cost
-    is_bought[supply].coefficients[purchase_of(problem, supply)] = 1
-    for depot in 0..problem.depots.size {
-      is_bought[supply].coefficients[slot_of(problem, supply, depot)] = -1
-      fits_space[depot].coefficients[slot_of(problem, supply, depot)] = -1
-    }
+  claim every point: Point {
+    if keeps_limits(point, problem) { meets(point, result) }
   }
 
-  fits_space + is_bought + [fits_budget]
+  List.filled_by(problem.depots.size, depot => fits_space(problem, depot, variable_count))
+    + List.filled_by(problem.supplies.size, supply => is_bought(problem, supply, variable_count))
+    + [fits_budget(problem, variable_count)]
+}
+
+fn fits_space(problem: Problem, depot: Size, variable_count: Size) -> Row {
+  claim result.floor == -problem.depots[depot].space
+  claim every point: Point {
+    result.value_at(point) == -load(point, problem, depot, problem.supplies.size)
+  }
+
+  var row = Row { ..Row.zeros(variable_count), floor: -problem.depots[depot].space }
+  for supply in 0..problem.supplies.size {
+    invariant every point: Point { row.value_at(point) == -load(point, problem, depot, supply) }
+
+    row.add(slot_of(problem, supply, depot), -1)
+  }
+
+  row
+}
+
+fn is_bought(problem: Problem, supply: Size, variable_count: Size) -> Row {
+  claim result.floor == 0
+  claim every point: Point {
+    result.value_at(point)
+      == at(point.values, purchase_at(problem, supply))
+        - point.held(supply, problem.depots.size).sum()
+  }
+
+  var row = Row.zeros(variable_count)
+  row.add(purchase_of(problem, supply), 1)
+  for depot in 0..problem.depots.size {
+    invariant every point: Point {
+      row.value_at(point)
+        == at(point.values, purchase_at(problem, supply))
+          - point.held(supply, problem.depots.size)[..depot].sum()
+    }
+
+    row.add(slot_of(problem, supply, depot), -1)
+  }
+
+  row
+}
+
+fn fits_budget(problem: Problem, variable_count: Size) -> Row {
+  claim result.floor == -problem.budget
+  claim every point: Point {
+    result.value_at(point) == -price(point, problem, problem.supplies.size)
+  }
+
+  var row = Row { ..Row.zeros(variable_count), floor: -problem.budget }
+  for supply in 0..problem.supplies.size {
+    invariant every point: Point { row.value_at(point) == -price(point, problem, supply) }
+
+    row.add(purchase_of(problem, supply), -problem.supplies[supply].cost)
+  }
+
+  row
 }
 
 // This leaves out plans in which a depot holds more than any scenario needs, since the same plan
@@ -131,9 +181,33 @@ pub fn Master.region(self, limits: [Limit]) -> Region {
 
 // More stock never helps to meet a rule, so it's enough to try the least that the region allows.
 fn Master.has_room(self, region: Region) -> Bool {
+  // A region is only closed as empty if it is.
+  claim every point: Point {
+    if region.holds(point) and keeps_limits(point, @problem) { result }
+  }
+
   var held = List.filled(@problem.depots.size, i128(0)), spent: i128 = 0
   for supply in 0..@problem.supplies.size {
+    invariant held.size == @problem.depots.size
+    invariant every point: Point {
+      if region.holds(point) and keeps_limits(point, @problem) {
+        spent <= price(point, @problem, supply)
+          and every depot, pallets in held { pallets <= load(point, @problem, depot, supply) }
+      }
+    }
+
     least = region.low[slot_of(@problem, supply, 0)..slot_of(@problem, supply + 1, 0)]
+    prove least.size == held.size
+    prove every point: Point {
+      if region.holds(point) {
+        every depot, pallets in least { pallets <= point.held(supply, held.size)[depot] }
+      }
+    }
+
+    prove every point: Point {
+      if region.holds(point) { least.sum() <= point.held(supply, held.size).sum() }
+    }
+
     for depot, pallets in least { held[depot] += pallets }
 
     purchase = purchase_of(@problem, supply)

@@ -77,3 +77,25 @@ pub proof fn dot_of_next_supply(
     dot_of_same(earlier + next, point.values, earlier, point.values, earlier.size)
   }
 }
+
+pub proof fn dot_with_zeros(a: [Int], b: [Int], count: Int) {
+  require every i in 0..count { at(a, i) == 0 }
+  claim dot(a, b, count) == 0
+
+  if count > 0 { dot_with_zeros(a, b, count - 1) }
+}
+
+pub proof fn dot_with_one_more(
+  before: [Int],
+  after: [Int],
+  b: [Int],
+  index: Int,
+  added: Int,
+  count: Int,
+) {
+  require 0 <= index < before.size, after == before.with_item_at(index, before[index] + added)
+  claim dot(after, b, count)
+    == dot(before, b, count) + if index < count { added * at(b, index) } else { 0 }
+
+  if count > 0 { dot_with_one_more(before, after, b, index, added, count - 1) }
+}
