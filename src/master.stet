@@ -7,19 +7,25 @@
 // - the weighted loss of each group of scenarios
 //
 // The first two kinds have to be whole in a plan. Here they may be fractions.
+part master_proof
+
 import ./certificate { Region, Row, meets }
 import ./cuts { Cut }
 import ./problem { Problem }
 import ./relaxation { Relaxation, Variable }
 import ./risk { Share, Weighting }
-import ./rivals { keeps_limits, load, price, purchase_at }
-import ./sums { Point, at }
+import ./rivals { Layout, Rival, keeps_limits, load, most_needed, price, purchase_at, threshold_at }
+import ./sums { Point, at, greatest }
 
 // More groups learn more from each round, but make the master slower to solve.
 const most_groups = 40
 
 // Narrows one variable to a range.
 pub data Limit { variable: Size, low: Int, high: Int }
+
+pub spec fn are_kept(limits: [Limit], point: Point) -> Bool {
+  every limit in limits { limit.low <= at(point.values, limit.variable) <= limit.high }
+}
 
 pub data Proposal {
   point: List<F64>,
@@ -32,7 +38,13 @@ pub type Master {
   groups: List<List<Int>>,
   widest: Region,
   relaxation: Relaxation,
+  pub readonly layout: ProofOnly<Layout>,
 }
+  claim identical(@layout, Layout { problem: @problem, weighting: @weighting, groups: @groups })
+  claim every rival: Rival {
+    if @layout.has(rival) { @widest.holds(rival.point) }
+  }
+  claim every method { identical(@layout, old @layout) }
 
 pub fn slot_count(problem: Problem) -> Int { problem.supplies.size * problem.depots.size }
 
@@ -46,6 +58,7 @@ fn loss_of(problem: Problem, group: Int) -> Int { threshold_of(problem) + 1 + gr
 
 pub fn Master.new(problem: Problem, weighting: Weighting) -> Master {
   from problem
+  claim identical(result.layout.problem, problem) and identical(result.layout.weighting, weighting)
 
   groups = group_scenarios(problem)
   var variables = List.filled(slot_count(problem), Variable { cost: 0, unit: 1.0 })
@@ -62,7 +75,8 @@ pub fn Master.new(problem: Problem, weighting: Weighting) -> Master {
   var relaxation = Relaxation(variables, weighting.scale)
   for rule in rules(problem, variables.size) { relaxation.add_rule(rule) }
   widest = widest_region(problem, weighting, groups)
-  Master { problem, weighting, groups, widest, relaxation }
+  spec layout = Layout { problem, weighting, groups }
+  Master { problem, weighting, groups, widest, relaxation, layout: proof_only(layout) }
 }
 
 // Puts scenarios of a similar size together.
@@ -145,33 +159,63 @@ fn fits_budget(problem: Problem, variable_count: Size) -> Row {
 // This leaves out plans in which a depot holds more than any scenario needs, since the same plan
 // without the surplus costs no more.
 fn widest_region(problem: Problem, weighting: Weighting, groups: [List<Int>]) -> Region {
-  most_needed = List.filled_by(problem.supplies.size, supply => {
-    problem.scenarios.map(scenario => scenario.needs[supply].sum()).max() else 0
-  })
+  spec layout = Layout { problem, weighting, groups }
+  claim every rival: Rival {
+    if layout.has(rival) { result.holds(rival.point) }
+  }
 
+  needs = List.filled_by(problem.supplies.size, supply => greatest_need(problem, supply))
   losses = problem.scenarios.map(scenario => scenario.loss_without_stock(problem.supplies))
 
   var high = List<i128>()
-  for need in most_needed {
-    for depot in problem.depots { high.push(min(need, depot.space)) }
+  for supply, need in needs {
+    invariant high.size == supply * problem.depots.size and are_ceilings(high, layout)
+
+    for index, depot in problem.depots {
+      invariant high.size == supply * problem.depots.size + index and are_ceilings(high, layout)
+
+      proof slot_ceiling(layout, supply, index)
+      high.push(min(need, depot.space))
+    }
   }
 
-  for need in most_needed {
+  for supply, need in needs {
+    invariant high.size == purchase_at(problem, supply) and are_ceilings(high, layout)
+
+    proof purchase_ceiling(layout, supply)
     high.push(problem.depots.sum(depot => min(need, depot.space)))
   }
 
+  proof threshold_ceiling(layout, losses)
   high.push(losses.max() else 0)
-  for group in groups {
+  for index, group in groups {
+    invariant high.size == threshold_at(problem) + 1 + index and are_ceilings(high, layout)
+
+    proof group_ceiling(layout, losses, index)
     high.push(group.sum(i => (weighting.shares[i].base + weighting.shares[i].extra) * losses[i]))
   }
 
   Region { low: List.filled(high.size, 0), high }
 }
 
+fn greatest_need(problem: Problem, supply: Size) -> Int {
+  claim result == most_needed(problem, supply)
+
+  problem.scenarios.map(scenario => scenario.needs[supply].sum()).max() else 0
+}
+
 // Each limit replaces any earlier one on its variable.
 pub fn Master.region(self, limits: [Limit]) -> Region {
+  claim every rival: Rival {
+    if @layout.has(rival) and are_kept(limits, rival.point) { result.holds(rival.point) }
+  }
+
   var region = @widest
   for Limit { variable, low, high } in limits {
+    invariant every rival: Rival {
+      if @layout.has(rival) and are_kept(limits, rival.point) { region.holds(rival.point) }
+    }
+
     region.low[variable] = low
     region.high[variable] = high
   }
