@@ -14,8 +14,11 @@ import ./cuts { Cut }
 import ./problem { Problem }
 import ./relaxation { Relaxation, Variable }
 import ./risk { Share, Weighting }
-import ./rivals { Layout, Rival, keeps_limits, load, most_needed, price, purchase_at, threshold_at }
-import ./sums { Point, at, greatest }
+import ./rivals {
+  Layout, Rival, cut_limits_loss, keeps_limits, load, most_needed, price, purchase_at, threshold_at,
+}
+import ./season { are_true }
+import ./sums { Point, at, dot, dot_with_zeros, greatest }
 
 // More groups learn more from each round, but make the master slower to solve.
 const most_groups = 40
@@ -44,6 +47,19 @@ pub type Master {
   claim every rival: Rival {
     if @layout.has(rival) { @widest.holds(rival.point) }
   }
+  claim every rival: Rival {
+    if @layout.has(rival) { meets(rival.point, @relaxation.rows) }
+  }
+
+  // The relaxation never overcharges.
+  claim @relaxation.cost_scale == @weighting.scale
+  claim every rival: Rival {
+    if @layout.has(rival) {
+      dot(@relaxation.costs, rival.point.values, @relaxation.costs.size)
+        <= rival.cost * @weighting.scale
+    }
+  }
+
   claim every method { identical(@layout, old @layout) }
 
 pub fn slot_count(problem: Problem) -> Int { problem.supplies.size * problem.depots.size }
@@ -58,6 +74,7 @@ fn loss_of(problem: Problem, group: Int) -> Int { threshold_of(problem) + 1 + gr
 
 pub fn Master.new(problem: Problem, weighting: Weighting) -> Master {
   from problem
+  proved require weighting.shares.size == problem.scenarios.size
   claim identical(result.layout.problem, problem) and identical(result.layout.weighting, weighting)
 
   groups = group_scenarios(problem)
@@ -73,20 +90,38 @@ pub fn Master.new(problem: Problem, weighting: Weighting) -> Master {
   variables.grow_by(groups.size, Variable { cost: 1, unit: group_unit })
 
   var relaxation = Relaxation(variables, weighting.scale)
-  for rule in rules(problem, variables.size) { relaxation.add_rule(rule) }
-  widest = widest_region(problem, weighting, groups)
   spec layout = Layout { problem, weighting, groups }
+  proof costs_add_up(layout, relaxation.costs)
+  for rule in rules(problem, variables.size) {
+    invariant every point: Point {
+      if keeps_limits(point, problem) { meets(point, relaxation.rows) }
+    }
+
+    relaxation.add_rule(rule)
+  }
+
+  widest = widest_region(problem, weighting, groups)
   Master { problem, weighting, groups, widest, relaxation, layout: proof_only(layout) }
 }
 
 // Puts scenarios of a similar size together.
 fn group_scenarios(problem: Problem) -> List<List<Int>> {
+  claim is_partition(result, problem.scenarios.size)
+
   losses = problem.scenarios.map(scenario => scenario.loss_without_stock(problem.supplies))
   var groups = List.filled(min(losses.size, most_groups), List<Int>())
-  for rank, scenario in List.filled_by(losses.size, i => i).sorted_by(i => losses[i]) {
+  order = List.filled_by(losses.size, i => i).sorted_by(i => losses[i])
+  prove List.filled_by(losses.size, i => i) == range_list(0, losses.size)
+  for rank, scenario in order {
+    invariant every each: Int {
+      groups.sum(group => group.count_of(each)) == order[..rank].count_of(each)
+    }
+
     groups[rank * groups.size / losses.size].push(scenario)
   }
 
+  prove is_permutation(order, range_list(0, losses.size))
+  proof counts_make_partition(groups, order, losses.size)
   groups
 }
 
@@ -268,6 +303,12 @@ fn Master.has_room(self, region: Region) -> Bool {
 
 // The best stock in the region as far as the cuts know, or none if the region has no plan.
 pub fn Master.propose(edit self, region: Region) -> Proposal? {
+  claim every rival: Rival {
+    if @layout.has(rival) and region.holds(rival.point) {
+      result is some(proposal) and proposal.bound <= rival.cost
+    }
+  }
+
   if not @has_room(region) { return none }
   solution = @relaxation.solve(region)
   if solution.bound.negative { return Proposal { point: solution.point, bound: 0 } }
@@ -279,6 +320,8 @@ pub fn Master.propose(edit self, region: Region) -> Proposal? {
 // Takes a cut from each scenario, and keeps what shows that the proposal was too hopeful. Returns
 // by about how many cents it was.
 pub fn Master.learn(edit self, cuts: [Cut], proposal: Proposal) -> F64 {
+  proved require are_true(cuts, @layout.problem)
+
   var surprise = 0.0
   for group in 0..@groups.size {
     row = @combine(group, cuts, proposal.point)
@@ -296,17 +339,51 @@ pub fn Master.learn(edit self, cuts: [Cut], proposal: Proposal) -> F64 {
 // Adds up a group's cuts. The row is true whichever scenarios are counted among the worst, and is
 // tightest at the point if they're the ones whose loss passes its threshold.
 fn Master.combine(self, group: Size, cuts: [Cut], point: [F64]) -> Row {
+  proved require are_true(cuts, @problem)
+  claim every rival: Rival {
+    if @layout.has(rival) { result.value_at(rival.point) >= result.floor }
+  }
+
   threshold = threshold_of(@problem)
-  var row = Row { coefficients: List.filled(point.size, 0), floor: 0 }
-  row.coefficients[loss_of(@problem, group)] = 1
-  for scenario in @groups[group] {
+  var row = Row.zeros(point.size)
+  row.add(loss_of(@problem, group), 1)
+  for done, scenario in @groups[group] {
+    invariant every rival: Rival {
+      if @layout.has(rival) {
+        row.value_at(rival.point) - row.floor
+          >= at(rival.point.values, threshold + 1 + group) - @layout.weighted_loss(
+            @groups[group][..done],
+            rival.losses,
+            at(rival.point.values, threshold),
+          )
+      }
+    }
+
     cut = cuts[scenario]
     Share { base, extra } = @weighting.shares[scenario]
     counted_extra = if cut.loss_at(point) > point[threshold] { extra } else { 0 }
-    row.coefficients[threshold] += counted_extra
-    row.floor += (base + counted_extra) * cut.constant
-    for slot, saving in cut.savings { row.coefficients[slot] += (base + counted_extra) * saving }
+    proof cut_limits_term(@layout, cut, scenario, counted_extra)
+    row.add(threshold, counted_extra)
+    add_cut(edit row, cut, base + counted_extra)
   }
 
   row
+}
+
+// Adds a multiple of a cut to a row, with its savings on the left and its constant on the right.
+fn add_cut(edit row: Row, cut: Cut, factor: i128) {
+  claim every point: Point {
+    row.value_at(point) - row.floor
+      == (old row).value_at(point) - old row.floor - factor * cut.exact_loss_at(point)
+  }
+
+  row.floor += factor * cut.constant
+  for slot, saving in cut.savings {
+    invariant every point: Point {
+      row.value_at(point)
+        == (old row).value_at(point) + factor * dot(cut.savings, point.values, slot)
+    }
+
+    row.add(slot, factor * saving)
+  }
 }

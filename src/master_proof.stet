@@ -1,4 +1,4 @@
-// Why the master's starting ranges hold every rival.
+// Why the master's starting ranges, its cuts and its costs are true of every rival.
 part of master
 
 spec fn is_ceiling(high: Int, variable: Int, layout: Layout) -> Bool {
@@ -99,4 +99,134 @@ proof fn group_ceiling(layout: Layout, worst: [Int], index: Int) {
         <= layout.weighting.term(i, at(worst, i), 0)
     }
   }
+}
+
+// Whether or not a scenario is counted among the worst, its cut says no more than its term.
+proof fn cut_limits_term(layout: Layout, cut: Cut, scenario: Int, counted_extra: Int) {
+  spec problem = layout.problem
+
+  require 0 <= scenario < problem.scenarios.size, scenario < layout.weighting.shares.size
+  require cut.never_overstates(problem, problem.scenarios[scenario])
+
+  spec share = layout.weighting.shares[scenario]
+
+  require counted_extra == 0 or counted_extra == share.extra
+
+  claim every rival: Rival {
+    threshold = at(rival.point.values, threshold_at(problem))
+    if layout.has(rival) {
+      (share.base + counted_extra) * cut.exact_loss_at(rival.point) - counted_extra * threshold
+        <= layout.weighting.term(scenario, at(rival.losses, scenario), threshold)
+    }
+  } by {
+    unfold layout.has(rival)
+    cut_limits_loss(cut, rival.point, rival.losses[scenario], problem, problem.scenarios[scenario])
+    prove share.base >= 0 and share.extra >= 0
+  }
+}
+
+// Each of the scenarios is in just one group.
+spec fn is_partition(groups: [List<Int>], scenario_count: Int) -> Bool {
+  is_permutation(groups.flat_map(group => group), range_list(0, scenario_count))
+}
+
+proof fn counts_make_partition(groups: [List<Int>], order: [Int], count: Int) {
+  spec joined = groups.flat_map(group => group)
+
+  require is_permutation(order, range_list(0, count))
+  require every each in joined + range_list(0, count) {
+    groups.sum(group => group.count_of(each)) == order.count_of(each)
+  }
+
+  claim is_partition(groups, count)
+
+  prove every each in joined + range_list(0, count) {
+    joined.count_of(each) == range_list(0, count).count_of(each)
+  } by {
+    count_of_joined(groups, each)
+    prove order.count_of(each) == range_list(0, count).count_of(each)
+  }
+}
+
+proof fn count_of_joined(groups: [List<Int>], item: Int) {
+  claim groups.flat_map(group => group).count_of(item) == groups.sum(group => group.count_of(item))
+
+  if groups.size > 0 { count_of_joined(groups[..groups.size - 1], item) }
+}
+
+proof fn costs_add_up(layout: Layout, costs: [Int]) {
+  spec problem = layout.problem
+  spec weighting = layout.weighting
+  spec threshold = threshold_at(problem)
+
+  require is_partition(layout.groups, weighting.shares.size),
+    costs.size == threshold + 1 + layout.groups.size
+  require every slot in 0..purchase_at(problem, 0) { costs[slot] == 0 }
+  require every i, supply in problem.supplies {
+    costs[purchase_at(problem, i)] == weighting.scale * supply.cost
+  }
+
+  require costs[threshold] == weighting.tail, every i in threshold + 1..costs.size { costs[i] == 1 }
+
+  claim every rival: Rival {
+    if layout.has(rival) {
+      dot(costs, rival.point.values, costs.size) <= rival.cost * weighting.scale
+    }
+  } by {
+    unfold layout.has(rival)
+    purchases_add_up(layout, costs, rival.point, problem.supplies.size)
+    groups_add_up(layout, costs, rival, layout.groups.size)
+    groups_make_formula(layout, rival.losses, at(rival.point.values, threshold))
+  }
+}
+
+proof fn purchases_add_up(layout: Layout, costs: [Int], point: Point, count: Int) {
+  spec problem = layout.problem
+
+  require 0 <= count <= problem.supplies.size, costs.size > threshold_at(problem)
+  require every slot in 0..purchase_at(problem, 0) { costs[slot] == 0 }
+  require every i, supply in problem.supplies {
+    costs[purchase_at(problem, i)] == layout.weighting.scale * supply.cost
+  }
+
+  claim dot(costs, point.values, purchase_at(problem, count))
+    == layout.weighting.scale * price(point, problem, count)
+
+  if count > 0 {
+    purchases_add_up(layout, costs, point, count - 1)
+  } else {
+    dot_with_zeros(costs, point.values, purchase_at(problem, 0))
+  }
+}
+
+proof fn groups_add_up(layout: Layout, costs: [Int], rival: Rival, count: Int) {
+  spec first = threshold_at(layout.problem) + 1
+
+  require 0 <= count <= layout.groups.size, layout.weighs(rival)
+  require costs.size == first + layout.groups.size, every i in first..costs.size { costs[i] == 1 }
+
+  claim dot(costs, rival.point.values, first + count)
+    == dot(costs, rival.point.values, first) + layout.groups[..count].sum(
+      group => layout.weighted_loss(group, rival.losses, at(rival.point.values, first - 1))
+    )
+
+  if count > 0 { groups_add_up(layout, costs, rival, count - 1) }
+}
+
+proof fn groups_make_formula(layout: Layout, losses: [Int], threshold: Int) {
+  spec weighting = layout.weighting
+
+  require is_partition(layout.groups, weighting.shares.size)
+
+  claim weighting.tail * threshold
+      + layout.groups.sum(group => layout.weighted_loss(group, losses, threshold))
+    == weighting.formula(losses, threshold)
+
+  all = layout.groups.flat_map(group => group)
+  sum_by_pieces(all, layout.groups, i => weighting.term(i, at(losses, i), threshold))
+  permutation_sum(
+    all,
+    range_list(0, weighting.shares.size),
+    i => weighting.term(i, at(losses, i), threshold),
+  )
 }

@@ -1,6 +1,7 @@
 // What a lower bound means, and the plans that the search has to account for to show one.
 part rival_proof
 
+import ./cuts { Cut }
 import ./problem { Problem, Scenario }
 import ./response { Response, sent }
 import ./risk { Risk, Weighting, blended_loss, weights_of }
@@ -133,4 +134,19 @@ pub proof fn Layout.rivals_are_enough(self, bound: Int) {
   } by {
     has_rival(self, stock, responses)
   }
+}
+
+// A true cut says no more than a loss that's within reach.
+pub proof fn cut_limits_loss(
+  cut: Cut,
+  point: Point,
+  loss: Int,
+  problem: Problem,
+  scenario: Scenario,
+) {
+  require cut.never_overstates(problem, scenario), can_lose(point, loss, problem, scenario)
+  claim cut.exact_loss_at(point) <= loss
+
+  unfold cut.never_overstates(problem, scenario)
+  unfold can_lose(point, loss, problem, scenario)
 }

@@ -45,6 +45,8 @@ pub type Search {
   claim @best.stock.has_limits_of(@problem)
   claim @best.adds_up(@problem, @risk) and @best.cannot_do_better(@problem)
   claim identical(@season.problem, @problem) and @season.weighting.risk == @risk
+  claim identical(@master.layout.problem, @problem)
+    and identical(@master.layout.weighting, @season.weighting)
 
 pub fn Search.new(problem: Problem, risk: Risk) -> Search {
   claim identical(result.problem, problem) and result.risk == risk
