@@ -32,3 +32,15 @@ test "a region that breaks the budget has no proposal" {
   expect master.propose(master.region([Limit { variable: 2, low: 21, high: 33 }])) is none
   expect master.propose(master.region([quay, Limit { variable: 2, low: 0, high: 9 }])) is none
 }
+
+test "nor has one whose supplies overfill a depot between them" {
+  sample = samples.harbor()
+  var gale = copy sample.scenarios[0]
+  gale.needs = [[10], [10]]
+  harbor = Problem { ..sample, supplies: sample.supplies + sample.supplies, scenarios: [gale] }
+  var master = Master(harbor, Weighting(harbor.scenarios, even_blend))
+  water = Limit { variable: slot_of(harbor, 0, 1), low: 8, high: 10 }
+  more = each(7, 8)
+  region = master.region([water, Limit { variable: slot_of(harbor, 1, 1), low: more, high: 10 }])
+  expect (master.propose(region) is none) == (more == 8)
+}

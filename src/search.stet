@@ -3,15 +3,20 @@
 // Each round asks the master for stock, tries it on the scenarios and teaches the master their
 // cuts. When cuts have little more to teach and the stock still has fractions, its region is split
 // in two. The open regions always hold every plan that could beat the best one so far.
+part search_proof
+
 import ./bounds { Bounds }
 import ./branching { Branch, Brancher }
 import ./certificate { Region }
-import ./master { Limit, Master, slot_of }
+import ./cuts { Cut }
+import ./master { Limit, Master, are_kept, slot_of }
 import ./problem { Problem }
-import ./risk { Risk, Weighting }
+import ./risk { Risk, Weighting, weights_of }
+import ./rivals { Layout, Rival, cut_limits_loss, is_lower_bound, price }
 import ./rounding { round_to_pallets }
-import ./season { Plan, Season }
+import ./season { Plan, Season, are_true }
 import ./stock { Stock }
+import ./sums { Point }
 
 // A region is split once new cuts explain less than this share of its gap.
 const least_useful_surprise = 0.2
@@ -21,6 +26,10 @@ const most_stalled_rounds = 30
 
 // An open region, none of whose plans costs less than `bound`.
 type Node { limits: List<Limit>, bound: Int, stalled_rounds: Int = 0, origin: Origin? = none }
+
+spec fn Node.covers(self, rival: Rival) -> Bool {
+  are_kept(@limits, rival.point) and @bound <= rival.cost
+}
 
 // The split that made a region, and the bound before it.
 type Origin { branch: Branch, bound: Int }
@@ -47,6 +56,14 @@ pub type Search {
   claim identical(@season.problem, @problem) and @season.weighting.risk == @risk
   claim identical(@master.layout.problem, @problem)
     and identical(@master.layout.weighting, @season.weighting)
+  claim is_heap(@open.items(), is_more_promising)
+
+  // Whatever could beat the best plan is in an open region, and costs at least that region's bound.
+  claim every rival: Rival {
+    if @master.layout.has(rival) and rival.cost < @best.cost {
+      any node in @open.items() { node.covers(rival) }
+    }
+  }
 
 pub fn Search.new(problem: Problem, risk: Risk) -> Search {
   claim identical(result.problem, problem) and result.risk == risk
@@ -68,7 +85,11 @@ pub fn Search.new(problem: Problem, risk: Risk) -> Search {
 
 pub fn Search.bounds(self) -> Bounds {
   claim result.upper == @best.cost
+  claim is_lower_bound(result.lower, @problem, @risk) by {
+    @master.layout.rivals_are_enough(result.lower)
+  }
 
+  proof first_is_least(@open.items(), @open.size)
   Bounds { lower: min(@open.peek()?.bound else @best.cost, @best.cost), upper: @best.cost }
 }
 
@@ -76,10 +97,11 @@ pub fn Search.bounds(self) -> Bounds {
 pub fn Search.run_round(edit self) {
   claim identical(@problem, old @problem) and @risk == old @risk and @best.cost <= old @best.cost
 
-  var node = @open.pop(is_more_promising) else return
+  var node: Node = copy (@open.peek() else return)
   @rounds += 1
 
   next = @tighten(edit node)
+  @open.pop(is_more_promising)
   if next is not :go_on and node.origin is some(origin) {
     @brancher.record(origin.branch, min(node.bound, @best.cost) - origin.bound)
   }
@@ -88,20 +110,39 @@ pub fn Search.run_round(edit self) {
     :close => {}
     :go_on => @open.push(node, is_more_promising)
     :split(region, point) => {
-      // A region that can't be split holds only the plan that was just priced.
-      branches = @brancher.split(region, point) else return
-      for branch in branches {
-        origin = Origin { branch, bound: node.bound }
-        half = Node { limits: node.limits + [branch.limit], bound: node.bound, origin }
-        @open.push(half, is_more_promising)
-      }
+      [down, up] = @brancher.split(region, point) else panic("a region's only plan closes it")
+      @open.push(node.half(down), is_more_promising)
+      @open.push(node.half(up), is_more_promising)
     }
   }
+}
+
+fn Node.half(self, branch: Branch) -> Node {
+  claim every rival: Rival {
+    if @covers(rival) and are_kept([branch.limit], rival.point) { result.covers(rival) }
+  }
+
+  Node { limits: @limits + [branch.limit], bound: @bound, origin: Origin { branch, bound: @bound } }
 }
 
 // One exchange between the master and the scenarios, which may raise the region's bound or find a
 // better plan.
 fn Search.tighten(edit self, edit node: Node) -> Next {
+  claim identical(@open, old @open)
+    and identical(@master.layout, old @master.layout)
+    and @best.cost <= old @best.cost
+
+  // The region stays open, with a true bound, while anything in it could beat the best plan.
+  claim every rival: Rival {
+    if @master.layout.has(rival) and (old node).covers(rival) and rival.cost < @best.cost {
+      node.covers(rival) and match result {
+        :close => false
+        :go_on => true
+        :split(region, _) => region.holds(rival.point)
+      }
+    }
+  }
+
   region = @master.region(node.limits)
   proposal = @master.propose(region) else {
     node.bound = @best.cost  // The region has no plan at all.
@@ -116,12 +157,27 @@ fn Search.tighten(edit self, edit node: Node) -> Next {
   surprise = @master.learn(@season.cuts_at(amounts), proposal)
   (plan, cuts) = @season.price(round_to_pallets(@problem, amounts))
   _ = @master.learn(cuts, proposal)
+  is_exhausted = is_only_stock(plan.stock, region, @problem)
+  proof none_beats_its_stock(@master.layout, plan, cuts)
   if plan.cost < @best.cost { @best = plan }
   if node.bound >= @best.cost { return :close }
 
   is_learning = surprise > least_useful_surprise * F64(@best.cost - node.bound)
   if is_learning and node.stalled_rounds < most_stalled_rounds { return :go_on }
-  :split(region, proposal.point)
+  if is_exhausted { :close } else { :split(region, proposal.point) }
+}
+
+// Whether the region leaves no choice in any slot but what this stock holds.
+fn is_only_stock(stock: Stock, region: Region, problem: Problem) -> Bool {
+  proved require stock.has_limits_of(problem)
+  claim every point: Point {
+    if result and region.holds(point) { stock.is_at(point) }
+  }
+
+  every supply in 0..problem.supplies.size, depot in 0..problem.depots.size {
+    slot = slot_of(problem, supply, depot)
+    region.low[slot] == stock.pallets[depot][supply] == region.high[slot]
+  }
 }
 
 // A point's pallets, by supply and then by depot.

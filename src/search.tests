@@ -95,6 +95,23 @@ test "it doesn't trust a plan in fractions" {
   expect best_stock(triangle, Risk { caution: 5000, worst: 1000 })[0].sum() == triangle.budget / 10
 }
 
+// Cuts nearly always close such a region first, so these two are made to have stalled.
+test "a region with one plan is closed once that's priced, and one with two is split" {
+  harbor = samples.harbor()
+  var search = Search(harbor, Risk { caution: 5000, worst: 1000 })
+  least = each(14, 15)
+  limits: List<Limit> = [
+    Limit { variable: 0, low: 0, high: 0 },
+    Limit { variable: 1, low: least, high: 15 },
+  ]
+  stalled = Node { limits, bound: 200_000, stalled_rounds: most_stalled_rounds }
+  search.open = Heap.of([stalled], is_more_promising)
+
+  search.run_round()
+  expect search.best.stock.by_supply() == [[0, least]]
+  expect search.open.size == if least == 15 { 0 } else { 2 }
+}
+
 const dear_shortages: Str = embed "../test/cases/dear_shortages.json"
 
 // Its cuts are nearly parallel. That once spoiled the simplex method's prices for good, and the

@@ -1,0 +1,44 @@
+// Why the open regions' least bound is a bound on every plan.
+part of search
+
+proof fn first_is_least(nodes: [Node], count: Int) {
+  require is_heap(nodes, is_more_promising), count <= nodes.size
+  claim every i in 0..count { nodes[0].bound <= nodes[i].bound }
+
+  if count > 0 { first_is_least(nodes, count - 1) }
+}
+
+// A plan's losses meet its cuts, so no rival with the same stock costs less.
+proof fn none_beats_its_stock(layout: Layout, plan: Plan, cuts: [Cut]) {
+  spec problem = layout.problem
+  spec weighting = layout.weighting
+
+  require weighting.weights == weights_of(problem.scenarios), weighting.scale > 0
+  require plan.stock.has_limits_of(problem),
+    plan.adds_up(problem, weighting.risk),
+    are_true(cuts, problem)
+  require every point: Point {
+    if plan.stock.is_at(point) {
+      every i, cut in cuts { plan.losses[i] == cut.exact_loss_at(point) }
+    }
+  }
+
+  claim every rival: Rival {
+    if layout.has(rival) and plan.stock.is_at(rival.point) { plan.cost <= rival.cost }
+  } by {
+    unfold layout.has(rival)
+    prove every i, loss in rival.losses { plan.losses[i] <= loss } by {
+      cut_limits_loss(cuts[i], rival.point, loss, problem, problem.scenarios[i])
+    }
+
+    weighting.more_loss_costs_more(plan.losses, rival.losses)
+
+    count = problem.supplies.size
+    plan.stock.spent_by_supply(count)
+    prove every supply in 0..count {
+      rival.point.held(supply, problem.depots.size) == plan.stock.held(supply)
+    }
+
+    prove price(rival.point, problem, count) == plan.stock.spent_on(count)
+  }
+}
