@@ -48,6 +48,7 @@ fn report_error(exit: Exit, message: Str) -> u8 {
 // Runs rounds until the bounds meet or a limit is reached, and says whether they met.
 fn run_rounds(edit search: Search, options: Options) -> Bool {
   claim result == search.bounds().agree_within(options.tolerance.units)
+  claim identical(search.problem, old search.problem) and search.risk == old search.risk
 
   start = Clock.monotonic()
   while not search.bounds().agree_within(options.tolerance.units) {
@@ -66,6 +67,20 @@ fn run_rounds(edit search: Search, options: Options) -> Bool {
 }
 
 fn main() -> u8 {
+  // The report is of the problem that was read, under the options that were given.
+  claim before report.render(search, tolerance, _) {
+    (last input.read_problem returned problem and identical(search.problem, problem))
+      and last cli.read<Options> returned options
+      and search.risk.caution == options.caution.units
+      and search.risk.worst == options.worst.units
+      and tolerance == options.tolerance.units
+  }
+
+  // It only exits with 0 after reporting bounds that agree.
+  claim if result == 0 {
+    any report.render(search, tolerance, _) returned _ { search.bounds().agree_within(tolerance) }
+  }
+
   options = cli.read<Options>("relief") catch e { return cli.report(e) }
   source = io.reader_or_stdin(options.file.path()).read_all() catch e {
     return report_error(:bad_input, "{e}")
