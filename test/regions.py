@@ -10,6 +10,7 @@ import subprocess
 import time
 from collections import Counter
 from fractions import Fraction
+from operator import mul
 
 
 def region(depot_count, town_count, supply_count, scenario_count, town_size):
@@ -116,43 +117,57 @@ def check_scenario(problem, scenario, stock, rows, summary):
     return loss
 
 
-def blended(losses, weights):
-    """Half of the average loss, and half of the average in the worst tenth."""
-    tail = left = Fraction(sum(weights), 10)
-    worst = 0
-    for loss, weight in sorted(zip(losses, weights), reverse=True):
-        worst += loss * min(weight, left)
-        left -= min(weight, left)
-    average = Fraction(sum(loss * weight for loss, weight in zip(losses, weights)), sum(weights))
-    return (average + worst / tail) / 2
+def worst_weights(losses, weights, worst):
+    """How much each scenario counts toward the average in the worst share."""
+    tail = left = sum(weights) * worst
+    counts = [0] * len(losses)
+    for i in sorted(range(len(losses)), key=lambda i: -losses[i]):
+        counts[i] = min(weights[i], left) / tail
+        left -= min(weights[i], left)
+    return counts
 
 
-def check(problem, options, is_optimal, time_limit="10m", tolerance="0.01"):
+def in_cents(amount):
+    return Fraction(math.ceil(amount * 100), 100)
+
+
+def check(problem, options, is_optimal, time_limit="10m", tolerance="0.01", caution="50", worst="10"):
     limits = ["--time-limit", time_limit, "--tolerance", tolerance]
-    command = [os.environ["PROGRAM"], "-", "--deliveries", *limits, *options]
+    risk = ["--caution", caution, "--worst", worst]
+    command = [os.environ["PROGRAM"], "-", "--deliveries", *limits, *risk, *options]
     run = subprocess.run(command, input=json.dumps(problem), capture_output=True, text=True)
     assert run.returncode == (0 if is_optimal else 1), run.stderr
     headline, *sections = run.stdout.split("\n\n")
     tables = [[re.split("  +", line) for line in s.splitlines()[1:]] for s in sections]
-    depot_rows, scenario_rows, _, bound_rows, *delivery_tables = tables
+    depot_rows, scenario_rows, cost_rows, bound_rows, *delivery_tables = tables
 
     stock, spent = {}, 0
     for depot, row in zip(problem["depots"], depot_rows[1:-1], strict=True):
         held = [int(cell.replace(",", "")) for cell in row[1:-2]]
         assert row[0] == depot["name"] and min(held) >= 0 and sum(held) <= depot["space"]
+        assert [number(cell) for cell in row[-2:]] == [sum(held), depot["space"]]
         for supply, pallets in zip(problem["supplies"], held, strict=True):
             stock[depot["name"], supply["name"]] = pallets
             spent += pallets * supply["cost"]
     assert spent <= problem["budget"]
+    columns = zip(*[map(number, row[1:]) for row in depot_rows[1:-1]])
+    assert [number(cell) for cell in depot_rows[-1][1:]] == [sum(column) for column in columns]
 
     scenarios = problem["scenarios"]
     losses = [
         check_scenario(problem, scenario, stock, rows, summary)
         for scenario, rows, summary in zip(scenarios, delivery_tables, scenario_rows[1:], strict=True)
     ]
-    cost = spent + blended(losses, [scenario["weight"] for scenario in scenarios])
-    upper, lower = number(bound_rows[0][1]), number(bound_rows[1][1])
-    assert upper * 100 == math.ceil(cost * 100) and lower <= upper
+    weights = [Fraction(str(scenario["weight"])) for scenario in scenarios]
+    average = sum(map(mul, losses, weights)) / sum(weights)
+    worst_average = sum(map(mul, losses, worst_weights(losses, weights, number(worst) / 100)))
+    blend = average + (worst_average - average) * number(caution) / 100
+    costs = [spent, average, worst_average, blend, spent + blend]
+    assert [number(row[1]) for row in cost_rows] == [in_cents(cost) for cost in costs]
+
+    upper, lower, saving, gap = [number(row[1]) for row in bound_rows]
+    assert upper == in_cents(spent + blend) and 0 <= upper - lower == saving
+    assert gap * 10_000 == math.ceil(saving / upper * 1_000_000)
     assert headline.startswith("Optimal") == is_optimal == (upper - lower <= upper * number(tolerance) / 100)
     return lower, upper
 
