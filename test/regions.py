@@ -1,6 +1,7 @@
 #!/usr/bin/env python3
 """Runs the built program, $PROGRAM, on generated regions of a real size and on the largest numbers
-that it accepts. Each printed report is then checked against its problem, from the text alone."""
+that it accepts. Each printed report is then checked against its problem, from the text alone.
+For islands, whose best plan can be worked out another way, so are the bounds."""
 import json
 import math
 import os
@@ -10,7 +11,7 @@ import subprocess
 import time
 from collections import Counter
 from fractions import Fraction
-from operator import mul
+from operator import add, mul
 
 
 def region(depot_count, town_count, supply_count, scenario_count, town_size):
@@ -83,6 +84,82 @@ def largest_numbers():
     }
 
 
+def islands(seed):
+    """Twenty depots, each with five towns of its own. Each storm needs and destroys all that the one
+    before it does, and a little more, so the storms' losses come in that order whatever is stored."""
+    rng = random.Random(seed)
+    depots = [{"name": f"Depot {i}", "space": rng.randint(40, 120)} for i in range(20)]
+    towns = [f"Town {i}" for i in range(100)]
+    roads = [
+        {"name": f"Road {i}", "between": [f"Depot {i // 5}", town], "cost": rng.randint(0, 900)}
+        for i, town in enumerate(towns)
+    ]
+    needs = {town: Counter() for town in towns}
+    scenarios, washed_out, lost = [], [], []
+    for rank in range(60):
+        for town in towns:
+            needs[town].update(rng.choices(["water", "food"], k=rng.randint(0, 2)))
+        washed_out += [r["name"] for r in roads if r["name"] not in washed_out and rng.random() < 0.003]
+        lost += [d["name"] for d in depots if d["name"] not in lost and rng.random() < 0.002]
+        scenarios.append({
+            "name": f"Storm {rank}",
+            "weight": rng.randint(1, 70 - rank),
+            "needs": {town: dict(each) for town, each in needs.items()},
+            "washed_out_roads": list(washed_out),
+            "lost_depots": list(lost),
+        })
+    return {
+        "budget": rng.randint(150_000, 300_000),
+        "supplies": [
+            {"name": "water", "cost": 200, "shortage_cost": 1500},
+            {"name": "food", "cost": 300, "shortage_cost": 1900},
+        ],
+        "depots": depots,
+        "towns": towns,
+        "roads": roads,
+        "scenarios": scenarios,
+    }
+
+
+def island_losses(problem, depot, supply, counts):
+    """What an island loses on one supply, for each number of pallets that it could store. `counts`
+    says how much each storm counts. The nearest towns are served first."""
+    roads = [road for road in problem["roads"] if road["between"][0] == depot["name"]]
+    losses = [0] * (depot["space"] + 1)
+    for storm, count in zip(problem["scenarios"], counts):
+        loss, savings = 0, []
+        for road in sorted(roads, key=lambda road: road["cost"]):
+            need = storm["needs"][road["between"][1]].get(supply["name"], 0)
+            loss += need * supply["shortage_cost"]
+            if depot["name"] not in storm["lost_depots"] and road["name"] not in storm["washed_out_roads"]:
+                savings += [supply["shortage_cost"] - road["cost"]] * need
+        for pallets in range(len(losses)):
+            losses[pallets] += count * (loss - sum(savings[:pallets]))
+    return losses
+
+
+def best_cost_of_islands(problem, caution, worst):
+    """Only the budget ties the islands together, so this is a knapsack problem, in hundreds."""
+    weights = [storm["weight"] for storm in problem["scenarios"]]
+    counts = [
+        (1 - caution) * weight / sum(weights) + caution * as_worst
+        for weight, as_worst in zip(weights, worst_weights(range(len(weights)), weights, worst))
+    ]
+    scale = math.lcm(*[count.denominator for count in counts])
+    counts = [int(count * scale) for count in counts]
+
+    least = [0] * (problem["budget"] // 100 + 1)  # for the islands so far, by the most that's spent
+    for depot in problem["depots"]:
+        water, food = [island_losses(problem, depot, supply, counts) for supply in problem["supplies"]]
+        here = [math.inf] * (3 * depot["space"] + 1)  # by what's spent
+        for w in range(depot["space"] + 1):
+            for f in range(depot["space"] + 1 - w):
+                spent = 2 * w + 3 * f
+                here[spent] = min(here[spent], 100 * spent * scale + water[w] + food[f])
+        least = [min(map(add, here, least[most::-1])) for most in range(len(least))]
+    return in_cents(Fraction(least[-1], scale))
+
+
 def number(cell):
     return Fraction(cell.replace(",", "").rstrip("%"))
 
@@ -122,7 +199,7 @@ def worst_weights(losses, weights, worst):
     tail = left = sum(weights) * worst
     counts = [0] * len(losses)
     for i in sorted(range(len(losses)), key=lambda i: -losses[i]):
-        counts[i] = min(weights[i], left) / tail
+        counts[i] = Fraction(min(weights[i], left), tail)
         left -= min(weights[i], left)
     return counts
 
@@ -187,3 +264,11 @@ assert early_lower <= final_upper
 started = time.monotonic()
 timed_lower, _ = check(large, [], is_optimal=False, time_limit="500ms", tolerance="0")
 assert 0.5 <= time.monotonic() - started < 60 and timed_lower <= final_upper
+
+for seed, (caution, worst) in enumerate([("0", "10"), ("50", "10"), ("100", "33.33"), ("12.34", "0.01")]):
+    problem = islands(seed)
+    best = best_cost_of_islands(problem, number(caution) / 100, number(worst) / 100)
+    settings = {"tolerance": "0", "caution": caution, "worst": worst}
+    assert check(problem, [], is_optimal=True, **settings) == (best, best)
+    lower, upper = check(problem, ["--rounds", "10"], is_optimal=False, **settings)
+    assert 0 < lower <= best <= upper
