@@ -4,7 +4,7 @@
 // corner of the box. That gives a true bound whatever the multiples are, so a rounding error in
 // them can only make it weaker. The idea is Neumaier and Shcherbina's.
 import big { Integer }
-import ./sums { Point, at, dot, dot_with_one_more, dot_with_zeros }
+import ./sums { Point, at, dot }
 
 // Says that the sum of each coefficient times its variable is at least `floor`.
 pub data Row { coefficients: List<i128>, floor: i128 }
@@ -32,9 +32,7 @@ pub spec fn Row.value_at(self, point: Point) -> Int {
 
 pub fn Row.zeros(variable_count: Size) -> Row {
   claim result.floor == 0 and result.coefficients.size == variable_count
-  claim every point: Point { result.value_at(point) == 0 } by {
-    dot_with_zeros(result.coefficients, point.values, variable_count)
-  }
+  claim every point: Point { result.value_at(point) == 0 }
 
   Row { coefficients: List.filled(variable_count, 0), floor: 0 }
 }
@@ -43,15 +41,6 @@ pub fn Row.add(edit self, variable: Int, coefficient: i128) {
   claim @floor == old @floor
   claim every point: Point {
     @value_at(point) == (old self).value_at(point) + coefficient * at(point.values, variable)
-  } by {
-    dot_with_one_more(
-      old @coefficients,
-      @coefficients,
-      point.values,
-      variable,
-      coefficient,
-      @coefficients.size,
-    )
   }
 
   @coefficients[variable] += coefficient
@@ -95,6 +84,14 @@ pub fn least_cost(
 
     if multiple.numerator.sign() <= 0 { continue }
     row = rows[multiple.row]
+
+    // A positive multiple of a row that's met is met too.
+    prove every point: Point {
+      if meets(point, rows) {
+        multiple.numerator.value() * row.floor <= multiple.numerator.value() * row.value_at(point)
+      }
+    }
+
     add_multiple(edit remaining, row.coefficients, multiple.numerator.neg())
     taken = taken.add(multiple.numerator.mul(Integer.from_i128(row.floor)))
   }

@@ -55,9 +55,10 @@ pub fn Disaster.respond(self, stock: [List<Int>], parts: Int = 1) -> Outcome {
 
   var outcome = Outcome { transports: [], loss: 0, cut: Cut { constant: 0, savings: [] } }
   var saved: i128 = 0
-  proof cuts.start_cut(outcome.cut, @problem, @scenario)
   for supply, held in stock {
     invariant outcome.cut.savings.size == supply * depot_count
+
+    // The cut is true of what's lost on the supplies that are done.
     invariant outcome.cut.is_true_so_far(@problem, @scenario, supply)
     invariant every point: Point {
       if point.stores(stock) {
@@ -74,7 +75,6 @@ pub fn Disaster.respond(self, stock: [List<Int>], parts: Int = 1) -> Outcome {
     outcome.loss += solved.shortages.sum(short => i128(short) * shortage_cost)
     for depot, shipments in solved.shipments {
       invariant saved == saved_before + dot(solved.prices, held, depot)
-      invariant outcome.cut == before
 
       outcome.loss += shipments.sum(shipment => i128(shipment.amount) * shipment.cost)
       saved += i128(held[depot]) * solved.prices[depot]

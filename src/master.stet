@@ -111,7 +111,6 @@ fn group_scenarios(problem: Problem) -> List<List<Int>> {
   losses = problem.scenarios.map(scenario => scenario.loss_without_stock(problem.supplies))
   var groups = List.filled(min(losses.size, most_groups), List<Int>())
   order = List.filled_by(losses.size, i => i).sorted_by(i => losses[i])
-  prove List.filled_by(losses.size, i => i) == range_list(0, losses.size)
   for rank, scenario in order {
     invariant every each: Int {
       groups.sum(group => group.count_of(each)) == order[..rank].count_of(each)
@@ -120,7 +119,6 @@ fn group_scenarios(problem: Problem) -> List<List<Int>> {
     groups[rank * groups.size / losses.size].push(scenario)
   }
 
-  prove is_permutation(order, range_list(0, losses.size))
   proof counts_make_partition(groups, order, losses.size)
   groups
 }
@@ -207,8 +205,6 @@ fn widest_region(problem: Problem, weighting: Weighting, groups: [List<Int>]) ->
     invariant high.size == supply * problem.depots.size and are_ceilings(high, layout)
 
     for index, depot in problem.depots {
-      invariant high.size == supply * problem.depots.size + index and are_ceilings(high, layout)
-
       proof slot_ceiling(layout, supply, index)
       high.push(min(need, depot.space))
     }
@@ -247,10 +243,6 @@ pub fn Master.region(self, limits: [Limit]) -> Region {
 
   var region = @widest
   for Limit { variable, low, high } in limits {
-    invariant every rival: Rival {
-      if @layout.has(rival) and are_kept(limits, rival.point) { region.holds(rival.point) }
-    }
-
     region.low[variable] = low
     region.high[variable] = high
   }
@@ -378,12 +370,5 @@ fn add_cut(edit row: Row, cut: Cut, factor: i128) {
   }
 
   row.floor += factor * cut.constant
-  for slot, saving in cut.savings {
-    invariant every point: Point {
-      row.value_at(point)
-        == (old row).value_at(point) + factor * dot(cut.savings, point.values, slot)
-    }
-
-    row.add(slot, factor * saving)
-  }
+  for slot, saving in cut.savings { row.add(slot, factor * saving) }
 }

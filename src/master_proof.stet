@@ -22,7 +22,6 @@ proof fn slot_ceiling(layout: Layout, supply: Int, depot: Int) {
   prove every rival: Rival {
     if layout.has(rival) { rival.point.held(supply, problem.depots.size)[depot] <= high }
   } by {
-    unfold layout.has(rival)
     load_includes(rival.point, problem, depot, supply, problem.supplies.size)
   }
 }
@@ -46,15 +45,12 @@ proof fn purchase_ceiling(layout: Layout, supply: Int) {
   prove every rival: Rival {
     if layout.has(rival) { at(rival.point.values, purchase_at(problem, supply)) <= high }
   } by {
-    unfold layout.has(rival)
     held = rival.point.held(supply, problem.depots.size)
     prove every depot in 0..held.size {
       held[depot] <= min(most_needed(problem, supply), problem.depots[depot].space)
     } by {
       slot_ceiling(layout, supply, depot)
     }
-
-    prove held.sum() <= high
   }
 }
 
@@ -65,15 +61,6 @@ proof fn threshold_ceiling(layout: Layout, worst: [Int]) {
 
   claim is_ceiling(greatest(worst), threshold_at(problem), layout)
   claim every loss in worst { loss >= 0 }
-
-  prove every rival: Rival {
-    if layout.has(rival) {
-      at(rival.point.values, threshold_at(problem)) <= greatest(worst)
-    }
-  } by {
-    unfold layout.has(rival)
-    prove every i, loss in rival.losses { loss <= worst[i] }
-  }
 }
 
 proof fn group_ceiling(layout: Layout, worst: [Int], index: Int) {
@@ -90,9 +77,7 @@ proof fn group_ceiling(layout: Layout, worst: [Int], index: Int) {
       at(rival.point.values, threshold_at(problem) + 1 + index) <= high
     }
   } by {
-    unfold layout.has(rival)
     threshold = at(rival.point.values, threshold_at(problem))
-    prove threshold >= 0
     prove every i in layout.groups[index] { 0 <= at(rival.losses, i) <= at(worst, i) }
     prove every i in layout.groups[index] {
       layout.weighting.term(i, at(rival.losses, i), threshold)
@@ -119,9 +104,7 @@ proof fn cut_limits_term(layout: Layout, cut: Cut, scenario: Int, counted_extra:
         <= layout.weighting.term(scenario, at(rival.losses, scenario), threshold)
     }
   } by {
-    unfold layout.has(rival)
     cut_limits_loss(cut, rival.point, rival.losses[scenario], problem, problem.scenarios[scenario])
-    prove share.base >= 0 and share.extra >= 0
   }
 }
 
@@ -144,7 +127,6 @@ proof fn counts_make_partition(groups: [List<Int>], order: [Int], count: Int) {
     joined.count_of(each) == range_list(0, count).count_of(each)
   } by {
     count_of_joined(groups, each)
-    prove order.count_of(each) == range_list(0, count).count_of(each)
   }
 }
 
@@ -173,7 +155,6 @@ proof fn costs_add_up(layout: Layout, costs: [Int]) {
       dot(costs, rival.point.values, costs.size) <= rival.cost * weighting.scale
     }
   } by {
-    unfold layout.has(rival)
     purchases_add_up(layout, costs, rival.point, problem.supplies.size)
     groups_add_up(layout, costs, rival, layout.groups.size)
     groups_make_formula(layout, rival.losses, at(rival.point.values, threshold))
@@ -224,9 +205,4 @@ proof fn groups_make_formula(layout: Layout, losses: [Int], threshold: Int) {
 
   all = layout.groups.flat_map(group => group)
   sum_by_pieces(all, layout.groups, i => weighting.term(i, at(losses, i), threshold))
-  permutation_sum(
-    all,
-    range_list(0, weighting.shares.size),
-    i => weighting.term(i, at(losses, i), threshold),
-  )
 }

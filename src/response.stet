@@ -146,17 +146,5 @@ proof fn towns_add_up(response: Response, needs: [Int], supply: Int, count: Int)
     0
   }) + response.shortages[supply][..count].sum() == needs[..count].sum()
 
-  if count > 0 {
-    towns_add_up(response, needs, supply, count - 1)
-    prove response.deliveries.sum(each => if each.supply == supply and each.town < count {
-      each.pallets
-    } else {
-      0
-    })
-      == response.deliveries.sum(each => if each.supply == supply and each.town < count - 1 {
-        each.pallets
-      } else {
-        0
-      }) + received(response.deliveries, supply, count - 1)
-  }
+  if count > 0 { towns_add_up(response, needs, supply, count - 1) }
 }

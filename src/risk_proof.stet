@@ -62,7 +62,6 @@ proof fn worst_by_threshold(slivers: [Int], losses: [Int], count: Int, threshold
     one_sliver_less(slivers, losses, worst, threshold)
     one_sliver_less(slivers, losses, worst, threshold - 1)
     prove if at(losses, worst) <= threshold { slivers_above(slivers, losses, threshold) == 0 }
-    prove if at(losses, worst) < threshold { slivers_above(slivers, losses, threshold - 1) == 0 }
   } else {
     prove count == 0
     excess_needs_slivers(slivers, losses, threshold, slivers.size)
@@ -95,12 +94,6 @@ proof fn one_sliver_less(slivers: [Int], losses: [Int], from: Int, threshold: In
     from,
     i => at(slivers, i) * max(at(losses, i) - threshold, 0),
     i => at(rest, i) * max(at(losses, i) - threshold, 0),
-  )
-  sum_differs_at(
-    all,
-    from,
-    i => if at(losses, i) > threshold { at(slivers, i) } else { 0 },
-    i => if at(losses, i) > threshold { at(rest, i) } else { 0 },
   )
 }
 
@@ -168,9 +161,6 @@ proof fn formula_is_least(weighting: Weighting, losses: [Int], threshold: Int) {
   in_slivers(weighting, losses, threshold)
   in_slivers(weighting, losses, threshold - 1)
   worst_by_threshold(slivers, losses, count, threshold)
-  unfold blended_loss(weighting.weights, weighting.risk, losses)
-  prove caution * total_of_worst(slivers, losses, count)
-    <= caution * (count * threshold + excess(slivers, losses, threshold))
   prove weighting.scale == whole * count and weighting.tail == caution * count
 }
 
@@ -202,7 +192,6 @@ pub proof fn Weighting.best_threshold_is_exact(self, losses: [Int]) {
   threshold = @best_threshold(losses)
   prove @extra_above(losses, greatest(losses)) == 0
   all_extra(self, losses, @shares.size)
-  prove @weights.sum() * @risk.caution >= 0
   prove 0 <= @tail <= @extra_above(losses, -1)
   formula_is_least(self, losses, threshold)
   prove every i in 0..@shares.size { @term(i, at(losses, i), threshold) >= 0 }

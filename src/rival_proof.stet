@@ -56,7 +56,6 @@ proof fn has_rival(layout: Layout, stock: Stock, responses: [Response]) {
   } by {
     trimming_keeps_response(point, stock, responses[i], problem, scenario)
     nothing_can_be_sent(point, problem, scenario)
-    unfold can_lose(point, losses[i], problem, scenario)
   }
 
   weighting.best_threshold_is_exact(losses)
@@ -65,16 +64,12 @@ proof fn has_rival(layout: Layout, stock: Stock, responses: [Response]) {
     + blended_loss(weighting.weights, weighting.risk, losses)
   rival = Rival { point, losses, cost }
   prove can_lose_each(point, losses, problem)
-  prove layout.weighs(rival)
-  prove layout.has(rival) by { unfold layout.has(rival) }
+  prove layout.has(rival)
 }
 
 proof fn losses_are_positive(response: Response, problem: Problem, scenario: Scenario) {
   require response.covers(problem, scenario)
   claim response.exact_loss(problem) >= 0, scenario.worst_loss(problem.supplies) >= 0
-
-  prove every each in response.deliveries { each.pallets * each.route_cost(problem) >= 0 }
-  prove every supply in 0..response.shortages.size { response.shortage_loss(problem, supply) >= 0 }
 }
 
 proof fn parts_of_point(layout: Layout, pallets: [List<Int>], losses: [Int]) {
@@ -100,11 +95,7 @@ proof fn parts_of_point(layout: Layout, pallets: [List<Int>], losses: [Int]) {
       == layout.weighted_loss(group, losses, threshold)
   }
 
-  unfold point_of(layout, pallets, losses)
   stores_in_order(point, pallets, problem.depots.size)
-  prove every count in pallets.flat_map(held => held) { count >= 0 }
-  prove every held in pallets { held.sum() >= 0 }
-  prove every group in layout.groups { layout.weighted_loss(group, losses, threshold) >= 0 }
 }
 
 proof fn trimming_keeps_limits(point: Point, stock: Stock, problem: Problem) {
@@ -121,10 +112,6 @@ proof fn trimming_keeps_limits(point: Point, stock: Stock, problem: Problem) {
 
   prove every supply in 0..count {
     point.held(supply, problem.depots.size) == trimmed(stock, problem)[supply]
-  }
-
-  prove every supply in 0..count {
-    0 <= at(point.values, purchase_at(problem, supply)) <= stock.held(supply).sum()
   }
 
   price_is_between(point, stock, problem, count)
@@ -180,7 +167,6 @@ proof fn trimming_keeps_response(
     response.needs_are_shared(problem, scenario, supply)
     prove sent(response.deliveries, supply, depot) <= response.delivered(supply)
     prove response.shortages[supply].sum() >= 0
-    prove point.held(supply, problem.depots.size) == trimmed(stock, problem)[supply]
   }
 }
 

@@ -146,7 +146,4 @@ pub proof fn cut_limits_loss(
 ) {
   require cut.never_overstates(problem, scenario), can_lose(point, loss, problem, scenario)
   claim cut.exact_loss_at(point) <= loss
-
-  unfold cut.never_overstates(problem, scenario)
-  unfold can_lose(point, loss, problem, scenario)
 }

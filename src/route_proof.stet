@@ -68,11 +68,5 @@ proof fn follow_route(
       delivery.roads[..count].sum(road => problem.roads.get(road)?.cost else 0),
     )
 
-  if count > 0 {
-    follow_route(paths, problem, scenario, delivery, count - 1)
-    index = delivery.roads[count - 1]
-    prove delivery.stop(problem, count) is some(place) and not scenario.lost_depots.has(place)
-    prove delivery.stop(problem, count - 1) is some(place) and not scenario.lost_depots.has(place)
-    prove index < problem.roads.size and is_open(scenario, index, problem.roads[index])
-  }
+  if count > 0 { follow_route(paths, problem, scenario, delivery, count - 1) }
 }

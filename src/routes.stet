@@ -74,14 +74,8 @@ pub fn RoadMap.links(self, problem: Problem) -> List<List<Link>> {
 
   var links = List.filled(problem.towns.size, List<Link>())
   for depot in 0..problem.depots.size {
-    invariant links.size == problem.towns.size
-    invariant every d in 0..depot, t in 0..links.size {
-      is_linked(links[t], problem, @scenario, d, t)
-    }
-
     paths = @paths_from(depot)
     for town in 0..problem.towns.size {
-      invariant links.size == problem.towns.size
       invariant every d in 0..depot, t in 0..links.size {
         is_linked(links[t], problem, @scenario, d, t)
       }
@@ -118,18 +112,5 @@ fn RoadMap.paths_from(self, start: Size) -> graph.ShortestPaths {
   claim leaves_no_shortcut(result, @problem, @scenario)
 
   // allow(slow-guard): the list that it checks has one item.
-  paths = @network.shortest_paths([start], @costs)
-  prove every place: Size {
-    if paths.cost(place) is some(cost) and place < @network.graph.node_count {
-      every k in 0..@network.successors(place).size {
-        is_reached(
-          paths,
-          @network.successors(place)[k],
-          cost + @costs[Int(@network.out_edges(place)[k])],
-        )
-      }
-    }
-  }
-
-  paths
+  @network.shortest_paths([start], @costs)
 }

@@ -29,13 +29,6 @@ pub spec fn Cut.is_true_so_far(self, problem: Problem, scenario: Scenario, count
   }
 }
 
-pub proof fn start_cut(cut: Cut, problem: Problem, scenario: Scenario) {
-  require cut.constant == 0, cut.savings.size == 0
-  claim cut.is_true_so_far(problem, scenario, 0)
-
-  unfold cut.is_true_so_far(problem, scenario, 0)
-}
-
 pub proof fn extend_cut(
   before: Cut,
   after: Cut,
@@ -62,41 +55,26 @@ pub proof fn extend_cut(
   )
   claim after.is_true_so_far(problem, scenario, supply + 1)
 
-  unfold before.is_true_so_far(problem, scenario, supply)
   prove every response: Response, point: Point {
     if response.can_come_from(point, problem, scenario) {
       after.exact_loss_at(point) <= partial_loss(response, problem, supply + 1)
     }
   } by {
-    trips = Trips {
-      stock: point.held(supply, prices.size),
-      all: trips_of(response, problem, supply),
-    }
-
     trips_are_possible(response, point, links, needs, problem, scenario, supply)
     loss_of_supply(response, needs, problem, scenario, supply)
     dot_of_next_supply(before.savings, prices, point, supply, prices.size)
-    prove are_possible(trips.all, links, needs, trips.stock)
-    prove after.constant - before.constant - dot(prices, trips.stock, prices.size)
-      <= loss_of(trips.all, needs, problem.supplies[supply].shortage_cost)
-    prove before.exact_loss_at(point) <= partial_loss(response, problem, supply)
   }
-
-  unfold after.is_true_so_far(problem, scenario, supply + 1)
 }
 
 pub proof fn finish_cut(cut: Cut, problem: Problem, scenario: Scenario) {
   require scenario.fits(problem), cut.is_true_so_far(problem, scenario, problem.supplies.size)
   claim cut.never_overstates(problem, scenario)
 
-  unfold cut.is_true_so_far(problem, scenario, problem.supplies.size)
   prove every response: Response {
     if response.covers(problem, scenario) {
       partial_loss(response, problem, problem.supplies.size) == response.exact_loss(problem)
     }
   }
-
-  unfold cut.never_overstates(problem, scenario)
 }
 
 proof fn trips_are_possible(
@@ -115,14 +93,6 @@ proof fn trips_are_possible(
 
   spec trips = trips_of(response, problem, supply)
   claim are_possible(trips, links, needs, point.held(supply, problem.depots.size))
-
-  prove every town in 0..needs.size {
-    carried_to(trips, town) == received(response.deliveries, supply, town)
-  }
-
-  prove every depot in 0..problem.depots.size {
-    carried_from(trips, depot) == sent(response.deliveries, supply, depot)
-  }
 }
 
 proof fn loss_of_supply(

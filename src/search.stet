@@ -89,7 +89,6 @@ pub fn Search.bounds(self) -> Bounds {
     @master.layout.rivals_are_enough(result.lower)
   }
 
-  proof first_is_least(@open.items(), @open.size)
   Bounds { lower: min(@open.peek()?.bound else @best.cost, @best.cost), upper: @best.cost }
 }
 

@@ -1,12 +1,5 @@
-// Why the open regions' least bound is a bound on every plan.
+// Why a region can be closed once its only stock has been priced.
 part of search
-
-proof fn first_is_least(nodes: [Node], count: Int) {
-  require is_heap(nodes, is_more_promising), count <= nodes.size
-  claim every i in 0..count { nodes[0].bound <= nodes[i].bound }
-
-  if count > 0 { first_is_least(nodes, count - 1) }
-}
 
 // A plan's losses meet its cuts, so no rival with the same stock costs less.
 proof fn none_beats_its_stock(layout: Layout, plan: Plan, cuts: [Cut]) {
@@ -27,6 +20,8 @@ proof fn none_beats_its_stock(layout: Layout, plan: Plan, cuts: [Cut]) {
     if layout.has(rival) and plan.stock.is_at(rival.point) { plan.cost <= rival.cost }
   } by {
     unfold layout.has(rival)
+
+    // In each scenario the plan loses what the cut says, and the rival loses at least that.
     prove every i, loss in rival.losses { plan.losses[i] <= loss } by {
       cut_limits_loss(cuts[i], rival.point, loss, problem, problem.scenarios[i])
     }

@@ -116,8 +116,5 @@ proof fn meets_its_cuts(plan: Plan, cuts: [Cut], point: Point, problem: Problem)
     }
   } by {
     prove response.can_come_from(point, problem, scenario)
-    unfold cuts[i].never_overstates(problem, scenario)
   }
-
-  unfold plan.cannot_do_better(problem)
 }

@@ -45,18 +45,8 @@ pub proof fn stores_in_order(point: Point, stock: [List<Int>], depot_count: Int)
 
   if stock.size > 0 {
     last = stock.size - 1
-    prove stock.flat_map(held => held) == stock[..last].flat_map(held => held) + stock[last]
     stores_in_order(point, stock[..last], depot_count)
-    prove point.held(last, depot_count) == stock[last]
   }
-}
-
-// A dot product only reads its first `count` items.
-pub proof fn dot_of_same(a: [Int], b: [Int], c: [Int], d: [Int], count: Int) {
-  require every i in 0..count { at(a, i) == at(c, i) and at(b, i) == at(d, i) }
-  claim dot(a, b, count) == dot(c, d, count)
-
-  if count > 0 { dot_of_same(a, b, c, d, count - 1) }
 }
 
 // Adds one more supply's coefficients to a dot product.
@@ -71,11 +61,7 @@ pub proof fn dot_of_next_supply(
   claim dot(earlier + next, point.values, earlier.size + count)
     == dot(earlier, point.values, earlier.size) + dot(next, point.held(supply, next.size), count)
 
-  if count > 0 {
-    dot_of_next_supply(earlier, next, point, supply, count - 1)
-  } else {
-    dot_of_same(earlier + next, point.values, earlier, point.values, earlier.size)
-  }
+  if count > 0 { dot_of_next_supply(earlier, next, point, supply, count - 1) }
 }
 
 pub proof fn dot_with_zeros(a: [Int], b: [Int], count: Int) {
@@ -83,19 +69,4 @@ pub proof fn dot_with_zeros(a: [Int], b: [Int], count: Int) {
   claim dot(a, b, count) == 0
 
   if count > 0 { dot_with_zeros(a, b, count - 1) }
-}
-
-pub proof fn dot_with_one_more(
-  before: [Int],
-  after: [Int],
-  b: [Int],
-  index: Int,
-  added: Int,
-  count: Int,
-) {
-  require 0 <= index < before.size, after == before.with_item_at(index, before[index] + added)
-  claim dot(after, b, count)
-    == dot(before, b, count) + if index < count { added * at(b, index) } else { 0 }
-
-  if count > 0 { dot_with_one_more(before, after, b, index, added, count - 1) }
 }
