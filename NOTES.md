@@ -22,6 +22,7 @@
 - Stock that a scenario doesn't use, or that's lost with its depot, costs nothing beyond its purchase.
 - If the worst share ends partway through a scenario's weight, just that part of it counts.
 - The same file and options give the same report, unless the time limit stops the search. Among equally good plans, none is preferred.
+- The time limit counts only the rounds, and a round that has started is finished. Reading the file, finding the routes and writing the report come on top.
 - A search that's stopped before it finds anything better reports the plan that stores nothing.
 - A file is refused if it has an unknown field, an unknown or repeated name, a depot and a town with one name, a road from a place to itself, or no supply, depot or scenario. Names have to match exactly.
 - So that the arithmetic stays exact, a file is also refused beyond these limits: 1,000,000,000 pallets in one space or need; 10,000,000 for any cost of one pallet; 1,000,000,000,000 for the budget, or for all of one scenario's needs going short; and 1,000,000,000 for the weights together.

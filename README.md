@@ -90,17 +90,22 @@ On four cores, generated regions with 20 depots, 100 towns, 4 supplies and 200 s
 
 ## What's proved, checked and tested
 
-**Proved**
-- Every plan that the search keeps is in whole pallets, within each depot's space and the budget.
-- The headline that's chosen says "Optimal" exactly when the bounds, in whole cents, agree within the tolerance. The upper bound is the kept plan's cost, and the gap is never rounded down.
-- Two steps of the lower bound. One supply's part of a cut never overstates what any stock loses over the routes that were found. And the bound on the master's rows is true whatever prices floating point proposes.
-- When a region of plans is split, its two halves cover the whole range that was split.
+**Proved,** for any run that gets as far as a report
+- Every plan that the search keeps is in whole pallets, within each depot's space and the budget. The stock that's priced is the stock that's kept, slot for slot.
+- No plan within those limits costs less than the lower bound, however its pallets are delivered and by whatever open roads. This holds after every round, whatever floating point proposes. It covers finding the routes, the cuts and their combining, the master's ranges and rules, and splitting and closing regions. One step leans on a check, which is the last one below. `is_lower_bound` in src/rivals.stet is the exact statement.
+- The upper bound is the kept plan's cost. That's the price of its stock plus the stated mix of its average loss and its average loss in the worst share, rounded up to a cent (`blended_loss` in src/risk.stet).
+- The headline that's chosen says "Optimal" exactly when the bounds, in whole cents, agree within the tolerance, and the gap is never rounded down. A run that reports only exits with 0 if they agree.
+- The report is made from a search of the problem that was read, with the caution, worst share and tolerance that were given.
 
-**Checked on every run,** where a failure stops the program before it prints a plan
+The proofs start from the problem once it's been read, and stop at the numbers that are handed to the report. They rely on the claims of Stet's own libraries, such as its shortest paths and big integers. They don't say that the bounds ever meet, or that the checks below pass.
+
+**Checked on every run,** where a failure stops the program before it prints a plan. The solver that chooses deliveries isn't proved, but these checks are proved to mean what they say here (`is_possible` in src/response.stet).
 - No delivery starts at or passes through a lost depot, or uses a washed-out road, and each route leads to its town.
 - No depot sends more than it holds, and each pallet that's needed is delivered or reported as short.
-- Each scenario's loss is what those deliveries and shortages cost, and it meets the scenario's cut.
+- Each scenario's loss is what those deliveries and shortages cost.
+- Each scenario's loss meets its cut, so no other deliveries of that stock lose less. That's also why a region with one plan can be closed once the plan is priced.
 
 **Only tested**
-- That no plan costs less than the lower bound that's printed. The steps between the proved ones, which find the cheapest routes, combine the cuts and close regions, are compared with trying every plan on small generated problems. So is the blend of losses.
-- Reading the file, and putting the headline and the numbers into the report. test/regions.py checks the printed reports of large problems against their files.
+- That the search finishes and finds the best plan. Small generated problems are compared with trying every plan. Problems with 20 depots, 100 towns and 60 scenarios are compared, to the cent, with a best cost that test/regions.py works out another way. In those, each town can be reached from only one depot.
+- The time limit, on a simulated clock and on the real one, and the limit on rounds.
+- Reading the file and the options, and putting the headline and the numbers into the report. test/regions.py checks the stock, deliveries, shortages, costs and bounds that are printed for large problems against their files.

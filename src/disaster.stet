@@ -48,7 +48,8 @@ pub fn Disaster.respond(self, stock: [List<Int>], parts: Int = 1) -> Outcome {
   claim result.cut.savings.size == stock.size * depot_count
   claim result.cut.never_overstates(@problem, @scenario)
 
-  // The loss is just what the cut says of this stock, so no response loses less.
+  // The loss is just what the cut says of this stock, so no response loses less. That's checked on
+  // every call, since the transport solver isn't proved.
   claim every point: Point {
     if parts == 1 and point.stores(stock) { result.loss == result.cut.exact_loss_at(point) }
   }

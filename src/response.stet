@@ -94,6 +94,7 @@ pub spec fn Response.can_come_from(
     }
 }
 
+// The cost of sending one pallet along its roads.
 pub spec fn Delivery.route_cost(self, problem: Problem) -> Int {
   @roads.sum(road => problem.roads.get(road)?.cost else 0)
 }

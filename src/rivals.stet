@@ -30,6 +30,7 @@ pub spec data Rival { point: Point, losses: List<Int>, cost: Int }
 // What gives those variables their meaning.
 pub spec data Layout { problem: Problem, weighting: Weighting, groups: List<List<Int>> }
 
+// Whether it's such a plan, and is within the problem's limits.
 pub spec fn Layout.has(self, rival: Rival) -> Bool {
   opaque
   rival.point.values.size == threshold_at(@problem) + 1 + @groups.size
@@ -59,6 +60,7 @@ pub spec fn price(point: Point, problem: Problem, count: Int) -> Int {
   )
 }
 
+// Each purchase is its supply's total, and they fit the depots and the budget.
 pub spec fn keeps_limits(point: Point, problem: Problem) -> Bool {
   count = problem.supplies.size
   (every supply in 0..count {

@@ -85,6 +85,8 @@ pub fn Search.new(problem: Problem, risk: Risk) -> Search {
 
 pub fn Search.bounds(self) -> Bounds {
   claim result.upper == @best.cost
+
+  // No plan within the limits costs less than the lower bound.
   claim is_lower_bound(result.lower, @problem, @risk) by {
     @master.layout.rivals_are_enough(result.lower)
   }
