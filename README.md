@@ -94,7 +94,7 @@ On four cores, generated regions with 20 depots, 100 towns, 4 supplies and 200 s
 - Every plan that the search keeps is in whole pallets, within each depot's space and the budget. The stock that's priced is the stock that's kept, slot for slot.
 - No plan within those limits costs less than the lower bound, however its pallets are delivered and by whatever open roads. This holds after every round, whatever floating point proposes. It covers finding the routes, the cuts and their combining, the master's ranges and rules, and splitting and closing regions. One step leans on a check, which is the last one below. `is_lower_bound` in src/rivals.stet is the exact statement.
 - The upper bound is the kept plan's cost. That's the price of its stock plus the stated mix of its average loss and its average loss in the worst share, rounded up to a cent (`blended_loss` in src/risk.stet).
-- The headline that's chosen says "Optimal" exactly when the bounds, in whole cents, agree within the tolerance, and the gap is never rounded down. A run that reports only exits with 0 if they agree.
+- The headline that's chosen says "Optimal" exactly when the bounds, in whole cents, agree within the tolerance, and the gap is never rounded down. A run that prints a report exits with 0 only if they agree.
 - The report is made from a search of the problem that was read, with the caution, worst share and tolerance that were given.
 
 The proofs start from the problem once it's been read, and stop at the numbers that are handed to the report. They rely on the claims of Stet's own libraries, such as its shortest paths and big integers. They don't say that the bounds ever meet, or that the checks below pass.
