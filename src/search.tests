@@ -1,4 +1,5 @@
 import random
+import ./bounds { Gap }
 import ./input
 import ./model
 import ./problem { Depot, Road, Scenario, Supply }
@@ -112,15 +113,30 @@ test "a region with one plan is closed once that's priced, and one with two is s
   expect search.open.size == if least == 15 { 0 } else { 2 }
 }
 
+// Runs a search whose bounds have to meet within so many rounds, and returns its plan.
+fn solve_within(most_rounds: Int, problem: Problem, risk: Risk, tolerance: Gap = 100) -> Plan {
+  var search = Search(problem, risk)
+  while not search.bounds().agree_within(tolerance) {
+    expect search.rounds < most_rounds
+    search.run_round()
+  }
+
+  search.best
+}
+
+const usual_risk = Risk { caution: 5000, worst: 1000 }
 const dear_shortages: Str = embed "../test/cases/dear_shortages.json"
 
 // Its cuts are nearly parallel. That once spoiled the simplex method's prices for good, and the
 // lower bound stopped rising.
 test "the bounds meet when shortages cost far more than anything else" {
-  dear = input.read_problem(dear_shortages)
-  var search = Search(dear, Risk { caution: 5000, worst: 100 })
-  while not search.bounds().agree_within(100) {
-    expect search.rounds < 500
-    search.run_round()
-  }
+  _ = solve_within(500, input.read_problem(dear_shortages), Risk { caution: 5000, worst: 100 })
+}
+
+const drought_or_famine: Str = embed "../test/cases/drought_or_famine.json"
+
+// The depots hold 251 pallets, so in fractions each supply would get 125 and a half.
+test "the bounds meet when two supplies compete for the last space" {
+  plan = solve_within(100, input.read_problem(drought_or_famine), usual_risk)
+  expect plan.stock.by_supply().map(held => held.sum()).sorted() == [125, 126]
 }
