@@ -123,11 +123,10 @@ fn group_scenarios(problem: Problem) -> List<List<Int>> {
   groups
 }
 
-// The rows that hold for every plan.
+// The rows that hold for every plan, and for nothing else. If they let the master propose what no
+// plan can do, its bound would stay below every plan's cost.
 fn rules(problem: Problem, variable_count: Size) -> List<Row> {
-  claim every point: Point {
-    if keeps_limits(point, problem) { meets(point, result) }
-  }
+  claim every point: Point { meets(point, result) == keeps_limits(point, problem) }
 
   List.filled_by(problem.depots.size, depot => fits_space(problem, depot, variable_count))
     + List.filled_by(problem.supplies.size, supply => is_bought(problem, supply, variable_count))
