@@ -99,6 +99,17 @@ pub fn least_cost(
   taken.add(least_in_region(remaining, region))
 }
 
+// Whether the multiples show that nothing in the region meets the rows. If anything did, the bound
+// on a cost of nothing couldn't be above 0.
+pub fn rules_out(rows: [Row], region: Region, multiples: [Multiple]) -> Bool {
+  claim every point: Point {
+    if result and region.holds(point) { not meets(point, rows) }
+  }
+
+  no_costs = List.filled(region.low.size, i128(0))
+  least_cost(no_costs, rows, region, multiples, Integer.from_int(0)).sign() > 0
+}
+
 fn add_multiple(edit sums: List<Integer>, terms: [i128], factor: Integer) {
   require terms.size == sums.size
   claim sums.size == terms.size

@@ -301,7 +301,7 @@ pub fn Master.propose(edit self, region: Region) -> Proposal? {
   }
 
   if not @has_room(region) { return none }
-  solution = @relaxation.solve(region)
+  solution = try @relaxation.solve(region)
   if solution.bound.negative { return Proposal { point: solution.point, bound: 0 } }
 
   bound = solution.bound.to_int() else panic("a bound is no more than a plan's cost")

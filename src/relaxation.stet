@@ -84,12 +84,20 @@ fn Relaxation.add_row(edit self, take row: Row, idle_solves: Int?) {
   @rows.push(row)
 }
 
-pub fn Relaxation.solve(edit self, region: Region) -> Solution {
-  claim (old self).is_bound(result.bound.value(), region)
+// Returns none if no point in the region meets the rows.
+pub fn Relaxation.solve(edit self, region: Region) -> Solution? {
+  claim if result is some(solution) { (old self).is_bound(solution.bound.value(), region) }
+  claim every point: Point {
+    if result is none and region.holds(point) { not meets(point, old @rows) }
+  }
+
   claim every row in @rows { (old @rows).has(row) }
 
   // If this gives up, the point is a worse guess and the bound is weaker, but the bound is true.
-  _ = @simplex.solve(@scaled(region.low), @scaled(region.high))
+  outcome = @simplex.solve(@scaled(region.low), @scaled(region.high))
+  if outcome is :conflict(weights) and certificate.rules_out(@rows, region, @multiples(weights)) {
+    return none
+  }
 
   point = List.filled_by(@units.size, i => {
     (@simplex.point[i] * @units[i]).clamp(F64(region.low[i]), F64(region.high[i]))
@@ -104,14 +112,17 @@ fn Relaxation.scaled(self, values: [i128]) -> List<F64> {
   List.filled_by(values.size, i => F64(values[i]) / @units[i])
 }
 
-fn Relaxation.exact_bound(self, region: Region) -> Integer {
-  claim @is_bound(result.value(), region)
-
-  multiples = @simplex.tight_rows().filter_map(((row, price)) => {
+fn Relaxation.multiples(self, prices: [(Size, F64)]) -> List<Multiple> {
+  prices.filter_map(((row, price)) => {
     multiple = price * @cost_unit / @states[row].length
     Multiple { row, numerator: try Integer.from_float(multiple.ldexp(multiple_bits)) }
   })
+}
 
+fn Relaxation.exact_bound(self, region: Region) -> Integer {
+  claim @is_bound(result.value(), region)
+
+  multiples = @multiples(@simplex.tight_rows())
   denominator = Integer.from_int(1).shl(multiple_bits)
   certificate.least_cost(@costs, @rows, region, multiples, denominator)
       .div_rounded(denominator.mul(Integer.from_i128(@cost_scale)), :ceiling)

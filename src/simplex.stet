@@ -28,6 +28,9 @@ type Constraint = low(variable: Size) | high(variable: Size) | row(index: Size)
 // and `price` is what that costs.
 type Tight { constraint: Constraint, direction: List<F64>, price: F64 }
 
+// The rows in a conflict, each times its weight, add up to one that nothing in the box meets.
+pub type Outcome = solved | conflict(weights: List<(Size, F64)>) | gave_up
+
 pub type Simplex {
   costs: List<F64>,
   rows: List<Row> = [],
@@ -73,18 +76,20 @@ pub fn Simplex.tight_rows(self) -> List<(Size, F64)> {
   })
 }
 
-// Moves `point` to the cheapest one in the box that meets every row, and says whether it got there.
-pub fn Simplex.solve(edit self, low: [F64], high: [F64]) -> Bool {
+// Moves `point` to the cheapest one in the box that meets every row, if there is one.
+pub fn Simplex.solve(edit self, low: [F64], high: [F64]) -> Outcome {
   @low = low
   @high = high
-  if @pivot_until_feasible() and @prices_agree() { return true }
+  var outcome = @pivot_to_end()
+  if outcome is not :gave_up { return outcome }
 
   @invert_basis()
-  if @pivot_until_feasible() and @prices_agree() { return true }
+  outcome = @pivot_to_end()
+  if outcome is not :gave_up { return outcome }
 
   // Pivots never mend prices that have gone wrong, so every later solve would suffer too.
   @restart()
-  @pivot_until_feasible() and @prices_agree()
+  @pivot_to_end()
 }
 
 fn Simplex.restart(edit self) {
@@ -93,28 +98,49 @@ fn Simplex.restart(edit self) {
   @pivots_since_inversion = 0
 }
 
-// Whether the lower bound that the prices give is close to the point's cost.
-fn Simplex.prices_agree(self) -> Bool {
-  var remaining = copy @costs, bound = 0.0
-  for (index, price) in @tight_rows() {
+// The lower bound that some prices of rows give for these costs.
+fn Simplex.bound(self, costs: [F64], prices: [(Size, F64)]) -> F64 {
+  var remaining = copy costs, bound = 0.0
+  for (index, price) in prices {
     add_scaled(edit remaining, @rows[index].coefficients, -price)
     bound += price * @rows[index].floor
   }
 
   for variable, cost in remaining { bound += min(cost * @low[variable], cost * @high[variable]) }
-  cost = dot(@costs, @point)
-  (cost - bound).abs() <= duality_tolerance * (1.0 + cost.abs())
+  bound
 }
 
-fn Simplex.pivot_until_feasible(edit self) -> Bool {
+// Whether the lower bound that the prices give is close to the point's cost.
+fn Simplex.prices_agree(self) -> Bool {
+  cost = dot(@costs, @point)
+  (cost - @bound(@costs, @tight_rows())).abs() <= duality_tolerance * (1.0 + cost.abs())
+}
+
+// No direction loosens the constraint, so it conflicts with those in the basis that hold it back.
+fn Simplex.conflict(self, unmet: Constraint, rates: [F64]) -> Outcome {
+  var weights = List<(Size, F64)>()
+  if unmet is :row(index) { weights.push((index, 1.0)) }
+  for position, tight in @basis {
+    if tight.constraint is :row(index) and rates[position] < 0.0 {
+      weights.push((index, -rates[position]))
+    }
+  }
+
+  if @bound(@costs.map(_ => 0.0), weights) > 0.0 { :conflict(weights) } else { :gave_up }
+}
+
+fn Simplex.pivot_to_end(edit self) -> Outcome {
   @locate_point()
 
   // The method can cycle, so give up after many more pivots than it usually takes.
   for _ in 0..20 * (@costs.size + @rows.size) {
     if @pivots_since_inversion >= pivots_between_inversions { @invert_basis() }
-    (entering, shortfall) = @most_violated() else return true
+    (entering, shortfall) = @most_violated() else {
+      return if @prices_agree() { :solved } else { :gave_up }
+    }
+
     rates = @rates(entering)
-    leaving = @choose_leaving(rates) else return false
+    leaving = @choose_leaving(rates) else return @conflict(entering, rates)
     if rates[leaving] < smallest_trusted_pivot and @pivots_since_inversion > 0 {
       @invert_basis()
       continue
@@ -125,7 +151,7 @@ fn Simplex.pivot_until_feasible(edit self) -> Bool {
     @pivots_since_inversion += 1
   }
 
-  false
+  :gave_up
 }
 
 // How far the point is from meeting a constraint, which is negative if it has room to spare.

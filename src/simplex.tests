@@ -4,13 +4,13 @@ test "it finds a corner, and follows it as rows and bounds change" {
   var simplex = Simplex([1.0, 1.0])
   simplex.add_row(Row { coefficients: [1.0, 0.0], floor: -5.0 })
   simplex.add_row(Row { coefficients: [2.0, 1.0], floor: 4.0 })
-  expect simplex.solve([0.0, 0.0], [9.0, 9.0]) and simplex.point == [2.0, 0.0]
+  expect simplex.solve([0.0, 0.0], [9.0, 9.0]) is :solved and simplex.point == [2.0, 0.0]
   expect simplex.tight_rows() == [(1, 0.5)]
 
   simplex.swap_remove_row(0)
-  expect simplex.solve([0.0, 0.0], [1.0, 9.0]) and simplex.point == [1.0, 2.0]
+  expect simplex.solve([0.0, 0.0], [1.0, 9.0]) is :solved and simplex.point == [1.0, 2.0]
   expect simplex.tight_rows() == [(0, 1.0)]
-  expect not simplex.solve([0.0, 0.0], [1.0, 1.0])
+  expect simplex.solve([0.0, 0.0], [1.0, 1.0]) == :conflict([(0, 1.0)])
 }
 
 test "each answer is feasible, and its prices show that it's the cheapest" (seed: Int) {
@@ -25,7 +25,7 @@ test "each answer is feasible, and its prices show that it's the cheapest" (seed
     low = inside.map(value => value - F64(rng.below(4)))
     high = inside.map(value => value + F64(rng.below(4)))
     if round % 5 == 4 { simplex.invert_basis() }
-    expect simplex.solve(low, high)
+    expect simplex.solve(low, high) is :solved
     expect simplex.rows.all(row => dot(row.coefficients, simplex.point) >= row.floor - 1e-8)
 
     var reduced = copy costs, bound = 0.0
