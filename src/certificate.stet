@@ -46,6 +46,14 @@ pub fn Row.add(edit self, variable: Int, coefficient: i128) {
   @coefficients[variable] += coefficient
 }
 
+// Says that the same sum is at most `floor`.
+pub fn Row.negated(self) -> Row {
+  claim result.floor == -@floor
+  claim every point: Point { result.value_at(point) == -@value_at(point) }
+
+  Row { coefficients: @coefficients.map(coefficient => -coefficient), floor: -@floor }
+}
+
 pub spec fn meets(point: Point, rows: [Row]) -> Bool {
   every row in rows { row.value_at(point) >= row.floor }
 }

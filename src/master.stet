@@ -128,8 +128,12 @@ fn group_scenarios(problem: Problem) -> List<List<Int>> {
 fn rules(problem: Problem, variable_count: Size) -> List<Row> {
   claim every point: Point { meets(point, result) == keeps_limits(point, problem) }
 
+  // All that's stored is bought, and all that's bought is stored.
+  purchases =
+    List.filled_by(problem.supplies.size, supply => is_bought(problem, supply, variable_count))
   List.filled_by(problem.depots.size, depot => fits_space(problem, depot, variable_count))
-    + List.filled_by(problem.supplies.size, supply => is_bought(problem, supply, variable_count))
+    + purchases
+    + purchases.map(row => row.negated())
     + [fits_budget(problem, variable_count)]
 }
 
@@ -249,7 +253,7 @@ pub fn Master.region(self, limits: [Limit]) -> Region {
   region
 }
 
-// More stock never helps to meet a rule, so it's enough to try the least that the region allows.
+// Whether the least stock that the region allows fits the depots and the budget.
 fn Master.has_room(self, region: Region) -> Bool {
   // A region is only closed as empty if it is.
   claim every point: Point {
@@ -304,8 +308,8 @@ pub fn Master.propose(edit self, region: Region) -> Proposal? {
   solution = try @relaxation.solve(region)
   if solution.bound.negative { return Proposal { point: solution.point, bound: 0 } }
 
-  bound = solution.bound.to_int() else panic("a bound is no more than a plan's cost")
-  Proposal { point: solution.point, bound }
+  // A region with no plan can have any bound, however high.
+  Proposal { point: solution.point, bound: solution.bound.to_int() else Int.max_value() }
 }
 
 // Takes a cut from each scenario, and keeps what shows that the proposal was too hopeful. Returns

@@ -44,3 +44,16 @@ test "nor has one whose supplies overfill a depot between them" {
   region = master.region([water, Limit { variable: slot_of(harbor, 1, 1), low: more, high: 10 }])
   expect (master.propose(region) is none) == (more == 8)
 }
+
+test "nor has one that buys more than the depots hold between them" {
+  sample = samples.harbor()
+  var gale = copy sample.scenarios[0]
+  gale.needs = [[30], [30]]
+  supplies = sample.supplies + sample.supplies
+  harbor = Problem { ..sample, budget: 900_000, supplies, scenarios: [gale] }
+  var master = Master(harbor, Weighting(harbor.scenarios, even_blend))
+  water = Limit { variable: purchase_of(harbor, 0), low: 18, high: 30 }
+  more = each(17, 18)
+  region = master.region([water, Limit { variable: purchase_of(harbor, 1), low: more, high: 30 }])
+  expect (master.propose(region) is none) == (more == 18)
+}
