@@ -39,3 +39,14 @@ test "links match the model" (seed: Int) {
     }
   }
 }
+
+test "a junction has no links, since nothing is sent there" {
+  var harbor = samples.harbor()
+  harbor.roads[1].ends = (1, 3)
+  harbor.roads.push(Road { name: "Lane", ends: (3, 2), cost: 1 })
+  var gale = copy harbor.scenarios[0]
+  gale.needs = [[10, 0]]
+  forked = Problem { ..harbor, towns: ["Harbor", "Fork"], scenarios: [gale] }
+  expect RoadMap(forked, gale).links(forked)
+    == [[Link { depot: 0, cost: 500 }, Link { depot: 1, cost: 4001 }], []]
+}
