@@ -53,6 +53,11 @@ pub spec fn Scenario.fits(self, problem: Problem) -> Bool {
     and every needs in @needs { needs.size == problem.towns.size }
 }
 
+// Whether the town needs anything. A junction never does.
+pub fn Scenario.has_need_in(self, town: Int) -> Bool {
+  @needs.any(needs => needs.get(town) is some(need) and need > 0)
+}
+
 pub fn Problem.place_of_town(self, town: Int) -> Int { @depots.size + town }
 
 // What the scenario loses if nothing is delivered. No stock makes it lose more.

@@ -72,6 +72,9 @@ pub fn RoadMap.links(self, problem: Problem) -> List<List<Link>> {
   proved require identical(problem, @problem)
   claim miss_no_route(result, problem, @scenario)
 
+  // The links are kept for the whole search, so they mustn't grow with the size of the road map.
+  claim every town, links in result { links.is_empty() or @scenario.has_need_in(town) }
+
   var links = List.filled(problem.towns.size, List<Link>())
   for depot in 0..problem.depots.size {
     paths = @paths_from(depot)
