@@ -125,6 +125,16 @@ pub spec fn Response.delivered(self, supply: Int) -> Int {
   @deliveries.sum(each => if each.supply == supply { each.pallets } else { 0 })
 }
 
+// A town that gets a delivery needs it.
+pub proof fn Response.serves_needs(self, problem: Problem, scenario: Scenario) {
+  require scenario.fits(problem), @covers(problem, scenario)
+  claim every delivery in @deliveries { scenario.has_need_in(delivery.town) }
+
+  prove every delivery in @deliveries { scenario.needs[delivery.supply][delivery.town] > 0 } by {
+    prove received(@deliveries, delivery.supply, delivery.town) >= delivery.pallets
+  }
+}
+
 // What holds for each town holds for all of them together.
 pub proof fn Response.needs_are_shared(self, problem: Problem, scenario: Scenario, supply: Int) {
   require scenario.fits(problem), 0 <= supply < problem.supplies.size, @covers(problem, scenario)

@@ -46,7 +46,10 @@ spec fn is_linked(
   town: Int,
 ) -> Bool {
   every delivery: Delivery {
-    if delivery.depot == depot and delivery.town == town and delivery.arrives(problem, scenario) {
+    if delivery.depot == depot
+        and delivery.town == town
+        and scenario.has_need_in(town)
+        and delivery.arrives(problem, scenario) {
       has_link(links, depot, delivery.route_cost(problem))
     }
   }

@@ -13,10 +13,12 @@ pub spec fn has_link(links: [Link], depot: Int, cost: Int) -> Bool {
   cost > max_price or any link in links { link.depot == depot and link.cost <= cost }
 }
 
-// No truck has a cheaper way to a town than the links know of.
+// No truck has a cheaper way to a town in need than the links know of.
 pub spec fn miss_no_route(links: [List<Link>], problem: Problem, scenario: Scenario) -> Bool {
   links.size == problem.towns.size and every delivery: Delivery {
-    if delivery.is_of(problem) and delivery.arrives(problem, scenario) {
+    if delivery.is_of(problem)
+        and scenario.has_need_in(delivery.town)
+        and delivery.arrives(problem, scenario) {
       has_link(links[delivery.town], delivery.depot, delivery.route_cost(problem))
     }
   }
@@ -28,7 +30,10 @@ pub type RoadMap {
   network: graph.Network,
   roads: List<Size>,  // which of the problem's roads each edge of the network is
   costs: List<u32>,
+  is_in_need: List<Bool>,  // by town
 }
+  claim @is_in_need.size == @problem.towns.size
+    and every town, is_in_need in @is_in_need { is_in_need == @scenario.has_need_in(town) }
   claim every index, road in @problem.roads {
     if is_open(@scenario, index, road) {
       has_edge(@network, @costs, road.ends.0, road.ends.1, road.cost)
@@ -63,11 +68,19 @@ pub fn RoadMap.new(problem: Problem, scenario: Scenario) -> RoadMap {
 
   network = graph.Network.undirected(problem.depots.size + problem.towns.size, edges)
     else panic("every road joins two places")
-  RoadMap { problem: proof_only(problem), scenario: proof_only(scenario), network, roads, costs }
+  is_in_need = List.filled_by(problem.towns.size, town => scenario.has_need_in(town))
+  RoadMap {
+    problem: proof_only(problem),
+    scenario: proof_only(scenario),
+    network,
+    roads,
+    costs,
+    is_in_need,
+  }
 }
 
-// For each town, the depots that can reach it, cheapest first. A route that costs more than any
-// shortage can is left out, since it would never be driven.
+// For each town in need, the depots that can reach it, cheapest first. A route that costs more than
+// any shortage can is left out, since it would never be driven.
 pub fn RoadMap.links(self, problem: Problem) -> List<List<Link>> {
   proved require identical(problem, @problem)
   claim miss_no_route(result, problem, @scenario)
@@ -85,6 +98,7 @@ pub fn RoadMap.links(self, problem: Problem) -> List<List<Link>> {
 
       invariant every t in 0..town { is_linked(links[t], problem, @scenario, depot, t) }
 
+      if not @is_in_need[town] { continue }
       prove every delivery: Delivery {
         if delivery.depot == depot
             and delivery.town == town

@@ -34,7 +34,8 @@ test "links match the model" (seed: Int) {
       expect links.map(link => link.cost).is_sorted()
       for depot in 0..tiny.depots.size {
         cost: Int? = links.first_where(link => link.depot == depot).map(link => Int(link.cost))
-        expect cost == model.route_cost(tiny, scenario, depot, town)
+        is_in_need = scenario.needs.sum(needs => Int(needs[town])) > 0
+        expect cost == if is_in_need { model.route_cost(tiny, scenario, depot, town) } else { none }
       }
     }
   }

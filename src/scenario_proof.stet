@@ -93,6 +93,8 @@ proof fn trips_are_possible(
 
   spec trips = trips_of(response, problem, supply)
   claim are_possible(trips, links, needs, point.held(supply, problem.depots.size))
+
+  response.serves_needs(problem, scenario)
 }
 
 proof fn loss_of_supply(
