@@ -5,6 +5,7 @@ import ./problem { Problem }
 import ./response { Delivery, Response, avoids_damage }
 import ./routes { RoadMap }
 import ./season { Plan }
+import ./transport { Shipment }
 
 // The deliveries and shortages in one scenario. They're audited on every call.
 pub fn respond(problem: Problem, plan: Plan, index: Size) -> Response {
@@ -33,21 +34,18 @@ fn propose(problem: Problem, plan: Plan, index: Size) -> Response {
   transports = Disaster(problem, scenario).respond(plan.stock.by_supply()).transports
 
   var deliveries = List<Delivery>()
-  for supply, transport in transports {
-    for depot, shipments in transport.shipments {
-      if shipments.is_empty() { continue }
-      routes =
-        road_map.routes(depot, shipments.map(shipment => problem.place_of_town(shipment.town)))
-      for i, shipment in shipments {
-        roads = routes[i] else panic("a shipment follows a link")
-        deliveries.push(Delivery {
-          supply,
-          depot,
-          town: shipment.town,
-          pallets: shipment.amount,
-          roads,
-        })
-      }
+  for depot in 0..problem.depots.size {
+    var loads = List<(Size, Shipment)>()
+    for supply, transport in transports {
+      for shipment in transport.shipments[depot] { loads.push((supply, shipment)) }
+    }
+
+    if loads.is_empty() { continue }
+    places = loads.map(((_, shipment)) => problem.place_of_town(shipment.town))
+    for i, route in road_map.routes(depot, places) {
+      (supply, Shipment { town, amount, .. }) = loads[i]
+      roads = route else panic("a shipment follows a link")
+      deliveries.push(Delivery { supply, depot, town, pallets: amount, roads })
     }
   }
 

@@ -1,4 +1,5 @@
 // Writes the result for the planners.
+import parallel
 import unicode { Align }
 import ./bounds { Bounds, Gap }
 import ./dispatch
@@ -30,7 +31,7 @@ pub fn render(search: Search, tolerance: Gap, lists_deliveries: Bool) -> Text {
   problem = search.problem
   plan = search.best
   responses =
-    List.filled_by(problem.scenarios.size, index => dispatch.respond(problem, plan, index))
+    parallel.filled_by(problem.scenarios.size, index => dispatch.respond(problem, plan, index))
   var sections: List<Text> = [
     headline(search.bounds(), tolerance),
     stock_section(problem, plan),
