@@ -140,3 +140,11 @@ test "the bounds meet when two supplies compete for the last space" {
   plan = solve_within(100, input.read_problem(drought_or_famine), usual_risk)
   expect plan.stock.by_supply().map(held => held.sum()).sorted() == [125, 126]
 }
+
+const two_islands: Str = embed "../test/cases/two_islands.json"
+
+// The budget buys 251 pallets, so in fractions each island would get about 125 and a half.
+test "the bounds meet when two islands compete for the last of the budget" {
+  plan = solve_within(100, input.read_problem(two_islands), usual_risk)
+  expect plan.stock.by_supply() == [[60, 60, 5, 0, 0, 60, 60, 6, 0, 0]]
+}
