@@ -44,6 +44,40 @@ pub fn tiny(seed: Int) -> Problem {
   Problem { budget: rng.below(30), supplies, depots, towns, roads, scenarios }
 }
 
+// Towns that each have a storm and several depots of their own, with too little space or money for
+// every need. No road joins one town to another.
+pub fn islands(seed: Int) -> Problem {
+  var rng = random.new(seed)
+  town_count = rng.between(2, 3)
+  depot_count = town_count * rng.between(3, 5)
+  supplies = List.filled_by(rng.between(1, 2), i => {
+    Supply { name: "supply {i}", cost: 10_000, shortage_cost: rng.between(400_000, 600_000) }
+  })
+
+  roads = List.filled_by(depot_count, i => {
+    Road { name: "road {i}", ends: (i, depot_count + i % town_count), cost: rng.below(2000) }
+  })
+
+  scenarios = List.filled_by(town_count, hit => Scenario {
+    name: "storm {hit}",
+    weight: rng.between(2, 3),
+    needs: supplies.map(_ => List.filled_by(town_count, town => {
+      Pallets(if town == hit { rng.between(140, 160) } else { 0 })
+    })),
+    washed_out_roads: Set(),
+    lost_depots: some_of(depot_count, edit rng),
+  })
+
+  Problem {
+    budget: 10_000 * town_count * supplies.size * rng.between(50, 150) + rng.below(30_000),
+    supplies,
+    depots: List.filled_by(depot_count, i => Depot { name: "depot {i}", space: rng.between(50, 100) }),
+    towns: List.filled_by(town_count, i => "town {i}"),
+    roads,
+    scenarios,
+  }
+}
+
 fn some_of(count: Size, edit rng: random.Rng) -> Set<Int> {
   var chosen = Set<Int>()
   for i in 0..count {

@@ -148,3 +148,10 @@ test "the bounds meet when two islands compete for the last of the budget" {
   plan = solve_within(100, input.read_problem(two_islands), usual_risk)
   expect plan.stock.by_supply() == [[60, 60, 5, 0, 0, 60, 60, 6, 0, 0]]
 }
+
+// There are far too many ways to arrange an island's stock for the search to try them all.
+test "the bounds soon meet when the depots are on separate islands" (seed: Int) {
+  var rng = random.stream(seed, 1)
+  risk = Risk { caution: rng.between(0, 10_000), worst: rng.between(1, 3000) }
+  _ = solve_within(2000, samples.islands(seed), risk)
+}
