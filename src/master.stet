@@ -296,16 +296,17 @@ fn Master.has_room(self, region: Region) -> Bool {
   spent <= @problem.budget
 }
 
-// The best stock in the region as far as the cuts know, or none if the region has no plan.
-pub fn Master.propose(edit self, region: Region) -> Proposal? {
+// The best stock in the region that meets the rows, as far as the cuts know, or none if no plan
+// does.
+pub fn Master.propose(edit self, region: Region, rows: [Row] = []) -> Proposal? {
   claim every rival: Rival {
-    if @layout.has(rival) and region.holds(rival.point) {
+    if @layout.has(rival) and region.holds(rival.point) and meets(rival.point, rows) {
       result is some(proposal) and proposal.bound <= rival.cost
     }
   }
 
   if not @has_room(region) { return none }
-  solution = try @relaxation.solve(region)
+  solution = try @relaxation.solve(region, rows)
   if solution.bound.negative { return Proposal { point: solution.point, bound: 0 } }
 
   // A region with no plan can have any bound, however high.

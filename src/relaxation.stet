@@ -34,14 +34,9 @@ pub type Relaxation {
   claim @cost_scale > 0
   claim every method { @costs == old @costs and @cost_scale == old @cost_scale }
 
-// No point in the region that meets the rows costs less than the bound, once its cost is rounded
-// up.
-pub spec fn Relaxation.is_bound(self, bound: Int, region: Region) -> Bool {
-  every point: Point {
-    if region.holds(point) and meets(point, @rows) {
-      (bound - 1) * @cost_scale < dot(@costs, point.values, @costs.size)
-    }
-  }
+// The point costs no less than the bound, once its cost is rounded up.
+pub spec fn Relaxation.is_bound(self, bound: Int, point: Point) -> Bool {
+  (bound - 1) * @cost_scale < dot(@costs, point.values, @costs.size)
 }
 
 // The cost of a point is the sum of its variables' costs, divided by `cost_scale`.
@@ -84,14 +79,43 @@ fn Relaxation.add_row(edit self, take row: Row, idle_solves: Int?) {
   @rows.push(row)
 }
 
-// Returns none if no point in the region meets the rows.
-pub fn Relaxation.solve(edit self, region: Region) -> Solution? {
-  claim if result is some(solution) { (old self).is_bound(solution.bound.value(), region) }
+// Returns none if no point in the region meets the rows. The extra ones count for this solve only.
+pub fn Relaxation.solve(edit self, region: Region, extra_rows: [Row] = []) -> Solution? {
   claim every point: Point {
-    if result is none and region.holds(point) { not meets(point, old @rows) }
+    if region.holds(point) and meets(point, old @rows) and meets(point, extra_rows) {
+      result is some(solution) and @is_bound(solution.bound.value(), point)
+    }
   }
 
   claim every row in @rows { (old @rows).has(row) }
+
+  var solution = try @solve_own_rows(region)
+  var tight_rows = @simplex.tight_rows()
+
+  // A row can't be removed while it's in the basis, so the extra ones are added to a copy.
+  if not extra_rows.is_empty() {
+    var narrowed = copy self
+    for done, row in extra_rows {
+      invariant narrowed.rows == @rows + extra_rows[..done]
+
+      narrowed.add_rule(row)
+    }
+
+    solution = try narrowed.solve_own_rows(region)
+    tight_rows += narrowed.simplex.tight_rows().filter(((row, _)) => row < @rows.size)
+  }
+
+  @forget_idle_cuts(tight_rows)
+  solution
+}
+
+fn Relaxation.solve_own_rows(edit self, region: Region) -> Solution? {
+  claim @rows == old @rows
+  claim every point: Point {
+    if region.holds(point) and meets(point, @rows) {
+      result is some(solution) and @is_bound(solution.bound.value(), point)
+    }
+  }
 
   // If this gives up, the point is a worse guess and the bound is weaker, but the bound is true.
   outcome = @simplex.solve(@scaled(region.low), @scaled(region.high))
@@ -103,9 +127,7 @@ pub fn Relaxation.solve(edit self, region: Region) -> Solution? {
     (@simplex.point[i] * @units[i]).clamp(F64(region.low[i]), F64(region.high[i]))
   })
 
-  solution = Solution { point, bound: @exact_bound(region) }
-  @forget_idle_cuts()
-  solution
+  Solution { point, bound: @exact_bound(region) }
 }
 
 fn Relaxation.scaled(self, values: [i128]) -> List<F64> {
@@ -120,7 +142,9 @@ fn Relaxation.multiples(self, prices: [(Size, F64)]) -> List<Multiple> {
 }
 
 fn Relaxation.exact_bound(self, region: Region) -> Integer {
-  claim @is_bound(result.value(), region)
+  claim every point: Point {
+    if region.holds(point) and meets(point, @rows) { @is_bound(result.value(), point) }
+  }
 
   multiples = @multiples(@simplex.tight_rows())
   denominator = Integer.from_int(1).shl(multiple_bits)
@@ -129,11 +153,11 @@ fn Relaxation.exact_bound(self, region: Region) -> Integer {
     else panic("the scale isn't zero")
 }
 
-fn Relaxation.forget_idle_cuts(edit self) {
+fn Relaxation.forget_idle_cuts(edit self, tight_rows: [(Size, F64)]) {
   claim every row in @rows { (old @rows).has(row) }
 
   var is_tight = List.filled(@rows.size, false)
-  for (row, _) in @simplex.tight_rows() { is_tight[row] = true }
+  for (row, _) in tight_rows { is_tight[row] = true }
 
   for row in reverse 0..is_tight.size {
     idle_solves = @states[row].idle_solves else continue

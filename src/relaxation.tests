@@ -29,3 +29,16 @@ test "rows that conflict in a region leave it with no solution, and don't spoil 
   expect relaxation.solve(Region { low: [0, 5], high: [9, 9] }) is none
   expect relaxation.solve(Region { low: [0, 4], high: [9, 9] })?.bound.to_int() == 10
 }
+
+test "an extra row counts for one solve, and a cut that it makes tight is kept" {
+  variables = [Variable { cost: 1, unit: 1.0 }, Variable { cost: 1, unit: 1.0 }]
+  region = Region { low: [0, 0], high: [9, 9] }
+  var relaxation = Relaxation(variables, 1)
+  relaxation.add_cut(Row { coefficients: [-1, 1], floor: -2 })
+  for _ in 0..=most_idle_solves + 1 {
+    expect relaxation.solve(region, [Row { coefficients: [1, 0], floor: 5 }])?.bound.to_int() == 8
+  }
+
+  expect relaxation.solve(region, [Row { coefficients: [1, -1], floor: 3 }]) is none
+  expect relaxation.solve(region)?.bound.to_int() == 0
+}
