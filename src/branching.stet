@@ -1,72 +1,136 @@
-// Chooses where to split a region, by how much earlier splits of each variable raised the bound.
+// Chooses where to split a region, by how much earlier splits of each amount raised the bound.
 // Those averages are known as pseudocosts.
-import ./certificate { Region }
-import ./master { Limit, purchase_of, slot_count }
+//
+// An amount is one of the master's whole variables, or a sum of an island's slots. Without the
+// sums, a slot's fraction could just move to the next depot, and leave the bound where it was.
+import ./certificate { Region, Row }
+import ./master { Limit, are_kept, purchase_of, slot_count, slot_of }
 import ./problem { Problem }
 import ./rounding { noise }
+import ./sums { Point }
 
 type Side = down | up
 
-// One half of a split. It moves its variable by `distance` from the point that was proposed.
-pub type Branch { pub readonly limit: Limit, side: Side, distance: F64 }
+// A row is shared by all the regions that are split from the one that it made.
+pub type Narrowing = limit(Limit) | row(Frozen<Row>)
+
+// One half of a split. It moves its amount by `distance` from the point that was proposed.
+pub type Branch { pub readonly narrowing: Narrowing, amount: Size, side: Side, distance: F64 }
+
+pub spec fn Branch.allows(self, point: Point) -> Bool {
+  match @narrowing {
+    :limit(limit) => are_kept([limit], point)
+    :row(row) => row.value_at(point) >= row.floor
+  }
+}
 
 // The cents of bound gained for each pallet moved.
 type Gains { total: F64 = 0.0, count: Int = 0 }
 
 pub type Brancher {
-  slot_count: Int,
-  gains: List<[Gains; 2]>,  // by variable, and then by side
+  slot_count: Size,
+  variable_count: Size,
+  sums: List<List<Int>>,    // the slots in each
+  gains: List<[Gains; 2]>,  // by amount, with the variables before the sums, and then by side
 }
 
-pub fn Brancher.new(problem: Problem) -> Brancher {
-  whole_variables = purchase_of(problem, problem.supplies.size)
-  Brancher { slot_count: slot_count(problem), gains: List.filled(whole_variables, [Gains {}; 2]) }
+// An island is a set of depots that some scenario leaves as a town's only sources.
+pub fn Brancher.new(problem: Problem, islands: [List<Size>]) -> Brancher {
+  variable_count = purchase_of(problem, problem.supplies.size)
+  sums = islands.flat_map(depots => sums_of_island(problem, depots))
+  gains = List.filled(variable_count + sums.size, [Gains {}; 2])
+  Brancher { slot_count: slot_count(problem), variable_count, sums, gains }
+}
+
+// What it holds of each supply, and of all of them, unless that's a variable already.
+fn sums_of_island(problem: Problem, depots: [Size]) -> List<List<Int>> {
+  by_supply = List.filled_by(problem.supplies.size, supply => {
+    depots.map(depot => slot_of(problem, supply, depot))
+  })
+
+  var sums = List<List<Int>>()
+  if 1 < depots.size < problem.depots.size { sums.extend(by_supply) }
+  if by_supply.size > 1 { sums.push(by_supply.flat_map(slots => slots)) }
+  sums
 }
 
 pub fn Brancher.record(edit self, branch: Branch, gain: Int) {
   if branch.distance <= noise { return }
-  edit gains = @gains[branch.limit.variable][Int(branch.side)]
+  edit gains = @gains[branch.amount][Int(branch.side)]
   gains.total += F64(gain) / branch.distance
   gains.count += 1
 }
 
 // Returns two halves that between them hold all of the region's plans, or none if it has only one.
-pub fn Brancher.split(self, region: Region, point: [F64]) -> [Branch; 2]? {
-  claim if result is some([down, up]) {
-    down.limit.variable == up.limit.variable
-      and down.limit.low == region.low[down.limit.variable]
-      and down.limit.low <= down.limit.high
-      and up.limit.low == down.limit.high + 1
-      and up.limit.low <= up.limit.high
-      and up.limit.high == region.high[up.limit.variable]
+// `rows` are those that earlier splits gave it.
+pub fn Brancher.split(self, region: Region, rows: [Row], point: [F64]) -> [Branch; 2]? {
+  claim every plan: Point {
+    if result is some([down, up]) and region.holds(plan) { down.allows(plan) != up.allows(plan) }
   }
 
-  free = List.filled_by(@gains.size, i => Size(i)).filter(i => region.low[i] < region.high[i])
+  free = List.filled_by(@variable_count, i => Size(i)).filter(i => region.low[i] < region.high[i])
   if free.all(i => i >= @slot_count) { return none }
 
-  variable = try free.max_by(i => @score(i, point[i]))
+  values = point[..@variable_count] + @sums.map(slots => slots.sum(slot => point[slot]))
+  variable = try free.max_by(i => @score(i, values[i]))
+  sums = List.filled_by(@sums.size, i => Size(@variable_count + i))
+  if sums.max_by(i => @score(i, values[i])) is some(sum)
+      and @score(sum, values[sum]) > @score(variable, values[variable]) {
+    both = split_sum(sum, values[sum], @sums[sum - @variable_count], point.size)
+
+    // If the simplex method gave up, its point may break a row, and this split would never end.
+    if not both.any(half => half.narrowing is :row(row) and rows.has(row.value)) { return both }
+  }
+
+  split_variable(variable, values[variable], region)
+}
+
+fn split_variable(variable: Size, value: F64, region: Region) -> [Branch; 2] {
+  require region.low[variable] < region.high[variable]
+  claim result[0].narrowing is :limit(down)
+    and result[1].narrowing is :limit(up)
+    and down.variable == variable == up.variable
+    and down.low == region.low[variable]
+    and down.low <= down.high
+    and up.low == down.high + 1
+    and up.low <= up.high
+    and up.high == region.high[variable]
+
   (low, high) = (Int(region.low[variable]), Int(region.high[variable]))
-  middle = point[variable].floor().to_int_clamped(low, high - 1)
-  fraction = point[variable] - F64(middle)
+  middle = value.floor().to_int_clamped(low, high - 1)
+  below = Limit { variable, low, high: middle }
+  above = Limit { variable, low: middle + 1, high }
+  halves(variable, :limit(below), :limit(above), value - F64(middle))
+}
+
+fn split_sum(amount: Size, value: F64, slots: [Int], row_size: Size) -> [Branch; 2] {
+  claim every plan: Point { result[0].allows(plan) != result[1].allows(plan) }
+
+  var sum = Row.zeros(row_size)
+  for slot in slots { sum.add(slot, 1) }
+
+  middle = value.floor().to_int() else panic("an amount fits in its depots")
+  below = Row { ..sum, floor: middle }.negated()
+  above = Row { ..sum, floor: middle + 1 }
+  halves(amount, :row(Frozen.of(below)), :row(Frozen.of(above)), value - F64(middle))
+}
+
+fn halves(amount: Size, down: Narrowing, up: Narrowing, fraction: F64) -> [Branch; 2] {
   [
-    Branch { limit: Limit { variable, low, high: middle }, side: :down, distance: fraction },
-    Branch {
-      limit: Limit { variable, low: middle + 1, high },
-      side: :up,
-      distance: 1.0 - fraction,
-    },
+    Branch { narrowing: down, amount, side: :down, distance: fraction },
+    Branch { narrowing: up, amount, side: :up, distance: 1.0 - fraction },
   ]
 }
 
-// A purchase's fraction comes before a slot's, which can often just move to another depot and leave
-// the bound where it was. Within each kind, a variable that hasn't been tried comes first.
-fn Brancher.score(self, variable: Size, value: F64) -> (Int, Bool, F64) {
+// A purchase's fraction comes before any other. Within each kind, an amount that hasn't been tried
+// comes first.
+fn Brancher.score(self, amount: Size, value: F64) -> (Int, Bool, F64) {
   fraction = value - value.floor()
   nearest = min(fraction, 1.0 - fraction)
   if nearest <= noise { return (0, false, 0.0) }
 
-  priority = if variable >= @slot_count { 2 } else { 1 }
-  [down, up] = @gains[variable]
+  priority = if @slot_count <= amount < @variable_count { 2 } else { 1 }
+  [down, up] = @gains[amount]
   if down.count == 0 and up.count == 0 { return (priority, true, nearest) }
   (priority, false, down.expected(fraction) * up.expected(1.0 - fraction))
 }

@@ -1,32 +1,54 @@
+import ./problem { Depot }
 import ./samples
 
 // The harbor has two slots, and then one purchase.
 const region = Region { low: [0, 0, 0], high: [18, 15, 33] }
 
-fn halves(brancher: Brancher, point: [F64]) -> [Branch; 2] {
-  brancher.split(region, point) else panic("the region has many plans")
+fn split(brancher: Brancher, point: [F64]) -> [Branch; 2] {
+  brancher.split(region, [], point) else panic("the region has many plans")
 }
 
 test "a purchase is split before a slot, on either side of its fraction" {
-  [down, up] = halves(Brancher(samples.harbor()), [1.5, 2.6, 4.1])
-  expect down.limit == Limit { variable: 2, low: 0, high: 4 }
-  expect up.limit == Limit { variable: 2, low: 5, high: 33 }
+  [down, up] = split(Brancher(samples.harbor(), []), [1.5, 2.6, 4.1])
+  expect down.narrowing == :limit(Limit { variable: 2, low: 0, high: 4 })
+  expect up.narrowing == :limit(Limit { variable: 2, low: 5, high: 33 })
 }
 
 test "each slot is tried, and then the one that gained more is preferred" {
-  var brancher = Brancher(samples.harbor())
+  var brancher = Brancher(samples.harbor(), [])
   for (variable, gain) in [(0, 5), (1, 900)] {
-    for branch in halves(brancher, [1.5, 2.3, 4.0]) {
-      expect branch.limit.variable == variable
+    for branch in split(brancher, [1.5, 2.3, 4.0]) {
+      expect branch.narrowing is :limit(limit) and limit.variable == variable
       brancher.record(branch, gain)
     }
   }
 
-  expect halves(brancher, [1.5, 2.3, 4.0])[0].limit.variable == 1
+  expect split(brancher, [1.5, 2.3, 4.0])[0].narrowing is :limit(limit) and limit.variable == 1
 }
 
 test "a region is split even at a whole point, until it has only one plan" {
-  brancher = Brancher(samples.harbor())
-  expect halves(brancher, [18.0, 15.0, 33.0]).all(half => half.limit.low <= half.limit.high)
-  expect brancher.split(Region { low: [3, 4, 0], high: [3, 4, 33] }, [3.0, 4.0, 7.5]) is none
+  brancher = Brancher(samples.harbor(), [])
+  expect split(brancher, [18.0, 15.0, 33.0])
+    .all(half => half.narrowing is :limit(limit) and limit.low <= limit.high)
+  expect brancher.split(Region { low: [3, 4, 0], high: [3, 4, 33] }, [], [3.0, 4.0, 7.5]) is none
+}
+
+test "an island's sum is split, but after a purchase and never twice in one place" {
+  var harbor = samples.harbor()
+  harbor.depots.push(Depot { name: "Barn", space: 9 })
+  brancher = Brancher(harbor, [[0], [0, 2], [0, 1, 2]])
+  wide = Region { low: [0, 0, 0, 0], high: [9, 9, 9, 27] }
+  at_most = Row { coefficients: [-1, 0, -1, 0], floor: -4 }
+  at_least = Row { coefficients: [1, 0, 1, 0], floor: 5 }
+  point = [1.25, 2.0, 3.25, 7.0]
+  expect narrowings(brancher, wide, [], point)
+    == [:row(Frozen.of(at_most)), :row(Frozen.of(at_least))]
+  expect narrowings(brancher, wide, [each(at_most, at_least)], point)[0] is :limit(_)
+  expect narrowings(brancher, wide, [], [1.5, 2.0, 3.0, 6.5])[0]
+    == :limit(Limit { variable: 3, low: 0, high: 6 })
+}
+
+fn narrowings(brancher: Brancher, within: Region, rows: [Row], point: [F64]) -> List<Narrowing> {
+  both = brancher.split(within, rows, point) else panic("the region has many plans")
+  both.map(half => half.narrowing)
 }

@@ -31,6 +31,15 @@ pub fn Disaster.new(problem: Problem, scenario: Scenario) -> Disaster {
   }
 }
 
+// For each town in need, the depots that can reach it.
+pub fn Disaster.islands(self) -> List<List<Size>> {
+  @links.filter_map(links => if links.is_empty() {
+    none
+  } else {
+    links.map(link => link.depot).sorted()
+  })
+}
+
 pub data Outcome {
   transports: List<Transport>,  // by supply
   loss: i128,

@@ -71,7 +71,10 @@ pub fn islands(seed: Int) -> Problem {
   Problem {
     budget: 10_000 * town_count * supplies.size * rng.between(50, 150) + rng.below(30_000),
     supplies,
-    depots: List.filled_by(depot_count, i => Depot { name: "depot {i}", space: rng.between(50, 100) }),
+    depots: List.filled_by(depot_count, i => Depot {
+      name: "depot {i}",
+      space: rng.between(50, 100),
+    }),
     towns: List.filled_by(town_count, i => "town {i}"),
     roads,
     scenarios,

@@ -7,7 +7,7 @@ part search_proof
 
 import ./bounds { Bounds }
 import ./branching { Branch, Brancher }
-import ./certificate { Region }
+import ./certificate { Region, Row, meets }
 import ./cuts { Cut }
 import ./master { Limit, Master, are_kept, slot_of }
 import ./problem { Problem }
@@ -25,10 +25,19 @@ const least_useful_surprise = 0.2
 const most_stalled_rounds = 30
 
 // An open region, none of whose plans costs less than `bound`.
-type Node { limits: List<Limit>, bound: Int, stalled_rounds: Int = 0, origin: Origin? = none }
+type Node {
+  limits: List<Limit>,
+  shared_rows: List<Frozen<Row>> = [],
+  bound: Int,
+  stalled_rounds: Int = 0,
+  origin: Origin? = none,
+}
+
+fn Node.rows(self) -> List<Row> { @shared_rows.map(row => row.value) }
+fn Node.depth(self) -> Int { @limits.size + @shared_rows.size }
 
 spec fn Node.covers(self, rival: Rival) -> Bool {
-  are_kept(@limits, rival.point) and @bound <= rival.cost
+  are_kept(@limits, rival.point) and meets(rival.point, @rows()) and @bound <= rival.cost
 }
 
 // The split that made a region, and the bound before it.
@@ -37,9 +46,7 @@ type Origin { branch: Branch, bound: Int }
 // What's left to do with a region after a round.
 type Next = close | go_on | split(Region, point: List<F64>)
 
-fn is_more_promising(a: Node, b: Node) -> Bool {
-  (a.bound, -a.limits.size) < (b.bound, -b.limits.size)
-}
+fn is_more_promising(a: Node, b: Node) -> Bool { (a.bound, -a.depth()) < (b.bound, -b.depth()) }
 
 pub type Search {
   pub readonly problem: read Problem,
@@ -72,15 +79,8 @@ pub fn Search.new(problem: Problem, risk: Risk) -> Search {
   season = Season(problem, weighting)
   (best, _) = season.price(Stock.empty(problem))
   open = Heap.of([Node { limits: [], bound: 0 }], is_more_promising)
-  Search {
-    problem,
-    risk,
-    best,
-    season,
-    master: Master(problem, weighting),
-    brancher: Brancher(problem),
-    open,
-  }
+  brancher = Brancher(problem, season.islands())
+  Search { problem, risk, best, season, master: Master(problem, weighting), brancher, open }
 }
 
 pub fn Search.bounds(self) -> Bounds {
@@ -111,7 +111,8 @@ pub fn Search.run_round(edit self) {
     :close => {}
     :go_on => @open.push(node, is_more_promising)
     :split(region, point) => {
-      [down, up] = @brancher.split(region, point) else panic("a region's only plan closes it")
+      [down, up] =
+        @brancher.split(region, node.rows(), point) else panic("a region's only plan closes it")
       @open.push(node.half(down), is_more_promising)
       @open.push(node.half(up), is_more_promising)
     }
@@ -120,10 +121,16 @@ pub fn Search.run_round(edit self) {
 
 fn Node.half(self, branch: Branch) -> Node {
   claim every rival: Rival {
-    if @covers(rival) and are_kept([branch.limit], rival.point) { result.covers(rival) }
+    if @covers(rival) and branch.allows(rival.point) { result.covers(rival) }
   }
 
-  Node { limits: @limits + [branch.limit], bound: @bound, origin: Origin { branch, bound: @bound } }
+  var half = Node { ..self, stalled_rounds: 0, origin: Origin { branch, bound: @bound } }
+  match branch.narrowing {
+    :limit(limit) => half.limits.push(limit)
+    :row(row) => half.shared_rows.push(row)
+  }
+
+  half
 }
 
 // One exchange between the master and the scenarios, which may raise the region's bound or find a
@@ -145,7 +152,7 @@ fn Search.tighten(edit self, edit node: Node) -> Next {
   }
 
   region = @master.region(node.limits)
-  proposal = @master.propose(region) else {
+  proposal = @master.propose(region, node.rows()) else {
     node.bound = @best.cost  // The region has no plan at all.
     return :close
   }

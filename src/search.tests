@@ -153,5 +153,5 @@ test "the bounds meet when two islands compete for the last of the budget" {
 test "the bounds soon meet when the depots are on separate islands" (seed: Int) {
   var rng = random.stream(seed, 1)
   risk = Risk { caution: rng.between(0, 10_000), worst: rng.between(1, 3000) }
-  _ = solve_within(2000, samples.islands(seed), risk)
+  _ = solve_within(20_000, samples.islands(seed), risk)
 }

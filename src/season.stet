@@ -61,6 +61,13 @@ pub fn Season.new(problem: Problem, weighting: Weighting) -> Season {
   Season { problem: proof_only(problem), weighting, disasters }
 }
 
+// Each set of depots that some scenario leaves as a town's only sources.
+pub fn Season.islands(self) -> List<List<Size>> {
+  var islands = Set<List<Size>>()
+  for disaster in @disasters { islands.extend(disaster.islands()) }
+  islands.keys()
+}
+
 // Returns the plan, and a cut from each scenario.
 pub fn Season.price(self, take stock: Stock) -> (Plan, List<Cut>) {
   proved require stock.has_limits_of(@problem)
