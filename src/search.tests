@@ -155,3 +155,10 @@ test "the bounds soon meet when the depots are on separate islands" (seed: Int) 
   risk = Risk { caution: rng.between(0, 10_000), worst: rng.between(1, 3000) }
   _ = solve_within(20_000, samples.islands(seed), risk)
 }
+
+const rare_tsunami: Str = embed "../test/cases/rare_tsunami.json"
+
+// The quay serves the cove first, and the hill serves the harbor. That loses 548,818 in a tsunami.
+test "the bounds meet when the only storm is very rare, and a shortage very dear" {
+  expect solve_within(100, input.read_problem(rare_tsunami), usual_risk).cost == 302
+}
