@@ -1,7 +1,7 @@
 // Problems that several modules' tests use.
 import random
 import ./input
-import ./problem { Depot, Pallets, Problem, Road, Scenario, Supply }
+import ./problem { Depot, Pallets, Problem, Road, Scenario, Supply, max_price }
 
 pub const harbor_json: Str = embed "../examples/harbor.json"
 
@@ -78,6 +78,39 @@ pub fn islands(seed: Int) -> Problem {
     towns: List.filled_by(town_count, i => "town {i}"),
     roads,
     scenarios,
+  }
+}
+
+// Donated supplies, some of which must never run short, and a storm that will hardly ever come.
+pub fn rare_storm(seed: Int) -> Problem {
+  var rng = random.new(seed)
+  depot_count = rng.between(2, 4)
+  town_count = rng.between(2, 4)
+  supplies = List.filled_by(3, i => {
+    Supply { name: "supply {i}", cost: 0, shortage_cost: max_price / 10.pow(i * rng.below(3)) }
+  })
+
+  roads = List.filled_by(depot_count * town_count, i => {
+    ends = (i % depot_count, depot_count + i / depot_count)
+    Road { name: "road {i}", ends, cost: rng.below(20_000) }
+  })
+
+  storm = Scenario {
+    name: "storm",
+    weight: rng.between(1, 30),
+    needs: supplies.map(_ => List.filled_by(town_count, _ => Pallets(rng.below(1000)))),
+    washed_out_roads: some_of(roads.size, edit rng),
+    lost_depots: Set(),
+  }
+
+  no_needs: List<List<Pallets>> = supplies.map(_ => List.filled(town_count, 0))
+  Problem {
+    budget: 0,
+    supplies,
+    depots: List.filled_by(depot_count, i => Depot { name: "depot {i}", space: rng.below(5000) }),
+    towns: List.filled_by(town_count, i => "town {i}"),
+    roads,
+    scenarios: [storm, Scenario { ..storm, name: "quiet", weight: 1_000_000, needs: no_needs }],
   }
 }
 

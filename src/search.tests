@@ -162,3 +162,11 @@ const rare_tsunami: Str = embed "../test/cases/rare_tsunami.json"
 test "the bounds meet when the only storm is very rare, and a shortage very dear" {
   expect solve_within(100, input.read_problem(rare_tsunami), usual_risk).cost == 302
 }
+
+// With one storm and nothing to buy, the best stock in fractions is already whole. So only rounding
+// errors could keep the bounds apart.
+test "the bounds soon meet however rare the storm is" (seed: Int) {
+  var rng = random.stream(seed, 1)
+  risk = Risk { caution: rng.between(0, 10_000), worst: rng.between(1, 10_000) }
+  _ = solve_within(2000, samples.rare_storm(seed), risk)
+}
