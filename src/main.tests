@@ -29,7 +29,7 @@ const harbor_report = """
   Blended loss, 50% average and 50% worst  1,335.00
   Purchases and blended loss               2,835.00
 
-  Bounds after 3 rounds
+  Bounds after 4 rounds
   This plan costs                 2,835.00
   No plan costs less than         2,835.00
   Another could save at most          0.00
@@ -135,7 +135,7 @@ test "--progress shows the bounds as they meet" with scenarios {
   with_tool(() => {
     outcome = run_command("harbor.json --progress")
     expect outcome.stdout == harbor_report
-    expect outcome.stderr.ends_with("round 3: 2,835.00 to 2,835.00, a gap of 0%\n")
+    expect outcome.stderr.ends_with("round 4: 2,835.00 to 2,835.00, a gap of 0%\n")
   })
 }
 

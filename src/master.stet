@@ -83,11 +83,13 @@ pub fn Master.new(problem: Problem, weighting: Weighting) -> Master {
     variables.push(Variable { cost: weighting.scale * supply.cost, unit: 1.0 })
   }
 
-  // Counting money in pallets short gives every variable a similar size.
+  // Counting money in pallets short gives every variable a similar size, however rare its group.
   pallet_short = F64(max(problem.supplies.map(supply => Int(supply.shortage_cost)).max() else 1, 1))
   variables.push(Variable { cost: weighting.tail, unit: pallet_short })
-  group_unit = pallet_short * F64(weighting.scale) / F64(groups.size)
-  variables.grow_by(groups.size, Variable { cost: 1, unit: group_unit })
+  for group in groups {
+    weight = group.sum(i => weighting.shares[i].base + weighting.shares[i].extra)
+    variables.push(Variable { cost: 1, unit: pallet_short * F64(weight) })
+  }
 
   var relaxation = Relaxation(variables, weighting.scale)
   spec layout = Layout { problem, weighting, groups }

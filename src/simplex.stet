@@ -5,9 +5,14 @@
 // or the box changes, so each solve starts where the last one ended.
 import math
 
-// These suit rows of length 1, and costs of about 1 or less.
-const feasibility_tolerance = 1e-11
-const cost_tolerance = 1e-13
+// These suit rows of length 1, and costs of about 1 or less. Fine tolerances can see a cent beside
+// a shortage that costs millions, in a storm that hardly ever comes. But they're likelier to cycle,
+// so they get fewer pivots for each variable and row.
+table Tolerance | feasibility: F64 | cost: F64 | pivots: Int {
+  fine          | 1e-14            | 1e-20     | 2
+  coarse        | 1e-11            | 1e-13     | 20
+}
+
 const smallest_pivot = 1e-9
 
 // Rounding errors build up with each pivot, until the basis is inverted afresh.
@@ -80,16 +85,15 @@ pub fn Simplex.tight_rows(self) -> List<(Size, F64)> {
 pub fn Simplex.solve(edit self, low: [F64], high: [F64]) -> Outcome {
   @low = low
   @high = high
-  var outcome = @pivot_to_end()
-  if outcome is not :gave_up { return outcome }
-
-  @invert_basis()
-  outcome = @pivot_to_end()
-  if outcome is not :gave_up { return outcome }
+  for tolerance in [Tolerance.fine, :fine, :coarse] {
+    outcome = @pivot_to_end(tolerance)
+    if outcome is not :gave_up { return outcome }
+    @invert_basis()
+  }
 
   // Pivots never mend prices that have gone wrong, so every later solve would suffer too.
   @restart()
-  @pivot_to_end()
+  @pivot_to_end(:coarse)
 }
 
 fn Simplex.restart(edit self) {
@@ -129,18 +133,18 @@ fn Simplex.conflict(self, unmet: Constraint, rates: [F64]) -> Outcome {
   if @bound(@costs.map(_ => 0.0), weights) > 0.0 { :conflict(weights) } else { :gave_up }
 }
 
-fn Simplex.pivot_to_end(edit self) -> Outcome {
+fn Simplex.pivot_to_end(edit self, tolerance: Tolerance) -> Outcome {
   @locate_point()
 
-  // The method can cycle, so give up after many more pivots than it usually takes.
-  for _ in 0..20 * (@costs.size + @rows.size) {
+  // The method can cycle, so give up after more pivots than it usually takes.
+  for _ in 0..tolerance.pivots * (@costs.size + @rows.size) {
     if @pivots_since_inversion >= pivots_between_inversions { @invert_basis() }
-    (entering, shortfall) = @most_violated() else {
+    (entering, shortfall) = @most_violated(tolerance) else {
       return if @prices_agree() { :solved } else { :gave_up }
     }
 
     rates = @rates(entering)
-    leaving = @choose_leaving(rates) else return @conflict(entering, rates)
+    leaving = @choose_leaving(rates, tolerance) else return @conflict(entering, rates)
     if rates[leaving] < smallest_trusted_pivot and @pivots_since_inversion > 0 {
       @invert_basis()
       continue
@@ -173,9 +177,9 @@ fn Simplex.locate_point(edit self) {
   }
 }
 
-fn Simplex.most_violated(self) -> (Constraint, F64)? {
+fn Simplex.most_violated(self, tolerance: Tolerance) -> (Constraint, F64)? {
   var worst: (Constraint, F64)? = none
-  var most = feasibility_tolerance * (1.0 + dot(@point, @point).sqrt())
+  var most = tolerance.feasibility * (1.0 + dot(@point, @point).sqrt())
   for number in 0..2 * @costs.size + @rows.size {
     constraint: Constraint = if number < 2 * @costs.size {
       if number % 2 == 0 { :low(number / 2) } else { :high(number / 2) }
@@ -203,11 +207,11 @@ fn Simplex.rates(self, constraint: Constraint) -> List<F64> {
 }
 
 // Harris's ratio test: of the directions that are nearly the cheapest, take the steadiest.
-fn Simplex.choose_leaving(self, rates: [F64]) -> Size? {
+fn Simplex.choose_leaving(self, rates: [F64], tolerance: Tolerance) -> Size? {
   var limit = F64.infinity()
   for position, rate in rates {
     if rate > smallest_pivot {
-      limit = min(limit, (@basis[position].price + cost_tolerance) / rate)
+      limit = min(limit, (@basis[position].price + tolerance.cost) / rate)
     }
   }
 
