@@ -170,3 +170,17 @@ test "the bounds soon meet however rare the storm is" (seed: Int) {
   risk = Risk { caution: rng.between(0, 10_000), worst: rng.between(1, 10_000) }
   _ = solve_within(2000, samples.rare_storm(seed), risk)
 }
+
+test "a region that's split again and again on one variable keeps one limit for it" {
+  harbor = samples.harbor()
+  search = Search(harbor, usual_risk)
+  var node = Node { limits: [], bound: 0 }
+  for pallets in 0..10 {
+    point = [F64(pallets) + 0.5, 0.0, 10.0]
+    [_, up] = search.brancher.split(search.master.region(node.limits), [], point)
+      else panic("the region has many plans")
+    node = node.half(up)
+  }
+
+  expect node.limits == [Limit { variable: 0, low: 10, high: 18 }]
+}
