@@ -40,6 +40,10 @@ spec fn Node.covers(self, rival: Rival) -> Bool {
   are_kept(@limits, rival.point) and meets(rival.point, @rows()) and @bound <= rival.cost
 }
 
+spec fn Node.has_distinct_limits(self) -> Bool {
+  every i, limit in @limits, j in 0..i { @limits[j].variable != limit.variable }
+}
+
 // The split that made a region, and the bound before it.
 type Origin { branch: Branch, bound: Int }
 
@@ -123,6 +127,9 @@ fn Node.half(self, branch: Branch) -> Node {
   claim every rival: Rival {
     if @covers(rival) and branch.allows(rival.point) { result.covers(rival) }
   }
+
+  // However deep the search goes, a region needs no more than one limit for each variable.
+  claim if @has_distinct_limits() { result.has_distinct_limits() }
 
   var half = Node { ..self, stalled_rounds: 0, origin: Origin { branch, bound: @bound } }
   match branch.narrowing {
