@@ -29,12 +29,12 @@ type Node {
   limits: List<Limit>,
   shared_rows: List<Frozen<Row>> = [],
   bound: Int,
+  depth: Size = 0,
   stalled_rounds: Int = 0,
   origin: Origin? = none,
 }
 
 fn Node.rows(self) -> List<Row> { @shared_rows.map(row => row.value) }
-fn Node.depth(self) -> Int { @limits.size + @shared_rows.size }
 
 spec fn Node.covers(self, rival: Rival) -> Bool {
   are_kept(@limits, rival.point) and meets(rival.point, @rows()) and @bound <= rival.cost
@@ -50,7 +50,7 @@ type Origin { branch: Branch, bound: Int }
 // What's left to do with a region after a round.
 type Next = close | go_on | split(Region, point: List<F64>)
 
-fn is_more_promising(a: Node, b: Node) -> Bool { (a.bound, -a.depth()) < (b.bound, -b.depth()) }
+fn is_more_promising(a: Node, b: Node) -> Bool { (a.bound, -a.depth) < (b.bound, -b.depth) }
 
 pub type Search {
   pub readonly problem: read Problem,
@@ -131,9 +131,18 @@ fn Node.half(self, branch: Branch) -> Node {
   // However deep the search goes, a region needs no more than one limit for each variable.
   claim if @has_distinct_limits() { result.has_distinct_limits() }
 
-  var half = Node { ..self, stalled_rounds: 0, origin: Origin { branch, bound: @bound } }
+  var half = Node {
+    ..self,
+    depth: @depth + 1,
+    stalled_rounds: 0,
+    origin: Origin { branch, bound: @bound },
+  }
+
   match branch.narrowing {
-    :limit(limit) => half.limits.push(limit)
+    :limit(limit) => {
+      half.limits.retain(earlier => earlier.variable != limit.variable)
+      half.limits.push(limit)
+    }
     :row(row) => half.shared_rows.push(row)
   }
 
