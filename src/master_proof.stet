@@ -78,7 +78,6 @@ proof fn group_ceiling(layout: Layout, worst: [Int], index: Int) {
     }
   } by {
     threshold = at(rival.point.values, threshold_at(problem))
-    prove every i in layout.groups[index] { 0 <= at(rival.losses, i) <= at(worst, i) }
     prove every i in layout.groups[index] {
       layout.weighting.term(i, at(rival.losses, i), threshold)
         <= layout.weighting.term(i, at(worst, i), 0)

@@ -130,9 +130,7 @@ pub proof fn Response.serves_needs(self, problem: Problem, scenario: Scenario) {
   require scenario.fits(problem), @covers(problem, scenario)
   claim every delivery in @deliveries { scenario.has_need_in(delivery.town) }
 
-  prove every delivery in @deliveries { scenario.needs[delivery.supply][delivery.town] > 0 } by {
-    prove received(@deliveries, delivery.supply, delivery.town) >= delivery.pallets
-  }
+  prove every delivery in @deliveries { scenario.needs[delivery.supply][delivery.town] > 0 }
 }
 
 // What holds for each town holds for all of them together.

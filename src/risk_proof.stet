@@ -63,7 +63,6 @@ proof fn worst_by_threshold(slivers: [Int], losses: [Int], count: Int, threshold
     one_sliver_less(slivers, losses, worst, threshold - 1)
     prove if at(losses, worst) <= threshold { slivers_above(slivers, losses, threshold) == 0 }
   } else {
-    prove count == 0
     excess_needs_slivers(slivers, losses, threshold, slivers.size)
   }
 }

@@ -70,6 +70,7 @@ pub proof fn finish_cut(cut: Cut, problem: Problem, scenario: Scenario) {
   require scenario.fits(problem), cut.is_true_so_far(problem, scenario, problem.supplies.size)
   claim cut.never_overstates(problem, scenario)
 
+  // Once every supply is done, the loss so far is the whole loss.
   prove every response: Response {
     if response.covers(problem, scenario) {
       partial_loss(response, problem, problem.supplies.size) == response.exact_loss(problem)
