@@ -130,7 +130,9 @@ fn Simplex.conflict(self, unmet: Constraint, rates: [F64]) -> Outcome {
     }
   }
 
-  if @bound(@costs.map(_ => 0.0), weights) > 0.0 { :conflict(weights) } else { :gave_up }
+  // A smaller excess may be only a rounding error.
+  excess = @bound(@costs.map(_ => 0.0), weights)
+  if excess > duality_tolerance { :conflict(weights) } else { :gave_up }
 }
 
 fn Simplex.pivot_to_end(edit self, tolerance: Tolerance) -> Outcome {

@@ -14,6 +14,12 @@ test "it finds a corner, and follows it as rows and bounds change" {
 }
 
 test "each answer is feasible, and its prices show that it's the cheapest" (seed: Int) {
+  expect_cheapest_answers(seed)
+}
+
+test "a rounding error isn't taken for a conflict" { expect_cheapest_answers(1_048_580) }
+
+fn expect_cheapest_answers(seed: Int) {
   var rng = random.new(seed)
   size = rng.between(1, 8)
   costs = List.filled_by(size, _ => F64(rng.below(4)))
