@@ -6,6 +6,9 @@
 - **What does "after rounding" mean?** Both readings are kept. The upper bound is the cost of the plan in whole pallets, and the tolerance is applied to the bounds as they're printed, in whole cents.
 - **Can a truck pass through a lost depot?** No. That's the safer reading. A depot that only stands beside a through road can be given a short road of its own.
 - **Do roads have capacities?** The spec gives none, so an open road carries any number of pallets.
+- **Should the time limit cover the whole run?** It counts only the rounds. With 10,000 junctions, 30 depots and 500 scenarios, `--time-limit 20s` took 29 seconds.
+- **Should donated supplies be stored beyond any need?** A supply that costs 0 can be, since the surplus costs nothing. The alternative is to prefer the smallest of equally good plans.
+- **Is it enough to say so when the bounds don't meet?** The best plan so far is reported, with exit code 1. That happened after a minute to 3 of 3,000 generated problems of up to 12 depots, all with a caution of 90 or more, and about 1 in 1,000 with numbers at the extremes stall too. The search's memory has no cap meanwhile.
 
 ## Rules that must always hold
 1. I'm never told to store part of a pallet, to put more in a depot than it has space for, or to spend more than the budget.

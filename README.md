@@ -84,9 +84,9 @@ It's JSON, read from a file or, with `-`, from standard input. This is examples/
 
 ## How it works
 
-It uses Benders decomposition inside branch and bound (src/search.stet). In each round, a master problem proposes stock, and every scenario's deliveries are solved exactly. Each scenario returns a *cut*, which says what one more pallet in each depot would have saved, and the master learns from those. The proposal, rounded to whole pallets, gives an upper bound, and the master gives a lower one. Floating point only makes proposals: both bounds are worked out in whole numbers.
+It uses Benders decomposition inside branch and bound (src/search.stet). In each round, a master problem proposes stock, and every scenario's deliveries are solved exactly. Each scenario returns a *cut*, which says what one more pallet in each depot would have saved, and the master learns from those. The proposal, rounded to whole pallets, gives an upper bound, and the master gives a lower one. While fractions remain, the search splits on a purchase, on one depot's stock, or on the total in depots that a scenario cuts off together. Floating point only makes proposals: both bounds are worked out in whole numbers.
 
-On four cores, generated regions with 20 depots, 100 towns, 4 supplies and 200 scenarios took 1 or 2 seconds. One with 50 depots, 300 towns, 5 supplies and 1,000 scenarios took 50 seconds and 420 MB. Closing the last hundredth of a percent can take far longer.
+On four cores, generated regions with 20 depots, 100 towns, 4 supplies and 200 scenarios took about a second. One with 50 depots, 300 towns, 5 supplies and 1,000 scenarios took 22 seconds and 200 MB. With 100 depots and 20 supplies, the bounds were still 8% apart after a minute. Closing the last hundredth of a percent can take far longer, and a few small problems don't finish either (see NOTES.md).
 
 ## What's proved, checked and tested
 
@@ -106,6 +106,6 @@ The proofs start from the problem once it's been read, and stop at the numbers t
 - Each scenario's loss meets its cut, so no other deliveries of that stock lose less. That's also why a region with one plan can be closed once the plan is priced.
 
 **Only tested**
-- That the search finishes and finds the best plan. Small generated problems are compared with trying every plan. Problems with 20 depots, 100 towns and 60 scenarios are compared, to the cent, with a best cost that test/regions.py works out another way. In those, each town can be reached from only one depot.
+- That the search finishes and finds the best plan. Small generated problems are compared with trying every plan. Problems with 20 depots, 100 towns and 60 scenarios are compared, to the cent, with a best cost that test/regions.py works out another way. In those, each town can be reached from only one depot. Generated islands and very rare storms have to finish within a set number of rounds.
 - The time limit, on a simulated clock and on the real one, and the limit on rounds.
 - Reading the file and the options, and putting the headline and the numbers into the report. test/regions.py checks the stock, deliveries, shortages, costs and bounds that are printed for large problems against their files.
