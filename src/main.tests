@@ -177,3 +177,75 @@ test "a reader that goes away ends the tool with 141" with scenarios {
     expect process.wait_for_exit(1m) == 141
   })
 }
+
+fn harbor_with_water_at(cost: Int) -> Text {
+  harbor_json.replace(`"cost": 100`, "\"cost\": {cost}")
+}
+
+// The coast with free water, and four times the space in each depot.
+fn donated_coast() -> Text {
+  var json = coast_json.replace(`"cost": 350`, `"cost": 0`)
+  for space in [120, 70, 110, 25] {
+    json = json.replace("\"space\": {space}}", "\"space\": {4 * space}}")
+  }
+
+  json
+}
+
+const donated_coast_report: Str = embed "../test/reports/donated_coast.txt"
+const donated_harbor_report: Str = embed "../test/reports/donated_harbor.txt"
+
+test "donated water isn't stored beyond what a scenario can use" with scenarios {
+  with_tool(() => {
+    expect run_command("- --tolerance 0", input: donated_coast())
+      == CommandResult { stdout: donated_coast_report }
+    expect run_command("-", input: harbor_with_water_at(0))
+      == CommandResult { stdout: donated_harbor_report }
+  })
+}
+
+const harbor_and_ford: Str = embed "../test/cases/harbor_and_ford.json"
+const harbor_and_ford_report: Str = embed "../test/reports/harbor_and_ford.txt"
+
+// The gale could serve the ford from the quay, but the hill's stock gets there as cheaply.
+test "a pallet that's sent is left out if another could do its job" with scenarios {
+  with_tool(() => {
+    expect run_command("-", input: harbor_and_ford)
+      == CommandResult { stdout: harbor_and_ford_report }
+  })
+}
+
+const cautious_donated_coast_report: Str = embed "../test/reports/cautious_donated_coast.txt"
+
+// The worst storm loses the island's school, so its water does nothing for the cost.
+test "a pallet that only helps in a mild storm is kept, whatever the caution" with scenarios {
+  with_tool(() => {
+    expect run_command("- --tolerance 0 --caution 100 --worst 2", input: donated_coast())
+      == CommandResult { stdout: cautious_donated_coast_report }
+  })
+}
+
+const cheap_harbor_report: Str = embed "../test/reports/cheap_harbor.txt"
+const tolerant_cheap_harbor_report: Str = embed "../test/reports/tolerant_cheap_harbor.txt"
+
+test "a search that's stopped doesn't pay for an idle pallet" with scenarios {
+  with_tool(() => {
+    expect run_command("- --rounds 4", input: harbor_with_water_at(10))
+      == CommandResult { exit_code: 1, stdout: cheap_harbor_report }
+  })
+}
+
+// With the eleventh pallet at the quay, the gap would be 1.27%.
+test "leaving out a bought pallet can make the plan optimal" with scenarios {
+  with_tool(() => {
+    expect run_command("- --rounds 4 --tolerance 1", input: harbor_with_water_at(10))
+      == CommandResult { stdout: tolerant_cheap_harbor_report }
+  })
+}
+
+test "--progress ends with the bounds of the plan that's shown" with scenarios {
+  with_tool(() => {
+    outcome = run_command("- --rounds 4 --progress", input: harbor_with_water_at(10))
+    expect outcome.stderr.ends_with("round 4: 1,419.29 to 1,427.50, a gap of 0.5752%\n")
+  })
+}
