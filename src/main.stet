@@ -76,6 +76,9 @@ fn main() -> u8 {
       and tolerance == options.tolerance.units
   }
 
+  // Nobody is told to store a pallet that no scenario would miss.
+  claim before report.render(search, _, _) { search.best.has_no_idle_pallet(search.problem) }
+
   // It only exits with 0 after reporting bounds that agree.
   claim if result == 0 {
     any report.render(search, tolerance, _) returned _ { search.bounds().agree_within(tolerance) }

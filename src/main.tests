@@ -1,6 +1,10 @@
 // These tests run the real main on a simulated machine.
 import clock { FakeClock }
+import random
 import server/scenarios { CommandResult, run_command, start_command }
+import ./bounds { Bounds }
+import ./model
+import ./problem { Problem }
 import ./samples { harbor_json }
 
 fn with_tool(scene: fn()) {
@@ -247,5 +251,59 @@ test "--progress ends with the bounds of the plan that's shown" with scenarios {
   with_tool(() => {
     outcome = run_command("- --rounds 4 --progress", input: harbor_with_water_at(10))
     expect outcome.stderr.ends_with("round 4: 1,419.29 to 1,427.50, a gap of 0.5752%\n")
+  })
+}
+
+// The numbers at the end of the report's row with this name. Money is in cents.
+fn numbers_in_row(output: Str, name: Str) -> List<Int> {
+  row = output.lines().first_where(line => line.starts_with("{name}  ")) else panic("no {name}")
+  row[name.size..].replace(",", "").replace(".", "").words().filter_map(word => word.to_int())
+}
+
+// By supply, and then by depot.
+fn stock_shown(output: Str, problem: Problem) -> List<List<Int>> {
+  List.filled_by(problem.supplies.size, supply => {
+    problem.depots.map(depot => numbers_in_row(output, depot.name)[supply])
+  })
+}
+
+test "the report is of the search's plan, less its idle pallets" (seed: Int) with scenarios {
+  var rng = random.stream(seed, 1)
+  problem = samples.roomy(seed)
+  risk = Risk { caution: [0, 5000, 10_000][rng.below(3)], worst: 100 * rng.between(1, 100) }
+  rounds = [rng.between(1, 6), 10_000][rng.below(2)]
+  tolerance = [0, rng.below(30)][rng.below(2)]
+  options = "--caution {risk.caution / 100} --worst {risk.worst / 100} --tolerance {tolerance}"
+
+  var search = Search(problem, risk)
+  while search.rounds < rounds and not search.bounds().agree_within(tolerance * 10_000) {
+    search.run_round()
+  }
+
+  with_tool(() => {
+    outcome =
+      run_command("- {options} --rounds {rounds} --progress", input: samples.file_of(problem))
+    stock = stock_shown(outcome.stdout, problem)
+    expect not model.has_idle_pallet(problem, stock)
+    for supply, found in search.best.stock.by_supply() {
+      for depot, count in found { expect stock[supply][depot] <= count }
+    }
+
+    for i, scenario in problem.scenarios {
+      expect model.loss(problem, scenario, stock) == search.best.losses[i]
+      expect numbers_in_row(outcome.stdout, scenario.name).last() == search.best.losses[i]
+    }
+
+    lower = numbers_in_row(outcome.stdout, "No plan costs less than")[0]
+    upper = numbers_in_row(outcome.stdout, "This plan costs")[0]
+    expect lower == search.bounds().lower
+    expect model.cost(problem, stock, risk.caution, risk.worst) == upper
+
+    is_optimal = (upper - lower) * 100 <= tolerance * upper
+    expect outcome.stdout.starts_with("Optimal") == is_optimal
+    expect outcome.exit_code == if is_optimal { 0 } else { 1 }
+    if outcome.stderr.lines().last() is some(line) {
+      expect line.cut(':').1 == report.progress_line(0, Bounds { lower, upper }).cut(':').1
+    }
   })
 }

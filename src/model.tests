@@ -54,6 +54,22 @@ fn cheapest(wanted: [List<Int?>], edit left: List<Int>, shortage_cost: Int) -> I
   best
 }
 
+// Whether a pallet could be left out, with no scenario's loss any greater.
+pub fn has_idle_pallet(problem: Problem, stock: [List<Int>]) -> Bool {
+  for supply, held in stock {
+    for depot, count in held {
+      if count == 0 { continue }
+      var fewer = copy stock
+      fewer[supply][depot] -= 1
+      if problem.scenarios.all(each => loss(problem, each, fewer) <= loss(problem, each, stock)) {
+        return true
+      }
+    }
+  }
+
+  false
+}
+
 // The blend of the average loss and the worst ones, rounded up. The shares are in hundredths of a
 // percent.
 pub fn blend(problem: Problem, losses: [Int], caution: Int, worst: Int) -> Int {

@@ -1,4 +1,5 @@
 // Problems that several modules' tests use.
+import json
 import random
 import ./input
 import ./problem { Depot, Pallets, Problem, Road, Scenario, Supply, max_price }
@@ -7,6 +8,65 @@ pub const harbor_json: Str = embed "../examples/harbor.json"
 
 pub fn harbor() -> Problem {
   input.read_problem(harbor_json) catch e { panic("{e.message}") }
+}
+
+type Money = Decimal(2)
+type Millionths = Decimal(6)
+
+// The file that's read as this problem.
+pub fn file_of(problem: Problem) -> Text {
+  places = problem.depots.map(depot => depot.name) + problem.towns
+  supplies = problem.supplies.map(supply => object([
+    ("name", json.quote(supply.name)),
+    ("cost", "{Money.units(supply.cost)}"),
+    ("shortage_cost", "{Money.units(supply.shortage_cost)}"),
+  ]))
+
+  depots = problem.depots.map(depot => {
+    object([("name", json.quote(depot.name)), ("space", "{depot.space}")])
+  })
+
+  roads = problem.roads.map(road => object([
+    ("name", json.quote(road.name)),
+    ("between", array([json.quote(places[road.ends.0]), json.quote(places[road.ends.1])])),
+    ("cost", "{Money.units(road.cost)}"),
+  ]))
+
+  object([
+    ("budget", "{Money.units(problem.budget)}"),
+    ("supplies", array(supplies)),
+    ("depots", array(depots)),
+    ("towns", array(problem.towns.map(town => json.quote(town)))),
+    ("roads", array(roads)),
+    ("scenarios", array(problem.scenarios.map(scenario => entry_of(scenario, problem)))),
+  ])
+}
+
+fn entry_of(scenario: Scenario, problem: Problem) -> Text {
+  needs = List.filled_by(problem.towns.size, town => {
+    (
+      problem.towns[town],
+      object(List.filled_by(problem.supplies.size, supply => {
+        (problem.supplies[supply].name, "{scenario.needs[supply][town]}")
+      })),
+    )
+  })
+
+  washed_out = scenario.washed_out_roads.map(road => json.quote(problem.roads[road].name))
+  lost = scenario.lost_depots.map(depot => json.quote(problem.depots[depot].name))
+  object([
+    ("name", json.quote(scenario.name)),
+    ("weight", "{Millionths.units(scenario.weight)}"),
+    ("needs", object(needs)),
+    ("washed_out_roads", array(washed_out)),
+    ("lost_depots", array(lost)),
+  ])
+}
+
+fn array(items: [Text]) -> Text { "[{items.join(", ")}]" }
+
+fn object(fields: [(Text, Text)]) -> Text {
+  "\{{fields.map(((name, value)) => "{json.quote(name)}: {value}").join(", ")}}"
 }
 
 // A problem that's small enough to solve by trying everything. Its numbers come from short ranges
@@ -42,6 +102,14 @@ pub fn tiny(seed: Int) -> Problem {
 
   towns = List.filled_by(town_count, i => "town {i}")
   Problem { budget: rng.below(30), supplies, depots, towns, roads, scenarios }
+}
+
+// A tiny problem with room to spare, where about half of the supplies are donated.
+pub fn roomy(seed: Int) -> Problem {
+  var rng = random.stream(seed, 2), problem = tiny(seed)
+  for edit supply in problem.supplies { supply.cost *= rng.below(2) }
+  for edit depot in problem.depots { depot.space += rng.below(8) }
+  problem
 }
 
 // Towns that each have a storm and several depots of their own, with too little space or money for

@@ -2,11 +2,11 @@
 import parallel
 import ./cuts { Cut }
 import ./disaster { Disaster }
-import ./problem { Problem }
+import ./problem { Problem, Scenario }
 import ./risk { Risk, Weighting, blended_loss, weights_of }
-import ./response { Response }
+import ./response { Response, sent }
 import ./stock { Stock }
-import ./sums { Point, stores_in_order }
+import ./sums { Point, at, stores_in_order }
 
 // Fractions of a pallet are tried to the nearest of this many parts.
 const parts_of_pallet = 1 << 20
@@ -33,6 +33,35 @@ pub spec fn Plan.cannot_do_better(self, problem: Problem) -> Bool {
         @losses[i] <= response.exact_loss(problem)
       }
     }
+}
+
+// Without any one of its pallets, some scenario would lose more than the plan says.
+pub spec fn Plan.has_no_idle_pallet(self, problem: Problem) -> Bool {
+  opaque
+  @losses.size == problem.scenarios.size and every depot, held in @stock.pallets {
+    every supply, count in held {
+      count == 0 or any i, scenario in problem.scenarios {
+        is_missed(@stock, depot, supply, problem, scenario, @losses[i])
+      }
+    }
+  }
+}
+
+// Every response that leaves one of this depot's pallets of the supply unsent loses more.
+spec fn is_missed(
+  stock: Stock,
+  depot: Int,
+  supply: Int,
+  problem: Problem,
+  scenario: Scenario,
+  loss: Int,
+) -> Bool {
+  every response: Response {
+    if response.is_possible(problem, scenario, stock)
+        and sent(response.deliveries, supply, depot) < at(stock.held(supply), depot) {
+      response.exact_loss(problem) > loss
+    }
+  }
 }
 
 pub type Season {
