@@ -40,6 +40,11 @@ pub fn Disaster.islands(self) -> List<List<Size>> {
   })
 }
 
+// Finds the best deliveries of one supply's stock, which goes by depot.
+pub fn Disaster.share_out(self, supply: Size, held: [Int]) -> Transport {
+  transport.solve(@links, @needs[supply], held, @shortage_costs[supply])
+}
+
 pub data Outcome {
   transports: List<Transport>,  // by supply
   loss: i128,
@@ -82,12 +87,11 @@ pub fn Disaster.respond(self, stock: [List<Int>], parts: Int = 1) -> Outcome {
     needs = @needs[supply]
     solved = transport.solve(@links, needs.map(need => need * parts), held, shortage_cost)
 
-    outcome.loss += solved.shortages.sum(short => i128(short) * shortage_cost)
-    for depot, shipments in solved.shipments {
+    outcome.loss += solved.loss()
+    for depot, price in solved.prices {
       invariant saved == saved_before + dot(solved.prices, held, depot)
 
-      outcome.loss += shipments.sum(shipment => i128(shipment.amount) * shipment.cost)
-      saved += i128(held[depot]) * solved.prices[depot]
+      saved += i128(held[depot]) * price
     }
 
     outcome.cut.constant += cuts.cost_of_needs(@links, needs, solved.prices, shortage_cost)

@@ -12,6 +12,13 @@ pub data Transport {
   shipments: List<List<Shipment>>,  // by depot
   shortages: List<Int>,             // by town
   prices: List<Int>,                // by depot
+  shortage_cost: Int,
+}
+
+// What the shipments and the shortages cost.
+pub fn Transport.loss(self) -> i128 {
+  @shipments.sum(shipments => shipments.sum(shipment => i128(shipment.amount) * shipment.cost))
+    + @shortages.sum(short => i128(short) * @shortage_cost)
 }
 
 // `links` and `needs` go by town, and `stock` by depot.
@@ -20,12 +27,12 @@ pub fn solve(links: [List<Link>], needs: [Int], stock: [Int], shortage_cost: Int
 
   var solver = Solver {
     links,
-    shortage_cost,
     spare: copy stock,
     transport: Transport {
       shipments: List.filled(stock.size, List<Shipment>()),
       shortages: List.filled(needs.size, 0),
       prices: List.filled(stock.size, 0),
+      shortage_cost,
     },
     labels: List.filled(stock.size, unreached),
     takeovers: List.filled(needs.size, none),
@@ -56,7 +63,6 @@ type Takeover { depot: Size, position: Size }
 
 type Solver {
   links: [List<Link>],
-  shortage_cost: Int,
   spare: List<Int>,
   transport: Transport,
 
@@ -95,7 +101,7 @@ fn Solver.find_cheapest_chain(edit self, first_town: Size) -> Ending {
 
 // Tries each way to serve a town that a chain has reached at this distance.
 fn Solver.reach_town(edit self, town: Size, distance: Int) {
-  @offer_ending(:shortage(town), distance + @shortage_cost)
+  @offer_ending(:shortage(town), distance + @transport.shortage_cost)
   links = @links
   for Link { depot, cost } in links[town] {
     if distance + cost >= @ending_distance { break }  // The later links cost even more.

@@ -26,7 +26,7 @@ test "the deliveries are possible, and their prices show that none are cheaper" 
     rng.sample(all, rng.between(0, all.size)).sorted_by(link => link.cost)
   })
 
-  Transport { shipments, shortages, prices } = solve(links, needs, stock, shortage_cost)
+  Transport { shipments, shortages, prices, .. } = solve(links, needs, stock, shortage_cost)
   var unmet = copy needs, cost = shortages.sum() * shortage_cost, bound = 0
   for depot, sent in shipments {
     expect sent.sum(shipment => shipment.amount) <= stock[depot] and prices[depot] >= 0

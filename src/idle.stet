@@ -1,0 +1,52 @@
+// Finds how much of one supply's stock the scenarios really need.
+//
+// Each depot in turn is emptied, and then given back just enough for every scenario to lose what it
+// did before. One pass is enough, since a pallet that's missed is still missed once others are
+// gone.
+import ./disaster { Disaster }
+import ./transport { Transport }
+
+// What a depot has to keep, and a scenario that would lose more with one pallet fewer.
+pub data Need { pallets: Int, missed_in: Size? }
+
+// What one scenario's cheapest deliveries lose, and what they take from each depot.
+type Usage { loss: i128, sent: List<Int> }
+
+fn Usage.new(transport: Transport) -> Usage {
+  Usage {
+    loss: transport.loss(),
+    sent: transport.shipments.map(shipments => shipments.sum(shipment => shipment.amount)),
+  }
+}
+
+// The stock and the result go by depot.
+pub fn find_needs(disasters: [Disaster], supply: Size, stock: [Int]) -> List<Need> {
+  var usages = disasters.map(disaster => Usage(disaster.share_out(supply, stock)))
+  var kept = copy stock, needs = List<Need>()
+  for depot in 0..stock.size {
+    var missed_in: Size? = none
+    kept[depot] = 0
+
+    // The heaviest users go first, so that most of the others' deliveries fit as they are.
+    order = List.filled_by(usages.size, i => i).sorted_by(i => -usages[i].sent[depot])
+    for i in order {
+      while usages[i].sent[depot] > kept[depot] {
+        trial = disasters[i].share_out(supply, kept)
+        extra_loss = trial.loss() - usages[i].loss
+        if extra_loss == 0 {
+          usages[i] = Usage(trial)
+        } else {
+          // No pallet saves more than the depot's price, so it takes at least this many. That's
+          // Newton's method, whose steps are few however many pallets there are.
+          price = trial.prices[depot]
+          kept[depot] += Int((extra_loss + price - 1) / price)
+          missed_in = i
+        }
+      }
+    }
+
+    needs.push(Need { pallets: kept[depot], missed_in })
+  }
+
+  needs
+}

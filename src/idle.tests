@@ -1,0 +1,58 @@
+import random
+import ./model
+import ./problem { Problem }
+import ./samples
+
+fn disasters_of(problem: Problem) -> List<Disaster> {
+  problem.scenarios.map(scenario => Disaster(problem, scenario))
+}
+
+test "the quay keeps what the gale needs, and the hill what the surge does" {
+  disasters = disasters_of(samples.harbor())
+  expect find_needs(disasters, 0, [1_000_000_000, 1_000_000_000])
+    == [Need { pallets: 10, missed_in: 0 }, Need { pallets: 18, missed_in: 1 }]
+  expect find_needs(disasters, 0, [0, 7])
+    == [Need { pallets: 0, missed_in: none }, Need { pallets: 7, missed_in: 0 }]
+}
+
+test "of two depots that serve as well, the later one keeps its stock" {
+  var harbor = samples.harbor()
+  harbor.roads[1].cost = harbor.roads[0].cost
+  harbor.scenarios[1].lost_depots = Set()
+  expect find_needs(disasters_of(harbor), 0, [15, 15]).map(need => need.pallets) == [3, 15]
+}
+
+test "a pallet isn't needed if it costs as much to deliver as to do without" {
+  var harbor = samples.harbor()
+  harbor.roads[1].cost = harbor.supplies[0].shortage_cost
+  expect find_needs(disasters_of(harbor), 0, [4, 15]).map(need => need.pallets) == [4, 0]
+}
+
+test "what's kept of any stock loses the same, and each pallet of it is missed" (seed: Int) {
+  var rng = random.stream(seed, 1), tiny = samples.tiny(seed)
+
+  // Then equally good routes are common.
+  if rng.chance(0.5) {
+    for edit road in tiny.roads { road.cost %= 2 }
+  }
+
+  stock = tiny.supplies.map(_ => tiny.depots.map(_ => rng.below(7)))
+  needs =
+    List.filled_by(stock.size, supply => { find_needs(disasters_of(tiny), supply, stock[supply]) })
+
+  kept = needs.map(by_depot => by_depot.map(need => need.pallets))
+  for scenario in tiny.scenarios {
+    expect model.loss(tiny, scenario, kept) == model.loss(tiny, scenario, stock)
+  }
+
+  for supply, by_depot in needs {
+    for depot, need in by_depot {
+      expect 0 <= need.pallets <= stock[supply][depot]
+      expect (need.missed_in is none) == (need.pallets == 0)
+      scenario = tiny.scenarios[need.missed_in else continue]
+      var fewer = copy kept
+      fewer[supply][depot] -= 1
+      expect model.loss(tiny, scenario, fewer) > model.loss(tiny, scenario, kept)
+    }
+  }
+}
