@@ -2,6 +2,7 @@
 import cli
 import io
 import system
+import ./bounds { Bounds }
 import ./input
 import ./report
 import ./risk { Risk }
@@ -45,25 +46,32 @@ fn report_error(exit: Exit, message: Str) -> u8 {
   io.report(exit.code, "relief: {system.unquoted_line(message)}")
 }
 
-// Runs rounds until the bounds meet or a limit is reached, and says whether they met.
-fn run_rounds(edit search: Search, options: Options) -> Bool {
+// Runs rounds until the bounds meet or a limit is reached, and leaves out the best plan's idle
+// pallets. Says whether the bounds then agree.
+fn find_plan(edit search: Search, options: Options) -> Bool {
   claim result == search.bounds().agree_within(options.tolerance.units)
   claim identical(search.problem, old search.problem) and search.risk == old search.risk
+  claim search.best.has_no_idle_pallet(search.problem)
 
   start = Clock.monotonic()
   while not search.bounds().agree_within(options.tolerance.units) {
-    if search.rounds == options.rounds or Clock.monotonic() - start >= options.time_limit {
-      return false
-    }
+    if search.rounds == options.rounds or Clock.monotonic() - start >= options.time_limit { break }
 
     before = search.bounds()
     search.run_round()
-    if options.progress and search.bounds() != before {
-      io.print_error(report.progress_line(search.rounds, search.bounds()))
-    }
+    show_progress(search, before, options)
   }
 
-  true
+  before = search.bounds()
+  search.leave_out_idle_pallets()
+  show_progress(search, before, options)
+  search.bounds().agree_within(options.tolerance.units)
+}
+
+fn show_progress(search: Search, before: Bounds, options: Options) {
+  if options.progress and search.bounds() != before {
+    io.print_error(report.progress_line(search.rounds, search.bounds()))
+  }
 }
 
 fn main() -> u8 {
@@ -92,7 +100,7 @@ fn main() -> u8 {
   problem = input.read_problem(source) catch e { return report_error(:bad_input, e.message) }
   risk = Risk { caution: options.caution.units, worst: options.worst.units }
   var search = Search(problem, risk)
-  is_optimal = run_rounds(edit search, options)
+  is_optimal = find_plan(edit search, options)
 
   text = report.render(search, options.tolerance.units, options.deliveries)
   io.with_stdout(add => add(text)) catch e {

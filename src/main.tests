@@ -2,7 +2,6 @@
 import clock { FakeClock }
 import random
 import server/scenarios { CommandResult, run_command, start_command }
-import ./bounds { Bounds }
 import ./model
 import ./problem { Problem }
 import ./samples { harbor_json }

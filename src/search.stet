@@ -98,6 +98,15 @@ pub fn Search.bounds(self) -> Bounds {
   Bounds { lower: min(@open.peek()?.bound else @best.cost, @best.cost), upper: @best.cost }
 }
 
+// The rounds only weigh costs, so their best plan may hold pallets that no scenario would miss.
+pub fn Search.leave_out_idle_pallets(edit self) {
+  claim identical(@problem, old @problem) and @risk == old @risk and @rounds == old @rounds
+  claim @best.stock.is_part_of(old @best.stock) and @best.losses == old @best.losses
+  claim @best.has_no_idle_pallet(@problem)
+
+  @best = @season.without_idle_pallets(@best)
+}
+
 // Works on the region with the lowest bound.
 pub fn Search.run_round(edit self) {
   claim identical(@problem, old @problem) and @risk == old @risk and @best.cost <= old @best.cost

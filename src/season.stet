@@ -2,6 +2,7 @@
 import parallel
 import ./cuts { Cut }
 import ./disaster { Disaster }
+import ./idle { Need }
 import ./problem { Problem, Scenario }
 import ./risk { Risk, Weighting, blended_loss, weights_of }
 import ./response { Response, sent }
@@ -38,12 +39,14 @@ pub spec fn Plan.cannot_do_better(self, problem: Problem) -> Bool {
 // Without any one of its pallets, some scenario would lose more than the plan says.
 pub spec fn Plan.has_no_idle_pallet(self, problem: Problem) -> Bool {
   opaque
-  @losses.size == problem.scenarios.size and every depot, held in @stock.pallets {
-    every supply, count in held {
-      count == 0 or any i, scenario in problem.scenarios {
-        is_missed(@stock, depot, supply, problem, scenario, @losses[i])
-      }
-    }
+  every depot in 0..problem.depots.size, supply in 0..problem.supplies.size {
+    not @has_idle_pallet_in(depot, supply, problem)
+  }
+}
+
+spec fn Plan.has_idle_pallet_in(self, depot: Int, supply: Int, problem: Problem) -> Bool {
+  at(@stock.held(supply), depot) > 0 and not any i, scenario in problem.scenarios {
+    is_missed(@stock, depot, supply, problem, scenario, at(@losses, i))
   }
 }
 
@@ -56,6 +59,7 @@ spec fn is_missed(
   scenario: Scenario,
   loss: Int,
 ) -> Bool {
+  opaque
   every response: Response {
     if response.is_possible(problem, scenario, stock)
         and sent(response.deliveries, supply, depot) < at(stock.held(supply), depot) {
@@ -125,6 +129,76 @@ pub fn Season.price(self, take stock: Stock) -> (Plan, List<Cut>) {
   proof stores_in_order(own, held, @problem.depots.size)
   proof meets_its_cuts(plan, cuts, own, @problem)
   (plan, cuts)
+}
+
+// The plan less its idle pallets. The code that finds them isn't proved, so it's checked on every
+// call.
+pub fn Season.without_idle_pallets(self, plan: Plan) -> Plan {
+  proved require plan.stock.has_limits_of(@problem), plan.adds_up(@problem, @weighting.risk)
+  claim result.stock.is_part_of(plan.stock) and result.losses == plan.losses
+  claim result.has_no_idle_pallet(@problem) and result.cost <= plan.cost
+  claim result.adds_up(@problem, @weighting.risk) and result.cannot_do_better(@problem)
+
+  held = plan.stock.by_supply()
+  needs = parallel.filled_by(held.size, supply => idle.find_needs(@disasters, supply, held[supply]))
+  var stock = copy plan.stock
+  for supply, by_depot in needs {
+    for depot, need in by_depot {
+      stock.remove(depot, supply, held[supply][depot] - need.pallets)
+    }
+  }
+
+  (lean, _) = @price(stock)
+  if lean.losses != plan.losses { panic("a pallet that was left out is missed") }
+  if not @misses_every_pallet(lean, needs) { panic("a pallet that was kept is idle") }
+  lean
+}
+
+// Tries each slot with one pallet fewer, on the scenario that its need names.
+fn Season.misses_every_pallet(self, plan: Plan, needs: [List<Need>]) -> Bool {
+  proved require plan.stock.has_limits_of(@problem), plan.losses.size == @disasters.size
+  claim if result { plan.has_no_idle_pallet(@problem) }
+
+  for depot, held in plan.stock.pallets {
+    invariant every d in 0..depot, s in 0..plan.stock.prices.size {
+      not plan.has_idle_pallet_in(d, s, @problem)
+    }
+
+    for supply, count in held {
+      invariant every s in 0..supply { not plan.has_idle_pallet_in(depot, s, @problem) }
+
+      if count == 0 { continue }
+      i = needs[supply][depot].missed_in else return false
+      if not @misses(i, plan.stock, depot, supply, plan.losses[i]) { return false }
+    }
+  }
+
+  true
+}
+
+// Whether the scenario has to lose more than `loss` with one pallet fewer in this slot.
+fn Season.misses(self, index: Size, stock: Stock, depot: Size, supply: Size, loss: Int) -> Bool {
+  proved require stock.has_limits_of(@problem), index < @disasters.size
+  spec scenario = @problem.scenarios[index]
+  claim if result { is_missed(stock, depot, supply, @problem, scenario, loss) }
+
+  var fewer = copy stock
+  fewer.remove(depot, supply, 1)
+  held = fewer.by_supply()
+  outcome = @disasters[index].respond(held)
+
+  spec point = Point { values: held.flat_map(by_depot => by_depot) }
+  proof stores_in_order(point, held, @problem.depots.size)
+  prove every response: Response {
+    if response.is_possible(@problem, scenario, stock)
+        and sent(response.deliveries, supply, depot) < stock.pallets[depot][supply] {
+      outcome.loss <= response.exact_loss(@problem)
+    }
+  } by {
+    prove response.can_come_from(point, @problem, scenario)
+  }
+
+  outcome.loss > loss
 }
 
 // Returns a cut from each scenario, for amounts that go by supply and then by depot.

@@ -35,6 +35,16 @@ pub spec fn Stock.is_at(self, point: Point) -> Bool {
   }
 }
 
+// No slot holds more than the other stock's does.
+pub spec fn Stock.is_part_of(self, other: Stock) -> Bool {
+  @spaces == other.spaces
+    and @prices == other.prices
+    and @budget == other.budget
+    and every depot in 0..@spaces.size, supply in 0..@prices.size {
+      @pallets[depot][supply] <= other.pallets[depot][supply]
+    }
+}
+
 pub fn Stock.empty(problem: Problem) -> Stock {
   claim result.has_limits_of(problem)
   claim every held in result.pallets {
@@ -73,6 +83,21 @@ pub fn Stock.add(edit self, depot: Size, supply: Size, count: Pallets) -> Bool {
   @spent += price
   proof price_of_more(before, @pallets[depot], @prices, @prices.size, supply, count)
   true
+}
+
+// Leaves out some of the pallets, and gets back their price.
+pub fn Stock.remove(edit self, depot: Size, supply: Size, count: Pallets) {
+  require depot < @spaces.size, supply < @prices.size, count <= @pallets[depot][supply]
+  claim @spaces == old @spaces and @prices == old @prices and @budget == old @budget
+  claim @spent <= old @spent
+  claim every d in 0..@spaces.size, s in 0..@prices.size {
+    @pallets[d][s] == (old @pallets)[d][s] - if d == depot and s == supply { count } else { 0 }
+  }
+
+  spec before = @pallets[depot]
+  @pallets[depot][supply] -= count
+  @spent -= count * @prices[supply]
+  proof price_of_more(@pallets[depot], before, @prices, @prices.size, supply, count)
 }
 
 // The pallets by supply, and then by depot. This view is what's priced, and `pallets` is printed.

@@ -25,3 +25,11 @@ test "supplies share a depot's space and the budget" (seed: Int, purchases: List
 
   expect spent == stock.spent and spent <= tiny.budget
 }
+
+test "pallets that are left out give back their space and their price" {
+  var stock = Stock.empty(samples.harbor())
+  expect stock.add(0, 0, 20) and stock.add(1, 0, 10)
+  stock.remove(0, 0, 3)
+  expect stock.by_supply() == [[17, 10]] and stock.spent == 270_000
+  expect stock.add(0, 0, 3)
+}
