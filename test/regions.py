@@ -62,6 +62,15 @@ def region(depot_count, town_count, supply_count, scenario_count, town_size):
     }
 
 
+def donated(problem, supply_count):
+    """The first few supplies are free, and the depots have room to spare."""
+    for supply in problem["supplies"][:supply_count]:
+        supply["cost"] = 0
+    for depot in problem["depots"]:
+        depot["space"] = min(20 * depot["space"], 10**9)
+    return problem
+
+
 def largest_numbers():
     """Every number is at its limit, and each scenario could lose the most that's allowed."""
     return {
@@ -165,7 +174,8 @@ def number(cell):
 
 
 def check_scenario(problem, scenario, stock, rows, summary):
-    """Checks a scenario's deliveries and its line in the table of shortages. Returns its loss."""
+    """Checks a scenario's deliveries and its line in the table of shortages. Returns its loss, and
+    what it sends from each slot."""
     roads = {road["name"]: road for road in problem["roads"]}
     shortage_costs = {supply["name"]: supply["shortage_cost"] for supply in problem["supplies"]}
     sent, listed, short, loss = Counter(), Counter(), Counter(), 0
@@ -191,7 +201,7 @@ def check_scenario(problem, scenario, stock, rows, summary):
     assert dict(listed) == needs
     assert all(pallets <= stock[slot] for slot, pallets in sent.items())
     assert [number(cell) for cell in summary[2:]] == [short[s] for s in shortage_costs] + [loss]
-    return loss
+    return loss, sent
 
 
 def worst_weights(losses, weights, worst):
@@ -208,11 +218,13 @@ def in_cents(amount):
     return Fraction(math.ceil(amount * 100), 100)
 
 
-def check(problem, options, is_optimal, time_limit="10m", tolerance="0.01", caution="50", worst="10"):
+def check(
+    problem, options, is_optimal, time_limit="10m", tolerance="0.01", caution="50", worst="10", most_seconds=None
+):
     limits = ["--time-limit", time_limit, "--tolerance", tolerance]
     risk = ["--caution", caution, "--worst", worst]
     command = [os.environ["PROGRAM"], "-", "--deliveries", *limits, *risk, *options]
-    run = subprocess.run(command, input=json.dumps(problem), capture_output=True, text=True)
+    run = subprocess.run(command, input=json.dumps(problem), capture_output=True, text=True, timeout=most_seconds)
     assert run.returncode == (0 if is_optimal else 1), run.stderr
     headline, *sections = run.stdout.split("\n\n")
     tables = [[re.split("  +", line) for line in s.splitlines()[1:]] for s in sections]
@@ -231,10 +243,14 @@ def check(problem, options, is_optimal, time_limit="10m", tolerance="0.01", caut
     assert [number(cell) for cell in depot_rows[-1][1:]] == [sum(column) for column in columns]
 
     scenarios = problem["scenarios"]
-    losses = [
+    losses, sent = zip(*[
         check_scenario(problem, scenario, stock, rows, summary)
         for scenario, rows, summary in zip(scenarios, delivery_tables, scenario_rows[1:], strict=True)
-    ]
+    ])
+
+    # A pallet that no scenario sends is idle, so some scenario has to empty each slot.
+    assert all(max(each[slot] for each in sent) == pallets for slot, pallets in stock.items())
+
     weights = [Fraction(str(scenario["weight"])) for scenario in scenarios]
     average = sum(map(mul, losses, weights)) / sum(weights)
     worst_average = sum(map(mul, losses, worst_weights(losses, weights, number(worst) / 100)))
@@ -259,6 +275,12 @@ large = region(20, 100, 4, 200, town_size=100)
 early_lower, _ = check(large, ["--rounds", "8"], is_optimal=False)
 _, final_upper = check(large, [], is_optimal=True)
 assert early_lower <= final_upper
+
+# Leaving out idle pallets has to be quick, however many there are.
+check(donated(largest_numbers(), 2), [], is_optimal=True)
+for supply_count, town_size in [(2, 100), (5, 10**6)]:
+    problem = donated(region(30, 150, 5, 400, town_size), supply_count)
+    check(problem, ["--rounds", "8"], is_optimal=False, most_seconds=20)
 
 # This one takes over a minute to solve to the cent, so the real clock has to stop it partway.
 started = time.monotonic()
