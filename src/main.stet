@@ -92,6 +92,11 @@ fn main() -> u8 {
     any report.render(search, tolerance, _) returned _ { search.bounds().agree_within(tolerance) }
   }
 
+  // After reporting bounds that agree, it does exit with 0, or with 3 if the output was lost.
+  claim every report.render(search, tolerance, _) returned _ {
+    if search.bounds().agree_within(tolerance) { result == 0 or result == 3 }
+  }
+
   options = cli.read<Options>("relief") catch e { return cli.report(e) }
   source = io.reader_or_stdin(options.file.path()).read_all() catch e {
     return report_error(:bad_input, "{e}")
