@@ -42,6 +42,8 @@ Gap, with a tolerance of 0.01%          0%
 
 A scenario's **loss** is the cost of its deliveries, plus the `shortage_cost` of each pallet that's needed and doesn't arrive. A plan's **cost** is its purchases plus a blend of two averages: the loss over all scenarios, and the loss over only the worst of them (conditional value at risk).
 
+A pallet is **idle** if, without it, no scenario's loss would be any greater. A reported plan has none, whatever its supplies cost and whether or not the search finished, so donated stock can be given a cost of 0. Every scenario counts for this, whatever the caution.
+
 | Option | Default | Meaning |
 |-|-|-|
 | `--caution PERCENT` | 50 | How much the worst losses count. 0 plans for the average, and 100 only for the worst |
@@ -86,26 +88,32 @@ It's JSON, read from a file or, with `-`, from standard input. This is examples/
 
 It uses Benders decomposition inside branch and bound (src/search.stet). In each round, a master problem proposes stock, and every scenario's deliveries are solved exactly. Each scenario returns a *cut*, which says what one more pallet in each depot would have saved, and the master learns from those. The proposal, rounded to whole pallets, gives an upper bound, and the master gives a lower one. While fractions remain, the search splits on a purchase, on one depot's stock, or on the total in depots that a scenario cuts off together. Floating point only makes proposals: both bounds are worked out in whole numbers.
 
-On four cores, generated regions with 20 depots, 100 towns, 4 supplies and 200 scenarios took about a second. One with 50 depots, 300 towns, 5 supplies and 1,000 scenarios took 22 seconds and 200 MB. With 100 depots and 20 supplies, the bounds were still 8% apart after a minute. Closing the last hundredth of a percent can take far longer, and a few small problems don't finish either (see NOTES.md).
+After the last round, the best plan's idle pallets are left out (src/idle.stet) and it's priced again. Its losses stay the same, and its cost can only fall, which may bring the bounds within the tolerance. With 30 depots, 150 towns, 5 supplies and 400 scenarios, that takes about a tenth of a second.
+
+On four cores, generated regions with 20 depots, 100 towns, 4 supplies and 200 scenarios took about a second. One with 50 depots, 300 towns, 5 supplies and 1,000 scenarios took 22 seconds and 200 MB. With 100 depots and 20 supplies, the bounds were still 8% apart after a minute. Closing the last hundredth of a percent can take far longer, and a few small problems don't finish either: 3 of 3,000 generated ones with up to 12 depots, all with a caution of 90 or more, and about 1 in 1,000 with numbers at the extremes.
 
 ## What's proved, checked and tested
 
 **Proved,** for any run that gets as far as a report
 - Every plan that the search keeps is in whole pallets, within each depot's space and the budget. The stock that's priced is the stock that's kept, slot for slot.
-- No plan within those limits costs less than the lower bound, however its pallets are delivered and by whatever open roads. This holds after every round, whatever floating point proposes. It covers finding the routes, the cuts and their combining, the master's ranges and rules, and splitting and closing regions. One step leans on a check, which is the last one below. `is_lower_bound` in src/rivals.stet is the exact statement.
+- No plan within those limits costs less than the lower bound, however its pallets are delivered and by whatever open roads. This holds after every round, whatever floating point proposes. It covers finding the routes, the cuts and their combining, the master's ranges and rules, and splitting and closing regions. One step leans on a check, which is the one on cuts below. `is_lower_bound` in src/rivals.stet is the exact statement.
 - The upper bound is the kept plan's cost. That's the price of its stock plus the stated mix of its average loss and its average loss in the worst share, rounded up to a cent (`blended_loss` in src/risk.stet).
-- The headline that's chosen says "Optimal" exactly when the bounds, in whole cents, agree within the tolerance, and the gap is never rounded down. A run that prints a report exits with 0 only if they agree.
+- The headline that's chosen says "Optimal" exactly when the bounds, in whole cents, agree within the tolerance, and the gap is never rounded down. A run that prints a report exits with 0 only if they agree, and never with 1 if they do.
 - The report is made from a search of the problem that was read, with the caution, worst share and tolerance that were given.
 
 The proofs start from the problem once it's been read, and stop at the numbers that are handed to the report. They rely on the claims of Stet's own libraries, such as its shortest paths and big integers. They don't say that the bounds ever meet, or that the checks below pass.
 
-**Checked on every run,** where a failure stops the program before it prints a plan. The solver that chooses deliveries isn't proved, but these checks are proved to mean what they say here (`is_possible` in src/response.stet).
+**Checked on every run,** where a failure stops the program before it prints a plan. The code that chooses deliveries and finds idle pallets isn't proved, but these checks are proved to mean what they say here (`is_possible` in src/response.stet, and `has_no_idle_pallet` in src/season.stet).
 - No delivery starts at or passes through a lost depot, or uses a washed-out road, and each route leads to its town.
 - No depot sends more than it holds, and each pallet that's needed is delivered or reported as short.
 - Each scenario's loss is what those deliveries and shortages cost.
 - Each scenario's loss meets its cut, so no other deliveries of that stock lose less. That's also why a region with one plan can be closed once the plan is priced.
+- The reported plan has no idle pallet: without any one of its pallets, some scenario loses more, however the rest are delivered.
+- Leaving out idle pallets adds none anywhere, and changes no scenario's loss.
 
 **Only tested**
 - That the search finishes and finds the best plan. Small generated problems are compared with trying every plan. Problems with 20 depots, 100 towns and 60 scenarios are compared, to the cent, with a best cost that test/regions.py works out another way. In those, each town can be reached from only one depot. Generated islands and very rare storms have to finish within a set number of rounds.
 - The time limit, on a simulated clock and on the real one, and the limit on rounds.
+- That the reported plan is the last round's best, less its idle pallets, and that the last line of `--progress` has the report's bounds. Small generated problems go through the whole command for this, finished and stopped.
+- That leaving out idle pallets is quick, on donated regions with 30 depots and 400 scenarios.
 - Reading the file and the options, and putting the headline and the numbers into the report. test/regions.py checks the stock, deliveries, shortages, costs and bounds that are printed for large problems against their files.
