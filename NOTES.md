@@ -4,32 +4,40 @@
 None.
 
 ## Rules that must always hold
-1. I'm never told to store part of a pallet, to put more in a depot than it has space for, or to spend more than the budget.
+1. I'm never told to store part of a pallet, to put more in a depot than it has space for, or to spend more than the budget on purchases and moves together.
 2. Nothing is delivered from a depot or along a road that the scenario destroys.
 3. No shortage is hidden: each pallet that a town needs is either delivered out of stock that's really there, or reported as short.
-4. No plan within my limits costs less than the lower bound that I'm shown.
+4. No plan within my limits, whatever it moves, costs less than the lower bound that I'm shown.
 5. The cost that I'm shown is the cost of the very plan that I'm shown.
 6. A plan is called optimal exactly when the bounds that I'm shown agree within the tolerance.
 7. I'm never told to store a pallet that no scenario would miss.
+8. No pallet appears or vanishes. Carrying out "What to do" on the stock on hand gives exactly the plan that's priced, and no depot gives up a pallet that it doesn't have.
+9. The plan never costs more than changing nothing.
+10. A pallet is never released if the plan leaves room in its depot and keeping it there would lower some scenario's loss.
 
 ## Other rules
-- A scenario's *loss* is the cost of its deliveries plus a price on each pallet that's short. A plan's *cost* is its purchase price plus a blend of the average loss and the average loss in the worst scenarios (conditional value at risk). The planner sets the blend, and how much of the weight counts as the worst.
-- The budget only limits what's bought before the season, and doesn't cover deliveries.
+- A scenario's *loss* is the cost of its deliveries plus a price on each pallet that's short. A plan's *cost* is the price of its purchases and moves plus a blend of the average loss and the average loss in the worst scenarios (conditional value at risk). The planner sets the blend, and how much of the weight counts as the worst.
+- The budget only limits what's bought and moved before the season, and doesn't cover deliveries.
 - "After rounding" means two things. The upper bound is the cost of the plan in whole pallets, and the tolerance is applied to the bounds as they're printed, in whole cents.
 - No route passes through a lost depot. A depot that only stands beside a through road can be given a short road of its own.
 - An open road carries any number of pallets.
 - A plan's cost is rounded up to a whole cent, and the lower bound is a bound on that rounded cost. The two average losses are each rounded up too.
 - A pallet isn't delivered if that would cost more than its shortage, even when it's in stock.
 - A pallet of any supply takes the same space, and costs the same to move.
-- Stock that a scenario doesn't use, or that's lost with its depot, costs nothing beyond its purchase.
+- Stock that a scenario doesn't use, or that's lost with its depot, costs nothing beyond its purchase or its move.
+- Each pallet on hand is kept, moved once or released. Keeping and releasing cost nothing and earn nothing, and space limits only what a depot ends up with.
+- For each supply, a depot keeps its own pallets first. What it lacks is moved from depots that have more than planned, unless buying is cheaper, and the rest is bought. So at equal prices a pallet is moved. Giving and receiving depots are both taken in the file's order, so it's the later givers that release, and the later receivers that buy.
+- Without a `move_cost`, nothing is moved. With one of 0, moves are free.
+- An `on_hand` that lists only zeros is nothing on hand.
 - If the worst share ends partway through a scenario's weight, just that part of it counts.
 - The same file and options give the same report, unless the time limit stops the search. Among equally good plans with no idle pallet, none is preferred.
-- Where either of two pallets could be left out but not both, the one in the depot that's listed first goes.
-- A pallet is idle if delivering it would cost just as much as its shortage, so it isn't stored.
-- Idle pallets are only left out after the last round. The space and money that they free aren't used for anything else, and the search doesn't stop sooner for them.
-- If leaving them out lowers the cost, `--progress` prints one more line, with the last round's number.
-- The time limit counts only the rounds, and a round that has started is finished. Reading the file, finding the routes, leaving out idle pallets and writing the report come on top.
+- Where either of two pallets could be left out but not both, one that's bought or moved goes before one that's kept. Otherwise the one in the depot that's listed first goes.
+- A pallet is idle if delivering it would cost just as much as its shortage, so it isn't stored. Idle pallets on hand are released, unless another depot can use them.
+- A pallet that the search would release is kept if there's room and it lowers a loss, or does the job of one that would be bought or moved. Where two supplies want the same room, the one that's listed first is tried first.
+- Idle pallets are only left out after the last round. The space that they free is only used to keep pallets that would be released, the money isn't used, and the search doesn't stop sooner for them.
+- If leaving them out, or keeping those, lowers the cost, `--progress` prints one more line, with the last round's number.
+- The time limit counts only the rounds, and a round that has started is finished. Reading the file, finding the routes, leaving out idle pallets, keeping useful ones and writing the report come on top.
 - If the bounds don't meet, the best plan so far is reported, with exit code 1. The search's memory has no cap meanwhile.
-- A search that's stopped before it finds anything better reports the plan that stores nothing.
-- A file is refused if it has an unknown field, an unknown or repeated name, a depot and a town with one name, a road from a place to itself, or no supply, depot or scenario. Names have to match exactly.
-- So that the arithmetic stays exact, a file is also refused beyond these limits: 1,000,000,000 pallets in one space or need; 10,000,000 for any cost of one pallet; 1,000,000,000,000 for the budget, or for all of one scenario's needs going short; and 1,000,000,000 for the weights together.
+- A search that's stopped before it finds anything better reports the stock on hand, less its idle pallets.
+- A file is refused if it has an unknown field, an unknown or repeated name, a depot and a town with one name, a road from a place to itself, more pallets on hand than a depot's space, or no supply, depot or scenario. Names have to match exactly.
+- So that the arithmetic stays exact, a file is also refused beyond these limits: 1,000,000,000 pallets in one space or need; 10,000,000 for any cost of one pallet, including a move; 1,000,000,000,000 for the budget, or for all of one scenario's needs going short; and 1,000,000,000 for the weights together.
