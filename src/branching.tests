@@ -1,4 +1,4 @@
-import ./problem { Depot }
+import ./problem { Depot, Supply }
 import ./samples
 
 // The harbor has two slots, and then one purchase.
@@ -34,8 +34,13 @@ test "a region is split even at a whole point, until it has only one plan" {
 }
 
 test "an island's sum is split, but after a purchase and never twice in one place" {
-  var harbor = samples.harbor()
-  harbor.depots.push(Depot { name: "Barn", space: 9 })
+  sample = samples.harbor()
+  harbor = Problem {
+    ..sample,
+    supplies: [Supply { ..sample.supplies[0], on_hand: [0, 0, 0] }],
+    depots: sample.depots + [Depot { name: "Barn", space: 9 }],
+  }
+
   brancher = Brancher(harbor, [[0], [0, 2], [0, 1, 2]])
   wide = Region { low: [0, 0, 0, 0], high: [9, 9, 9, 27] }
   at_most = Row { coefficients: [-1, 0, -1, 0], floor: -4 }

@@ -1,6 +1,8 @@
 // Reads a problem from the planners' JSON file.
 import json { Json }
-import ./problem { Depot, Pallets, Problem, Road, Scenario, Supply, max_total, max_total_weight }
+import ./problem {
+  Depot, Pallets, Price, Problem, Road, Scenario, Supply, max_total, max_total_weight,
+}
 
 pub data InvalidInput { message: Text }
 
@@ -11,8 +13,11 @@ type Budget = Money where 0 <= it <= 1_000_000_000_000
 type Millionths = Decimal(6)
 type ScenarioWeight = Millionths where 0 < it <= 1_000_000_000
 
+// The depot's space is its limit, so that a refusal can name the depot.
+type OnHand = Int where it >= 0
+
 data SupplyEntry is Json { name: Name, cost: PalletCost, shortage_cost: PalletCost }
-data DepotEntry is Json { name: Name, space: Pallets }
+data DepotEntry is Json { name: Name, space: Pallets, on_hand: Map<Text, OnHand> = Map() }
 data RoadEntry is Json { name: Name, between: [Text; 2], cost: PalletCost = 0 }
 
 data ScenarioEntry is Json {
@@ -25,6 +30,7 @@ data ScenarioEntry is Json {
 
 data ProblemFile is Json {
   budget: Budget,
+  move_cost: PalletCost?,
   supplies: List<SupplyEntry>,
   depots: List<DepotEntry>,
   towns: List<Name>,
@@ -67,6 +73,18 @@ fn Names.new(file: ProblemFile) -> Names {
     places: Index("depot or town", depots + towns),
     roads: Index("road", file.roads.map(road => Text(road.name))),
   }
+}
+
+// By supply.
+fn read_on_hand(entry: DepotEntry, names: Names) -> List<Pallets> {
+  owner = "depot {json.quote(entry.name)}"
+  if entry.on_hand.values().sum(count => i128(count)) > entry.space {
+    fail invalid("{owner}: it has more pallets on hand than it has space for")
+  }
+
+  var on_hand: List<Pallets> = List.filled(names.supplies.positions.size, 0)
+  for name, count in entry.on_hand { on_hand[names.supplies.position(name, owner)] = count }
+  on_hand
 }
 
 fn read_road(entry: RoadEntry, names: Names) -> Road {
@@ -112,12 +130,20 @@ pub fn read_problem(source: [u8]) -> Problem {
 
   names = Names(file)
   _ = Index("scenario", file.scenarios.map(entry => Text(entry.name)))  // Refuses a repeated name.
-  supplies = file.supplies.map(entry => {
-    Supply { name: entry.name, cost: entry.cost.units, shortage_cost: entry.shortage_cost.units }
-  })
+  on_hand = file.depots.map(entry => read_on_hand(entry, names))
+  var supplies = List<Supply>()
+  for index, entry in file.supplies {
+    supplies.push(Supply {
+      name: entry.name,
+      cost: entry.cost.units,
+      shortage_cost: entry.shortage_cost.units,
+      on_hand: on_hand.map(held => held[index]),
+    })
+  }
 
   Problem {
     budget: file.budget.units,
+    move_cost: file.move_cost.map(cost => Price(cost.units)),
     supplies,
     depots: file.depots.map(entry => Depot { name: entry.name, space: entry.space }),
     towns: file.towns.map(town => Text(town)),

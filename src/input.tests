@@ -9,7 +9,8 @@ fn refusal(part: Str, replacement: Str) -> Text {
 test "names become positions, and money becomes cents" {
   harbor_problem = read_problem(harbor)
   expect harbor_problem.budget == 300_000
-  expect harbor_problem.supplies == [Supply { name: "water", cost: 10_000, shortage_cost: 50_000 }]
+  expect harbor_problem.supplies
+    == [Supply { name: "water", cost: 10_000, shortage_cost: 50_000, on_hand: [0, 0] }]
   expect harbor_problem.roads[1] == Road { name: "Hill Road", ends: (1, 2), cost: 4000 }
 
   surge = harbor_problem.scenarios[1]
@@ -47,6 +48,46 @@ test "a number that's out of range is refused" {
   expect read_problem(costly) fails InvalidInput {
     message: `scenario "Surge": its shortages could cost more than 1,000,000,000,000`,
   }
+}
+
+test "the stock on hand and the cost of a move are read, and both may be left out" {
+  plain = read_problem(harbor)
+  expect plain.move_cost is none and not plain.has_stock_on_hand()
+
+  stocked = read_problem(
+    harbor
+      .replace(
+        `"supplies": [`,
+        `"move_cost": 0.5, "supplies": [{"name": "ice", "cost": 1, "shortage_cost": 2}, `,
+      )
+      .replace(`"space": 20`, `"space": 20, "on_hand": {"water": 12, "ice": 8}`)
+      .replace(`"space": 15`, `"space": 15, "on_hand": {"water": 3}`)
+  )
+  expect stocked.move_cost == 50 and stocked.has_stock_on_hand()
+  expect stocked.supplies.map(supply => supply.on_hand) == [[8, 0], [12, 3]]
+
+  zeros = harbor.replace(`"space": 15`, `"space": 15, "on_hand": {"water": 0}`)
+  expect not read_problem(zeros).has_stock_on_hand()
+}
+
+fn refusal_with_hill_holding(on_hand: Str) -> Text {
+  refusal(`"space": 15`, `"space": 15, "on_hand": ` + on_hand)
+}
+
+test "stock on hand that's unknown or doesn't fit is refused, with the depot's name" {
+  too_many = `depot "Hill": it has more pallets on hand than it has space for`
+  expect refusal_with_hill_holding(`{"water": 15}`) == "accepted"
+  expect refusal_with_hill_holding(`{"water": 16}`) == too_many
+  expect refusal_with_hill_holding(`{"water": 9223372036854775807, "ice": 1}`) == too_many
+  expect refusal_with_hill_holding(`{"ice": 0}`) == `depot "Hill": no supply is named "ice"`
+  expect refusal_with_hill_holding(`{"water": -1}`).contains("depots[1].on_hand")
+  expect refusal_with_hill_holding(`{"water": 1.5}`).contains("depots[1].on_hand")
+}
+
+test "a move's cost has the limits of other pallet costs" {
+  expect refusal("3000", `3000, "move_cost": ` + each("0", "10000000")) == "accepted"
+  expect refusal("3000", `3000, "move_cost": ` + each("-1", "0.001", "10000000.01"))
+    .contains("move_cost")
 }
 
 test "there has to be something to plan" {

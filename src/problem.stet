@@ -20,7 +20,13 @@ pub type Total = Int where 0 <= it <= max_total
 // How likely a scenario is, relative to the others.
 pub type Weight = Int where 1 <= it <= max_total_weight
 
-pub data Supply { name: Text, cost: Price, shortage_cost: Price }
+pub data Supply {
+  name: Text,
+  cost: Price,
+  shortage_cost: Price,
+  on_hand: List<Pallets>,  // by depot
+}
+
 pub data Depot { name: Text, space: Pallets }
 
 // A road can be driven both ways.
@@ -36,6 +42,7 @@ pub data Scenario {
 
 pub data Problem {
   budget: Total,
+  move_cost: Price? = none,  // Without one, nothing is moved.
   supplies: List<Supply>,
   depots: List<Depot>,
   towns: List<Text>,
@@ -45,7 +52,16 @@ pub data Problem {
   where every scenario in scenarios {
     scenario.needs.size == supplies.size
       and every needs in scenario.needs { needs.size == towns.size }
-  }
+  },
+    every supply in supplies { supply.on_hand.size == depots.size },
+    every i, depot in depots {
+      supplies.sum(supply => Int(supply.on_hand[i])) <= depot.space
+    }
+
+// Whether any depot has a pallet already.
+pub fn Problem.has_stock_on_hand(self) -> Bool {
+  @supplies.any(supply => supply.on_hand.any(count => count > 0))
+}
 
 // It has a need for each of the problem's supplies and towns, as the problem's own scenarios do.
 pub spec fn Scenario.fits(self, problem: Problem) -> Bool {

@@ -79,7 +79,12 @@ pub fn tiny(seed: Int) -> Problem {
   place_count = depot_count + town_count
 
   supplies = List.filled_by(supply_count, i => {
-    Supply { name: "supply {i}", cost: rng.below(8), shortage_cost: rng.below(40) }
+    Supply {
+      name: "supply {i}",
+      cost: rng.below(8),
+      shortage_cost: rng.below(40),
+      on_hand: nothing(depot_count),
+    }
   })
 
   depots = List.filled_by(depot_count, i => Depot { name: "depot {i}", space: rng.below(4) })
@@ -119,7 +124,12 @@ pub fn islands(seed: Int) -> Problem {
   town_count = rng.between(2, 3)
   depot_count = town_count * rng.between(3, 5)
   supplies = List.filled_by(rng.between(1, 2), i => {
-    Supply { name: "supply {i}", cost: 10_000, shortage_cost: rng.between(400_000, 600_000) }
+    Supply {
+      name: "supply {i}",
+      cost: 10_000,
+      shortage_cost: rng.between(400_000, 600_000),
+      on_hand: nothing(depot_count),
+    }
   })
 
   roads = List.filled_by(depot_count, i => {
@@ -155,7 +165,12 @@ pub fn rare_storm(seed: Int) -> Problem {
   depot_count = rng.between(2, 4)
   town_count = rng.between(2, 4)
   supplies = List.filled_by(3, i => {
-    Supply { name: "supply {i}", cost: 0, shortage_cost: max_price / 10.pow(i * rng.below(3)) }
+    Supply {
+      name: "supply {i}",
+      cost: 0,
+      shortage_cost: max_price / 10.pow(i * rng.below(3)),
+      on_hand: nothing(depot_count),
+    }
   })
 
   roads = List.filled_by(depot_count * town_count, i => {
@@ -181,6 +196,8 @@ pub fn rare_storm(seed: Int) -> Problem {
     scenarios: [storm, Scenario { ..storm, name: "quiet", weight: 1_000_000, needs: no_needs }],
   }
 }
+
+fn nothing(depot_count: Size) -> List<Pallets> { List.filled(depot_count, 0) }
 
 fn some_of(count: Size, edit rng: random.Rng) -> Set<Int> {
   var chosen = Set<Int>()

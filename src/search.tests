@@ -74,7 +74,9 @@ test "it does so when there are more scenarios than the master has groups" (seed
 // A town needs one pallet, and each of three scenarios loses a different depot. Half a pallet in
 // each would always be enough, for 15 cents, but whole pallets cost more.
 test "it doesn't trust a plan in fractions" {
-  supplies: List<Supply> = [Supply { name: "water", cost: 10, shortage_cost: 100 }]
+  supplies: List<Supply> = [
+    Supply { name: "water", cost: 10, shortage_cost: 100, on_hand: [0, 0, 0] },
+  ]
   scenarios = List.filled_by(3, lost => Scenario {
     name: "{lost}",
     weight: 1,
