@@ -1,5 +1,5 @@
 // A slow and obvious version of the rules, which calls none of the program's code.
-import ./problem { Problem, Scenario }
+import ./problem { Problem, Scenario, Supply }
 
 // The least cost of driving from a depot to a town, found by trying every road again and again.
 pub fn route_cost(problem: Problem, scenario: Scenario, depot: Int, town: Int) -> Int? {
@@ -93,6 +93,24 @@ pub fn blend(problem: Problem, losses: [Int], caution: Int, worst: Int) -> Int {
   // 10,000 / worst.
   numerator = total / 10_000 * (10_000 - caution) * worst + worst_total * caution
   Int(-(-numerator).floor_div(worst_count * 10_000))
+}
+
+// The least that it costs to end up with these pallets of a supply, by depot. It tries every number
+// of moves that the depots can spare.
+pub fn price(problem: Problem, supply: Supply, held: [Int]) -> Int {
+  var lacked = 0, spare = 0
+  for depot, count in held {
+    own = Int(supply.on_hand[depot])
+    if count > own { lacked += count - own } else { spare += own - count }
+  }
+
+  var least = lacked * supply.cost
+  move_cost = problem.move_cost else return least
+  for moved in 0..=min(lacked, spare) {
+    least = min(least, moved * move_cost + (lacked - moved) * supply.cost)
+  }
+
+  least
 }
 
 // A stock's purchase price and blended loss, or none if it breaks the budget or a depot's space.

@@ -2,7 +2,7 @@
 import json
 import random
 import ./input
-import ./problem { Depot, Pallets, Problem, Road, Scenario, Supply, max_price }
+import ./problem { Depot, Pallets, Price, Problem, Road, Scenario, Supply, max_price }
 
 pub const harbor_json: Str = embed "../examples/harbor.json"
 
@@ -115,6 +115,23 @@ pub fn roomy(seed: Int) -> Problem {
   for edit supply in problem.supplies { supply.cost *= rng.below(2) }
   for edit depot in problem.depots { depot.space += rng.below(8) }
   problem
+}
+
+// The same problem, with some of its space already filled. A move may be impossible, free, or
+// cheaper or dearer than a supply.
+pub fn stocked(problem: Problem, seed: Int) -> Problem {
+  var rng = random.stream(seed, 3), supplies = copy problem.supplies
+  for index, depot in problem.depots {
+    var room = Int(depot.space)
+    for edit supply in supplies {
+      supply.on_hand[index] = [0, room, rng.between(0, room)][rng.below(3)]
+      room -= supply.on_hand[index]
+    }
+  }
+
+  cost = supplies[rng.below(supplies.size)].cost
+  move_costs: List<Price?> = [none, 0, cost, rng.between(0, cost), min(cost + 1, max_price)]
+  Problem { ..problem, supplies, move_cost: move_costs[rng.below(move_costs.size)] }
 }
 
 // Towns that each have a storm and several depots of their own, with too little space or money for

@@ -1,0 +1,50 @@
+// How many pallets of one supply have to be moved or bought, to get from the stock on hand to a
+// plan's. What's `held` is the plan's stock of that supply, by depot.
+import ./problem { Price, Supply }
+import ./sums { at }
+
+pub data Intake { moved: Int, bought: Int }
+
+// A pallet that another depot can spare is moved, unless buying is cheaper.
+pub fn is_worth_moving(supply: Supply, move_cost: Price?) -> Bool {
+  move_cost is some(cost) and cost <= supply.cost
+}
+
+// What the depots lack in all, once each has kept its own pallets.
+pub spec fn lacking(supply: Supply, held: [Int]) -> Int {
+  range_list(0, held.size).sum(depot => max(at(held, depot) - at(supply.on_hand, depot), 0))
+}
+
+pub spec fn to_buy(supply: Supply, move_cost: Price?, held: [Int]) -> Int {
+  if not is_worth_moving(supply, move_cost) { return lacking(supply, held) }
+  max(held.sum() - supply.on_hand.sum(), 0)
+}
+
+pub spec fn to_move(supply: Supply, move_cost: Price?, held: [Int]) -> Int {
+  lacking(supply, held) - to_buy(supply, move_cost, held)
+}
+
+// What those purchases and moves cost.
+pub spec fn outlay(supply: Supply, move_cost: Price?, held: [Int]) -> Int {
+  to_buy(supply, move_cost, held) * supply.cost
+    + to_move(supply, move_cost, held) * (move_cost else 0)
+}
+
+pub fn Intake.new(supply: Supply, move_cost: Price?, held: [Int]) -> Intake {
+  require held.size == supply.on_hand.size
+  claim result.moved == to_move(supply, move_cost, held)
+  claim result.bought == to_buy(supply, move_cost, held)
+
+  var lacked = 0, spare = 0
+  for depot, count in held {
+    lacked += max(count - supply.on_hand[depot], 0)
+    spare += max(supply.on_hand[depot] - count, 0)
+  }
+
+  moved = if is_worth_moving(supply, move_cost) { min(lacked, spare) } else { 0 }
+  Intake { moved, bought: lacked - moved }
+}
+
+pub fn Intake.cost(self, supply: Supply, move_cost: Price?) -> i128 {
+  i128(@bought) * supply.cost + i128(@moved) * (move_cost else 0)
+}

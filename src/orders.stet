@@ -1,0 +1,64 @@
+// What the warehouse has to do to turn one supply's stock on hand into a plan's.
+import ./intake { is_worth_moving, outlay }
+import ./problem { Price, Supply }
+
+pub data Move { giver: Size, receiver: Size, pallets: Int }
+
+pub data Orders {
+  released: List<Int>,  // by depot
+  moves: List<Move>,    // by giver, and then by receiver
+  bought: List<Int>,    // by depot
+}
+
+pub spec fn given(moves: [Move], depot: Int) -> Int {
+  moves.sum(each => if each.giver == depot { each.pallets } else { 0 })
+}
+
+pub spec fn taken(moves: [Move], depot: Int) -> Int {
+  moves.sum(each => if each.receiver == depot { each.pallets } else { 0 })
+}
+
+// Carrying them out leaves just what's `held` in each depot, and no depot gives up a pallet that it
+// doesn't have on hand.
+pub spec fn Orders.lead_to(self, held: [Int], supply: Supply, move_cost: Price?) -> Bool {
+  @released.size == @bought.size == held.size == supply.on_hand.size
+    and (move_cost is not none or @moves.is_empty())
+    and (every each in @moves {
+      each.pallets > 0 and each.giver < held.size and each.receiver < held.size
+    })
+    and every depot, count in held {
+      kept = supply.on_hand[depot] - @released[depot] - given(@moves, depot)
+      @released[depot] >= 0
+        and @bought[depot] >= 0
+        and kept >= 0
+        and kept + taken(@moves, depot) + @bought[depot] == count
+    }
+}
+
+pub spec fn Orders.cost(self, supply: Supply, move_cost: Price?) -> Int {
+  @bought.sum() * supply.cost + @moves.sum(each => each.pallets) * (move_cost else 0)
+}
+
+// What's `held` goes by depot.
+pub fn Orders.new(supply: Supply, move_cost: Price?, held: [Int]) -> Orders {
+  require held.size == supply.on_hand.size, held.all(count => count >= 0)
+  claim result.lead_to(held, supply, move_cost)
+  claim result.cost(supply, move_cost) == outlay(supply, move_cost, held)
+
+  var spare = List.filled_by(held.size, depot => max(supply.on_hand[depot] - held[depot], 0))
+  var lacked = List.filled_by(held.size, depot => max(held[depot] - supply.on_hand[depot], 0))
+  var moves = List<Move>()
+  if is_worth_moving(supply, move_cost) {
+    for giver in 0..held.size {
+      for receiver in 0..held.size {
+        pallets = min(spare[giver], lacked[receiver])
+        if pallets == 0 { continue }
+        spare[giver] -= pallets
+        lacked[receiver] -= pallets
+        moves.push(Move { giver, receiver, pallets })
+      }
+    }
+  }
+
+  Orders { released: spare, moves, bought: lacked }
+}
