@@ -113,18 +113,26 @@ pub fn price(problem: Problem, supply: Supply, held: [Int]) -> Int {
   least
 }
 
-// A stock's purchase price and blended loss, or none if it breaks the budget or a depot's space.
-pub fn cost(problem: Problem, stock: [List<Int>], caution: Int, worst: Int) -> Int? {
+pub fn spent(problem: Problem, stock: [List<Int>]) -> Int {
+  var total = 0
+  for index, supply in problem.supplies { total += price(problem, supply, stock[index]) }
+  total
+}
+
+pub fn is_within_limits(problem: Problem, stock: [List<Int>]) -> Bool {
   for index, depot in problem.depots {
-    if stock.sum(held => held[index]) > depot.space { return none }
+    if stock.sum(held => held[index]) > depot.space { return false }
   }
 
-  var price = 0
-  for index, supply in problem.supplies { price += stock[index].sum() * supply.cost }
-  if price > problem.budget { return none }
+  spent(problem, stock) <= problem.budget
+}
+
+// A stock's purchases, moves and blended loss, or none if it breaks the budget or a depot's space.
+pub fn cost(problem: Problem, stock: [List<Int>], caution: Int, worst: Int) -> Int? {
+  if not is_within_limits(problem, stock) { return none }
 
   losses = problem.scenarios.map(scenario => loss(problem, scenario, stock))
-  price + blend(problem, losses, caution, worst)
+  spent(problem, stock) + blend(problem, losses, caution, worst)
 }
 
 // The cost of the best plan, found by counting through every stock like an odometer.

@@ -115,7 +115,6 @@ proof fn trimming_keeps_limits(point: Point, stock: Stock, problem: Problem) {
   }
 
   price_is_between(point, stock, problem, count)
-  stock.spent_by_supply(count)
   prove every depot in 0..problem.depots.size {
     load(point, problem, depot, count) <= stock.pallets[depot].sum()
   } by {

@@ -29,7 +29,6 @@ proof fn none_beats_its_stock(layout: Layout, plan: Plan, cuts: [Cut]) {
     weighting.more_loss_costs_more(plan.losses, rival.losses)
 
     count = problem.supplies.size
-    plan.stock.spent_by_supply(count)
     prove every supply in 0..count {
       rival.point.held(supply, problem.depots.size) == plan.stock.held(supply)
     }

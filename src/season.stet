@@ -16,7 +16,7 @@ const parts_of_pallet = 1 << 20
 pub type Plan {
   pub readonly stock: Stock,
   pub readonly losses: List<Int>,  // by scenario
-  pub readonly cost: Int,          // the purchase price and the blended loss, in cents
+  pub readonly cost: Int,          // the purchases, moves and blended loss, in cents
 }
 
 // Its cost is the price of its own stock, and the blend of its own losses.
@@ -160,7 +160,7 @@ fn Season.misses_every_pallet(self, plan: Plan, needs: [List<Need>]) -> Bool {
   claim if result { plan.has_no_idle_pallet(@problem) }
 
   for depot, held in plan.stock.pallets {
-    invariant every d in 0..depot, s in 0..plan.stock.prices.size {
+    invariant every d in 0..depot, s in 0..plan.stock.supplies.size {
       not plan.has_idle_pallet_in(d, s, @problem)
     }
 
