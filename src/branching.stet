@@ -4,7 +4,7 @@
 // An amount is one of the master's whole variables, or a sum of an island's slots. Without the
 // sums, a slot's fraction could just move to the next depot, and leave the bound where it was.
 import ./certificate { Region, Row }
-import ./master { Limit, are_kept, purchase_of, slot_count, slot_of }
+import ./master { Limit, are_kept, choice_count, slot_count, slot_of }
 import ./problem { Problem }
 import ./rounding { noise }
 import ./sums { Point }
@@ -36,7 +36,7 @@ pub type Brancher {
 
 // An island is a set of depots that some scenario leaves as a town's only sources.
 pub fn Brancher.new(problem: Problem, islands: [List<Size>]) -> Brancher {
-  variable_count = purchase_of(problem, problem.supplies.size)
+  variable_count = choice_count(problem)
   sums = islands.flat_map(depots => sums_of_island(problem, depots))
   gains = List.filled(variable_count + sums.size, [Gains {}; 2])
   Brancher { slot_count: slot_count(problem), variable_count, sums, gains }
@@ -122,8 +122,8 @@ fn halves(amount: Size, down: Narrowing, up: Narrowing, fraction: F64) -> [Branc
   ]
 }
 
-// A purchase's fraction comes before any other. Within each kind, an amount that hasn't been tried
-// comes first.
+// A fraction of a purchase or a move comes before any other. Within each kind, an amount that
+// hasn't been tried comes first.
 fn Brancher.score(self, amount: Size, value: F64) -> (Int, Bool, F64) {
   fraction = value - value.floor()
   nearest = min(fraction, 1.0 - fraction)

@@ -2,20 +2,24 @@
 //
 // Its variables are, in order:
 // - the pallets in each slot, by supply and then by depot
-// - the pallets bought of each supply, which are what the budget limits
+// - the pallets bought of each supply
+// - if anything is on hand, the pallets moved of each supply, which share the budget with those
+// - if anything is on hand, the arrivals in each slot, which are its pallets that aren't kept
 // - the threshold above which a loss is among the worst (see risk.stet)
 // - the weighted loss of each group of scenarios
 //
-// The first two kinds have to be whole in a plan. Here they may be fractions.
+// The pallets have to be whole in a plan. Here they may be fractions.
 part master_proof
 
 import ./certificate { Region, Row, meets }
 import ./cuts { Cut }
+import ./intake { Intake, is_worth_moving }
 import ./problem { Problem }
 import ./relaxation { Relaxation, Variable }
 import ./risk { Share, Weighting }
 import ./rivals {
   Layout, Rival, cut_limits_loss, keeps_limits, load, most_needed, price, purchase_at, threshold_at,
+  arrivals, brings_in_enough, is_thrifty, move_at, moved, arrival_at,
 }
 import ./season { are_true }
 import ./sums { Point, at, dot, dot_with_zeros, greatest }
@@ -69,7 +73,24 @@ pub fn slot_of(problem: Problem, supply: Int, depot: Int) -> Int {
 }
 
 pub fn purchase_of(problem: Problem, supply: Int) -> Int { slot_count(problem) + supply }
-fn threshold_of(problem: Problem) -> Int { slot_count(problem) + problem.supplies.size }
+
+fn move_of(problem: Problem, supply: Int) -> Int {
+  purchase_of(problem, problem.supplies.size) + supply
+}
+
+// The slots, the purchases and any moves. The other variables follow from these.
+pub fn choice_count(problem: Problem) -> Int {
+  move_of(problem, if problem.has_stock_on_hand() { problem.supplies.size } else { 0 })
+}
+
+fn arrival_of(problem: Problem, supply: Int, depot: Int) -> Int {
+  move_of(problem, problem.supplies.size) + slot_of(problem, supply, depot)
+}
+
+fn threshold_of(problem: Problem) -> Int {
+  choice_count(problem) + if problem.has_stock_on_hand() { slot_count(problem) } else { 0 }
+}
+
 fn loss_of(problem: Problem, group: Int) -> Int { threshold_of(problem) + 1 + group }
 
 pub fn Master.new(problem: Problem, weighting: Weighting) -> Master {
@@ -81,6 +102,12 @@ pub fn Master.new(problem: Problem, weighting: Weighting) -> Master {
   var variables = List.filled(slot_count(problem), Variable { cost: 0, unit: 1.0 })
   for supply in problem.supplies {
     variables.push(Variable { cost: weighting.scale * supply.cost, unit: 1.0 })
+  }
+
+  if problem.has_stock_on_hand() {
+    move_cost = weighting.scale * (problem.move_cost else 0)
+    variables.grow_by(problem.supplies.size, Variable { cost: move_cost, unit: 1.0 })
+    variables.grow_by(slot_count(problem), Variable { cost: 0, unit: 1.0 })
   }
 
   // Counting money in pallets short gives every variable a similar size, however rare its group.
@@ -130,13 +157,39 @@ fn group_scenarios(problem: Problem) -> List<List<Int>> {
 fn rules(problem: Problem, variable_count: Size) -> List<Row> {
   claim every point: Point { meets(point, result) == keeps_limits(point, problem) }
 
-  // All that's stored is bought, and all that's bought is stored.
-  purchases =
-    List.filled_by(problem.supplies.size, supply => is_bought(problem, supply, variable_count))
+  // All that's stored beyond the total on hand is bought, and all that's bought is stored.
+  count = problem.supplies.size
+  purchases = List.filled_by(count, supply => is_bought(problem, supply, variable_count))
   List.filled_by(problem.depots.size, depot => fits_space(problem, depot, variable_count))
-    + purchases
+    + List.filled_by(count, supply => {
+      Row { ..purchases[supply], floor: -problem.supplies[supply].on_hand.sum(each => i128(each)) }
+    })
     + purchases.map(row => row.negated())
     + [fits_budget(problem, variable_count)]
+    + arrival_rules(problem, variable_count)
+}
+
+// What a slot holds beyond its own pallets has to arrive, and all that arrives is bought or moved.
+fn arrival_rules(problem: Problem, variable_count: Size) -> List<Row> {
+  var rows = List<Row>()
+  if not problem.has_stock_on_hand() { return rows }
+
+  for supply in 0..problem.supplies.size {
+    var is_paid_for = Row.zeros(variable_count)
+    is_paid_for.add(purchase_of(problem, supply), 1)
+    is_paid_for.add(move_of(problem, supply), 1)
+    for depot, on_hand in problem.supplies[supply].on_hand {
+      var arrives = Row { ..Row.zeros(variable_count), floor: -i128(on_hand) }
+      arrives.add(arrival_of(problem, supply, depot), 1)
+      arrives.add(slot_of(problem, supply, depot), -1)
+      rows.push(arrives)
+      is_paid_for.add(arrival_of(problem, supply, depot), -1)
+    }
+
+    rows.push(is_paid_for)
+  }
+
+  rows
 }
 
 fn fits_space(problem: Problem, depot: Size, variable_count: Size) -> Row {
@@ -189,6 +242,9 @@ fn fits_budget(problem: Problem, variable_count: Size) -> Row {
     invariant every point: Point { row.value_at(point) == -price(point, problem, supply) }
 
     row.add(purchase_of(problem, supply), -problem.supplies[supply].cost)
+    if problem.has_stock_on_hand() {
+      row.add(move_of(problem, supply), -(problem.move_cost else 0))
+    }
   }
 
   row
@@ -220,6 +276,15 @@ fn widest_region(problem: Problem, weighting: Weighting, groups: [List<Int>]) ->
 
     proof purchase_ceiling(layout, supply)
     high.push(problem.depots.sum(depot => min(need, depot.space)))
+  }
+
+  if problem.has_stock_on_hand() {
+    for supply in problem.supplies {
+      is_moved = is_worth_moving(supply, problem.move_cost)
+      high.push(if is_moved { supply.on_hand.sum(each => i128(each)) } else { 0 })
+    }
+
+    high.extend(copy high[..slot_count(problem)])  // No more arrives in a slot than it holds.
   }
 
   proof threshold_ceiling(layout, losses)
@@ -286,9 +351,8 @@ fn Master.has_room(self, region: Region) -> Bool {
 
     for depot, pallets in least { held[depot] += pallets }
 
-    purchase = purchase_of(@problem, supply)
-    if least.sum() > region.high[purchase] { return false }
-    spent += max(least.sum(), region.low[purchase]) * @problem.supplies[supply].cost
+    spent += least_spent(@problem, region, supply, least.map(pallets => Int(pallets)))
+      else return false
   }
 
   for depot, pallets in held {
@@ -296,6 +360,16 @@ fn Master.has_room(self, region: Region) -> Bool {
   }
 
   spent <= @problem.budget
+}
+
+// The least that a plan in the region spends on a supply, of which it holds at least `least`. It's
+// none if the region doesn't let it buy enough.
+fn least_spent(problem: Problem, region: Region, index: Size, least: [Int]) -> i128? {
+  supply = problem.supplies[index]
+  intake = Intake(supply, problem.move_cost, least)
+  purchase = purchase_of(problem, index)
+  if intake.bought > region.high[purchase] { return none }
+  max(intake.cost(supply, problem.move_cost), region.low[purchase] * supply.cost)
 }
 
 // The best stock in the region that meets the rows, as far as the cuts know, or none if no plan

@@ -57,3 +57,16 @@ test "nor has one that buys more than the depots hold between them" {
   region = master.region([water, Limit { variable: purchase_of(harbor, 1), low: more, high: 30 }])
   expect (master.propose(region) is none) == (more == 18)
 }
+
+test "a region's moves count against the budget, and its own pallets don't" {
+  var harbor = samples.harbor()
+  harbor.supplies[0].on_hand = [12, 0]
+  harbor.move_cost = 3000
+  harbor.budget = 30_000
+  var master = Master(harbor, Weighting(harbor.scenarios, even_blend))
+  quay = Limit { variable: 0, low: 2, high: 18 }
+  expect master.propose(master.region([quay, Limit { variable: 1, low: 10, high: 15 }]))?.bound
+    == 30_000
+  expect master.propose(master.region([quay, Limit { variable: 1, low: 11, high: 15 }])) is none
+  expect master.propose(master.region([Limit { variable: 0, low: 13, high: 18 }]))?.bound == 10_000
+}

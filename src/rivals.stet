@@ -2,6 +2,7 @@
 part rival_proof
 
 import ./cuts { Cut }
+import ./intake { outlay, to_buy, to_move }
 import ./problem { Problem, Scenario }
 import ./response { Response, sent }
 import ./risk { Risk, Weighting, blended_loss, weights_of }
@@ -37,6 +38,7 @@ pub spec fn Layout.has(self, rival: Rival) -> Bool {
     and (every value in rival.point.values { value >= 0 })
     and keeps_limits(rival.point, @problem)
     and has_no_surplus(rival.point, @problem)
+    and is_thrifty(rival.point, @problem)
     and can_lose_each(rival.point, rival.losses, @problem)
     and @weighs(rival)
 }
@@ -45,7 +47,32 @@ pub spec fn purchase_at(problem: Problem, supply: Int) -> Int {
   problem.supplies.size * problem.depots.size + supply
 }
 
-pub spec fn threshold_at(problem: Problem) -> Int { purchase_at(problem, problem.supplies.size) }
+pub spec fn move_at(problem: Problem, supply: Int) -> Int {
+  purchase_at(problem, problem.supplies.size) + supply
+}
+
+pub spec fn arrival_at(problem: Problem, supply: Int, depot: Int) -> Int {
+  move_at(problem, problem.supplies.size) + supply * problem.depots.size + depot
+}
+
+// With nothing on hand, there are no variables for moves or arrivals.
+pub spec fn threshold_at(problem: Problem) -> Int {
+  if problem.has_stock_on_hand() {
+    arrival_at(problem, problem.supplies.size, 0)
+  } else {
+    move_at(problem, 0)
+  }
+}
+
+pub spec fn moved(point: Point, problem: Problem, supply: Int) -> Int {
+  if problem.has_stock_on_hand() { at(point.values, move_at(problem, supply)) } else { 0 }
+}
+
+// One supply's arrivals, by depot.
+pub spec fn arrivals(point: Point, problem: Problem, supply: Int) -> [Int] {
+  range_list(0, problem.depots.size)
+    .map(depot => at(point.values, arrival_at(problem, supply, depot)))
+}
 
 // The pallets that a depot holds of the first `count` supplies.
 pub spec fn load(point: Point, problem: Problem, depot: Int, count: Int) -> Int {
@@ -56,18 +83,46 @@ pub spec fn load(point: Point, problem: Problem, depot: Int, count: Int) -> Int 
 pub spec fn price(point: Point, problem: Problem, count: Int) -> Int {
   range_list(0, count).sum(
     supply => at(point.values, purchase_at(problem, supply))
-      * (problem.supplies.get(supply)?.cost else 0)
+        * (problem.supplies.get(supply)?.cost else 0)
+      + moved(point, problem, supply) * (problem.move_cost else 0)
   )
 }
 
-// Each purchase is its supply's total, and they fit the depots and the budget.
+// Every pallet comes from somewhere, and they fit the depots and the budget.
 pub spec fn keeps_limits(point: Point, problem: Problem) -> Bool {
   count = problem.supplies.size
-  (every supply in 0..count {
-    at(point.values, purchase_at(problem, supply)) == point.held(supply, problem.depots.size).sum()
+  (every index, supply in problem.supplies {
+    total = point.held(index, problem.depots.size).sum()
+    total - supply.on_hand.sum() <= at(point.values, purchase_at(problem, index)) <= total
   })
+    and (if problem.has_stock_on_hand() {
+      every supply in 0..count { brings_in_enough(point, problem, supply) }
+    } else {
+      true
+    })
     and (every i, depot in problem.depots { load(point, problem, i, count) <= depot.space })
     and price(point, problem, count) <= problem.budget
+}
+
+// What its slots hold beyond their own pallets arrives, and all that arrives is bought or moved.
+pub spec fn brings_in_enough(point: Point, problem: Problem, supply: Int) -> Bool {
+  held = point.held(supply, problem.depots.size)
+  on_hand = problem.supplies.get(supply)?.on_hand else []
+  arrived = arrivals(point, problem, supply)
+  (every depot, count in held { count <= at(on_hand, depot) + arrived[depot] })
+    and arrived.sum()
+      <= at(point.values, purchase_at(problem, supply)) + moved(point, problem, supply)
+}
+
+// It buys and moves just what its stock calls for.
+pub spec fn is_thrifty(point: Point, problem: Problem) -> Bool {
+  every index, supply in problem.supplies {
+    held = point.held(index, problem.depots.size)
+    at(point.values, purchase_at(problem, index)) == to_buy(supply, problem.move_cost, held)
+      and moved(point, problem, index) == to_move(supply, problem.move_cost, held)
+      and (not problem.has_stock_on_hand()
+        or every depot, count in held { arrivals(point, problem, index)[depot] <= count })
+  }
 }
 
 pub spec fn most_needed(problem: Problem, supply: Int) -> Int {

@@ -55,6 +55,7 @@ fn is_more_promising(a: Node, b: Node) -> Bool { (a.bound, -a.depth) < (b.bound,
 pub type Search {
   pub readonly problem: read Problem,
   pub readonly risk: Risk,
+  pub readonly unchanged: Plan,  // the stock on hand, as it stands
   pub readonly best: Plan,
   pub readonly rounds: Int = 0,
   season: Season,
@@ -64,6 +65,12 @@ pub type Search {
 }
   claim @best.stock.has_limits_of(@problem)
   claim @best.adds_up(@problem, @risk) and @best.cannot_do_better(@problem)
+  claim @unchanged.stock.has_limits_of(@problem) and @unchanged.stock.is_on_hand()
+  claim @unchanged.adds_up(@problem, @risk) and @unchanged.cannot_do_better(@problem)
+
+  // The plan never costs more than changing nothing.
+  claim @unchanged.stock.spent == 0 and @best.cost <= @unchanged.cost
+
   claim identical(@season.problem, @problem) and @season.weighting.risk == @risk
   claim identical(@master.layout.problem, @problem)
     and identical(@master.layout.weighting, @season.weighting)
@@ -81,10 +88,11 @@ pub fn Search.new(problem: Problem, risk: Risk) -> Search {
 
   weighting = Weighting(problem.scenarios, risk)
   season = Season(problem, weighting)
-  (best, _) = season.price(Stock.empty(problem))
+  (unchanged, _) = season.price(Stock.on_hand(problem))
   open = Heap.of([Node { limits: [], bound: 0 }], is_more_promising)
   brancher = Brancher(problem, season.islands())
-  Search { problem, risk, best, season, master: Master(problem, weighting), brancher, open }
+  master = Master(problem, weighting)
+  Search { problem, risk, unchanged, best: unchanged, season, master, brancher, open }
 }
 
 pub fn Search.bounds(self) -> Bounds {

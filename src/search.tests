@@ -43,6 +43,12 @@ test "it finds the best plan, and its lower bound never passes it" (seed: Int) {
   expect_best_plan(samples.tiny(seed), caution, rng.between(1, 10_000))
 }
 
+test "it does so from the stock on hand, whatever a move costs" (seed: Int) {
+  var rng = random.stream(seed, 1)
+  caution = [0, 10_000, rng.below(10_000)][rng.below(3)]
+  expect_best_plan(samples.stocked(samples.tiny(seed), seed), caution, rng.between(1, 10_000))
+}
+
 // Floating point can't tell these costs apart, so the exact checks and the splits have to.
 test "it does so when costs range from a cent to millions" (seed: Int) {
   var rng = random.stream(seed, 1), tiny = samples.tiny(seed)
@@ -55,6 +61,7 @@ test "it does so when costs range from a cent to millions" (seed: Int) {
   for edit road in tiny.roads { road.cost *= sizes[rng.below(3)] }
   tiny.budget *= sizes[rng.below(3)]
   expect_best_plan(tiny, rng.between(0, 10_000), rng.between(1, 10_000))
+  expect_best_plan(samples.stocked(tiny, seed), rng.between(0, 10_000), rng.between(1, 10_000))
 }
 
 test "it does so when there are more scenarios than the master has groups" (seed: Int) {
@@ -158,6 +165,12 @@ test "the bounds soon meet when the depots are on separate islands" (seed: Int) 
   _ = solve_within(20_000, samples.islands(seed), risk)
 }
 
+test "the bounds soon meet when the islands have stock on hand" (seed: Int) {
+  var rng = random.stream(seed, 1)
+  risk = Risk { caution: rng.between(0, 10_000), worst: rng.between(1, 3000) }
+  _ = solve_within(20_000, samples.stocked(samples.islands(seed), seed), risk)
+}
+
 const rare_tsunami: Str = embed "../test/cases/rare_tsunami.json"
 
 // The quay serves the cove first, and the hill serves the harbor. That loses 548,818 in a tsunami.
@@ -171,6 +184,7 @@ test "the bounds soon meet however rare the storm is" (seed: Int) {
   var rng = random.stream(seed, 1)
   risk = Risk { caution: rng.between(0, 10_000), worst: rng.between(1, 10_000) }
   _ = solve_within(2000, samples.rare_storm(seed), risk)
+  _ = solve_within(2000, samples.stocked(samples.rare_storm(seed), seed), risk)
 }
 
 test "a region that's split again and again on one variable keeps one limit for it" {
