@@ -129,6 +129,9 @@ pub fn Master.new(problem: Problem, weighting: Weighting) -> Master {
     relaxation.add_rule(rule)
   }
 
+  // Cheap moves take many pivots among the arrivals, and each would have to look at every cut.
+  if problem.has_stock_on_hand() { relaxation.put_rules_first() }
+
   widest = widest_region(problem, weighting, groups)
   Master { problem, weighting, groups, widest, relaxation, layout: proof_only(layout) }
 }

@@ -62,6 +62,13 @@ pub fn Relaxation.add_rule(edit self, take row: Row) {
   @add_row(row, none)
 }
 
+// Has each solve meet the rules so far before it looks at the cuts.
+pub fn Relaxation.put_rules_first(edit self) {
+  claim @rows == old @rows
+
+  @simplex.put_rows_first()
+}
+
 pub fn Relaxation.add_cut(edit self, take row: Row) {
   claim @rows == old @rows + [old row]
 

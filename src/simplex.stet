@@ -39,6 +39,7 @@ pub type Outcome = solved | conflict(weights: List<(Size, F64)>) | gave_up
 pub type Simplex {
   costs: List<F64>,
   rows: List<Row> = [],
+  first_rows: Size? = none,  // how many `put_rows_first` found
   low: List<F64> = [],
   high: List<F64> = [],
   basis: List<Tight>,
@@ -61,6 +62,10 @@ fn lowest_corner(costs: [F64]) -> List<Tight> {
 }
 
 pub fn Simplex.add_row(edit self, take row: Row) { @rows.push(row) }
+
+// From now on, later rows are only looked at once the point is in the box and meets the rows that
+// are here now, which mustn't be removed. That's quicker if most pivots are for these.
+pub fn Simplex.put_rows_first(edit self) { @first_rows = @rows.size }
 
 // Removes a row that isn't in the basis, and moves the last row into its place.
 pub fn Simplex.swap_remove_row(edit self, index: Size) {
@@ -189,6 +194,7 @@ fn Simplex.most_violated(self, tolerance: Tolerance) -> (Constraint, F64)? {
       :row(number - 2 * @costs.size)
     }
 
+    if constraint is :row(index) and index == @first_rows and worst is not none { break }
     shortfall = @shortfall(constraint)
     if shortfall > most {
       most = shortfall

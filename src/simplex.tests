@@ -17,15 +17,20 @@ test "each answer is feasible, and its prices show that it's the cheapest" (seed
   expect_cheapest_answers(seed)
 }
 
+test "that's so when some rows are put first too" (seed: Int) {
+  expect_cheapest_answers(seed, first_rows: each(0, 6))
+}
+
 test "a rounding error isn't taken for a conflict" { expect_cheapest_answers(1_048_580) }
 
-fn expect_cheapest_answers(seed: Int) {
+fn expect_cheapest_answers(seed: Int, first_rows: Int? = none) {
   var rng = random.new(seed)
   size = rng.between(1, 8)
   costs = List.filled_by(size, _ => F64(rng.below(4)))
   inside = costs.map(_ => F64(rng.below(5)))  // Every row and box allows this point.
   var simplex = Simplex(costs)
   for round in 0..20 {
+    if round == first_rows { simplex.put_rows_first() }
     coefficients = costs.map(_ => F64(rng.between(-3, 3)))
     simplex.add_row(Row { coefficients, floor: dot(coefficients, inside) - F64(rng.below(3)) })
     low = inside.map(value => value - F64(rng.below(4)))
