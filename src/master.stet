@@ -3,8 +3,8 @@
 // Its variables are, in order:
 // - the pallets in each slot, by supply and then by depot
 // - the pallets bought of each supply
-// - if anything is on hand, the pallets moved of each supply, which share the budget with those
-// - if anything is on hand, the arrivals in each slot, which are its pallets that aren't kept
+// - if `counts_moves`, the pallets moved of each supply, which share the budget with those
+// - if `counts_moves`, the arrivals in each slot, which are its pallets that aren't kept
 // - the threshold above which a loss is among the worst (see risk.stet)
 // - the weighted loss of each group of scenarios
 //
@@ -19,7 +19,7 @@ import ./relaxation { Relaxation, Variable }
 import ./risk { Share, Weighting }
 import ./rivals {
   Layout, Rival, cut_limits_loss, keeps_limits, load, most_needed, price, purchase_at, threshold_at,
-  arrivals, brings_in_enough, is_thrifty, move_at, moved, arrival_at,
+  arrivals, brings_in_enough, counts_moves, is_thrifty, move_at, moved, arrival_at,
 }
 import ./season { are_true }
 import ./sums { Point, at, dot, dot_with_zeros, greatest }
@@ -80,7 +80,7 @@ fn move_of(problem: Problem, supply: Int) -> Int {
 
 // The slots, the purchases and any moves. The other variables follow from these.
 pub fn choice_count(problem: Problem) -> Int {
-  move_of(problem, if problem.has_stock_on_hand() { problem.supplies.size } else { 0 })
+  move_of(problem, if counts_moves(problem) { problem.supplies.size } else { 0 })
 }
 
 fn arrival_of(problem: Problem, supply: Int, depot: Int) -> Int {
@@ -88,7 +88,7 @@ fn arrival_of(problem: Problem, supply: Int, depot: Int) -> Int {
 }
 
 fn threshold_of(problem: Problem) -> Int {
-  choice_count(problem) + if problem.has_stock_on_hand() { slot_count(problem) } else { 0 }
+  choice_count(problem) + if counts_moves(problem) { slot_count(problem) } else { 0 }
 }
 
 fn loss_of(problem: Problem, group: Int) -> Int { threshold_of(problem) + 1 + group }
@@ -104,7 +104,7 @@ pub fn Master.new(problem: Problem, weighting: Weighting) -> Master {
     variables.push(Variable { cost: weighting.scale * supply.cost, unit: 1.0 })
   }
 
-  if problem.has_stock_on_hand() {
+  if counts_moves(problem) {
     move_cost = weighting.scale * (problem.move_cost else 0)
     variables.grow_by(problem.supplies.size, Variable { cost: move_cost, unit: 1.0 })
     variables.grow_by(slot_count(problem), Variable { cost: 0, unit: 1.0 })
@@ -175,7 +175,7 @@ fn rules(problem: Problem, variable_count: Size) -> List<Row> {
 // What a slot holds beyond its own pallets has to arrive, and all that arrives is bought or moved.
 fn arrival_rules(problem: Problem, variable_count: Size) -> List<Row> {
   var rows = List<Row>()
-  if not problem.has_stock_on_hand() { return rows }
+  if not counts_moves(problem) { return rows }
 
   for supply in 0..problem.supplies.size {
     var is_paid_for = Row.zeros(variable_count)
@@ -245,7 +245,7 @@ fn fits_budget(problem: Problem, variable_count: Size) -> Row {
     invariant every point: Point { row.value_at(point) == -price(point, problem, supply) }
 
     row.add(purchase_of(problem, supply), -problem.supplies[supply].cost)
-    if problem.has_stock_on_hand() {
+    if counts_moves(problem) {
       row.add(move_of(problem, supply), -(problem.move_cost else 0))
     }
   }
@@ -281,7 +281,7 @@ fn widest_region(problem: Problem, weighting: Weighting, groups: [List<Int>]) ->
     high.push(problem.depots.sum(depot => min(need, depot.space)))
   }
 
-  if problem.has_stock_on_hand() {
+  if counts_moves(problem) {
     for supply in problem.supplies {
       is_moved = is_worth_moving(supply, problem.move_cost)
       high.push(if is_moved { supply.on_hand.sum(each => i128(each)) } else { 0 })

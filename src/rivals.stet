@@ -47,6 +47,12 @@ pub spec fn purchase_at(problem: Problem, supply: Int) -> Int {
   problem.supplies.size * problem.depots.size + supply
 }
 
+// If nothing is on hand, or moves are free, only each supply's total matters to what's spent. Then
+// there are no variables for moves or arrivals.
+pub fn counts_moves(problem: Problem) -> Bool {
+  problem.has_stock_on_hand() and problem.move_cost != 0
+}
+
 pub spec fn move_at(problem: Problem, supply: Int) -> Int {
   purchase_at(problem, problem.supplies.size) + supply
 }
@@ -55,9 +61,8 @@ pub spec fn arrival_at(problem: Problem, supply: Int, depot: Int) -> Int {
   move_at(problem, problem.supplies.size) + supply * problem.depots.size + depot
 }
 
-// With nothing on hand, there are no variables for moves or arrivals.
 pub spec fn threshold_at(problem: Problem) -> Int {
-  if problem.has_stock_on_hand() {
+  if counts_moves(problem) {
     arrival_at(problem, problem.supplies.size, 0)
   } else {
     move_at(problem, 0)
@@ -65,7 +70,7 @@ pub spec fn threshold_at(problem: Problem) -> Int {
 }
 
 pub spec fn moved(point: Point, problem: Problem, supply: Int) -> Int {
-  if problem.has_stock_on_hand() { at(point.values, move_at(problem, supply)) } else { 0 }
+  if counts_moves(problem) { at(point.values, move_at(problem, supply)) } else { 0 }
 }
 
 // One supply's arrivals, by depot.
@@ -95,7 +100,7 @@ pub spec fn keeps_limits(point: Point, problem: Problem) -> Bool {
     total = point.held(index, problem.depots.size).sum()
     total - supply.on_hand.sum() <= at(point.values, purchase_at(problem, index)) <= total
   })
-    and (if problem.has_stock_on_hand() {
+    and (if counts_moves(problem) {
       every supply in 0..count { brings_in_enough(point, problem, supply) }
     } else {
       true
@@ -119,9 +124,9 @@ pub spec fn is_thrifty(point: Point, problem: Problem) -> Bool {
   every index, supply in problem.supplies {
     held = point.held(index, problem.depots.size)
     at(point.values, purchase_at(problem, index)) == to_buy(supply, problem.move_cost, held)
-      and moved(point, problem, index) == to_move(supply, problem.move_cost, held)
-      and (not problem.has_stock_on_hand()
-        or every depot, count in held { arrivals(point, problem, index)[depot] <= count })
+      and (not counts_moves(problem)
+        or (moved(point, problem, index) == to_move(supply, problem.move_cost, held)
+          and every depot, count in held { arrivals(point, problem, index)[depot] <= count }))
   }
 }
 
