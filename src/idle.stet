@@ -1,9 +1,10 @@
 // Finds how much of one supply's stock the scenarios really need.
 //
-// Each depot in turn is emptied, and then given back just enough for every scenario to lose what it
-// did before. One pass is enough, since a pallet that's missed is still missed once others are
-// gone.
+// Each depot in turn loses what's bought or moved for it, and is then given back just enough for
+// every scenario to lose what it did before. After that, the same is done with each depot's own
+// pallets. Once is enough, since a pallet that's missed is still missed once others are gone.
 import ./disaster { Disaster }
+import ./problem { Pallets }
 import ./transport { Transport }
 
 // What a depot has to keep, and a scenario that would lose more with one pallet fewer.
@@ -19,13 +20,19 @@ fn Usage.new(transport: Transport) -> Usage {
   }
 }
 
-// The stock and the result go by depot.
-pub fn find_needs(disasters: [Disaster], supply: Size, stock: [Int]) -> List<Need> {
+// The stock, what's on hand and the result go by depot.
+pub fn find_needs(
+  disasters: [Disaster],
+  supply: Size,
+  stock: [Int],
+  on_hand: [Pallets],
+) -> List<Need> {
   var usages = disasters.map(disaster => Usage(disaster.share_out(supply, stock)))
-  var kept = copy stock, needs = List<Need>()
-  for depot in 0..stock.size {
-    var missed_in: Size? = none
-    kept[depot] = 0
+  var kept = copy stock, missed_in: List<Size?> = List.filled(stock.size, none)
+  own = List.filled_by(stock.size, depot => (depot, Int(on_hand[depot])))
+  for (depot, least) in own + List.filled_by(stock.size, depot => (depot, 0)) {
+    if kept[depot] <= least or missed_in[depot] is not none { continue }
+    kept[depot] = least
 
     // The heaviest users go first, so that most of the others' deliveries fit as they are.
     order = List.filled_by(usages.size, i => i).sorted_by(i => -usages[i].sent[depot])
@@ -40,13 +47,11 @@ pub fn find_needs(disasters: [Disaster], supply: Size, stock: [Int]) -> List<Nee
           // Newton's method, whose steps are few however many pallets there are.
           price = trial.prices[depot]
           kept[depot] += Int((extra_loss + price - 1) / price)
-          missed_in = i
+          missed_in[depot] = i
         }
       }
     }
-
-    needs.push(Need { pallets: kept[depot], missed_in })
   }
 
-  needs
+  List.filled_by(stock.size, depot => Need { pallets: kept[depot], missed_in: missed_in[depot] })
 }

@@ -1,6 +1,6 @@
 import random
 import ./model
-import ./problem { Problem }
+import ./problem { Pallets, Problem }
 import ./samples
 
 fn disasters_of(problem: Problem) -> List<Disaster> {
@@ -9,9 +9,9 @@ fn disasters_of(problem: Problem) -> List<Disaster> {
 
 test "the quay keeps what the gale needs, and the hill what the surge does" {
   disasters = disasters_of(samples.harbor())
-  expect find_needs(disasters, 0, [1_000_000_000, 1_000_000_000])
+  expect find_needs(disasters, 0, [1_000_000_000, 1_000_000_000], [0, 0])
     == [Need { pallets: 10, missed_in: 0 }, Need { pallets: 18, missed_in: 1 }]
-  expect find_needs(disasters, 0, [0, 7])
+  expect find_needs(disasters, 0, [0, 7], [0, 0])
     == [Need { pallets: 0, missed_in: none }, Need { pallets: 7, missed_in: 0 }]
 }
 
@@ -19,13 +19,23 @@ test "of two depots that serve as well, the later one keeps its stock" {
   var harbor = samples.harbor()
   harbor.roads[1].cost = harbor.roads[0].cost
   harbor.scenarios[1].lost_depots = Set()
-  expect find_needs(disasters_of(harbor), 0, [15, 15]).map(need => need.pallets) == [3, 15]
+  expect find_needs(disasters_of(harbor), 0, [15, 15], [0, 0]).map(need => need.pallets) == [3, 15]
+}
+
+test "but a pallet that's kept stays before one that's bought or moved" {
+  var harbor = samples.harbor()
+  harbor.roads[1].cost = harbor.roads[0].cost
+  harbor.scenarios[1].lost_depots = Set()
+  disasters = disasters_of(harbor)
+  expect find_needs(disasters, 0, [15, 15], [15, 0]).map(need => need.pallets) == [15, 3]
+  expect find_needs(disasters, 0, [15, 15], [10, 4]).map(need => need.pallets) == [10, 8]
+  expect find_needs(disasters, 0, [15, 15], [20, 7]).map(need => need.pallets) == [11, 7]
 }
 
 test "a pallet isn't needed if it costs as much to deliver as to do without" {
   var harbor = samples.harbor()
   harbor.roads[1].cost = harbor.supplies[0].shortage_cost
-  expect find_needs(disasters_of(harbor), 0, [4, 15]).map(need => need.pallets) == [4, 0]
+  expect find_needs(disasters_of(harbor), 0, [4, 15], [0, 0]).map(need => need.pallets) == [4, 0]
 }
 
 test "what's kept of any stock loses the same, and each pallet of it is missed" (seed: Int) {
@@ -37,8 +47,11 @@ test "what's kept of any stock loses the same, and each pallet of it is missed" 
   }
 
   stock = tiny.supplies.map(_ => tiny.depots.map(_ => rng.below(7)))
-  needs =
-    List.filled_by(stock.size, supply => { find_needs(disasters_of(tiny), supply, stock[supply]) })
+  most_on_hand = each(0, 6)
+  needs = List.filled_by(stock.size, supply => {
+    on_hand = tiny.depots.map(_ => Pallets(rng.between(0, most_on_hand)))
+    find_needs(disasters_of(tiny), supply, stock[supply], on_hand)
+  })
 
   kept = needs.map(by_depot => by_depot.map(need => need.pallets))
   for scenario in tiny.scenarios {

@@ -140,7 +140,10 @@ pub fn Season.without_idle_pallets(self, plan: Plan) -> Plan {
   claim result.adds_up(@problem, @weighting.risk) and result.cannot_do_better(@problem)
 
   held = plan.stock.by_supply()
-  needs = parallel.filled_by(held.size, supply => idle.find_needs(@disasters, supply, held[supply]))
+  needs = parallel.filled_by(held.size, supply => {
+    idle.find_needs(@disasters, supply, held[supply], plan.stock.supplies[supply].on_hand)
+  })
+
   var stock = copy plan.stock
   for supply, by_depot in needs {
     for depot, need in by_depot {
