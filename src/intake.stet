@@ -48,3 +48,11 @@ pub fn Intake.new(supply: Supply, move_cost: Price?, held: [Int]) -> Intake {
 pub fn Intake.cost(self, supply: Supply, move_cost: Price?) -> i128 {
   i128(@bought) * supply.cost + i128(@moved) * (move_cost else 0)
 }
+
+// How many more of its own pallets a depot could keep, with no more bought or moved. Those that it
+// releases are among them.
+pub fn free_to_keep(supply: Supply, move_cost: Price?, held: [Int], depot: Size) -> Int {
+  spare = max(supply.on_hand[depot] - held[depot], 0)
+  if not is_worth_moving(supply, move_cost) { return spare }
+  min(spare, max(supply.on_hand.sum(count => Int(count)) - held.sum(), 0))
+}

@@ -70,6 +70,27 @@ pub fn has_idle_pallet(problem: Problem, stock: [List<Int>]) -> Bool {
   false
 }
 
+// Whether a depot has room for one more of its own pallets, which would cost nothing to keep and
+// would lower some scenario's loss. Keeping a released pallet always costs nothing.
+pub fn releases_useful_pallet(problem: Problem, stock: [List<Int>]) -> Bool {
+  for supply, held in stock {
+    for depot, count in held {
+      if count >= problem.supplies[supply].on_hand[depot] { continue }
+      var more = copy stock
+      more[supply][depot] += 1
+      if is_within_limits(problem, more)
+          and spent(problem, more) == spent(problem, stock)
+          and problem.scenarios.any(
+            each => loss(problem, each, more) < loss(problem, each, stock)
+          ) {
+        return true
+      }
+    }
+  }
+
+  false
+}
+
 // The blend of the average loss and the worst ones, rounded up. The shares are in hundredths of a
 // percent.
 pub fn blend(problem: Problem, losses: [Int], caution: Int, worst: Int) -> Int {

@@ -77,6 +77,9 @@ pub fn Stock.on_hand(problem: Problem) -> Stock {
   Stock { ..Stock.empty(problem), pallets }
 }
 
+// How many more pallets a depot has space for.
+pub fn Stock.room(self, depot: Size) -> Int { @spaces[depot] - @pallets[depot].sum() }
+
 // Keeps, moves or buys the pallets if there's space and money for all of them, and says whether it
 // did.
 pub fn Stock.add(edit self, depot: Size, supply: Size, count: Pallets) -> Bool {
