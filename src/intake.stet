@@ -49,9 +49,16 @@ pub fn Intake.cost(self, supply: Supply, move_cost: Price?) -> i128 {
   i128(@bought) * supply.cost + i128(@moved) * (move_cost else 0)
 }
 
-// How many more of its own pallets a depot could keep, with no more bought or moved. Those that it
-// releases are among them.
+// The depot could keep one more of its own pallets, with no more bought or moved.
+pub spec fn is_free_to_keep(supply: Supply, move_cost: Price?, held: [Int], depot: Int) -> Bool {
+  at(held, depot) < at(supply.on_hand, depot)
+    and (not is_worth_moving(supply, move_cost) or held.sum() < supply.on_hand.sum())
+}
+
+// How many it could keep like that.
 pub fn free_to_keep(supply: Supply, move_cost: Price?, held: [Int], depot: Size) -> Int {
+  claim (result > 0) == is_free_to_keep(supply, move_cost, held, depot)
+
   spare = max(supply.on_hand[depot] - held[depot], 0)
   if not is_worth_moving(supply, move_cost) { return spare }
   min(spare, max(supply.on_hand.sum(count => Int(count)) - held.sum(), 0))

@@ -11,7 +11,7 @@ import ./stock { Stock }
 
 // If the stock has no idle pallet, nor does the result. It spends and loses no more.
 pub fn keep_useful_pallets(disasters: [Disaster], start: Stock) -> Stock {
-  claim result.has_same_limits(start) and result.spent <= start.spent
+  claim result.adds_only_its_own_to(start) and result.spent <= start.spent
 
   var stock = copy start, earlier = List<List<List<Int>>>()
   loop {
@@ -26,7 +26,7 @@ pub fn keep_useful_pallets(disasters: [Disaster], start: Stock) -> Stock {
 
 // Offers each depot all of its own pallets of one supply that it has room for.
 fn keep_more(edit stock: Stock, index: Size, disasters: [Disaster]) {
-  claim stock.has_same_limits(old stock) and stock.spent <= old stock.spent
+  claim stock.adds_only_its_own_to(old stock) and stock.spent <= old stock.spent
 
   supply = stock.supplies[index]
   held = stock.by_supply()[index]
@@ -53,7 +53,7 @@ fn keep_more(edit stock: Stock, index: Size, disasters: [Disaster]) {
 // With little room or few pallets to release, the same small change may come round a billion times.
 // So this makes it again in leaps, for as long as it helps.
 fn repeat_changes_since(before: [List<Int>], edit stock: Stock, disasters: [Disaster]) {
-  claim stock.has_same_limits(old stock) and stock.spent <= old stock.spent
+  claim stock.adds_only_its_own_to(old stock) and stock.spent <= old stock.spent
 
   after = stock.by_supply()
   var times = 1
@@ -72,7 +72,7 @@ fn repeat_changes_since(before: [List<Int>], edit stock: Stock, disasters: [Disa
 // Changes to the trial's pallets, less any that are idle, if that's better in some way and worse in
 // none. They go by supply and then by depot.
 fn improve(edit stock: Stock, trial: [List<Int>], disasters: [Disaster]) -> Bool {
-  claim stock.has_same_limits(old stock) and stock.spent <= old stock.spent
+  claim stock.adds_only_its_own_to(old stock) and stock.spent <= old stock.spent
 
   var changed = with_pallets(stock, trial) else return false
   if changed.spent > stock.spent { return false }
@@ -98,7 +98,7 @@ fn improve(edit stock: Stock, trial: [List<Int>], disasters: [Disaster]) -> Bool
 
 // The stock with these pallets, if they're within its limits and all that's added is on hand.
 fn with_pallets(stock: Stock, trial: [List<Int>]) -> Stock? {
-  claim if result is some(changed) { changed.has_same_limits(stock) }
+  claim if result is some(changed) { changed.adds_only_its_own_to(stock) }
 
   var changed = copy stock
   for supply, held in trial {

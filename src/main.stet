@@ -46,12 +46,13 @@ fn report_error(exit: Exit, message: Str) -> u8 {
   io.report(exit.code, "relief: {system.unquoted_line(message)}")
 }
 
-// Runs rounds until the bounds meet or a limit is reached, and leaves out the best plan's idle
-// pallets. Says whether the bounds then agree.
+// Runs rounds until the bounds meet or a limit is reached, and tidies the best plan. Says whether
+// the bounds then agree.
 fn find_plan(edit search: Search, options: Options) -> Bool {
   claim result == search.bounds().agree_within(options.tolerance.units)
   claim identical(search.problem, old search.problem) and search.risk == old search.risk
   claim search.best.has_no_idle_pallet(search.problem)
+  claim search.best.releases_nothing_useful(search.problem)
 
   start = Clock.monotonic()
   while not search.bounds().agree_within(options.tolerance.units) {
@@ -63,7 +64,7 @@ fn find_plan(edit search: Search, options: Options) -> Bool {
   }
 
   before = search.bounds()
-  search.leave_out_idle_pallets()
+  search.tidy_plan()
   show_progress(search, before, options)
   search.bounds().agree_within(options.tolerance.units)
 }
@@ -86,6 +87,9 @@ fn main() -> u8 {
 
   // Nobody is told to store a pallet that no scenario would miss.
   claim before report.render(search, _, _) { search.best.has_no_idle_pallet(search.problem) }
+
+  // Nor to give away one that there's room for, and that a scenario could use.
+  claim before report.render(search, _, _) { search.best.releases_nothing_useful(search.problem) }
 
   // It only exits with 0 after reporting bounds that agree.
   claim if result == 0 {

@@ -1,5 +1,5 @@
 // What the warehouse has to do to turn one supply's stock on hand into a plan's.
-import ./intake { is_worth_moving, outlay }
+import ./intake { is_free_to_keep, is_worth_moving, outlay }
 import ./problem { Price, Supply }
 
 pub data Move { giver: Size, receiver: Size, pallets: Int }
@@ -44,6 +44,9 @@ pub fn Orders.new(supply: Supply, move_cost: Price?, held: [Int]) -> Orders {
   require held.size == supply.on_hand.size, held.all(count => count >= 0)
   claim result.lead_to(held, supply, move_cost)
   claim result.cost(supply, move_cost) == outlay(supply, move_cost, held)
+  claim every depot, count in result.released {
+    if count > 0 { is_free_to_keep(supply, move_cost, held, depot) }
+  }
 
   var spare = List.filled_by(held.size, depot => max(supply.on_hand[depot] - held[depot], 0))
   var lacked = List.filled_by(held.size, depot => max(held[depot] - supply.on_hand[depot], 0))

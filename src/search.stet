@@ -106,13 +106,16 @@ pub fn Search.bounds(self) -> Bounds {
   Bounds { lower: min(@open.peek()?.bound else @best.cost, @best.cost), upper: @best.cost }
 }
 
-// The rounds only weigh costs, so their best plan may hold pallets that no scenario would miss.
-pub fn Search.leave_out_idle_pallets(edit self) {
+// The rounds only weigh costs, so their best plan may hold pallets that no scenario would miss, or
+// release ones that a scenario could use.
+pub fn Search.tidy_plan(edit self) {
   claim identical(@problem, old @problem) and @risk == old @risk and @rounds == old @rounds
-  claim @best.stock.is_part_of(old @best.stock) and @best.losses == old @best.losses
-  claim @best.has_no_idle_pallet(@problem)
+  claim @best.stock.adds_only_its_own_to(old @best.stock)
+  claim every i, loss in @best.losses { loss <= (old @best.losses)[i] }
+  claim if not @problem.has_stock_on_hand() { @best.losses == old @best.losses }
+  claim @best.has_no_idle_pallet(@problem) and @best.releases_nothing_useful(@problem)
 
-  @best = @season.without_idle_pallets(@best)
+  @best = @season.tidied(@best)
 }
 
 // Works on the region with the lowest bound.

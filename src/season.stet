@@ -3,6 +3,8 @@ import parallel
 import ./cuts { Cut }
 import ./disaster { Disaster }
 import ./idle { Need }
+import ./intake { free_to_keep, is_free_to_keep }
+import ./keeping
 import ./problem { Problem, Scenario }
 import ./risk { Risk, Weighting, blended_loss, weights_of }
 import ./response { Response, sent }
@@ -68,6 +70,45 @@ spec fn is_missed(
   }
 }
 
+// Wherever a depot has room for one of its own pallets that's going spare, keeping it wouldn't
+// lower any scenario's loss. That covers every pallet that's released (see `Orders.new`).
+pub spec fn Plan.releases_nothing_useful(self, problem: Problem) -> Bool {
+  opaque
+  every depot in 0..problem.depots.size, supply in 0..problem.supplies.size {
+    not could_keep(@stock, depot, supply) or every i, scenario in problem.scenarios {
+      is_no_help(@stock, depot, supply, problem, scenario, at(@losses, i))
+    }
+  }
+}
+
+spec fn could_keep(stock: Stock, depot: Int, index: Int) -> Bool {
+  stock.supplies.get(index) is some(supply)
+    and is_free_to_keep(supply, stock.move_cost, stock.held(index), depot)
+    and (stock.pallets.get(depot) else []).sum() < at(stock.spaces, depot)
+}
+
+// With one more pallet of the supply in this depot, no response loses less.
+spec fn is_no_help(
+  stock: Stock,
+  depot: Int,
+  supply: Int,
+  problem: Problem,
+  scenario: Scenario,
+  loss: Int,
+) -> Bool {
+  opaque
+  every response: Response {
+    if (every delivery in response.deliveries { delivery.arrives(problem, scenario) })
+        and response.covers(problem, scenario)
+        and every s in 0..problem.supplies.size, d in 0..problem.depots.size {
+          sent(response.deliveries, s, d)
+            <= at(stock.held(s), d) + if s == supply and d == depot { 1 } else { 0 }
+        } {
+      response.exact_loss(problem) >= loss
+    }
+  }
+}
+
 pub type Season {
   pub readonly problem: ProofOnly<Problem>,
   pub readonly weighting: Weighting,
@@ -129,6 +170,53 @@ pub fn Season.price(self, take stock: Stock) -> (Plan, List<Cut>) {
   proof stores_in_order(own, held, @problem.depots.size)
   proof meets_its_cuts(plan, cuts, own, @problem)
   (plan, cuts)
+}
+
+// The plan less its idle pallets, and with any that it would release and could use. The code that
+// finds those isn't proved, so it's checked on every call.
+pub fn Season.tidied(self, plan: Plan) -> Plan {
+  proved require plan.stock.has_limits_of(@problem), plan.adds_up(@problem, @weighting.risk)
+  claim result.stock.adds_only_its_own_to(plan.stock) and result.cost <= plan.cost
+  claim result.has_no_idle_pallet(@problem) and result.releases_nothing_useful(@problem)
+  claim result.adds_up(@problem, @weighting.risk) and result.cannot_do_better(@problem)
+  claim every i, loss in result.losses { loss <= plan.losses[i] }
+  claim if not @problem.has_stock_on_hand() { result.losses == plan.losses }
+
+  var best = @without_idle_pallets(plan)
+  stock = keeping.keep_useful_pallets(@disasters, best.stock)
+  if stock.pallets != best.stock.pallets {
+    (fuller, _) = @price(stock)
+    for i, loss in fuller.losses {
+      if loss > best.losses[i] { panic("keeping pallets raised a loss") }
+    }
+
+    proof @weighting.more_loss_costs_more(fuller.losses, best.losses)
+    best = @without_idle_pallets(fuller)
+  }
+
+  if not @gains_nothing_by_keeping(best) { panic("a pallet that's released would be of use") }
+  best
+}
+
+// Tries every scenario with one more pallet in each slot that could keep one.
+fn Season.gains_nothing_by_keeping(self, plan: Plan) -> Bool {
+  proved require plan.stock.has_limits_of(@problem), plan.losses.size == @disasters.size
+  claim if result { plan.releases_nothing_useful(@problem) }
+
+  stock = plan.stock
+  held = stock.by_supply()
+  more = List.filled_by(held.size, supply => List.filled_by(stock.spaces.size, depot => {
+    free = free_to_keep(stock.supplies[supply], stock.move_cost, held[supply], depot)
+    held[supply][depot] + if free > 0 and stock.room(depot) > 0 { 1 } else { 0 }
+  }))
+
+  if more == held { return true }
+  outcomes = parallel.map(@disasters, disaster => {
+    outcome = disaster.respond(more)
+    (Int(outcome.loss), take outcome.cut)
+  })
+
+  outcomes.map(((loss, _)) => loss) == plan.losses
 }
 
 // The plan less its idle pallets. The code that finds them isn't proved, so it's checked on every

@@ -1,7 +1,7 @@
 // What's stored in each depot. No Stock can exist that breaks a depot's space or the budget.
 import ./intake { Intake, outlay }
 import ./problem { Pallets, Price, Problem, Supply, Total }
-import ./sums { Point }
+import ./sums { Point, at }
 
 pub type Stock {
   pub readonly pallets: List<List<Pallets>>,  // by depot, and then by supply
@@ -42,6 +42,14 @@ pub spec fn Stock.is_at(self, point: Point) -> Bool {
 pub spec fn Stock.is_part_of(self, other: Stock) -> Bool {
   @has_same_limits(other) and every depot in 0..@spaces.size, supply in 0..@supplies.size {
     @pallets[depot][supply] <= other.pallets[depot][supply]
+  }
+}
+
+// No slot holds more than the other stock's does, unless it's all on hand there.
+pub spec fn Stock.adds_only_its_own_to(self, other: Stock) -> Bool {
+  @has_same_limits(other) and every depot in 0..@spaces.size, supply in 0..@supplies.size {
+    @pallets[depot][supply]
+      <= max(other.pallets[depot][supply], at(@supplies[supply].on_hand, depot))
   }
 }
 
