@@ -24,7 +24,12 @@ data Options {
   time_limit: Duration = 1m,    // stop after this long, with the best plan so far
   rounds: Rounds?,              // stop after N rounds, with the best plan so far
   deliveries: Bool,             // also list each scenario's deliveries and shortages, by town
+  orders: Bool,                 // print only what to release, move and buy, and what it costs
   progress: Bool,               // print the bounds on standard error whenever they move
+} where not (orders and deliveries), "--orders can't be given with --deliveries"
+
+fn Options.form(self) -> report.Form {
+  if @orders { :orders } else if @deliveries { :with_deliveries } else { :usual }
 }
 
 Options is cli.Cli {
@@ -111,7 +116,7 @@ fn main() -> u8 {
   var search = Search(problem, risk)
   is_optimal = find_plan(edit search, options)
 
-  text = report.render(search, options.tolerance.units, options.deliveries)
+  text = report.render(search, options.tolerance.units, options.form())
   io.with_stdout(add => add(text)) catch e {
     return report_error(:lost_output, "the output is incomplete: {e.text()}")
   }

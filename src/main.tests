@@ -306,3 +306,100 @@ test "the report is of the search's plan, less its idle pallets" (seed: Int) wit
     }
   })
 }
+
+// The harbor with water on hand.
+fn stocked_harbor(quay: Int, hill: Int, move_cost: Int? = 30) -> Text {
+  json = harbor_json
+    .replace(`"space": 20`, "\"space\": 20, \"on_hand\": \{\"water\": {quay}}")
+    .replace(`"space": 15`, "\"space\": 15, \"on_hand\": \{\"water\": {hill}}")
+  cost = move_cost else return json
+  json.replace(`"budget"`, "\"move_cost\": {cost}, \"budget\"")
+}
+
+fn expect_orders(input: Str, page: Str, options: Str = "") {
+  with_tool(() => {
+    expect run_command("- --orders --tolerance 0 {options}", input: input)
+      == CommandResult { stdout: page }
+  })
+}
+
+const move_to_hill: Str = embed "../test/reports/move_to_hill.txt"
+const move_and_buy: Str = embed "../test/reports/move_and_buy.txt"
+const nothing_to_do: Str = embed "../test/reports/nothing_to_do.txt"
+
+test "stock on hand is moved rather than bought again" with scenarios {
+  expect_orders(stocked_harbor(18, 0), move_to_hill)
+}
+
+test "moves and purchases share the budget" with scenarios {
+  expect_orders(stocked_harbor(12, 0).replace("3000", "559.99"), move_and_buy)
+}
+
+test "if the stock on hand is the best plan, there's nothing to do" with scenarios {
+  expect_orders(stocked_harbor(10, 15), nothing_to_do)
+}
+
+const cautious_stocked_harbor: Str = embed "../test/reports/cautious_stocked_harbor.txt"
+
+test "a pallet that only helps in a mild storm isn't released, whatever the caution"
+    with scenarios {
+  expect_orders(stocked_harbor(14, 0, none), cautious_stocked_harbor, "--caution 100")
+}
+
+const four_depots: Str = embed "../test/cases/four_depots.json"
+const four_depots_report: Str = embed "../test/reports/four_depots.txt"
+
+test "releases, moves and purchases each go by supply and then by depot" with scenarios {
+  expect_orders(four_depots, four_depots_report)
+}
+
+const full_swap: Str = embed "../test/cases/full_swap.json"
+const full_swap_report: Str = embed "../test/reports/full_swap.txt"
+
+test "two full depots can swap" with scenarios { expect_orders(full_swap, full_swap_report) }
+
+const stopped_stocked_harbor: Str = embed "../test/reports/stopped_stocked_harbor.txt"
+
+test "a search that finds nothing reports the stock on hand, less its idle pallets" with scenarios {
+  with_tool(() => {
+    expect run_command("- --time-limit 0s", input: stocked_harbor(14, 6))
+      == CommandResult { exit_code: 1, stdout: stopped_stocked_harbor }
+  })
+}
+
+test "more on hand than a depot's space is refused" with scenarios {
+  with_tool(() => {
+    expect run_command("-", input: stocked_harbor(0, 16, none)) == CommandResult {
+      exit_code: 2,
+      stderr: "relief: depot \"Hill\": it has more pallets on hand than it has space for\n",
+    }
+  })
+}
+
+test "with nothing on hand, only --orders says what to do" with scenarios {
+  with_tool(() => {
+    expect run_command("-", input: stocked_harbor(0, 0)) == CommandResult { stdout: harbor_report }
+
+    page = run_command("harbor.json --orders").stdout
+    expect page.contains("\n\nWhat to do\nBuy 15 water for Hill\n\nCost\n")
+    expect has_line(page, "Moves 0.00") and has_line(page, "Changing nothing would cost 7,200.00")
+  })
+}
+
+test "--orders can't be given with --deliveries" with scenarios {
+  with_tool(() => {
+    outcome = run_command("harbor.json --orders --deliveries")
+    expect outcome.exit_code == 2 and outcome.stdout == ""
+    expect outcome.stderr.contains("--orders can't be given with --deliveries")
+  })
+}
+
+test "a name in what to do can't send control characters to the terminal" with scenarios {
+  with_tool(() => {
+    outcome = run_command(
+      "- --orders",
+      input: full_swap.replace(each("North", "South", "water"), `\u001b[2J`),
+    )
+    expect outcome.exit_code == 0 and not outcome.stdout.bytes.has(0x1b)
+  })
+}

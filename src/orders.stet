@@ -1,6 +1,7 @@
 // What the warehouse has to do to turn one supply's stock on hand into a plan's.
 import ./intake { is_free_to_keep, is_worth_moving, outlay }
 import ./problem { Price, Supply }
+import ./stock { Stock }
 
 pub data Move { giver: Size, receiver: Size, pallets: Int }
 
@@ -37,6 +38,18 @@ pub spec fn Orders.lead_to(self, held: [Int], supply: Supply, move_cost: Price?)
 
 pub spec fn Orders.cost(self, supply: Supply, move_cost: Price?) -> Int {
   @bought.sum() * supply.cost + @moves.sum(each => each.pallets) * (move_cost else 0)
+}
+
+// The orders for each supply. They lead to this very stock, and cost just what it says is spent.
+pub fn for_stock(stock: Stock) -> List<Orders> {
+  claim result.size == stock.supplies.size and every index, supply in stock.supplies {
+    result[index].lead_to(stock.held(index), supply, stock.move_cost)
+      and result[index].cost(supply, stock.move_cost)
+        == outlay(supply, stock.move_cost, stock.held(index))
+  }
+
+  held = stock.by_supply()
+  List.filled_by(held.size, supply => Orders(stock.supplies[supply], stock.move_cost, held[supply]))
 }
 
 // What's `held` goes by depot.

@@ -3,6 +3,7 @@ import parallel
 import unicode { Align }
 import ./bounds { Bounds, Gap }
 import ./dispatch
+import ./orders { Move, Orders }
 import ./problem { Problem }
 import ./response { Response }
 import ./risk { Risk, Weighting, whole }
@@ -27,20 +28,29 @@ fn number_table(rows: [List<Text>]) -> Text {
   }))
 }
 
-pub fn render(search: Search, tolerance: Gap, lists_deliveries: Bool) -> Text {
+// `orders` is a page for the warehouse.
+pub type Form = usual | with_deliveries | orders
+
+pub fn render(search: Search, tolerance: Gap, form: Form) -> Text {
   problem = search.problem
   plan = search.best
+  has_orders = form is :orders or problem.has_stock_on_hand()
+  to_do = orders.for_stock(plan.stock)
+  var sections: List<Text> = [headline(search.bounds(), tolerance)]
+  costs = if has_orders { cost_section_with_moves(search, to_do) } else { cost_section(search) }
+  if form is :orders {
+    return (sections + [orders_section(problem, to_do), costs]).join("\n")
+  }
+
   responses =
     parallel.filled_by(problem.scenarios.size, index => dispatch.respond(problem, plan, index))
-  var sections: List<Text> = [
-    headline(search.bounds(), tolerance),
-    stock_section(problem, plan),
-    shortage_section(problem, plan, responses),
-    cost_section(problem, plan, search.risk),
-    bounds_section(search.bounds(), tolerance, search.rounds),
-  ]
+  sections.push(stock_section(problem, plan))
+  if has_orders { sections.push(orders_section(problem, to_do)) }
+  sections.push(shortage_section(problem, plan, responses))
+  sections.push(costs)
+  sections.push(bounds_section(search.bounds(), tolerance, search.rounds))
 
-  if lists_deliveries {
+  if form is :with_deliveries {
     for index, scenario in problem.scenarios {
       sections.push(delivery_section(problem, scenario.name, responses[index]))
     }
@@ -73,6 +83,36 @@ fn stock_section(problem: Problem, plan: Plan) -> Text {
   "Pallets per depot\n{number_table(rows)}"
 }
 
+fn orders_section(problem: Problem, to_do: [Orders]) -> Text {
+  depots = problem.depots.map(depot => depot.name)
+  var releases = List<Text>(), moves = List<Text>(), purchases = List<Text>()
+  for index, supply in problem.supplies {
+    for depot, count in to_do[index].released {
+      if count > 0 {
+        releases.push("Release {count.with_commas()} {supply.name} from {depots[depot]}")
+      }
+    }
+
+    for Move { giver, receiver, pallets } in to_do[index].moves {
+      route = "from {depots[giver]} to {depots[receiver]}"
+      moves.push("Move {pallets.with_commas()} {supply.name} {route}")
+    }
+
+    for depot, count in to_do[index].bought {
+      if count > 0 {
+        purchases.push("Buy {count.with_commas()} {supply.name} for {depots[depot]}")
+      }
+    }
+  }
+
+  lines = releases + moves + purchases
+  if lines.is_empty() { return "What to do\nNothing.\n" }
+
+  // As cells, the lines have their control characters replaced.
+  rows: List<List<Text>> = lines.map(line => [line])
+  "What to do\n{unicode.format_table(rows, [])}"
+}
+
 fn shortage_section(problem: Problem, plan: Plan, responses: [Response]) -> Text {
   total_weight = problem.scenarios.sum(scenario => Int(scenario.weight))
   var rows: List<List<Text>> = [count_headings(problem, ["Scenario", "Chance"], ["Loss"])]
@@ -93,17 +133,46 @@ fn count_row(labels: List<Text>, counts: [Int]) -> List<Text> {
   labels + counts.map(count => count.with_commas())
 }
 
-fn cost_section(problem: Problem, plan: Plan, risk: Risk) -> Text {
+fn cost_section(search: Search) -> Text {
+  plan = search.best
+  var rows: List<List<Text>> = [
+    ["Purchases, from a budget of {money(search.problem.budget)}", money(plan.stock.spent)],
+  ]
+  rows.append(loss_rows(search.problem, plan, search.risk))
+  rows.push(["Purchases and blended loss", money(plan.cost)])
+  "Cost\n{number_table(rows)}"
+}
+
+fn cost_section_with_moves(search: Search, to_do: [Orders]) -> Text {
+  problem = search.problem
+  plan = search.best
+  var purchases = 0, moves = 0
+  for index, supply in problem.supplies {
+    purchases += to_do[index].bought.sum() * supply.cost
+    moves += to_do[index].moves.sum(each => each.pallets) * (problem.move_cost else 0)
+  }
+
+  var rows: List<List<Text>> = [
+    ["Purchases", money(purchases)],
+    ["Moves", money(moves)],
+    ["Purchases and moves, from a budget of {money(problem.budget)}", money(plan.stock.spent)],
+  ]
+
+  rows.append(loss_rows(problem, plan, search.risk))
+  rows.push(["Purchases, moves and blended loss", money(plan.cost)])
+  rows.push(["Changing nothing would cost", money(search.unchanged.cost)])
+  "Cost\n{number_table(rows)}"
+}
+
+fn loss_rows(problem: Problem, plan: Plan, risk: Risk) -> List<List<Text>> {
   average = Weighting(problem.scenarios, Risk { ..risk, caution: 0 }).blend(plan.losses)
   worst = Weighting(problem.scenarios, Risk { ..risk, caution: whole }).blend(plan.losses)
   blend = "{percent((whole - risk.caution) * 100)} average and {percent(risk.caution * 100)} worst"
-  "Cost\n" + number_table([
-    ["Purchases, from a budget of {money(problem.budget)}", money(plan.stock.spent)],
+  [
     ["Average loss", money(average)],
     ["Average loss in the worst {percent(risk.worst * 100)}", money(worst)],
     ["Blended loss, {blend}", money(plan.cost - plan.stock.spent)],
-    ["Purchases and blended loss", money(plan.cost)],
-  ])
+  ]
 }
 
 fn bounds_section(bounds: Bounds, tolerance: Gap, rounds: Int) -> Text {
