@@ -403,3 +403,64 @@ test "a name in what to do can't send control characters to the terminal" with s
     expect outcome.exit_code == 0 and not outcome.stdout.bytes.has(0x1b)
   })
 }
+
+// The stock after the warehouse has done what a page says, and what it has paid for purchases and
+// for moves. A sample's names end with their positions.
+fn carry_out(page: Str, problem: Problem) -> (List<List<Int>>, Int, Int) {
+  var own = problem.supplies.map(supply => supply.on_hand.map(count => Int(count)))
+  var stock = copy own, purchases = 0, moves = 0
+  for line in page.lines()[3..] {
+    if line == "" or line == "Nothing." { break }
+    [count, supply, depot, ..] = line.words().filter_map(word => word.to_int()) else panic("{line}")
+    expect count > 0
+    if line.starts_with("Buy") {
+      stock[supply][depot] += count
+      purchases += count * problem.supplies[supply].cost
+      continue
+    }
+
+    expect count <= own[supply][depot]
+    own[supply][depot] -= count
+    stock[supply][depot] -= count
+    if line.starts_with("Move") {
+      receiver = line.words().last()?.to_int() else panic("{line}")
+      stock[supply][receiver] += count
+      moves += count * (problem.move_cost else panic("nothing can be moved"))
+    }
+  }
+
+  (stock, purchases, moves)
+}
+
+test "what to do leads to the plan that's priced, which breaks no rule" (seed: Int) with scenarios {
+  var rng = random.stream(seed, 1)
+  problem = samples.stocked(samples.roomy(seed), seed)
+  caution = [0, 50, 100][rng.below(3)]
+  worst = rng.between(1, 100)
+  rounds = [rng.between(1, 6), 10_000][rng.below(2)]
+  options = "--caution {caution} --worst {worst} --rounds {rounds}"
+
+  with_tool(() => {
+    usual = run_command("- {options}", input: samples.file_of(problem))
+    page = run_command("- {options} --orders", input: samples.file_of(problem))
+    expect page.exit_code == usual.exit_code
+    if problem.has_stock_on_hand() {
+      expect page.stdout.split_text("\n\n").all(section => usual.stdout.contains(section))
+    }
+
+    (stock, purchases, moves) = carry_out(page.stdout, problem)
+    expect stock == stock_shown(usual.stdout, problem)
+    expect purchases + moves == model.spent(problem, stock)
+    expect numbers_in_row(page.stdout, "Purchases") == [purchases]
+    expect numbers_in_row(page.stdout, "Moves") == [moves]
+
+    cost = numbers_in_row(page.stdout, "Purchases, moves and blended loss")[0]
+    unchanged = numbers_in_row(page.stdout, "Changing nothing would cost")[0]
+    on_hand = problem.supplies.map(supply => supply.on_hand.map(count => Int(count)))
+    expect model.cost(problem, stock, 100 * caution, 100 * worst) == cost
+    expect model.cost(problem, on_hand, 100 * caution, 100 * worst) == unchanged
+    expect cost <= unchanged
+    expect not model.has_idle_pallet(problem, stock)
+    expect not model.releases_useful_pallet(problem, stock)
+  })
+}

@@ -22,9 +22,11 @@ pub fn file_of(problem: Problem) -> Text {
     ("shortage_cost", "{Money.units(supply.shortage_cost)}"),
   ]))
 
-  depots = problem.depots.map(depot => {
-    object([("name", json.quote(depot.name)), ("space", "{depot.space}")])
-  })
+  depots = List.filled_by(problem.depots.size, i => object([
+    ("name", json.quote(problem.depots[i].name)),
+    ("space", "{problem.depots[i].space}"),
+    ("on_hand", object(problem.supplies.map(supply => (supply.name, "{supply.on_hand[i]}")))),
+  ]))
 
   roads = problem.roads.map(road => object([
     ("name", json.quote(road.name)),
@@ -32,14 +34,17 @@ pub fn file_of(problem: Problem) -> Text {
     ("cost", "{Money.units(road.cost)}"),
   ]))
 
-  object([
+  var fields: List<(Text, Text)> = [
     ("budget", "{Money.units(problem.budget)}"),
     ("supplies", array(supplies)),
     ("depots", array(depots)),
     ("towns", array(problem.towns.map(town => json.quote(town)))),
     ("roads", array(roads)),
     ("scenarios", array(problem.scenarios.map(scenario => entry_of(scenario, problem)))),
-  ])
+  ]
+
+  if problem.move_cost is some(cost) { fields.push(("move_cost", "{Money.units(cost)}")) }
+  object(fields)
 }
 
 fn entry_of(scenario: Scenario, problem: Problem) -> Text {

@@ -71,6 +71,18 @@ def donated(problem, supply_count):
     return problem
 
 
+def stocked(problem, move_cost):
+    """Each depot is already partly filled, with no thought for the storms."""
+    rng = random.Random(2)
+    if move_cost is not None:
+        problem["move_cost"] = move_cost
+    for depot in problem["depots"]:
+        shares = {supply["name"]: rng.random() for supply in problem["supplies"]}
+        total = depot["space"] * rng.uniform(0.3, 1)
+        depot["on_hand"] = {name: int(total * share / sum(shares.values())) for name, share in shares.items()}
+    return problem
+
+
 def largest_numbers():
     """Every number is at its limit, and each scenario could lose the most that's allowed."""
     return {
@@ -204,6 +216,27 @@ def check_scenario(problem, scenario, stock, rows, summary):
     return loss, sent
 
 
+def carry_out(problem, lines):
+    """Does what the lines say to the stock on hand. Returns the stock, and what the purchases and
+    the moves cost."""
+    costs = {supply["name"]: supply["cost"] for supply in problem["supplies"]}
+    own = {(d["name"], s): d.get("on_hand", {}).get(s, 0) for d in problem["depots"] for s in costs}
+    stock, purchases, moves = dict(own), 0, 0
+    for line in [line for line in lines if line != "Nothing."]:
+        pattern = "(Release|Move|Buy) ([0-9,]+) (.+?)(?: from (.+?))?(?: (?:to|for) (.+))?"
+        verb, cell, supply, giver, receiver = re.fullmatch(pattern, line).groups()
+        pallets = number(cell)
+        if verb != "Buy":
+            own[giver, supply] -= pallets
+            stock[giver, supply] -= pallets
+        if verb != "Release":
+            stock[receiver, supply] += pallets
+        purchases += pallets * costs[supply] if verb == "Buy" else 0
+        moves += pallets * problem["move_cost"] if verb == "Move" else 0
+    assert min(own.values()) >= 0
+    return stock, purchases, moves
+
+
 def worst_weights(losses, weights, worst):
     """How much each scenario counts toward the average in the worst share."""
     tail = left = sum(weights) * worst
@@ -228,6 +261,8 @@ def check(
     assert run.returncode == (0 if is_optimal else 1), run.stderr
     headline, *sections = run.stdout.split("\n\n")
     tables = [[re.split("  +", line) for line in s.splitlines()[1:]] for s in sections]
+    is_stocked = any(any(depot.get("on_hand", {}).values()) for depot in problem["depots"])
+    to_do = [line for line, in tables.pop(1)] if is_stocked else None
     depot_rows, scenario_rows, cost_rows, bound_rows, *delivery_tables = tables
 
     stock, spent = {}, 0
@@ -238,6 +273,11 @@ def check(
         for supply, pallets in zip(problem["supplies"], held, strict=True):
             stock[depot["name"], supply["name"]] = pallets
             spent += pallets * supply["cost"]
+    if is_stocked:
+        carried_out, purchases, moves = carry_out(problem, to_do)
+        assert carried_out == stock and [number(row[1]) for row in cost_rows[:2]] == [purchases, moves]
+        assert number(cost_rows[-2][1]) <= number(cost_rows[-1][1])  # It's no dearer than changing nothing.
+        spent, cost_rows = purchases + moves, cost_rows[2:-1]
     assert spent <= problem["budget"]
     columns = zip(*[map(number, row[1:]) for row in depot_rows[1:-1]])
     assert [number(cell) for cell in depot_rows[-1][1:]] == [sum(column) for column in columns]
@@ -281,6 +321,14 @@ check(donated(largest_numbers(), 2), [], is_optimal=True)
 for supply_count, town_size in [(2, 100), (5, 10**6)]:
     problem = donated(region(30, 150, 5, 400, town_size), supply_count)
     check(problem, ["--rounds", "8"], is_optimal=False, most_seconds=20)
+
+# Planning from the stock on hand has to be quick too, whatever a move costs.
+for move_cost in [None, 0, 10**7]:
+    check(stocked(largest_numbers(), move_cost), [], is_optimal=True)
+    check(stocked(region(10, 40, 3, 100, town_size=8), move_cost), [], is_optimal=True)
+check(stocked(region(30, 150, 5, 400, town_size=100), 40), [], is_optimal=True, most_seconds=60)
+problem = stocked(donated(region(30, 150, 5, 400, town_size=10**6), 2), 40)
+check(problem, ["--rounds", "8"], is_optimal=False, caution="100", most_seconds=30)
 
 # This one takes over a minute to solve to the cent, so the real clock has to stop it partway.
 started = time.monotonic()
