@@ -1,11 +1,13 @@
 // Chooses where to split a region, by how much earlier splits of each amount raised the bound.
 // Those averages are known as pseudocosts.
 //
-// An amount is one of the master's whole variables, or a sum of an island's slots. Without the
-// sums, a slot's fraction could just move to the next depot, and leave the bound where it was.
+// An amount is one of the master's whole variables, a supply's total or a sum of an island's slots.
+// Without the sums, a fraction could just go to the next depot, or from a purchase to a move, and
+// leave the bound where it was.
 import ./certificate { Region, Row }
-import ./master { Limit, are_kept, choice_count, slot_count, slot_of }
+import ./master { Limit, are_kept, choice_count, move_of, purchase_of, slot_count, slot_of }
 import ./problem { Problem }
+import ./rivals { counts_moves }
 import ./rounding { noise }
 import ./sums { Point }
 
@@ -30,16 +32,40 @@ type Gains { total: F64 = 0.0, count: Int = 0 }
 pub type Brancher {
   slot_count: Size,
   variable_count: Size,
-  sums: List<List<Int>>,    // the slots in each
+  sums: List<List<Int>>,    // the variables in each
+  total_count: Size,        // The totals come first among the sums.
   gains: List<[Gains; 2]>,  // by amount, with the variables before the sums, and then by side
 }
 
 // An island is a set of depots that some scenario leaves as a town's only sources.
 pub fn Brancher.new(problem: Problem, islands: [List<Size>]) -> Brancher {
   variable_count = choice_count(problem)
-  sums = islands.flat_map(depots => sums_of_island(problem, depots))
+  totals = totals_of(problem)
+  sums = totals + islands.flat_map(depots => sums_of_island(problem, depots))
   gains = List.filled(variable_count + sums.size, [Gains {}; 2])
-  Brancher { slot_count: slot_count(problem), variable_count, sums, gains }
+  Brancher {
+    slot_count: slot_count(problem),
+    variable_count,
+    sums,
+    total_count: totals.size,
+    gains,
+  }
+}
+
+// With nothing on hand, a supply's purchase is both all that's stored of it and all that's brought
+// in. Otherwise those are sums of their own.
+fn totals_of(problem: Problem) -> List<List<Int>> {
+  var totals = List<List<Int>>()
+  if not problem.has_stock_on_hand() { return totals }
+
+  for supply in 0..problem.supplies.size {
+    totals.push(List.filled_by(problem.depots.size, depot => slot_of(problem, supply, depot)))
+    if counts_moves(problem) {
+      totals.push([purchase_of(problem, supply), move_of(problem, supply)])
+    }
+  }
+
+  totals
 }
 
 // What it holds of each supply, and of all of them, unless that's a variable already.
@@ -122,14 +148,14 @@ fn halves(amount: Size, down: Narrowing, up: Narrowing, fraction: F64) -> [Branc
   ]
 }
 
-// A fraction of a purchase or a move comes before any other. Within each kind, an amount that
-// hasn't been tried comes first.
+// A fraction of a purchase, a move or a total comes before any other. Within each kind, an amount
+// that hasn't been tried comes first.
 fn Brancher.score(self, amount: Size, value: F64) -> (Int, Bool, F64) {
   fraction = value - value.floor()
   nearest = min(fraction, 1.0 - fraction)
   if nearest <= noise { return (0, false, 0.0) }
 
-  priority = if @slot_count <= amount < @variable_count { 2 } else { 1 }
+  priority = if @slot_count <= amount < @variable_count + @total_count { 2 } else { 1 }
   [down, up] = @gains[amount]
   if down.count == 0 and up.count == 0 { return (priority, true, nearest) }
   (priority, false, down.expected(fraction) * up.expected(1.0 - fraction))

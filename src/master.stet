@@ -74,7 +74,7 @@ pub fn slot_of(problem: Problem, supply: Int, depot: Int) -> Int {
 
 pub fn purchase_of(problem: Problem, supply: Int) -> Int { slot_count(problem) + supply }
 
-fn move_of(problem: Problem, supply: Int) -> Int {
+pub fn move_of(problem: Problem, supply: Int) -> Int {
   purchase_of(problem, problem.supplies.size) + supply
 }
 

@@ -171,6 +171,15 @@ test "the bounds soon meet when the islands have stock on hand" (seed: Int) {
   _ = solve_within(20_000, samples.stocked(samples.islands(seed), seed), risk)
 }
 
+const moves_at_cost: Str = embed "../test/cases/moves_at_cost.json"
+const free_moves: Str = embed "../test/cases/free_moves.json"
+
+// Each took thousands of rounds until a supply's totals could be split.
+test "the bounds meet when a move costs just what a purchase does, or nothing" {
+  problem = input.read_problem(each(moves_at_cost, free_moves))
+  _ = solve_within(100, problem, Risk { caution: 10_000, worst: 1000 }, tolerance: 0)
+}
+
 const rare_tsunami: Str = embed "../test/cases/rare_tsunami.json"
 
 // The quay serves the cove first, and the hill serves the harbor. That loses 548,818 in a tsunami.
