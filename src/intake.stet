@@ -1,5 +1,7 @@
 // How many pallets of one supply have to be moved or bought, to get from the stock on hand to a
 // plan's. What's `held` is the plan's stock of that supply, by depot.
+part intake_proof
+
 import ./problem { Price, Supply }
 import ./sums { at }
 
@@ -24,6 +26,10 @@ pub spec fn to_move(supply: Supply, move_cost: Price?, held: [Int]) -> Int {
   lacking(supply, held) - to_buy(supply, move_cost, held)
 }
 
+pub spec fn most_moved(supply: Supply, move_cost: Price?) -> Int {
+  if is_worth_moving(supply, move_cost) { supply.on_hand.sum() } else { 0 }
+}
+
 // What those purchases and moves cost.
 pub spec fn outlay(supply: Supply, move_cost: Price?, held: [Int]) -> Int {
   to_buy(supply, move_cost, held) * supply.cost
@@ -37,6 +43,9 @@ pub fn Intake.new(supply: Supply, move_cost: Price?, held: [Int]) -> Intake {
 
   var lacked = 0, spare = 0
   for depot, count in held {
+    invariant lacked == range_list(0, depot).sum(i => max(at(held, i) - at(supply.on_hand, i), 0))
+    invariant lacked - spare == held[..depot].sum() - supply.on_hand[..depot].sum()
+
     lacked += max(count - supply.on_hand[depot], 0)
     spare += max(supply.on_hand[depot] - count, 0)
   }
@@ -46,6 +55,8 @@ pub fn Intake.new(supply: Supply, move_cost: Price?, held: [Int]) -> Intake {
 }
 
 pub fn Intake.cost(self, supply: Supply, move_cost: Price?) -> i128 {
+  claim result == @bought * supply.cost + @moved * (move_cost else 0)
+
   i128(@bought) * supply.cost + i128(@moved) * (move_cost else 0)
 }
 

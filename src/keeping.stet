@@ -102,17 +102,27 @@ fn with_pallets(stock: Stock, trial: [List<Int>]) -> Stock? {
 
   var changed = copy stock
   for supply, held in trial {
+    invariant changed.adds_only_its_own_to(stock)
+
     for depot, count in held {
+      invariant changed.adds_only_its_own_to(stock)
+
       had = stock.pallets[depot][supply]
-      if count < 0 or count > max(had, stock.supplies[supply].on_hand[depot]) { return none }
+      if count < 0 { return none }
       if count < had { changed.remove(depot, supply, had - count) }
     }
   }
 
   for supply, held in trial {
+    invariant changed.adds_only_its_own_to(stock)
+
     for depot, count in held {
+      invariant changed.adds_only_its_own_to(stock)
+
       more = count - changed.pallets[depot][supply]
-      if more > 0 and not changed.add(depot, supply, more) { return none }
+      if more == 0 { continue }
+      if count > stock.supplies[supply].on_hand[depot] { return none }
+      if not changed.add(depot, supply, more) { return none }
     }
   }
 

@@ -13,13 +13,14 @@ part master_proof
 
 import ./certificate { Region, Row, meets }
 import ./cuts { Cut }
-import ./intake { Intake, is_worth_moving }
+import ./intake { Intake, is_worth_moving, less_costs_no_more, most_moved }
 import ./problem { Problem }
 import ./relaxation { Relaxation, Variable }
 import ./risk { Share, Weighting }
 import ./rivals {
-  Layout, Rival, cut_limits_loss, keeps_limits, load, most_needed, price, purchase_at, threshold_at,
-  arrivals, brings_in_enough, counts_moves, is_thrifty, move_at, moved, arrival_at,
+  Layout, Rival, arrival_at, arrivals, brings_in_enough, counts_moves, cut_limits_loss, is_thrifty,
+  is_thrifty_with, keeps_limits, load, most_needed, move_at, moved, price, purchase_at, spending,
+  threshold_at,
 }
 import ./season { are_true }
 import ./sums { Point, at, dot, dot_with_zeros, greatest }
@@ -160,39 +161,97 @@ fn group_scenarios(problem: Problem) -> List<List<Int>> {
 fn rules(problem: Problem, variable_count: Size) -> List<Row> {
   claim every point: Point { meets(point, result) == keeps_limits(point, problem) }
 
-  // All that's stored beyond the total on hand is bought, and all that's bought is stored.
   count = problem.supplies.size
+  spaces = List.filled_by(problem.depots.size, depot => fits_space(problem, depot, variable_count))
+
+  // All that's stored beyond the total on hand is bought, and all that's bought is stored.
   purchases = List.filled_by(count, supply => is_bought(problem, supply, variable_count))
-  List.filled_by(problem.depots.size, depot => fits_space(problem, depot, variable_count))
-    + List.filled_by(count, supply => {
-      Row { ..purchases[supply], floor: -problem.supplies[supply].on_hand.sum(each => i128(each)) }
-    })
-    + purchases.map(row => row.negated())
-    + [fits_budget(problem, variable_count)]
-    + arrival_rules(problem, variable_count)
+  enough = List.filled_by(count, supply => {
+    Row { ..purchases[supply], floor: -problem.supplies[supply].on_hand.sum(each => i128(each)) }
+  })
+
+  stored = purchases.map(row => row.negated())
+  budget = fits_budget(problem, variable_count)
+  arrived = arrival_rules(problem, variable_count)
+  proof meets_each(spaces, enough, stored, budget, arrived)
+  spaces + enough + stored + [budget] + arrived
 }
 
-// What a slot holds beyond its own pallets has to arrive, and all that arrives is bought or moved.
 fn arrival_rules(problem: Problem, variable_count: Size) -> List<Row> {
+  claim every point: Point {
+    meets(point, result)
+      == (not counts_moves(problem)
+        or every supply in 0..problem.supplies.size { brings_in_enough(point, problem, supply) })
+  }
+
   var rows = List<Row>()
   if not counts_moves(problem) { return rows }
 
   for supply in 0..problem.supplies.size {
-    var is_paid_for = Row.zeros(variable_count)
-    is_paid_for.add(purchase_of(problem, supply), 1)
-    is_paid_for.add(move_of(problem, supply), 1)
-    for depot, on_hand in problem.supplies[supply].on_hand {
-      var arrives = Row { ..Row.zeros(variable_count), floor: -i128(on_hand) }
-      arrives.add(arrival_of(problem, supply, depot), 1)
-      arrives.add(slot_of(problem, supply, depot), -1)
-      rows.push(arrives)
-      is_paid_for.add(arrival_of(problem, supply, depot), -1)
+    invariant every point: Point {
+      meets(point, rows) == every done in 0..supply { brings_in_enough(point, problem, done) }
     }
 
-    rows.push(is_paid_for)
+    more = brings_in(problem, supply, variable_count)
+    proof meets_both(rows, more)
+    rows.append(more)
   }
 
   rows
+}
+
+// What a slot holds beyond its own pallets has to arrive, and all that arrives is bought or moved.
+fn brings_in(problem: Problem, supply: Size, variable_count: Size) -> List<Row> {
+  proved require counts_moves(problem), supply < problem.supplies.size
+  claim every point: Point {
+    meets(point, result) == brings_in_enough(point, problem, supply)
+  }
+
+  slots =
+    List.filled_by(problem.depots.size, depot => arrives(problem, supply, depot, variable_count))
+  paid = is_paid_for(problem, supply, variable_count)
+  proof rows_bring_in_enough(problem, supply, slots, paid)
+  slots + [paid]
+}
+
+fn arrives(problem: Problem, supply: Size, depot: Size, variable_count: Size) -> Row {
+  claim result.floor == -problem.supplies[supply].on_hand[depot]
+  claim every point: Point {
+    result.value_at(point)
+      == arrivals(point, problem, supply)[depot] - point.held(supply, problem.depots.size)[depot]
+  }
+
+  on_hand = problem.supplies[supply].on_hand[depot]
+  var row = Row { ..Row.zeros(variable_count), floor: -i128(on_hand) }
+  row.add(arrival_of(problem, supply, depot), 1)
+  row.add(slot_of(problem, supply, depot), -1)
+  row
+}
+
+fn is_paid_for(problem: Problem, supply: Size, variable_count: Size) -> Row {
+  claim result.floor == 0
+  claim every point: Point {
+    result.value_at(point)
+      == at(point.values, purchase_at(problem, supply))
+        + at(point.values, move_at(problem, supply))
+        - arrivals(point, problem, supply).sum()
+  }
+
+  var row = Row.zeros(variable_count)
+  row.add(purchase_of(problem, supply), 1)
+  row.add(move_of(problem, supply), 1)
+  for depot in 0..problem.depots.size {
+    invariant every point: Point {
+      row.value_at(point)
+        == at(point.values, purchase_at(problem, supply))
+          + at(point.values, move_at(problem, supply))
+          - arrivals(point, problem, supply)[..depot].sum()
+    }
+
+    row.add(arrival_of(problem, supply, depot), -1)
+  }
+
+  row
 }
 
 fn fits_space(problem: Problem, depot: Size, variable_count: Size) -> Row {
@@ -282,12 +341,25 @@ fn widest_region(problem: Problem, weighting: Weighting, groups: [List<Int>]) ->
   }
 
   if counts_moves(problem) {
-    for supply in problem.supplies {
+    for index, supply in problem.supplies {
+      invariant high.size == move_at(problem, index) and are_ceilings(high, layout)
+
+      proof move_ceiling(layout, index)
       is_moved = is_worth_moving(supply, problem.move_cost)
       high.push(if is_moved { supply.on_hand.sum(each => i128(each)) } else { 0 })
     }
 
-    high.extend(copy high[..slot_count(problem)])  // No more arrives in a slot than it holds.
+    // No more arrives in a slot than it holds.
+    for supply, need in needs {
+      invariant high.size == arrival_at(problem, supply, 0) and are_ceilings(high, layout)
+
+      for index, depot in problem.depots {
+        invariant high.size == arrival_at(problem, supply, index) and are_ceilings(high, layout)
+
+        proof arrival_ceiling(layout, supply, index)
+        high.push(min(need, depot.space))
+      }
+    }
   }
 
   proof threshold_ceiling(layout, losses)
@@ -327,14 +399,16 @@ pub fn Master.region(self, limits: [Limit]) -> Region {
 fn Master.has_room(self, region: Region) -> Bool {
   // A region is only closed as empty if it is.
   claim every point: Point {
-    if region.holds(point) and keeps_limits(point, @problem) { result }
+    if region.holds(point) and keeps_limits(point, @problem) and is_thrifty(point, @problem) {
+      result
+    }
   }
 
   var held = List.filled(@problem.depots.size, i128(0)), spent: i128 = 0
   for supply in 0..@problem.supplies.size {
     invariant held.size == @problem.depots.size
     invariant every point: Point {
-      if region.holds(point) and keeps_limits(point, @problem) {
+      if region.holds(point) and is_thrifty(point, @problem) {
         spent <= price(point, @problem, supply)
           and every depot, pallets in held { pallets <= load(point, @problem, depot, supply) }
       }
@@ -348,14 +422,9 @@ fn Master.has_room(self, region: Region) -> Bool {
       }
     }
 
-    prove every point: Point {
-      if region.holds(point) { least.sum() <= point.held(supply, held.size).sum() }
-    }
-
     for depot, pallets in least { held[depot] += pallets }
 
-    spent += least_spent(@problem, region, supply, least.map(pallets => Int(pallets)))
-      else return false
+    spent += least_spent(@problem, region, supply, least) else return false
   }
 
   for depot, pallets in held {
@@ -367,12 +436,37 @@ fn Master.has_room(self, region: Region) -> Bool {
 
 // The least that a plan in the region spends on a supply, of which it holds at least `least`. It's
 // none if the region doesn't let it buy enough.
-fn least_spent(problem: Problem, region: Region, index: Size, least: [Int]) -> i128? {
+fn least_spent(problem: Problem, region: Region, index: Size, least: [i128]) -> i128? {
+  proved require least.size == problem.depots.size,
+    every point: Point {
+      if region.holds(point) {
+        every depot, pallets in least { pallets <= point.held(index, least.size)[depot] }
+      }
+    }
+
+  claim every point: Point {
+    if region.holds(point) and is_thrifty_with(point, problem, index) {
+      result is some(spent) and spent <= spending(point, problem, index)
+    }
+  }
+
   supply = problem.supplies[index]
-  intake = Intake(supply, problem.move_cost, least)
+  held = least.map(pallets => Int(pallets))
+  intake = Intake(supply, problem.move_cost, held)
+  cost = intake.cost(supply, problem.move_cost)
   purchase = purchase_of(problem, index)
+  prove every point: Point {
+    if region.holds(point) and is_thrifty_with(point, problem, index) {
+      intake.bought <= at(point.values, purchase)
+        and cost <= spending(point, problem, index)
+        and at(point.values, purchase) * supply.cost <= spending(point, problem, index)
+    }
+  } by {
+    less_costs_no_more(supply, problem.move_cost, held, point.held(index, least.size))
+  }
+
   if intake.bought > region.high[purchase] { return none }
-  max(intake.cost(supply, problem.move_cost), region.low[purchase] * supply.cost)
+  max(cost, region.low[purchase] * supply.cost)
 }
 
 // The best stock in the region that meets the rows, as far as the cuts know, or none if no plan

@@ -1,6 +1,56 @@
 // Why the master's starting ranges, its cuts and its costs are true of every rival.
 part of master
 
+proof fn meets_both(first: [Row], second: [Row]) {
+  claim every point: Point {
+    meets(point, first + second) == (meets(point, first) and meets(point, second))
+  }
+}
+
+proof fn rows_bring_in_enough(problem: Problem, supply: Int, slots: [Row], paid: Row) {
+  require counts_moves(problem),
+    0 <= supply < problem.supplies.size,
+    slots.size == problem.depots.size
+  require every depot, row in slots {
+    row.floor == -problem.supplies[supply].on_hand[depot] and every point: Point {
+      row.value_at(point)
+        == arrivals(point, problem, supply)[depot] - point.held(supply, slots.size)[depot]
+    }
+  }
+
+  require paid.floor == 0,
+    every point: Point {
+      paid.value_at(point)
+        == at(point.values, purchase_at(problem, supply))
+          + at(point.values, move_at(problem, supply))
+          - arrivals(point, problem, supply).sum()
+    }
+
+  claim every point: Point {
+    meets(point, slots + [paid]) == brings_in_enough(point, problem, supply)
+  } by {
+    meets_both(slots, [paid])
+    prove meets(point, slots)
+      == every depot in 0..slots.size { slots[depot].value_at(point) >= slots[depot].floor }
+  }
+}
+
+proof fn meets_each(spaces: [Row], enough: [Row], stored: [Row], budget: Row, arrived: [Row]) {
+  claim every point: Point {
+    meets(point, spaces + enough + stored + [budget] + arrived)
+      == (meets(point, spaces)
+        and meets(point, enough)
+        and meets(point, stored)
+        and budget.value_at(point) >= budget.floor
+        and meets(point, arrived))
+  }
+
+  meets_both(spaces, enough)
+  meets_both(spaces + enough, stored)
+  meets_both(spaces + enough + stored, [budget])
+  meets_both(spaces + enough + stored + [budget], arrived)
+}
+
 spec fn is_ceiling(high: Int, variable: Int, layout: Layout) -> Bool {
   every rival: Rival {
     if layout.has(rival) { at(rival.point.values, variable) <= high }
@@ -51,6 +101,43 @@ proof fn purchase_ceiling(layout: Layout, supply: Int) {
     } by {
       slot_ceiling(layout, supply, depot)
     }
+  }
+}
+
+proof fn move_ceiling(layout: Layout, supply: Int) {
+  spec problem = layout.problem
+
+  require 0 <= supply < problem.supplies.size, counts_moves(problem)
+
+  spec high = most_moved(problem.supplies[supply], problem.move_cost)
+  claim is_ceiling(high, move_at(problem, supply), layout)
+
+  prove every rival: Rival {
+    if layout.has(rival) { moved(rival.point, problem, supply) <= high }
+  } by {
+    prove is_thrifty_with(rival.point, problem, supply)
+  }
+}
+
+proof fn arrival_ceiling(layout: Layout, supply: Int, depot: Int) {
+  spec problem = layout.problem
+
+  require 0 <= supply < problem.supplies.size,
+    0 <= depot < problem.depots.size,
+    counts_moves(problem)
+
+  spec high = min(most_needed(problem, supply), problem.depots[depot].space)
+  claim is_ceiling(high, arrival_at(problem, supply, depot), layout)
+
+  slot_ceiling(layout, supply, depot)
+  prove every rival: Rival {
+    if layout.has(rival) {
+      at(rival.point.values, arrival_at(problem, supply, depot)) <= high
+    }
+  } by {
+    prove is_thrifty_with(rival.point, problem, supply)
+    prove arrivals(rival.point, problem, supply)[depot]
+      <= rival.point.held(supply, problem.depots.size)[depot]
   }
 }
 
@@ -135,6 +222,19 @@ proof fn count_of_joined(groups: [List<Int>], item: Int) {
   if groups.size > 0 { count_of_joined(groups[..groups.size - 1], item) }
 }
 
+// The costs of the variables that come before the threshold.
+spec fn are_pallet_costs(costs: [Int], problem: Problem, scale: Int) -> Bool {
+  costs.size > threshold_at(problem)
+    and (every slot in 0..purchase_at(problem, 0) { costs[slot] == 0 })
+    and (every i, supply in problem.supplies {
+      costs[purchase_at(problem, i)] == scale * supply.cost
+    })
+    and (not counts_moves(problem)
+      or ((every i in move_at(problem, 0)..arrival_at(problem, 0, 0) {
+        costs[i] == scale * (problem.move_cost else 0)
+      }) and every i in arrival_at(problem, 0, 0)..threshold_at(problem) { costs[i] == 0 }))
+}
+
 proof fn costs_add_up(layout: Layout, costs: [Int]) {
   spec problem = layout.problem
   spec weighting = layout.weighting
@@ -142,11 +242,7 @@ proof fn costs_add_up(layout: Layout, costs: [Int]) {
 
   require is_partition(layout.groups, weighting.shares.size),
     costs.size == threshold + 1 + layout.groups.size
-  require every slot in 0..purchase_at(problem, 0) { costs[slot] == 0 }
-  require every i, supply in problem.supplies {
-    costs[purchase_at(problem, i)] == weighting.scale * supply.cost
-  }
-
+  require are_pallet_costs(costs, problem, weighting.scale)
   require costs[threshold] == weighting.tail, every i in threshold + 1..costs.size { costs[i] == 1 }
 
   claim every rival: Rival {
@@ -154,29 +250,58 @@ proof fn costs_add_up(layout: Layout, costs: [Int]) {
       dot(costs, rival.point.values, costs.size) <= rival.cost * weighting.scale
     }
   } by {
-    purchases_add_up(layout, costs, rival.point, problem.supplies.size)
+    pallets_add_up(problem, weighting.scale, costs, rival.point)
     groups_add_up(layout, costs, rival, layout.groups.size)
     groups_make_formula(layout, rival.losses, at(rival.point.values, threshold))
   }
 }
 
-proof fn purchases_add_up(layout: Layout, costs: [Int], point: Point, count: Int) {
-  spec problem = layout.problem
+proof fn pallets_add_up(problem: Problem, scale: Int, costs: [Int], point: Point) {
+  spec count = problem.supplies.size
 
-  require 0 <= count <= problem.supplies.size, costs.size > threshold_at(problem)
-  require every slot in 0..purchase_at(problem, 0) { costs[slot] == 0 }
-  require every i, supply in problem.supplies {
-    costs[purchase_at(problem, i)] == layout.weighting.scale * supply.cost
+  require are_pallet_costs(costs, problem, scale)
+
+  claim dot(costs, point.values, threshold_at(problem)) == scale * price(point, problem, count)
+
+  dot_with_zeros(costs, point.values, purchase_at(problem, 0))
+  spending_adds_up(problem, scale, costs, point, count)
+  if counts_moves(problem) {
+    zeros_add_nothing(costs, point.values, arrival_at(problem, 0, 0), threshold_at(problem))
   }
+}
 
-  claim dot(costs, point.values, purchase_at(problem, count))
-    == layout.weighting.scale * price(point, problem, count)
+// The first `count` purchases, and the first `count` of any moves.
+proof fn spending_adds_up(problem: Problem, scale: Int, costs: [Int], point: Point, count: Int) {
+  require are_pallet_costs(costs, problem, scale), 0 <= count <= problem.supplies.size
+
+  spec purchases = dot(costs, point.values, purchase_at(problem, count))
+    - dot(costs, point.values, purchase_at(problem, 0))
+  spec moves = dot(costs, point.values, move_at(problem, count))
+    - dot(costs, point.values, move_at(problem, 0))
+  claim purchases + (if counts_moves(problem) { moves } else { 0 })
+    == scale * price(point, problem, count)
 
   if count > 0 {
-    purchases_add_up(layout, costs, point, count - 1)
-  } else {
-    dot_with_zeros(costs, point.values, purchase_at(problem, 0))
+    last = count - 1
+    spending_adds_up(problem, scale, costs, point, last)
+    prove price(point, problem, count)
+      == price(point, problem, last) + spending(point, problem, last)
+    prove dot(costs, point.values, purchase_at(problem, count))
+      == dot(costs, point.values, purchase_at(problem, last))
+        + scale * problem.supplies[last].cost * at(point.values, purchase_at(problem, last))
+    if counts_moves(problem) {
+      prove dot(costs, point.values, move_at(problem, count))
+        == dot(costs, point.values, move_at(problem, last))
+          + scale * (problem.move_cost else 0) * moved(point, problem, last)
+    }
   }
+}
+
+proof fn zeros_add_nothing(costs: [Int], values: [Int], start: Int, end: Int) {
+  require 0 <= start <= end, every i in start..end { at(costs, i) == 0 }
+  claim dot(costs, values, end) == dot(costs, values, start)
+
+  if end > start { zeros_add_nothing(costs, values, start, end - 1) }
 }
 
 proof fn groups_add_up(layout: Layout, costs: [Int], rival: Rival, count: Int) {

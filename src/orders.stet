@@ -1,7 +1,10 @@
 // What the warehouse has to do to turn one supply's stock on hand into a plan's.
-import ./intake { is_free_to_keep, is_worth_moving, outlay }
+part orders_proof
+
+import ./intake { lacking, outlay_is_least, is_free_to_keep, is_worth_moving, outlay }
 import ./problem { Price, Supply }
 import ./stock { Stock }
+import ./sums { at }
 
 pub data Move { giver: Size, receiver: Size, pallets: Int }
 
@@ -57,6 +60,16 @@ pub fn Orders.new(supply: Supply, move_cost: Price?, held: [Int]) -> Orders {
   require held.size == supply.on_hand.size, held.all(count => count >= 0)
   claim result.lead_to(held, supply, move_cost)
   claim result.cost(supply, move_cost) == outlay(supply, move_cost, held)
+
+  // Whatever other orders move, they cost no less.
+  claim every other: Orders {
+    if other.lead_to(held, supply, move_cost) {
+      result.cost(supply, move_cost) <= other.cost(supply, move_cost)
+    }
+  } by {
+    none_cost_less(other, supply, move_cost, held)
+  }
+
   claim every depot, count in result.released {
     if count > 0 { is_free_to_keep(supply, move_cost, held, depot) }
   }
@@ -64,9 +77,19 @@ pub fn Orders.new(supply: Supply, move_cost: Price?, held: [Int]) -> Orders {
   var spare = List.filled_by(held.size, depot => max(supply.on_hand[depot] - held[depot], 0))
   var lacked = List.filled_by(held.size, depot => max(held[depot] - supply.on_hand[depot], 0))
   var moves = List<Move>()
+  proof gaps_add_up(supply, held, spare, lacked, held.size)
   if is_worth_moving(supply, move_cost) {
     for giver in 0..held.size {
+      invariant is_under_way(supply, held, spare, lacked, moves)
+      invariant (every depot in 0..giver { spare[depot] == 0 })
+        or every count in lacked { count == 0 }
+
       for receiver in 0..held.size {
+        invariant is_under_way(supply, held, spare, lacked, moves)
+        invariant (every depot in 0..giver { spare[depot] == 0 })
+          or every count in lacked { count == 0 }
+        invariant spare[giver] == 0 or every depot in 0..receiver { lacked[depot] == 0 }
+
         pallets = min(spare[giver], lacked[receiver])
         if pallets == 0 { continue }
         spare[giver] -= pallets
@@ -76,5 +99,9 @@ pub fn Orders.new(supply: Supply, move_cost: Price?, held: [Int]) -> Orders {
     }
   }
 
+  prove not is_worth_moving(supply, move_cost) or spare.sum() == 0 or lacked.sum() == 0
+  prove spare.sum() >= 0 and lacked.sum() >= 0
+  prove every count in spare { count <= spare.sum() }
+  prove lacked.sum() == intake.to_buy(supply, move_cost, held)
   Orders { released: spare, moves, bought: lacked }
 }

@@ -55,12 +55,14 @@ pub data Problem {
   },
     every supply in supplies { supply.on_hand.size == depots.size },
     every i, depot in depots {
-      supplies.sum(supply => Int(supply.on_hand[i])) <= depot.space
+      supplies.sum(supply => Int(supply.on_hand.get(i) else 0)) <= depot.space
     }
 
 // Whether any depot has a pallet already.
-pub fn Problem.has_stock_on_hand(self) -> Bool {
-  @supplies.any(supply => supply.on_hand.any(count => count > 0))
+pub fn Problem.has_stock_on_hand(self) -> Bool { is_any_on_hand(@supplies) }
+
+pub fn is_any_on_hand(supplies: [Supply]) -> Bool {
+  supplies.any(supply => supply.on_hand.any(count => count > 0))
 }
 
 // It has a need for each of the problem's supplies and towns, as the problem's own scenarios do.

@@ -19,15 +19,148 @@ spec fn capped(responses: [Response], problem: Problem) -> [Int] {
   })
 }
 
+// What each depot lacks of a supply.
+spec fn gaps(supply: Supply, held: [Int]) -> [Int] {
+  range_list(0, held.size).map(depot => max(at(held, depot) - at(supply.on_hand, depot), 0))
+}
+
+spec fn purchases_of(problem: Problem, pallets: [List<Int>]) -> [Int] {
+  range_list(0, problem.supplies.size).map(i => {
+    if problem.supplies.get(i) is some(supply) {
+      to_buy(supply, problem.move_cost, pallets.get(i) else [])
+    } else {
+      0
+    }
+  })
+}
+
+spec fn moves_of(problem: Problem, pallets: [List<Int>]) -> [Int] {
+  range_list(0, problem.supplies.size).map(i => {
+    if problem.supplies.get(i) is some(supply) {
+      to_move(supply, problem.move_cost, pallets.get(i) else [])
+    } else {
+      0
+    }
+  })
+}
+
+spec fn arrivals_of(problem: Problem, pallets: [List<Int>]) -> [List<Int>] {
+  range_list(0, problem.supplies.size).map(i => {
+    if problem.supplies.get(i) is some(supply) { gaps(supply, pallets.get(i) else []) } else { [] }
+  })
+}
+
+// The variables that come before the threshold.
+spec fn pallet_values(problem: Problem, pallets: [List<Int>]) -> [Int] {
+  opaque
+  bought = pallets.flat_map(held => held) + purchases_of(problem, pallets)
+  if not counts_moves(problem) { return bought }
+  bought + moves_of(problem, pallets) + arrivals_of(problem, pallets).flat_map(each => each)
+}
+
 spec fn point_of(layout: Layout, pallets: [List<Int>], losses: [Int]) -> Point {
   opaque
   threshold = layout.weighting.best_threshold(losses)
   Point {
-    values: pallets.flat_map(held => held)
-      + pallets.map(held => held.sum())
+    values: pallet_values(layout.problem, pallets)
       + [threshold]
       + layout.groups.map(group => layout.weighted_loss(group, losses, threshold)),
   }
+}
+
+// It buys, moves and brings in just what its slots of this supply call for.
+spec fn follows_slots(point: Point, problem: Problem, index: Int) -> Bool {
+  opaque
+  supply = problem.supplies.get(index) else return false
+  held = point.held(index, problem.depots.size)
+  at(point.values, purchase_at(problem, index)) == to_buy(supply, problem.move_cost, held)
+    and (not counts_moves(problem)
+      or (moved(point, problem, index) == to_move(supply, problem.move_cost, held)
+        and arrivals(point, problem, index) == gaps(supply, held)))
+}
+
+spec fn are_slots(pallets: [List<Int>], problem: Problem) -> Bool {
+  pallets.size == problem.supplies.size and every held in pallets {
+    held.size == problem.depots.size and every count in held { count >= 0 }
+  }
+}
+
+proof fn size_of_pallet_values(problem: Problem, pallets: [List<Int>]) {
+  require are_slots(pallets, problem)
+  claim pallet_values(problem, pallets).size == threshold_at(problem)
+  claim every value in pallet_values(problem, pallets) { value >= 0 }
+
+  arrived = arrivals_of(problem, pallets)
+  stores_in_order(Point { values: pallets.flat_map(held => held) }, pallets, problem.depots.size)
+  stores_in_order(Point { values: arrived.flat_map(each => each) }, arrived, problem.depots.size)
+  prove every i, supply in problem.supplies {
+    purchases_of(problem, pallets)[i] >= 0 and moves_of(problem, pallets)[i] >= 0
+  } by {
+    intake_is_between(supply, problem.move_cost, pallets[i])
+  }
+
+  prove every value in purchases_of(problem, pallets) { value >= 0 }
+  prove every value in moves_of(problem, pallets) { value >= 0 }
+  prove every each in arrived {
+    every value in each { value >= 0 }
+  }
+
+  prove every value in arrived.flat_map(each => each) { value >= 0 }
+  prove every value in pallets.flat_map(held => held) { value >= 0 }
+}
+
+proof fn parts_of_pallet_values(point: Point, problem: Problem, pallets: [List<Int>], index: Int) {
+  require are_slots(pallets, problem), pallet_values(problem, pallets).is_prefix_of(point.values)
+  require 0 <= index < problem.supplies.size
+  claim point.held(index, problem.depots.size) == pallets[index]
+  claim follows_slots(point, problem, index)
+
+  slots = pallets.flat_map(held => held)
+  prove slots.is_prefix_of(point.values)
+  stores_in_order(point, pallets, problem.depots.size)
+  prove at(point.values, purchase_at(problem, index)) == purchases_of(problem, pallets)[index]
+  if counts_moves(problem) {
+    arrived = arrivals_of(problem, pallets)
+    tail = Point { values: arrived.flat_map(each => each) }
+    stores_in_order(tail, arrived, problem.depots.size)
+    prove moved(point, problem, index) == moves_of(problem, pallets)[index]
+    prove every i, value in tail.values {
+      at(point.values, move_at(problem, problem.supplies.size) + i) == value
+    }
+
+    prove tail.held(index, problem.depots.size) == arrived[index]
+    prove every depot in 0..problem.depots.size {
+      arrivals(point, problem, index)[depot] == tail.held(index, problem.depots.size)[depot]
+    } by {
+      prove 0 <= index * problem.depots.size + depot < tail.values.size
+    }
+
+    prove arrivals(point, problem, index) == arrived[index]
+  }
+}
+
+proof fn following_is_enough(point: Point, problem: Problem, index: Int) {
+  spec held = point.held(index, problem.depots.size)
+
+  require 0 <= index < problem.supplies.size, follows_slots(point, problem, index)
+  require every count in held { count >= 0 }
+
+  spec supply = problem.supplies[index]
+  claim is_thrifty_with(point, problem, index)
+  claim held.sum() - supply.on_hand.sum()
+    <= at(point.values, purchase_at(problem, index))
+    <= held.sum()
+  claim if counts_moves(problem) { brings_in_enough(point, problem, index) }
+  claim 0 <= spending(point, problem, index) == outlay(supply, problem.move_cost, held)
+
+  intake_is_between(supply, problem.move_cost, held)
+  prove gaps(supply, held).sum() == lacking(supply, held)
+  if not problem.has_stock_on_hand() {
+    prove every count in supply.on_hand { count == 0 }
+    prove supply.on_hand.sum() == 0
+  }
+
+  prove spending(point, problem, index) == outlay(supply, problem.move_cost, held)
 }
 
 proof fn has_rival(layout: Layout, stock: Stock, responses: [Response]) {
@@ -77,17 +210,12 @@ proof fn parts_of_point(layout: Layout, pallets: [List<Int>], losses: [Int]) {
   spec point = point_of(layout, pallets, losses)
   spec threshold = layout.weighting.best_threshold(losses)
 
-  require pallets.size == problem.supplies.size, every loss in losses { loss >= 0 }
-  require every held in pallets {
-    held.size == problem.depots.size and every count in held { count >= 0 }
-  }
+  require are_slots(pallets, problem), every loss in losses { loss >= 0 }
 
   claim point.values.size == threshold_at(problem) + 1 + layout.groups.size
   claim every value in point.values { value >= 0 }
   claim point.stores(pallets)
-  claim every supply, held in pallets {
-    at(point.values, purchase_at(problem, supply)) == held.sum()
-  }
+  claim every supply in 0..pallets.size { follows_slots(point, problem, supply) }
 
   claim at(point.values, threshold_at(problem)) == threshold
   claim every g, group in layout.groups {
@@ -95,23 +223,48 @@ proof fn parts_of_point(layout: Layout, pallets: [List<Int>], losses: [Int]) {
       == layout.weighted_loss(group, losses, threshold)
   }
 
-  stores_in_order(point, pallets, problem.depots.size)
+  size_of_pallet_values(problem, pallets)
+  prove pallet_values(problem, pallets).is_prefix_of(point.values)
+  prove every supply, held in pallets {
+    point.held(supply, problem.depots.size) == held and follows_slots(point, problem, supply)
+  } by {
+    parts_of_pallet_values(point, problem, pallets, supply)
+  }
 }
 
 proof fn trimming_keeps_limits(point: Point, stock: Stock, problem: Problem) {
   spec count = problem.supplies.size
 
   require stock.has_limits_of(problem), point.stores(trimmed(stock, problem))
-  require every supply, held in trimmed(stock, problem) {
-    at(point.values, purchase_at(problem, supply)) == held.sum()
-  }
+  require every supply in 0..count { follows_slots(point, problem, supply) }
 
   claim keeps_limits(point, problem),
     has_no_surplus(point, problem),
+    is_thrifty(point, problem),
     0 <= price(point, problem, count) <= stock.spent
 
   prove every supply in 0..count {
     point.held(supply, problem.depots.size) == trimmed(stock, problem)[supply]
+  }
+
+  prove every index, supply in problem.supplies {
+    held = point.held(index, problem.depots.size)
+    is_thrifty_with(point, problem, index)
+      and held.sum() - supply.on_hand.sum()
+        <= at(point.values, purchase_at(problem, index))
+        <= held.sum()
+      and (not counts_moves(problem) or brings_in_enough(point, problem, index))
+      and 0
+        <= spending(point, problem, index)
+        <= outlay(supply, problem.move_cost, stock.held(index))
+  } by {
+    following_is_enough(point, problem, index)
+    less_costs_no_more(
+      supply,
+      problem.move_cost,
+      point.held(index, problem.depots.size),
+      stock.held(index),
+    )
   }
 
   price_is_between(point, stock, problem, count)
@@ -125,7 +278,9 @@ proof fn trimming_keeps_limits(point: Point, stock: Stock, problem: Problem) {
 proof fn price_is_between(point: Point, stock: Stock, problem: Problem, count: Int) {
   require stock.has_limits_of(problem), 0 <= count <= problem.supplies.size
   require every supply in 0..count {
-    0 <= at(point.values, purchase_at(problem, supply)) <= stock.held(supply).sum()
+    0
+      <= spending(point, problem, supply)
+      <= outlay(problem.supplies[supply], problem.move_cost, stock.held(supply))
   }
 
   claim 0 <= price(point, problem, count) <= stock.spent_on(count)

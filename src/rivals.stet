@@ -2,8 +2,10 @@
 part rival_proof
 
 import ./cuts { Cut }
-import ./intake { outlay, to_buy, to_move }
-import ./problem { Problem, Scenario }
+import ./intake {
+  intake_is_between, lacking, less_costs_no_more, most_moved, outlay, to_buy, to_move,
+}
+import ./problem { Problem, Scenario, Supply }
 import ./response { Response, sent }
 import ./risk { Risk, Weighting, blended_loss, weights_of }
 import ./stock { Stock }
@@ -75,6 +77,13 @@ pub spec fn moved(point: Point, problem: Problem, supply: Int) -> Int {
 
 // One supply's arrivals, by depot.
 pub spec fn arrivals(point: Point, problem: Problem, supply: Int) -> [Int] {
+  opaque
+
+  claim result.size == problem.depots.size
+  claim every depot, count in result {
+    count == at(point.values, arrival_at(problem, supply, depot))
+  }
+
   range_list(0, problem.depots.size)
     .map(depot => at(point.values, arrival_at(problem, supply, depot)))
 }
@@ -84,13 +93,15 @@ pub spec fn load(point: Point, problem: Problem, depot: Int, count: Int) -> Int 
   range_list(0, count).sum(supply => at(point.held(supply, problem.depots.size), depot))
 }
 
+// What's spent on one supply.
+pub spec fn spending(point: Point, problem: Problem, supply: Int) -> Int {
+  at(point.values, purchase_at(problem, supply)) * (problem.supplies.get(supply)?.cost else 0)
+    + moved(point, problem, supply) * (problem.move_cost else 0)
+}
+
 // What's spent on the first `count` supplies.
 pub spec fn price(point: Point, problem: Problem, count: Int) -> Int {
-  range_list(0, count).sum(
-    supply => at(point.values, purchase_at(problem, supply))
-        * (problem.supplies.get(supply)?.cost else 0)
-      + moved(point, problem, supply) * (problem.move_cost else 0)
-  )
+  range_list(0, count).sum(supply => spending(point, problem, supply))
 }
 
 // Every pallet comes from somewhere, and they fit the depots and the budget.
@@ -100,17 +111,15 @@ pub spec fn keeps_limits(point: Point, problem: Problem) -> Bool {
     total = point.held(index, problem.depots.size).sum()
     total - supply.on_hand.sum() <= at(point.values, purchase_at(problem, index)) <= total
   })
-    and (if counts_moves(problem) {
-      every supply in 0..count { brings_in_enough(point, problem, supply) }
-    } else {
-      true
-    })
+    and (not counts_moves(problem)
+      or every supply in 0..count { brings_in_enough(point, problem, supply) })
     and (every i, depot in problem.depots { load(point, problem, i, count) <= depot.space })
     and price(point, problem, count) <= problem.budget
 }
 
 // What its slots hold beyond their own pallets arrives, and all that arrives is bought or moved.
 pub spec fn brings_in_enough(point: Point, problem: Problem, supply: Int) -> Bool {
+  opaque
   held = point.held(supply, problem.depots.size)
   on_hand = problem.supplies.get(supply)?.on_hand else []
   arrived = arrivals(point, problem, supply)
@@ -119,15 +128,20 @@ pub spec fn brings_in_enough(point: Point, problem: Problem, supply: Int) -> Boo
       <= at(point.values, purchase_at(problem, supply)) + moved(point, problem, supply)
 }
 
-// It buys and moves just what its stock calls for.
+// It buys, moves and spends no more than its stock calls for.
 pub spec fn is_thrifty(point: Point, problem: Problem) -> Bool {
-  every index, supply in problem.supplies {
-    held = point.held(index, problem.depots.size)
-    at(point.values, purchase_at(problem, index)) == to_buy(supply, problem.move_cost, held)
-      and (not counts_moves(problem)
-        or (moved(point, problem, index) == to_move(supply, problem.move_cost, held)
-          and every depot, count in held { arrivals(point, problem, index)[depot] <= count }))
-  }
+  every supply in 0..problem.supplies.size { is_thrifty_with(point, problem, supply) }
+}
+
+pub spec fn is_thrifty_with(point: Point, problem: Problem, index: Int) -> Bool {
+  opaque
+  supply = problem.supplies.get(index) else return false
+  held = point.held(index, problem.depots.size)
+  at(point.values, purchase_at(problem, index)) == to_buy(supply, problem.move_cost, held)
+    and 0 <= moved(point, problem, index) <= most_moved(supply, problem.move_cost)
+    and spending(point, problem, index) == outlay(supply, problem.move_cost, held)
+    and (not counts_moves(problem)
+      or every depot, count in held { arrivals(point, problem, index)[depot] <= count })
 }
 
 pub spec fn most_needed(problem: Problem, supply: Int) -> Int {

@@ -9,10 +9,11 @@ import ./bounds { Bounds }
 import ./branching { Branch, Brancher }
 import ./certificate { Region, Row, meets }
 import ./cuts { Cut }
+import ./intake { outlay }
 import ./master { Limit, Master, are_kept, slot_of }
 import ./problem { Problem }
 import ./risk { Risk, Weighting, weights_of }
-import ./rivals { Layout, Rival, cut_limits_loss, is_lower_bound, price }
+import ./rivals { Layout, Rival, cut_limits_loss, is_lower_bound, is_thrifty_with, price, spending }
 import ./rounding { round_to_pallets }
 import ./season { Plan, Season, are_true }
 import ./stock { Stock }

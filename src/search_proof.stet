@@ -33,6 +33,13 @@ proof fn none_beats_its_stock(layout: Layout, plan: Plan, cuts: [Cut]) {
       rival.point.held(supply, problem.depots.size) == plan.stock.held(supply)
     }
 
+    prove every index, supply in problem.supplies {
+      spending(rival.point, problem, index)
+        == outlay(supply, problem.move_cost, plan.stock.held(index))
+    } by {
+      prove is_thrifty_with(rival.point, problem, index)
+    }
+
     prove price(rival.point, problem, count) == plan.stock.spent_on(count)
   }
 }

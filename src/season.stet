@@ -5,7 +5,7 @@ import ./disaster { Disaster }
 import ./idle { Need }
 import ./intake { free_to_keep, is_free_to_keep }
 import ./keeping
-import ./problem { Problem, Scenario }
+import ./problem { Problem, Scenario, is_any_on_hand }
 import ./risk { Risk, Weighting, blended_loss, weights_of }
 import ./response { Response, sent }
 import ./stock { Stock }
@@ -98,15 +98,26 @@ spec fn is_no_help(
 ) -> Bool {
   opaque
   every response: Response {
-    if (every delivery in response.deliveries { delivery.arrives(problem, scenario) })
-        and response.covers(problem, scenario)
-        and every s in 0..problem.supplies.size, d in 0..problem.depots.size {
-          sent(response.deliveries, s, d)
-            <= at(stock.held(s), d) + if s == supply and d == depot { 1 } else { 0 }
-        } {
+    if is_possible_with_one_more(response, stock, depot, supply, problem, scenario) {
       response.exact_loss(problem) >= loss
     }
   }
+}
+
+spec fn is_possible_with_one_more(
+  response: Response,
+  stock: Stock,
+  depot: Int,
+  supply: Int,
+  problem: Problem,
+  scenario: Scenario,
+) -> Bool {
+  (every delivery in response.deliveries { delivery.arrives(problem, scenario) })
+    and response.covers(problem, scenario)
+    and every s in 0..problem.supplies.size, d in 0..problem.depots.size {
+      extra = if s == supply and d == depot { 1 } else { 0 }
+      sent(response.deliveries, s, d) <= at(stock.held(s), d) + extra
+    }
 }
 
 pub type Season {
@@ -183,14 +194,13 @@ pub fn Season.tidied(self, plan: Plan) -> Plan {
   claim if not @problem.has_stock_on_hand() { result.losses == plan.losses }
 
   var best = @without_idle_pallets(plan)
-  stock = keeping.keep_useful_pallets(@disasters, best.stock)
-  if stock.pallets != best.stock.pallets {
-    (fuller, _) = @price(stock)
+  if is_any_on_hand(best.stock.supplies) {
+    (fuller, _) = @price(keeping.keep_useful_pallets(@disasters, best.stock))
     for i, loss in fuller.losses {
       if loss > best.losses[i] { panic("keeping pallets raised a loss") }
     }
 
-    proof @weighting.more_loss_costs_more(fuller.losses, best.losses)
+    if fuller.cost > best.cost { panic("keeping pallets raised the cost") }
     best = @without_idle_pallets(fuller)
   }
 
@@ -210,13 +220,31 @@ fn Season.gains_nothing_by_keeping(self, plan: Plan) -> Bool {
     held[supply][depot] + if free > 0 and stock.room(depot) > 0 { 1 } else { 0 }
   }))
 
+  prove every depot in 0..stock.spaces.size, supply in 0..held.size {
+    more[supply][depot]
+      == at(stock.held(supply), depot) + if could_keep(stock, depot, supply) { 1 } else { 0 }
+  } by {
+    prove held[supply] == stock.held(supply)
+  }
+
   if more == held { return true }
-  outcomes = parallel.map(@disasters, disaster => {
+  results = parallel.map(@disasters, disaster => {
     outcome = disaster.respond(more)
     (Int(outcome.loss), take outcome.cut)
   })
 
-  outcomes.map(((loss, _)) => loss) == plan.losses
+  losses = results.map(((loss, _)) => loss)
+  spec point = Point { values: more.flat_map(by_depot => by_depot) }
+  proof stores_in_order(point, more, @problem.depots.size)
+  prove every depot in 0..stock.spaces.size, supply in 0..held.size, i, scenario in @problem.scenarios {
+    if could_keep(stock, depot, supply) {
+      is_no_help(stock, depot, supply, @problem, scenario, losses[i])
+    }
+  } by {
+    cut_shows_no_help(stock, depot, supply, @problem, scenario, results[i].1, point)
+  }
+
+  losses == plan.losses
 }
 
 // The plan less its idle pallets. The code that finds them isn't proved, so it's checked on every
@@ -234,7 +262,11 @@ pub fn Season.without_idle_pallets(self, plan: Plan) -> Plan {
 
   var stock = copy plan.stock
   for supply, by_depot in needs {
+    invariant stock.spent <= plan.stock.spent
+
     for depot, need in by_depot {
+      invariant stock.spent <= plan.stock.spent
+
       stock.remove(depot, supply, held[supply][depot] - need.pallets)
     }
   }
@@ -314,6 +346,33 @@ proof fn meets_its_cuts(plan: Plan, cuts: [Cut], point: Point, problem: Problem)
   prove every i, scenario in problem.scenarios, response: Response {
     if response.is_possible(problem, scenario, plan.stock) {
       plan.losses[i] <= response.exact_loss(problem)
+    }
+  } by {
+    prove response.can_come_from(point, problem, scenario)
+  }
+}
+
+// If the point has all of the stock and the extra pallet, no response with those beats its cut.
+proof fn cut_shows_no_help(
+  stock: Stock,
+  depot: Int,
+  supply: Int,
+  problem: Problem,
+  scenario: Scenario,
+  cut: Cut,
+  point: Point,
+) {
+  require cut.never_overstates(problem, scenario)
+  require every s in 0..problem.supplies.size, d in 0..problem.depots.size {
+    point.held(s, problem.depots.size)[d]
+      >= at(stock.held(s), d) + if s == supply and d == depot { 1 } else { 0 }
+  }
+
+  claim is_no_help(stock, depot, supply, problem, scenario, cut.exact_loss_at(point))
+
+  prove every response: Response {
+    if is_possible_with_one_more(response, stock, depot, supply, problem, scenario) {
+      cut.exact_loss_at(point) <= response.exact_loss(problem)
     }
   } by {
     prove response.can_come_from(point, problem, scenario)

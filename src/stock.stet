@@ -1,5 +1,7 @@
 // What's stored in each depot. No Stock can exist that breaks a depot's space or the budget.
-import ./intake { Intake, outlay }
+part stock_proof
+
+import ./intake { Intake, less_costs_no_more, outlay, own_pallets_are_free }
 import ./problem { Pallets, Price, Problem, Supply, Total }
 import ./sums { Point, at }
 
@@ -12,6 +14,7 @@ pub type Stock {
   pub readonly budget: Total,
 }
   claim @pallets.size == @spaces.size
+  claim every supply in @supplies { supply.on_hand.size == @spaces.size }
   claim every held in @pallets { held.size == @supplies.size }
   claim every depot in 0..@spaces.size { @pallets[depot].sum() <= @spaces[depot] }
   claim @spent == spent_on(@pallets, @supplies, @move_cost, @supplies.size)
@@ -65,8 +68,10 @@ pub fn Stock.empty(problem: Problem) -> Stock {
   }
 
   nothing: List<Pallets> = List.filled(problem.supplies.size, 0)
+  pallets = List.filled(problem.depots.size, nothing)
+  proof nothing_is_spent(pallets, problem, problem.supplies.size)
   Stock {
-    pallets: List.filled(problem.depots.size, nothing),
+    pallets,
     spent: 0,
     spaces: problem.depots.map(depot => depot.space),
     supplies: problem.supplies,
@@ -82,6 +87,12 @@ pub fn Stock.on_hand(problem: Problem) -> Stock {
     problem.supplies.map(supply => supply.on_hand[depot])
   })
 
+  prove every depot, held in pallets {
+    held.sum() == problem.supplies.sum(supply => Int(supply.on_hand.get(depot) else 0))
+  }
+
+  prove every i, depot in problem.depots { pallets[i].sum() <= depot.space }
+  proof nothing_is_spent(pallets, problem, problem.supplies.size)
   Stock { ..Stock.empty(problem), pallets }
 }
 
@@ -95,7 +106,7 @@ pub fn Stock.add(edit self, depot: Size, supply: Size, count: Pallets) -> Bool {
   claim @has_same_limits(old self)
   claim result
     == ((old @pallets[depot]).sum() + count <= @spaces[depot]
-      and old @spent + (old self).price_of(depot, supply, count) <= @budget)
+      and old @spent + (old self).exact_price_of(depot, supply, count) <= @budget)
   claim @pallets[depot][supply] == old @pallets[depot][supply] + if result { count } else { 0 }
 
   // No other slot changes.
@@ -106,8 +117,10 @@ pub fn Stock.add(edit self, depot: Size, supply: Size, count: Pallets) -> Bool {
   price = @price_of(depot, supply, count)
   if @pallets[depot].sum() + count > @spaces[depot] or @spent + price > @budget { return false }
 
+  spec before = self
   @pallets[depot][supply] += count
   @spent += Int(price)
+  proof one_slot_changes(before, @pallets, depot, supply, count, @supplies.size)
   true
 }
 
@@ -121,16 +134,30 @@ pub fn Stock.remove(edit self, depot: Size, supply: Size, count: Pallets) {
   }
 
   price = @price_of(depot, supply, -count)
+  spec before = self
   @pallets[depot][supply] -= count
   @spent += Int(price)
+  proof one_slot_changes(before, @pallets, depot, supply, -count, @supplies.size)
 }
 
 // How much more would be spent with this change to one slot.
+spec fn Stock.exact_price_of(self, depot: Int, index: Int, change: Int) -> Int {
+  supply = @supplies.get(index) else return 0
+  held = @held(index)
+  if not 0 <= depot < held.size { return 0 }
+  outlay(supply, @move_cost, held.with_item_at(depot, held[depot] + change))
+    - outlay(supply, @move_cost, held)
+}
+
 fn Stock.price_of(self, depot: Size, index: Size, change: Int) -> i128 {
+  claim result == @exact_price_of(depot, index, change)
+
   supply = @supplies[index]
   var held = @pallets.map(by_supply => Int(by_supply[index]))
+  prove held == @held(index)
   before = Intake(supply, @move_cost, held).cost(supply, @move_cost)
   held[depot] += change
+  prove held == @held(index).with_item_at(depot, @held(index)[depot] + change)
   Intake(supply, @move_cost, held).cost(supply, @move_cost) - before
 }
 
