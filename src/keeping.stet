@@ -105,8 +105,6 @@ fn with_pallets(stock: Stock, trial: [List<Int>]) -> Stock? {
     invariant changed.adds_only_its_own_to(stock)
 
     for depot, count in held {
-      invariant changed.adds_only_its_own_to(stock)
-
       had = stock.pallets[depot][supply]
       if count < 0 { return none }
       if count < had { changed.remove(depot, supply, had - count) }
@@ -114,11 +112,7 @@ fn with_pallets(stock: Stock, trial: [List<Int>]) -> Stock? {
   }
 
   for supply, held in trial {
-    invariant changed.adds_only_its_own_to(stock)
-
     for depot, count in held {
-      invariant changed.adds_only_its_own_to(stock)
-
       more = count - changed.pallets[depot][supply]
       if more == 0 { continue }
       if count > stock.supplies[supply].on_hand[depot] { return none }

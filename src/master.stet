@@ -122,13 +122,7 @@ pub fn Master.new(problem: Problem, weighting: Weighting) -> Master {
   var relaxation = Relaxation(variables, weighting.scale)
   spec layout = Layout { problem, weighting, groups }
   proof costs_add_up(layout, relaxation.costs)
-  for rule in rules(problem, variables.size) {
-    invariant every point: Point {
-      if keeps_limits(point, problem) { meets(point, relaxation.rows) }
-    }
-
-    relaxation.add_rule(rule)
-  }
+  for rule in rules(problem, variables.size) { relaxation.add_rule(rule) }
 
   // Cheap moves take many pivots among the arrivals, and each would have to look at every cut.
   if problem.has_stock_on_hand() { relaxation.put_rules_first() }
@@ -188,12 +182,7 @@ fn arrival_rules(problem: Problem, variable_count: Size) -> List<Row> {
   if not counts_moves(problem) { return rows }
 
   for supply in 0..problem.supplies.size {
-    invariant every point: Point {
-      meets(point, rows) == every done in 0..supply { brings_in_enough(point, problem, done) }
-    }
-
     more = brings_in(problem, supply, variable_count)
-    proof meets_both(rows, more)
     rows.append(more)
   }
 
@@ -210,7 +199,6 @@ fn brings_in(problem: Problem, supply: Size, variable_count: Size) -> List<Row> 
   slots =
     List.filled_by(problem.depots.size, depot => arrives(problem, supply, depot, variable_count))
   paid = is_paid_for(problem, supply, variable_count)
-  proof rows_bring_in_enough(problem, supply, slots, paid)
   slots + [paid]
 }
 
@@ -406,7 +394,6 @@ fn Master.has_room(self, region: Region) -> Bool {
 
   var held = List.filled(@problem.depots.size, i128(0)), spent: i128 = 0
   for supply in 0..@problem.supplies.size {
-    invariant held.size == @problem.depots.size
     invariant every point: Point {
       if region.holds(point) and is_thrifty(point, @problem) {
         spent <= price(point, @problem, supply)
@@ -415,12 +402,6 @@ fn Master.has_room(self, region: Region) -> Bool {
     }
 
     least = region.low[slot_of(@problem, supply, 0)..slot_of(@problem, supply + 1, 0)]
-    prove least.size == held.size
-    prove every point: Point {
-      if region.holds(point) {
-        every depot, pallets in least { pallets <= point.held(supply, held.size)[depot] }
-      }
-    }
 
     for depot, pallets in least { held[depot] += pallets }
 

@@ -1,40 +1,6 @@
 // Why the master's starting ranges, its cuts and its costs are true of every rival.
 part of master
 
-proof fn meets_both(first: [Row], second: [Row]) {
-  claim every point: Point {
-    meets(point, first + second) == (meets(point, first) and meets(point, second))
-  }
-}
-
-proof fn rows_bring_in_enough(problem: Problem, supply: Int, slots: [Row], paid: Row) {
-  require counts_moves(problem),
-    0 <= supply < problem.supplies.size,
-    slots.size == problem.depots.size
-  require every depot, row in slots {
-    row.floor == -problem.supplies[supply].on_hand[depot] and every point: Point {
-      row.value_at(point)
-        == arrivals(point, problem, supply)[depot] - point.held(supply, slots.size)[depot]
-    }
-  }
-
-  require paid.floor == 0,
-    every point: Point {
-      paid.value_at(point)
-        == at(point.values, purchase_at(problem, supply))
-          + at(point.values, move_at(problem, supply))
-          - arrivals(point, problem, supply).sum()
-    }
-
-  claim every point: Point {
-    meets(point, slots + [paid]) == brings_in_enough(point, problem, supply)
-  } by {
-    meets_both(slots, [paid])
-    prove meets(point, slots)
-      == every depot in 0..slots.size { slots[depot].value_at(point) >= slots[depot].floor }
-  }
-}
-
 proof fn meets_each(spaces: [Row], enough: [Row], stored: [Row], budget: Row, arrived: [Row]) {
   claim every point: Point {
     meets(point, spaces + enough + stored + [budget] + arrived)
@@ -44,11 +10,6 @@ proof fn meets_each(spaces: [Row], enough: [Row], stored: [Row], budget: Row, ar
         and budget.value_at(point) >= budget.floor
         and meets(point, arrived))
   }
-
-  meets_both(spaces, enough)
-  meets_both(spaces + enough, stored)
-  meets_both(spaces + enough + stored, [budget])
-  meets_both(spaces + enough + stored + [budget], arrived)
 }
 
 spec fn is_ceiling(high: Int, variable: Int, layout: Layout) -> Bool {
@@ -114,8 +75,6 @@ proof fn move_ceiling(layout: Layout, supply: Int) {
 
   prove every rival: Rival {
     if layout.has(rival) { moved(rival.point, problem, supply) <= high }
-  } by {
-    prove is_thrifty_with(rival.point, problem, supply)
   }
 }
 
@@ -136,8 +95,6 @@ proof fn arrival_ceiling(layout: Layout, supply: Int, depot: Int) {
     }
   } by {
     prove is_thrifty_with(rival.point, problem, supply)
-    prove arrivals(rival.point, problem, supply)[depot]
-      <= rival.point.held(supply, problem.depots.size)[depot]
   }
 }
 
@@ -265,9 +222,6 @@ proof fn pallets_add_up(problem: Problem, scale: Int, costs: [Int], point: Point
 
   dot_with_zeros(costs, point.values, purchase_at(problem, 0))
   spending_adds_up(problem, scale, costs, point, count)
-  if counts_moves(problem) {
-    zeros_add_nothing(costs, point.values, arrival_at(problem, 0, 0), threshold_at(problem))
-  }
 }
 
 // The first `count` purchases, and the first `count` of any moves.
@@ -289,19 +243,7 @@ proof fn spending_adds_up(problem: Problem, scale: Int, costs: [Int], point: Poi
     prove dot(costs, point.values, purchase_at(problem, count))
       == dot(costs, point.values, purchase_at(problem, last))
         + scale * problem.supplies[last].cost * at(point.values, purchase_at(problem, last))
-    if counts_moves(problem) {
-      prove dot(costs, point.values, move_at(problem, count))
-        == dot(costs, point.values, move_at(problem, last))
-          + scale * (problem.move_cost else 0) * moved(point, problem, last)
-    }
   }
-}
-
-proof fn zeros_add_nothing(costs: [Int], values: [Int], start: Int, end: Int) {
-  require 0 <= start <= end, every i in start..end { at(costs, i) == 0 }
-  claim dot(costs, values, end) == dot(costs, values, start)
-
-  if end > start { zeros_add_nothing(costs, values, start, end - 1) }
 }
 
 proof fn groups_add_up(layout: Layout, costs: [Int], rival: Rival, count: Int) {

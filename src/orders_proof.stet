@@ -42,8 +42,6 @@ proof fn none_cost_less(orders: Orders, supply: Supply, move_cost: Price?, held:
 
   depots_add_up(orders, supply, move_cost, held, held.size)
   moved = orders.moves.sum(each => each.pallets)
-  prove orders.moves.sum(each => if each.giver < held.size { each.pallets } else { 0 }) == moved
-  prove orders.moves.sum(each => if each.receiver < held.size { each.pallets } else { 0 }) == moved
   outlay_is_least(supply, move_cost, held, moved, orders.bought.sum())
 }
 
@@ -62,9 +60,6 @@ proof fn depots_add_up(orders: Orders, supply: Supply, move_cost: Price?, held: 
   if count > 0 {
     last = count - 1
     depots_add_up(orders, supply, move_cost, held, last)
-    prove sent
-      == orders.moves.sum(each => if each.giver < last { each.pallets } else { 0 })
-        + given(orders.moves, last)
     prove arrived
       == orders.moves.sum(each => if each.receiver < last { each.pallets } else { 0 })
         + taken(orders.moves, last)

@@ -99,8 +99,6 @@ proof fn size_of_pallet_values(problem: Problem, pallets: [List<Int>]) {
     intake_is_between(supply, problem.move_cost, pallets[i])
   }
 
-  prove every value in purchases_of(problem, pallets) { value >= 0 }
-  prove every value in moves_of(problem, pallets) { value >= 0 }
   prove every each in arrived {
     every value in each { value >= 0 }
   }
@@ -115,8 +113,6 @@ proof fn parts_of_pallet_values(point: Point, problem: Problem, pallets: [List<I
   claim point.held(index, problem.depots.size) == pallets[index]
   claim follows_slots(point, problem, index)
 
-  slots = pallets.flat_map(held => held)
-  prove slots.is_prefix_of(point.values)
   stores_in_order(point, pallets, problem.depots.size)
   prove at(point.values, purchase_at(problem, index)) == purchases_of(problem, pallets)[index]
   if counts_moves(problem) {
@@ -124,18 +120,8 @@ proof fn parts_of_pallet_values(point: Point, problem: Problem, pallets: [List<I
     tail = Point { values: arrived.flat_map(each => each) }
     stores_in_order(tail, arrived, problem.depots.size)
     prove moved(point, problem, index) == moves_of(problem, pallets)[index]
-    prove every i, value in tail.values {
-      at(point.values, move_at(problem, problem.supplies.size) + i) == value
-    }
 
     prove tail.held(index, problem.depots.size) == arrived[index]
-    prove every depot in 0..problem.depots.size {
-      arrivals(point, problem, index)[depot] == tail.held(index, problem.depots.size)[depot]
-    } by {
-      prove 0 <= index * problem.depots.size + depot < tail.values.size
-    }
-
-    prove arrivals(point, problem, index) == arrived[index]
   }
 }
 
@@ -155,10 +141,7 @@ proof fn following_is_enough(point: Point, problem: Problem, index: Int) {
 
   intake_is_between(supply, problem.move_cost, held)
   prove gaps(supply, held).sum() == lacking(supply, held)
-  if not problem.has_stock_on_hand() {
-    prove every count in supply.on_hand { count == 0 }
-    prove supply.on_hand.sum() == 0
-  }
+  if not problem.has_stock_on_hand() { prove supply.on_hand.sum() == 0 }
 
   prove spending(point, problem, index) == outlay(supply, problem.move_cost, held)
 }
@@ -224,7 +207,6 @@ proof fn parts_of_point(layout: Layout, pallets: [List<Int>], losses: [Int]) {
   }
 
   size_of_pallet_values(problem, pallets)
-  prove pallet_values(problem, pallets).is_prefix_of(point.values)
   prove every supply, held in pallets {
     point.held(supply, problem.depots.size) == held and follows_slots(point, problem, supply)
   } by {

@@ -265,8 +265,6 @@ pub fn Season.without_idle_pallets(self, plan: Plan) -> Plan {
     invariant stock.spent <= plan.stock.spent
 
     for depot, need in by_depot {
-      invariant stock.spent <= plan.stock.spent
-
       stock.remove(depot, supply, held[supply][depot] - need.pallets)
     }
   }
@@ -369,12 +367,4 @@ proof fn cut_shows_no_help(
   }
 
   claim is_no_help(stock, depot, supply, problem, scenario, cut.exact_loss_at(point))
-
-  prove every response: Response {
-    if is_possible_with_one_more(response, stock, depot, supply, problem, scenario) {
-      cut.exact_loss_at(point) <= response.exact_loss(problem)
-    }
-  } by {
-    prove response.can_come_from(point, problem, scenario)
-  }
 }

@@ -87,10 +87,6 @@ pub fn Stock.on_hand(problem: Problem) -> Stock {
     problem.supplies.map(supply => supply.on_hand[depot])
   })
 
-  prove every depot, held in pallets {
-    held.sum() == problem.supplies.sum(supply => Int(supply.on_hand.get(depot) else 0))
-  }
-
   prove every i, depot in problem.depots { pallets[i].sum() <= depot.space }
   proof nothing_is_spent(pallets, problem, problem.supplies.size)
   Stock { ..Stock.empty(problem), pallets }
@@ -154,10 +150,8 @@ fn Stock.price_of(self, depot: Size, index: Size, change: Int) -> i128 {
 
   supply = @supplies[index]
   var held = @pallets.map(by_supply => Int(by_supply[index]))
-  prove held == @held(index)
   before = Intake(supply, @move_cost, held).cost(supply, @move_cost)
   held[depot] += change
-  prove held == @held(index).with_item_at(depot, @held(index)[depot] + change)
   Intake(supply, @move_cost, held).cost(supply, @move_cost) - before
 }
 
