@@ -34,6 +34,10 @@ pub type Form = usual | with_deliveries | orders
 pub fn render(search: Search, tolerance: Gap, form: Form) -> Text {
   problem = search.problem
   plan = search.best
+
+  // This audits each scenario's loss, so it's done even for a page that doesn't show them.
+  responses =
+    parallel.filled_by(problem.scenarios.size, index => dispatch.respond(problem, plan, index))
   has_orders = form is :orders or problem.has_stock_on_hand()
   to_do = orders.for_stock(plan.stock)
   var sections: List<Text> = [headline(search.bounds(), tolerance)]
@@ -42,8 +46,6 @@ pub fn render(search: Search, tolerance: Gap, form: Form) -> Text {
     return (sections + [orders_section(problem, to_do), costs]).join("\n")
   }
 
-  responses =
-    parallel.filled_by(problem.scenarios.size, index => dispatch.respond(problem, plan, index))
   sections.push(stock_section(problem, plan))
   if has_orders { sections.push(orders_section(problem, to_do)) }
   sections.push(shortage_section(problem, plan, responses))
