@@ -33,7 +33,7 @@ None.
 - The same file and options give the same report, unless the time limit stops the search. Among equally good plans with no idle pallet, none is preferred.
 - Where either of two pallets could be left out but not both, one that's bought or moved goes before one that's kept. Otherwise the one in the depot that's listed first goes.
 - A pallet is idle if delivering it would cost just as much as its shortage, so it isn't stored. Idle pallets on hand are released, unless another depot can use them.
-- A pallet that the search would release is kept if there's room and it lowers a loss, or does the job of one that would be bought or moved. Where two supplies want the same room, the one that's listed first is tried first.
+- After the last round, a depot with room keeps more of its own pallets if that spends no more and lowers a loss, or does the job of a pallet that would be bought or moved. That goes for a depot that was to give pallets too, if one that was to release them can give instead. Where two supplies want the same room, the one that's listed first is tried first.
 - Idle pallets are only left out after the last round. The space that they free is only used to keep pallets that would be released, the money isn't used, and the search doesn't stop sooner for them.
 - If leaving them out, or keeping those, lowers the cost, `--progress` prints one more line, with the last round's number.
 - The time limit counts only the rounds, and a round that has started is finished. Reading the file, finding the routes, leaving out idle pallets, keeping useful ones and writing the report come on top.
