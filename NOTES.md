@@ -1,26 +1,29 @@
 # Notes
 
 ## Open questions about the spec
-None.
+- **Can a lost depot fly its pallets?** The ticket on flights says that "any depot can fly the pallets that it holds straight to any town, whatever the storm has done". SPEC.md says that nothing is delivered from a depot that the scenario destroys (rule 2), and the ticket doesn't lift that. So nothing is flown from a lost depot, and its stock is lost with it. Every other depot can fly, even with all of its roads gone.
 
 ## Rules that must always hold
 1. I'm never told to store part of a pallet, to put more in a depot than it has space for, or to spend more than the budget on purchases and moves together.
-2. Nothing is delivered from a depot or along a road that the scenario destroys.
+2. Nothing is delivered from a depot or along a road that the scenario destroys. A flight is a delivery too.
 3. No shortage is hidden: each pallet that a town needs is either delivered out of stock that's really there, or reported as short.
-4. No plan within my limits, whatever it moves, costs less than the lower bound that I'm shown.
+4. No plan within my limits, whatever it moves or flies, costs less than the lower bound that I'm shown.
 5. The cost that I'm shown is the cost of the very plan that I'm shown.
 6. A plan is called optimal exactly when the bounds that I'm shown agree within the tolerance.
 7. I'm never told to store a pallet that no scenario would miss.
 8. No pallet appears or vanishes. Carrying out "What to do" on the stock on hand gives exactly the plan that's priced, and no depot gives up a pallet that it doesn't have.
 9. The plan never costs more than changing nothing.
 10. A pallet is never released if the plan leaves room in its depot and keeping it there would lower some scenario's loss.
+11. Each pallet that's flown is paid for in its scenario's loss.
 
 ## Other rules
 - A scenario's *loss* is the cost of its deliveries plus a price on each pallet that's short. A plan's *cost* is the price of its purchases and moves plus a blend of the average loss and the average loss in the worst scenarios (conditional value at risk). The planner sets the blend, and how much of the weight counts as the worst.
-- The budget only limits what's bought and moved before the season, and doesn't cover deliveries.
+- The budget only limits what's bought and moved before the season, and doesn't cover deliveries, by road or by air.
 - "After rounding" means two things. The upper bound is the cost of the plan in whole pallets, and the tolerance is applied to the bounds as they're printed, in whole cents.
 - No route passes through a lost depot. A depot that only stands beside a through road can be given a short road of its own.
-- An open road carries any number of pallets.
+- An open road carries any number of pallets, and any number can be flown.
+- Without an `airlift_cost`, nothing is flown. With one of 0, flights are free.
+- A pallet goes by road if an open route from its depot costs no more than the flight, and is otherwise flown. So at equal prices it's driven. A flight goes straight from a depot to a town, and is never one leg of a route or a move.
 - A plan's cost is rounded up to a whole cent, and the lower bound is a bound on that rounded cost. The two average losses are each rounded up too.
 - A pallet isn't delivered if that would cost more than its shortage, even when it's in stock.
 - A pallet of any supply takes the same space, and costs the same to move.
@@ -40,4 +43,4 @@ None.
 - If the bounds don't meet, the best plan so far is reported, with exit code 1. The search's memory has no cap meanwhile.
 - A search that's stopped before it finds anything better reports the stock on hand, less its idle pallets.
 - A file is refused if it has an unknown field, an unknown or repeated name, a depot and a town with one name, a road from a place to itself, more pallets on hand than a depot's space, or no supply, depot or scenario. Names have to match exactly.
-- So that the arithmetic stays exact, a file is also refused beyond these limits: 1,000,000,000 pallets in one space or need; 10,000,000 for any cost of one pallet, including a move; 1,000,000,000,000 for the budget, or for all of one scenario's needs going short; and 1,000,000,000 for the weights together.
+- So that the arithmetic stays exact, a file is also refused beyond these limits: 1,000,000,000 pallets in one space or need; 10,000,000 for any cost of one pallet, including a move or a flight; 1,000,000,000,000 for the budget, or for all of one scenario's needs going short; and 1,000,000,000 for the weights together.
