@@ -31,6 +31,7 @@ data ScenarioEntry is Json {
 data ProblemFile is Json {
   budget: Budget,
   move_cost: PalletCost?,
+  airlift_cost: PalletCost?,
   supplies: List<SupplyEntry>,
   depots: List<DepotEntry>,
   towns: List<Name>,
@@ -144,6 +145,7 @@ pub fn read_problem(source: [u8]) -> Problem {
   Problem {
     budget: file.budget.units,
     move_cost: file.move_cost.map(cost => Price(cost.units)),
+    airlift_cost: file.airlift_cost.map(cost => Price(cost.units)),
     supplies,
     depots: file.depots.map(entry => Depot { name: entry.name, space: entry.space }),
     towns: file.towns.map(town => Text(town)),

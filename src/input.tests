@@ -90,6 +90,19 @@ test "a move's cost has the limits of other pallet costs" {
     .contains("move_cost")
 }
 
+test "a flight's cost is read, and may be left out" {
+  expect read_problem(harbor).airlift_cost is none
+
+  (written, cents) = each(("0", 0), ("650.25", 65_025), ("10000000", 1_000_000_000))
+  expect read_problem(harbor.replace("3000", `3000, "airlift_cost": ` + written)).airlift_cost
+    == cents
+}
+
+test "a flight's cost has the limits of other pallet costs" {
+  expect refusal("3000", `3000, "airlift_cost": ` + each("-1", "0.001", "10000000.01", "true"))
+    .contains("airlift_cost")
+}
+
 test "there has to be something to plan" {
   expect refusal(`{"name": "water", "cost": 100, "shortage_cost": 500}`, "")
     == "there has to be at least one supply"

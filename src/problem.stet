@@ -42,7 +42,8 @@ pub data Scenario {
 
 pub data Problem {
   budget: Total,
-  move_cost: Price? = none,  // Without one, nothing is moved.
+  move_cost: Price? = none,     // Without one, nothing is moved.
+  airlift_cost: Price? = none,  // Without one, nothing is flown.
   supplies: List<Supply>,
   depots: List<Depot>,
   towns: List<Text>,
