@@ -8,19 +8,20 @@ pub fn is_valid(problem: Problem, scenario: Scenario, stock: Stock, response: Re
   claim result == response.is_possible(problem, scenario, stock)
   claim if result { avoids_damage(scenario, response) }
 
-  response.deliveries.all(delivery => can_be_driven(problem, scenario, delivery))
+  response.deliveries.all(delivery => can_be_made(problem, scenario, delivery))
     and accounts_for_every_pallet(problem, scenario, stock, response)
 }
 
-// Follows the roads from the depot, and sees whether they lead to the town.
-fn can_be_driven(problem: Problem, scenario: Scenario, delivery: Delivery) -> Bool {
+// Follows any roads from the depot, and sees whether they lead to the town.
+fn can_be_made(problem: Problem, scenario: Scenario, delivery: Delivery) -> Bool {
   claim result == delivery.arrives(problem, scenario)
 
   if scenario.lost_depots.has(delivery.depot) { return false }
-  if delivery.roads.any(road => scenario.washed_out_roads.has(road)) { return false }
+  :by_road(roads) = delivery.route else return problem.airlift_cost is not none
+  if roads.any(road => scenario.washed_out_roads.has(road)) { return false }
 
   var place: Int = delivery.depot
-  for count, road in delivery.roads {
+  for count, road in roads {
     invariant delivery.stop(problem, count) == place
     invariant every k in 0..=count {
       delivery.stop(problem, k) is some(stop) and not scenario.lost_depots.has(stop)

@@ -1,4 +1,4 @@
-import ./problem { Road }
+import ./problem { Price, Problem, Road }
 import ./rounding
 import ./samples
 
@@ -11,7 +11,9 @@ fn passes(depot: Size, pallets: Int, roads: List<Size>, short: Int) -> Bool {
   harbor.scenarios[1].washed_out_roads.add(3)
 
   stock = rounding.round_to_pallets(harbor, [[5.0, 12.0]])
-  deliveries: List<Delivery> = [Delivery { supply: 0, depot, town: 0, pallets, roads }]
+  deliveries: List<Delivery> = [
+    Delivery { supply: 0, depot, town: 0, pallets, route: :by_road(roads) },
+  ]
   is_valid(harbor, harbor.scenarios[1], stock, Response { deliveries, shortages: [[short]] })
 }
 
@@ -38,7 +40,26 @@ test "the audit refuses pallets that don't add up" {
 test "the audit refuses more pallets than the town needs" {
   harbor = samples.harbor()
   stock = rounding.round_to_pallets(harbor, [[0.0, 12.0]])
-  deliveries: List<Delivery> = [Delivery { supply: 0, depot: 1, town: 0, pallets: 6, roads: [1] }]
+  deliveries: List<Delivery> = [
+    Delivery { supply: 0, depot: 1, town: 0, pallets: 6, route: :by_road([1]) },
+  ]
   twice = Response { deliveries: deliveries + deliveries, shortages: [[each(-2, 0)]] }
   expect not is_valid(harbor, harbor.scenarios[0], stock, twice)
+}
+
+// Audits one flight in the harbor's surge, with the same stock and every road washed out.
+fn flight_passes(depot: Size, pallets: Int, airlift_cost: Price?) -> Bool {
+  var harbor = Problem { ..samples.harbor(), airlift_cost }
+  harbor.scenarios[1].washed_out_roads = Set.of([0, 1])
+
+  stock = rounding.round_to_pallets(harbor, [[5.0, 12.0]])
+  deliveries: List<Delivery> = [Delivery { supply: 0, depot, town: 0, pallets, route: :by_air }]
+  is_valid(harbor, harbor.scenarios[1], stock, Response { deliveries, shortages: [[18 - pallets]] })
+}
+
+test "a flight needs no road, but does need a price, a depot that's standing and its pallets" {
+  expect flight_passes(1, 12, each(0, 20_000))
+  expect not flight_passes(1, 12, none)
+  expect not flight_passes(0, 5, 20_000)
+  expect not flight_passes(1, 13, 20_000)
 }

@@ -45,7 +45,7 @@ fn propose(problem: Problem, plan: Plan, index: Size) -> Response {
     for i, route in road_map.routes(depot, places) {
       (supply, Shipment { town, amount, .. }) = loads[i]
       roads = route else panic("a shipment follows a link")
-      deliveries.push(Delivery { supply, depot, town, pallets: amount, roads })
+      deliveries.push(Delivery { supply, depot, town, pallets: amount, route: :by_road(roads) })
     }
   }
 

@@ -13,7 +13,7 @@ fn plan_for(problem: Problem, amounts: [List<F64>]) -> Plan {
 test "stock in a lost depot stays there" {
   harbor = samples.harbor()
   expect respond(harbor, plan_for(harbor, [[15.0, 12.0]]), 1) == Response {
-    deliveries: [Delivery { supply: 0, depot: 1, town: 0, pallets: 12, roads: [1] }],
+    deliveries: [Delivery { supply: 0, depot: 1, town: 0, pallets: 12, route: :by_road([1]) }],
     shortages: [[6]],
   }
 }

@@ -192,8 +192,12 @@ fn delivery_section(problem: Problem, scenario: Str, response: Response) -> Text
 
   var rows = List<List<Text>>()
   for delivery in response.deliveries {
-    route = delivery.roads.map(road => problem.roads[road].name).join(", ")
-    source = "from {problem.depots[delivery.depot].name} by {route}"
+    depot = problem.depots[delivery.depot].name
+    source = match delivery.route {
+      :by_road(roads) => "from {depot} by {roads.map(road => problem.roads[road].name).join(", ")}"
+      :by_air => "flown from {depot}"
+    }
+
     supply = problem.supplies[delivery.supply].name
     rows.push([problem.towns[delivery.town], supply, delivery.pallets.with_commas(), source])
   }

@@ -3,7 +3,17 @@ import ./problem { Problem, Scenario }
 import ./stock { Stock }
 import ./sums { Point }
 
-pub data Delivery { supply: Size, depot: Size, town: Size, pallets: Int, roads: List<Size> }
+// The roads are in the order that they're driven. A flight goes straight from a depot to a town.
+pub type Route = by_road(List<Size>) | by_air
+
+pub data Delivery { supply: Size, depot: Size, town: Size, pallets: Int, route: Route }
+
+pub spec fn Delivery.roads(self) -> [Size] {
+  match @route {
+    :by_road(roads) => roads
+    :by_air => []
+  }
+}
 
 pub data Response {
   deliveries: List<Delivery>,
@@ -13,7 +23,7 @@ pub data Response {
 pub spec fn avoids_damage(scenario: Scenario, response: Response) -> Bool {
   every delivery in response.deliveries {
     not scenario.lost_depots.has(delivery.depot)
-      and every road in delivery.roads { not scenario.washed_out_roads.has(road) }
+      and every road in delivery.roads() { not scenario.washed_out_roads.has(road) }
   }
 }
 
@@ -30,15 +40,23 @@ pub spec fn Delivery.stop(self, problem: Problem, count: Int) -> Int? {
   if count <= 0 { return Int(@depot) }
 
   place = try @stop(problem, count - 1)
-  (start, end) = (try problem.roads.get(try @roads.get(count - 1))).ends
+  (start, end) = (try problem.roads.get(try @roads().get(count - 1))).ends
   if place == start { Int(end) } else if place == end { Int(start) } else { none }
 }
 
-// It ends at its town, and meets no washed-out road and no lost depot from start to finish.
+// A flight needs only a price, and a depot that's still standing.
 pub spec fn Delivery.arrives(self, problem: Problem, scenario: Scenario) -> Bool {
-  (@stop(problem, @roads.size) is some(end) and end == problem.depots.size + @town)
-    and (every road in @roads { not scenario.washed_out_roads.has(road) })
-    and every count in 0..=@roads.size {
+  match @route {
+    :by_road(_) => @arrives_by_road(problem, scenario)
+    :by_air => problem.airlift_cost is not none and not scenario.lost_depots.has(@depot)
+  }
+}
+
+// It ends at its town, and meets no washed-out road and no lost depot from start to finish.
+pub spec fn Delivery.arrives_by_road(self, problem: Problem, scenario: Scenario) -> Bool {
+  (@stop(problem, @roads().size) is some(end) and end == problem.depots.size + @town)
+    and (every road in @roads() { not scenario.washed_out_roads.has(road) })
+    and every count in 0..=@roads().size {
       @stop(problem, count) is some(place) and not scenario.lost_depots.has(place)
     }
 }
@@ -94,9 +112,20 @@ pub spec fn Response.can_come_from(
     }
 }
 
-// The cost of sending one pallet along its roads.
+// The cost of sending one pallet by its route.
 pub spec fn Delivery.route_cost(self, problem: Problem) -> Int {
-  @roads.sum(road => problem.roads.get(road)?.cost else 0)
+  match @route {
+    :by_road(roads) => roads.sum(road => problem.roads.get(road)?.cost else 0)
+    :by_air => problem.airlift_cost else 0
+  }
+}
+
+// What it costs to send one pallet this way.
+pub fn Route.cost(self, problem: Problem) -> Int {
+  match self {
+    :by_road(roads) => roads.sum(road => Int(problem.roads[road].cost))
+    :by_air => problem.airlift_cost else panic("a flight has a price")
+  }
 }
 
 pub spec fn Response.exact_loss(self, problem: Problem) -> Int {
@@ -112,8 +141,7 @@ pub spec fn Response.shortage_loss(self, problem: Problem, supply: Int) -> Int {
 pub fn Response.loss(self, problem: Problem) -> Int {
   claim result == @exact_loss(problem)
 
-  var loss =
-    @deliveries.sum(each => each.pallets * each.roads.sum(road => Int(problem.roads[road].cost)))
+  var loss = @deliveries.sum(each => each.pallets * each.route.cost(problem))
   for supply, shortages in @shortages {
     loss += shortages.sum() * problem.supplies[supply].shortage_cost
   }

@@ -63,12 +63,12 @@ proof fn follow_route(
   count: Int,
 ) {
   require paths.cost(delivery.depot) == 0, leaves_no_shortcut(paths, problem, scenario)
-  require delivery.arrives(problem, scenario), 0 <= count <= delivery.roads.size
+  require delivery.arrives_by_road(problem, scenario), 0 <= count <= delivery.roads().size
   claim delivery.stop(problem, count) is some(place)
     and is_reached(
       paths,
       place,
-      delivery.roads[..count].sum(road => problem.roads.get(road)?.cost else 0),
+      delivery.roads()[..count].sum(road => problem.roads.get(road)?.cost else 0),
     )
 
   if count > 0 { follow_route(paths, problem, scenario, delivery, count - 1) }

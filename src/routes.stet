@@ -106,7 +106,7 @@ pub fn RoadMap.links(self, problem: Problem) -> List<List<Link>> {
           is_reached(paths, problem.depots.size + town, delivery.route_cost(problem))
         }
       } by {
-        follow_route(paths, problem, @scenario, delivery, delivery.roads.size)
+        follow_route(paths, problem, @scenario, delivery, delivery.roads().size)
       }
 
       cost = paths.cost(problem.place_of_town(town)) else continue
