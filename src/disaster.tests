@@ -21,7 +21,7 @@ test "half a pallet can be tried" {
 }
 
 test "the loss matches the model, and no cut overstates another stock's loss" (seed: Int) {
-  tiny = samples.tiny(seed)
+  tiny = each(samples.tiny(seed), samples.airlifted(samples.tiny(seed), seed))
   var rng = random.stream(seed, 1)
   stock = any_stock(tiny, edit rng)
   other = any_stock(tiny, edit rng)

@@ -1,4 +1,4 @@
-// Spells out a plan's deliveries, road by road.
+// Spells out a plan's deliveries, road by road or by air.
 import ./audit
 import ./disaster { Disaster }
 import ./problem { Problem }
@@ -42,10 +42,10 @@ fn propose(problem: Problem, plan: Plan, index: Size) -> Response {
 
     if loads.is_empty() { continue }
     places = loads.map(((_, shipment)) => problem.place_of_town(shipment.town))
-    for i, route in road_map.routes(depot, places) {
+    for i, found in road_map.routes(depot, places) {
       (supply, Shipment { town, amount, .. }) = loads[i]
-      roads = route else panic("a shipment follows a link")
-      deliveries.push(Delivery { supply, depot, town, pallets: amount, route: :by_road(roads) })
+      route = found else panic("a shipment follows a link")
+      deliveries.push(Delivery { supply, depot, town, pallets: amount, route })
     }
   }
 

@@ -19,11 +19,14 @@ test "stock in a lost depot stays there" {
 }
 
 test "any stock's deliveries pass the audit, and lose what the model says" (seed: Int) {
-  tiny = samples.tiny(seed)
+  tiny = each(samples.tiny(seed), samples.airlifted(samples.tiny(seed), seed))
   var rng = random.stream(seed, 1)
   plan = plan_for(tiny, tiny.supplies.map(_ => tiny.depots.map(_ => rng.float() * 3.0)))
   for index, scenario in tiny.scenarios {
-    expect respond(tiny, plan, index).loss(tiny)
-      == model.loss(tiny, scenario, plan.stock.by_supply())
+    response = respond(tiny, plan, index)
+    expect response.loss(tiny) == model.loss(tiny, scenario, plan.stock.by_supply())
+    for Delivery { depot, town, route, .. } in response.deliveries {
+      expect (route is :by_air) == model.is_flown(tiny, scenario, depot, town)
+    }
   }
 }

@@ -20,6 +20,19 @@ pub fn route_cost(problem: Problem, scenario: Scenario, depot: Int, town: Int) -
   costs.get(problem.depots.size + town)
 }
 
+// A pallet goes by road if that costs no more than the flight, and is otherwise flown. A lost depot
+// holds nothing to fly.
+pub fn is_flown(problem: Problem, scenario: Scenario, depot: Int, town: Int) -> Bool {
+  flight = problem.airlift_cost else return false
+  if scenario.lost_depots.has(depot) { return false }
+  (route_cost(problem, scenario, depot, town) else return true) > flight
+}
+
+pub fn delivery_cost(problem: Problem, scenario: Scenario, depot: Int, town: Int) -> Int? {
+  if is_flown(problem, scenario, depot, town) { return Int(try problem.airlift_cost) }
+  route_cost(problem, scenario, depot, town)
+}
+
 // The least that a scenario can lose with this stock, which goes by supply and then by depot.
 pub fn loss(problem: Problem, scenario: Scenario, stock: [List<Int>]) -> Int {
   var total = 0
@@ -28,7 +41,7 @@ pub fn loss(problem: Problem, scenario: Scenario, stock: [List<Int>]) -> Int {
     var wanted = List<List<Int?>>()
     for town, need in needs {
       costs =
-        List.filled_by(problem.depots.size, depot => route_cost(problem, scenario, depot, town))
+        List.filled_by(problem.depots.size, depot => delivery_cost(problem, scenario, depot, town))
       wanted.grow_by(need, costs)
     }
 

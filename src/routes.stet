@@ -1,9 +1,9 @@
-// Finds the cheapest ways from depots to towns over the roads that a scenario leaves.
+// Finds the cheapest ways from depots to towns over the roads that a scenario leaves, or by air.
 part route_proof
 
 import graph
 import ./problem { Price, Problem, Road, Scenario, max_price }
-import ./response { Delivery }
+import ./response { Delivery, Route }
 
 // A depot that can reach some town, and the cost of sending a pallet there.
 pub data Link { depot: Size, cost: Price }
@@ -13,7 +13,7 @@ pub spec fn has_link(links: [Link], depot: Int, cost: Int) -> Bool {
   cost > max_price or any link in links { link.depot == depot and link.cost <= cost }
 }
 
-// No truck has a cheaper way to a town in need than the links know of.
+// No truck or flight has a cheaper way to a town in need than the links know of.
 pub spec fn miss_no_route(links: [List<Link>], problem: Problem, scenario: Scenario) -> Bool {
   links.size == problem.towns.size and every delivery: Delivery {
     if delivery.is_of(problem)
@@ -30,8 +30,12 @@ pub type RoadMap {
   network: graph.Network,
   roads: List<Size>,  // which of the problem's roads each edge of the network is
   costs: List<u32>,
-  is_in_need: List<Bool>,  // by town
+  is_in_need: List<Bool>,      // by town
+  flight_costs: List<Price?>,  // by depot
 }
+  claim @flight_costs.size == @problem.depots.size and every depot, cost in @flight_costs {
+    cost == if @scenario.lost_depots.has(depot) { none } else { @problem.airlift_cost }
+  }
   claim @is_in_need.size == @problem.towns.size
     and every town, is_in_need in @is_in_need { is_in_need == @scenario.has_need_in(town) }
   claim every index, road in @problem.roads {
@@ -42,6 +46,7 @@ pub type RoadMap {
   }
 
 // The roads into a lost depot are left out too, so that no route starts there or passes through.
+// Nor does anything fly from it.
 pub fn RoadMap.new(problem: Problem, scenario: Scenario) -> RoadMap {
   claim identical(result.problem, problem) and identical(result.scenario, scenario)
 
@@ -69,6 +74,10 @@ pub fn RoadMap.new(problem: Problem, scenario: Scenario) -> RoadMap {
   network = graph.Network.undirected(problem.depots.size + problem.towns.size, edges)
     else panic("every road joins two places")
   is_in_need = List.filled_by(problem.towns.size, town => scenario.has_need_in(town))
+  flight_costs = List.filled_by(problem.depots.size, depot => {
+    if scenario.lost_depots.has(depot) { none } else { problem.airlift_cost }
+  })
+
   RoadMap {
     problem: proof_only(problem),
     scenario: proof_only(scenario),
@@ -76,6 +85,7 @@ pub fn RoadMap.new(problem: Problem, scenario: Scenario) -> RoadMap {
     roads,
     costs,
     is_in_need,
+    flight_costs,
   }
 }
 
@@ -102,6 +112,7 @@ pub fn RoadMap.links(self, problem: Problem) -> List<List<Link>> {
       prove every delivery: Delivery {
         if delivery.depot == depot
             and delivery.town == town
+            and delivery.route is :by_road(_)
             and delivery.arrives(problem, @scenario) {
           is_reached(paths, problem.depots.size + town, delivery.route_cost(problem))
         }
@@ -109,7 +120,9 @@ pub fn RoadMap.links(self, problem: Problem) -> List<List<Link>> {
         follow_route(paths, problem, @scenario, delivery, delivery.roads().size)
       }
 
-      cost = paths.cost(problem.place_of_town(town)) else continue
+      by_road = paths.cost(problem.place_of_town(town))
+      flight = @flight_costs[depot]
+      cost = (if is_flown(by_road, flight) { flight } else { by_road }) else continue
       if cost <= max_price { links[town].push(Link { depot, cost }) }
     }
   }
@@ -118,10 +131,20 @@ pub fn RoadMap.links(self, problem: Problem) -> List<List<Link>> {
   links
 }
 
-// The cheapest route from one place to each of some others, as roads in the order they're driven.
-pub fn RoadMap.routes(self, start: Size, ends: [Int]) -> List<List<Size>?> {
-  paths = @paths_from(start)
-  ends.map(end => paths.path(end).map(path => path.edges.map(edge => @roads[edge])))
+// The cheapest route from a depot to the places of some towns.
+pub fn RoadMap.routes(self, depot: Size, ends: [Int]) -> List<Route?> {
+  paths = @paths_from(depot)
+  ends.map(end => {
+    if is_flown(paths.cost(end), @flight_costs[depot]) { return Route.by_air }
+    Route.by_road((try paths.path(end)).edges.map(edge => @roads[edge]))
+  })
+}
+
+// A pallet goes by road if that costs no more than the flight. A cost is none if there's no such
+// way.
+fn is_flown(by_road: Int?, by_air: Price?) -> Bool {
+  flight = by_air else return false
+  not (by_road is some(cost) and cost <= flight)
 }
 
 fn RoadMap.paths_from(self, start: Size) -> graph.ShortestPaths {

@@ -44,6 +44,7 @@ pub fn file_of(problem: Problem) -> Text {
   ]
 
   if problem.move_cost is some(cost) { fields.push(("move_cost", "{Money.units(cost)}")) }
+  if problem.airlift_cost is some(cost) { fields.push(("airlift_cost", "{Money.units(cost)}")) }
   object(fields)
 }
 
@@ -137,6 +138,23 @@ pub fn stocked(problem: Problem, seed: Int) -> Problem {
   cost = supplies[rng.below(supplies.size)].cost
   move_costs: List<Price?> = [none, 0, cost, rng.between(0, cost), min(cost + 1, max_price)]
   Problem { ..problem, supplies, move_cost: move_costs[rng.below(move_costs.size)] }
+}
+
+// The same problem, with a helicopter. A flight may be free, cost just what a road or a shortage
+// does, or cost anything up to a little more than that.
+pub fn airlifted(problem: Problem, seed: Int) -> Problem {
+  var rng = random.stream(seed, 4)
+  road = problem.roads[rng.below(problem.roads.size)].cost
+  shortage = problem.supplies[rng.below(problem.supplies.size)].shortage_cost
+  costs: List<Price> = [
+    0,
+    road,
+    rng.between(0, road),
+    shortage,
+    rng.between(0, shortage),
+    min(shortage + 1, max_price),
+  ]
+  Problem { ..problem, airlift_cost: costs[rng.below(costs.size)] }
 }
 
 // Towns that each have a storm and several depots of their own, with too little space or money for

@@ -49,6 +49,13 @@ test "it does so from the stock on hand, whatever a move costs" (seed: Int) {
   expect_best_plan(samples.stocked(samples.tiny(seed), seed), caution, rng.between(1, 10_000))
 }
 
+test "it does so with flights, whatever they cost" (seed: Int) {
+  var rng = random.stream(seed, 1)
+  tiny = samples.airlifted(samples.tiny(seed), seed)
+  caution = [0, 10_000, rng.below(10_000)][rng.below(3)]
+  expect_best_plan(each(tiny, samples.stocked(tiny, seed)), caution, rng.between(1, 10_000))
+}
+
 // Floating point can't tell these costs apart, so the exact checks and the splits have to.
 test "it does so when costs range from a cent to millions" (seed: Int) {
   var rng = random.stream(seed, 1), tiny = samples.tiny(seed)
