@@ -268,7 +268,7 @@ fn stock_shown(output: Str, problem: Problem) -> List<List<Int>> {
 
 test "the report is of the search's plan, less its idle pallets" (seed: Int) with scenarios {
   var rng = random.stream(seed, 1)
-  problem = samples.roomy(seed)
+  problem = each(samples.roomy(seed), samples.airlifted(samples.roomy(seed), seed))
   risk = Risk { caution: [0, 5000, 10_000][rng.below(3)], worst: 100 * rng.between(1, 100) }
   rounds = [rng.between(1, 6), 10_000][rng.below(2)]
   tolerance = [0, rng.below(30)][rng.below(2)]
@@ -434,7 +434,8 @@ fn carry_out(page: Str, problem: Problem) -> (List<List<Int>>, Int, Int) {
 
 test "what to do leads to the plan that's priced, which breaks no rule" (seed: Int) with scenarios {
   var rng = random.stream(seed, 1)
-  problem = samples.stocked(samples.roomy(seed), seed)
+  stocked = samples.stocked(samples.roomy(seed), seed)
+  problem = each(stocked, samples.airlifted(stocked, seed))
   caution = [0, 50, 100][rng.below(3)]
   worst = rng.between(1, 100)
   rounds = [rng.between(1, 6), 10_000][rng.below(2)]
@@ -462,5 +463,68 @@ test "what to do leads to the plan that's priced, which breaks no rule" (seed: I
     expect cost <= unchanged
     expect not model.has_idle_pallet(problem, stock)
     expect not model.releases_useful_pallet(problem, stock)
+  })
+}
+
+const gull_island: Str = embed "../test/cases/gull_island.json"
+const flights_to_island: Str = embed "../test/reports/flights_to_island.txt"
+const no_flights_to_island: Str = embed "../test/reports/no_flights_to_island.txt"
+
+test "pallets are stored for a town that's cut off, but only if they can be flown" with scenarios {
+  expect_orders(gull_island, flights_to_island)
+  expect_orders(gull_island.replace(`"airlift_cost": 200,`, ""), no_flights_to_island)
+}
+
+const gull_island_medicine: Str = embed "../test/cases/gull_island_medicine.json"
+const flights_of_medicine: Str = embed "../test/reports/flights_of_medicine.txt"
+
+test "a supply isn't flown if its shortage costs less" with scenarios {
+  expect_orders(gull_island_medicine, flights_of_medicine)
+}
+
+const no_roads: Str = embed "../test/cases/no_roads.json"
+const free_flights: Str = embed "../test/reports/free_flights.txt"
+
+test "free flights need no roads" with scenarios { expect_orders(no_roads, free_flights) }
+
+const flights_from_stock: Str = embed "../test/reports/flights_from_stock.txt"
+
+test "flights count in the cost of changing nothing, and not against the budget" with scenarios {
+  stocked = gull_island.replace(`"space": 20`, `"space": 20, "on_hand": {"water": 19}`)
+  expect_orders(stocked.replace("3000", "0"), flights_from_stock)
+}
+
+const island_school: Str = embed "../test/cases/island_school.json"
+const move_or_fly: Str = embed "../test/reports/move_or_fly.txt"
+
+test "pallets are moved before the season if that saves dearer flights" with scenarios {
+  expect_orders(island_school, move_or_fly)
+}
+
+const four_towns: Str = embed "../test/cases/four_towns.json"
+const driven_and_flown: Str = embed "../test/reports/driven_and_flown.txt"
+
+// The ford's roads cost just what a flight does, and the peak's a cent more.
+test "--deliveries lists flights among the other deliveries" with scenarios {
+  with_tool(() => {
+    expect run_command("- --deliveries --time-limit 0s", input: four_towns)
+      == CommandResult { exit_code: 1, stdout: driven_and_flown }
+  })
+}
+
+test "nothing is flown from a lost depot" with scenarios {
+  with_tool(() => {
+    flying = stocked_harbor(18, 0, none).replace("3000", `0, "airlift_cost": 0`)
+    output = run_command("- --deliveries", input: flying).stdout
+    expect output.contains("Gale\nHarbor  water  10  flown from Quay\n")
+    expect output.ends_with("Surge\nHarbor  water  18  short\n")
+  })
+}
+
+test "a bad cost for a flight is refused" with scenarios {
+  with_tool(() => {
+    outcome = run_command("-", input: gull_island.replace("200", "-1"))
+    expect outcome.exit_code == 2 and outcome.stdout == ""
+    expect outcome.stderr.contains("airlift_cost")
   })
 }
