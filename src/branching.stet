@@ -37,7 +37,8 @@ pub type Brancher {
   gains: List<[Gains; 2]>,  // by amount, with the variables before the sums, and then by side
 }
 
-// An island is a set of depots that some scenario leaves as a town's only sources.
+// An island is a set of depots that some scenario leaves as a town's only sources, or its only ones
+// that cost less than a flight.
 pub fn Brancher.new(problem: Problem, islands: [List<Size>]) -> Brancher {
   variable_count = choice_count(problem)
   totals = totals_of(problem)

@@ -2,7 +2,7 @@ import random
 import ./bounds { Gap }
 import ./input
 import ./model
-import ./problem { Depot, Road, Scenario, Supply }
+import ./problem { Depot, Price, Road, Scenario, Supply, max_price }
 import ./samples
 
 // Runs the search to its end, and compares each round with the model.
@@ -176,6 +176,14 @@ test "the bounds soon meet when the islands have stock on hand" (seed: Int) {
   var rng = random.stream(seed, 1)
   risk = Risk { caution: rng.between(0, 10_000), worst: rng.between(1, 3000) }
   _ = solve_within(20_000, samples.stocked(samples.islands(seed), seed), risk)
+}
+
+// Flights join every depot to every town, but a fraction can still go round an island for less.
+test "the bounds soon meet when only dear flights join the islands" {
+  airlift_cost: Price = each(100_000, 300_000, max_price)
+  for seed in 0..20 {
+    _ = solve_within(5000, Problem { ..samples.islands(seed), airlift_cost }, usual_risk)
+  }
 }
 
 const moves_at_cost: Str = embed "../test/cases/moves_at_cost.json"

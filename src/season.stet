@@ -146,7 +146,8 @@ pub fn Season.new(problem: Problem, weighting: Weighting) -> Season {
   Season { problem: proof_only(problem), weighting, disasters }
 }
 
-// Each set of depots that some scenario leaves as a town's only sources.
+// Each set of depots that some scenario leaves as a town's only sources, or its only ones that cost
+// less than a flight.
 pub fn Season.islands(self) -> List<List<Size>> {
   var islands = Set<List<Size>>()
   for disaster in @disasters { islands.extend(disaster.islands()) }
