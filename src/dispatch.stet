@@ -2,7 +2,7 @@
 import ./audit
 import ./disaster { Disaster }
 import ./problem { Problem }
-import ./response { Delivery, Response, avoids_damage }
+import ./response { Delivery, Response, avoids_damage, flown }
 import ./routes { RoadMap }
 import ./season { Plan }
 import ./transport { Shipment }
@@ -14,6 +14,12 @@ pub fn respond(problem: Problem, plan: Plan, index: Size) -> Response {
   claim avoids_damage(problem.scenarios[index], result)
   claim result.exact_loss(problem) == plan.losses[index]
 
+  // No flight goes unpaid, and without a price there are none.
+  claim match problem.airlift_cost {
+    some(cost) => flown(result.deliveries) * cost <= plan.losses[index]
+    none => flown(result.deliveries) == 0
+  }
+
   response = propose(problem, plan, index)
   if not audit.is_valid(problem, problem.scenarios[index], plan.stock, response) {
     panic("the deliveries failed their audit")
@@ -23,6 +29,7 @@ pub fn respond(problem: Problem, plan: Plan, index: Size) -> Response {
     panic("the deliveries don't match the plan's cost")
   }
 
+  proof response.pays_for_flights(problem, problem.scenarios[index])
   response
 }
 

@@ -73,6 +73,10 @@ pub spec fn received(deliveries: [Delivery], supply: Int, town: Int) -> Int {
   deliveries.sum(each => if each.supply == supply and each.town == town { each.pallets } else { 0 })
 }
 
+pub spec fn flown(deliveries: [Delivery]) -> Int {
+  deliveries.sum(each => if each.route is :by_air { each.pallets } else { 0 })
+}
+
 // Each pallet that's needed is either delivered or counted as short.
 pub spec fn Response.covers(self, problem: Problem, scenario: Scenario) -> Bool {
   (every delivery in @deliveries { delivery.is_of(problem) })
@@ -151,6 +155,23 @@ pub fn Response.loss(self, problem: Problem) -> Int {
 
 pub spec fn Response.delivered(self, supply: Int) -> Int {
   @deliveries.sum(each => if each.supply == supply { each.pallets } else { 0 })
+}
+
+// Nothing else in a loss can cancel out its flights.
+pub proof fn Response.pays_for_flights(self, problem: Problem, scenario: Scenario) {
+  require @covers(problem, scenario)
+  claim flown(@deliveries) * (problem.airlift_cost else 0) <= @exact_loss(problem)
+
+  flights_add_up(@deliveries, problem)
+  prove range_list(0, @shortages.size).sum(supply => @shortage_loss(problem, supply)) >= 0
+}
+
+proof fn flights_add_up(deliveries: [Delivery], problem: Problem) {
+  require every each in deliveries { each.pallets > 0 }
+  claim flown(deliveries) * (problem.airlift_cost else 0)
+    <= deliveries.sum(each => each.pallets * each.route_cost(problem))
+
+  if deliveries.size > 0 { flights_add_up(deliveries[..deliveries.size - 1], problem) }
 }
 
 // A town that gets a delivery needs it.

@@ -11,7 +11,7 @@ import ./risk { Risk, Weighting, blended_loss, weights_of }
 import ./stock { Stock }
 import ./sums { Point, at, greatest, stores_in_order }
 
-// No stock within the problem's limits costs less, however it's delivered in each scenario.
+// No stock within the problem's limits costs less, however it's driven or flown in each scenario.
 pub spec fn is_lower_bound(bound: Int, problem: Problem, risk: Risk) -> Bool {
   every stock: Stock, responses: List<Response> {
     if stock.has_limits_of(problem) and are_possible(responses, problem, stock) {
