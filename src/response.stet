@@ -163,7 +163,6 @@ pub proof fn Response.pays_for_flights(self, problem: Problem, scenario: Scenari
   claim flown(@deliveries) * (problem.airlift_cost else 0) <= @exact_loss(problem)
 
   flights_add_up(@deliveries, problem)
-  prove range_list(0, @shortages.size).sum(supply => @shortage_loss(problem, supply)) >= 0
 }
 
 proof fn flights_add_up(deliveries: [Delivery], problem: Problem) {

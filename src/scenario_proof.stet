@@ -62,6 +62,8 @@ pub proof fn extend_cut(
   } by {
     trips_are_possible(response, point, links, needs, problem, scenario, supply)
     loss_of_supply(response, needs, problem, scenario, supply)
+
+    // The cut's savings grow by this supply's, just as the loss does.
     dot_of_next_supply(before.savings, prices, point, supply, prices.size)
   }
 }
