@@ -83,6 +83,10 @@ def stocked(problem, move_cost):
     return problem
 
 
+def airlifted(problem, airlift_cost):
+    return {**problem, "airlift_cost": airlift_cost}
+
+
 def largest_numbers():
     """Every number is at its limit, and each scenario could lose the most that's allowed."""
     return {
@@ -199,8 +203,16 @@ def check_scenario(problem, scenario, stock, rows, summary):
             loss += pallets * shortage_costs[supply]
             continue
 
+        if source.startswith("flown from "):
+            depot = source.removeprefix("flown from ")
+            assert depot not in scenario.get("lost_depots", [])
+            sent[depot, supply] += pallets
+            loss += pallets * problem["airlift_cost"]
+            continue
+
         place, route = re.fullmatch("from (.*) by (.*)", source).groups()
         sent[place, supply] += pallets
+        assert sum(roads[name]["cost"] for name in route.split(", ")) <= problem.get("airlift_cost", math.inf)
         for name in route.split(", "):
             assert place not in scenario.get("lost_depots", [])
             assert name not in scenario.get("washed_out_roads", [])
@@ -330,6 +342,14 @@ check(stocked(region(30, 150, 5, 400, town_size=100), 40), [], is_optimal=True, 
 problem = stocked(donated(region(30, 150, 5, 400, town_size=10**6), 2), 40)
 check(problem, ["--rounds", "8"], is_optimal=False, caution="100", most_seconds=30)
 
+# So does planning with flights, whether they're free, rival the roads or only reach cut-off towns.
+for airlift_cost in [0, 5, 10**7]:
+    check(airlifted(largest_numbers(), airlift_cost), [], is_optimal=True)
+for airlift_cost in [0, 1000]:
+    check(airlifted(region(30, 150, 5, 400, town_size=100), airlift_cost), [], is_optimal=True, most_seconds=60)
+problem = airlifted(stocked(region(30, 150, 5, 400, town_size=100), 40), 60)
+check(problem, [], is_optimal=True, most_seconds=60)
+
 # This one takes over a minute to solve to the cent, so the real clock has to stop it partway.
 started = time.monotonic()
 timed_lower, _ = check(large, [], is_optimal=False, time_limit="500ms", tolerance="0")
@@ -342,3 +362,6 @@ for seed, (caution, worst) in enumerate([("0", "10"), ("50", "10"), ("100", "33.
     assert check(problem, [], is_optimal=True, **settings) == (best, best)
     lower, upper = check(problem, ["--rounds", "10"], is_optimal=False, **settings)
     assert 0 < lower <= best <= upper
+
+    # A flight that costs more than any shortage changes nothing.
+    assert check(airlifted(problem, 1901), [], is_optimal=True, **settings) == (best, best)
