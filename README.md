@@ -111,13 +111,23 @@ Purchases, moves and blended loss             2,301.00
 Changing nothing would cost                   4,972.50
 ```
 
+## Flights
+
+The file may have an `"airlift_cost"`, which is the price of flying one pallet from a depot straight to any town, in any scenario. With 0, flights are free, and without it, nothing is flown. There's no limit on how many pallets fly, and they need no road. But a lost depot's stock is lost with it, so nothing is flown from there.
+
+A pallet goes by road if an open route from its depot costs no more than the flight, and is otherwise flown, unless its shortage would cost less. A flight counts in its scenario's loss like any other delivery, and not against the budget. `--deliveries` lists it like this:
+
+    Gull Island  water  4  flown from Hill
+
 ## How it works
 
-It uses Benders decomposition inside branch and bound (src/search.stet). In each round, a master problem proposes stock, and every scenario's deliveries are solved exactly. Each scenario returns a *cut*, which says what one more pallet in each depot would have saved, and the master learns from those. The proposal, rounded to whole pallets, gives an upper bound, and the master gives a lower one. While fractions remain, the search splits on a supply's purchases, moves or total, on one depot's stock, or on the total in depots that a scenario cuts off together. Floating point only makes proposals: both bounds are worked out in whole numbers.
+It uses Benders decomposition inside branch and bound (src/search.stet). In each round, a master problem proposes stock, and every scenario's deliveries are solved exactly. Each scenario returns a *cut*, which says what one more pallet in each depot would have saved, and the master learns from those. The proposal, rounded to whole pallets, gives an upper bound, and the master gives a lower one. While fractions remain, the search splits on a supply's purchases, moves or total, on one depot's stock, or on the total in depots that a scenario cuts off together, or that reach a town for less than a flight. Floating point only makes proposals: both bounds are worked out in whole numbers.
 
 After the last round, the best plan's idle pallets are left out (src/idle.stet) and it's priced again. Its losses stay the same, and its cost can only fall, which may bring the bounds within the tolerance. With 30 depots, 150 towns, 5 supplies and 400 scenarios, that takes about a tenth of a second. With stock on hand, the search starts from that stock, and at the end each depot is also offered the pallets that it would give up (src/keeping.stet).
 
 On four cores, generated regions with 20 depots, 100 towns, 4 supplies and 200 scenarios took about a second. One with 50 depots, 300 towns, 5 supplies and 1,000 scenarios took 22 seconds and 200 MB. With 100 depots and 20 supplies, the bounds were still 8% apart after a minute. With stock in every depot, 30 depots, 150 towns, 5 supplies and 400 scenarios usually took 1 to 8 seconds. Moves that are free or nearly so are slower, as donated supplies are: 8 to 30 seconds, and with far more space than the storms need, the bounds were still 0.011% apart after 40. Closing the last hundredth of a percent can take far longer, and a few small problems don't finish either: 3 of 3,000 generated ones with up to 12 depots, all with a caution of 90 or more, and about 1 in 1,000 with numbers at the extremes.
+
+With flights, 30 depots, 150 towns, 5 supplies and 400 scenarios usually took 1 to 10 seconds, and cheap flights are the quickest. Two kinds of region are slow with or without flights, and can be slower with them. Where a town needs only about ten pallets of a supply, it can take half a minute, and the bounds of one were 0.02% apart after a minute. With three or more of the five supplies donated and far more space than the storms need, they were 0.01% to 0.12% apart after a minute, and with all five donated, up to 4% apart after 25 seconds.
 
 ## What's proved, checked and tested
 
@@ -125,7 +135,7 @@ On four cores, generated regions with 20 depots, 100 towns, 4 supplies and 200 s
 - Every plan that the search keeps is in whole pallets, within each depot's space, and its purchases and moves together are within the budget. The stock that's priced is the stock that's kept, slot for slot.
 - Carrying out the releases, moves and purchases on the stock on hand gives exactly the plan's stock, and no depot gives up a pallet that it doesn't have. They cost what the plan says is spent, and no other orders lead to that stock for less (`Orders.new` in src/orders.stet).
 - The plan never costs more than changing nothing. After the last round, that leans on the checks below.
-- No plan within those limits costs less than the lower bound, whatever it moves, however its pallets are delivered and by whatever open roads. This holds after every round, whatever floating point proposes. It covers finding the routes, the cuts and their combining, the master's ranges and rules, and splitting and closing regions. One step leans on a check, which is the one on cuts below. `is_lower_bound` in src/rivals.stet is the exact statement.
+- No plan within those limits costs less than the lower bound, whatever it moves, however its pallets are delivered, and by whatever open roads or flights from depots that aren't lost. This holds after every round, whatever floating point proposes. It covers finding the routes, the cuts and their combining, the master's ranges and rules, and splitting and closing regions. One step leans on a check, which is the one on cuts below. `is_lower_bound` in src/rivals.stet is the exact statement.
 - The upper bound is the kept plan's cost. That's its purchases and moves plus the stated mix of its average loss and its average loss in the worst share, rounded up to a cent (`blended_loss` in src/risk.stet).
 - The headline that's chosen says "Optimal" exactly when the bounds, in whole cents, agree within the tolerance, and the gap is never rounded down. A run that prints a report exits with 0 only if they agree, and never with 1 if they do.
 - The report is made from a search of the problem that was read, with the caution, worst share and tolerance that were given.
@@ -133,19 +143,20 @@ On four cores, generated regions with 20 depots, 100 towns, 4 supplies and 200 s
 The proofs start from the problem once it's been read, and stop at the numbers that are handed to the report. They rely on the claims of Stet's own libraries, such as its shortest paths and big integers. They don't say that the bounds ever meet, or that the checks below pass.
 
 **Checked on every run,** where a failure stops the program before it prints a plan. The code that chooses deliveries and finds idle or useful pallets isn't proved, but these checks are proved to mean what they say here (`is_possible` in src/response.stet, and `has_no_idle_pallet` and `releases_nothing_useful` in src/season.stet).
-- No delivery starts at or passes through a lost depot, or uses a washed-out road, and each route leads to its town.
+- No delivery starts at or passes through a lost depot, or uses a washed-out road, and each route leads to its town. That goes for flights too, and nothing is flown without an `airlift_cost`.
 - No depot sends more than it holds, and each pallet that's needed is delivered or reported as short.
-- Each scenario's loss is what those deliveries and shortages cost.
+- Each scenario's loss is what those deliveries and shortages cost, with each pallet that's flown at the `airlift_cost`.
 - Each scenario's loss meets its cut, so no other deliveries of that stock lose less. That's also why a region with one plan can be closed once the plan is priced.
 - The reported plan has no idle pallet: without any one of its pallets, some scenario loses more, however the rest are delivered.
 - Leaving out idle pallets adds none anywhere, and changes no scenario's loss.
 - No pallet is released where the plan leaves room for it and keeping it would lower some scenario's loss. Keeping such pallets raises no loss, and doesn't raise the cost.
 
 **Only tested**
-- That the search finishes and finds the best plan. Small generated problems, with and without stock on hand, are compared with trying every plan. Problems with 20 depots, 100 towns and 60 scenarios are compared, to the cent, with a best cost that test/regions.py works out another way. In those, each town can be reached from only one depot. Generated islands and very rare storms have to finish within a set number of rounds.
+- That the search finishes and finds the best plan. Small generated problems, with and without stock on hand and flights, are compared with trying every plan. Problems with 20 depots, 100 towns and 60 scenarios are compared, to the cent, with a best cost that test/regions.py works out another way. In those, each town can be reached from only one depot. Generated islands and very rare storms have to finish within a set number of rounds.
 - The time limit, on a simulated clock and on the real one, and the limit on rounds.
 - That with nothing on hand, the reported plan is the last round's best, less its idle pallets, and that the last line of `--progress` has the report's bounds. Small generated problems go through the whole command for this, finished and stopped.
-- That leaving out idle pallets is quick, on donated regions with 30 depots and 400 scenarios, and that planning from stock on hand is too.
+- That leaving out idle pallets is quick, on donated regions with 30 depots and 400 scenarios, and that planning from stock on hand or with flights is too.
+- That a pallet goes by road when a flight would cost just the same.
 - Which depots give and receive, and that a kept pallet stays rather than one that's bought or moved.
 - That "Changing nothing would cost" isn't too low, since the deliveries behind it aren't audited.
 - Reading the file and the options, and putting the headline, the orders and the numbers into the report. Generated tests carry out the printed "What to do". test/regions.py checks the stock, orders, deliveries, shortages, costs and bounds that are printed for large problems against their files.
