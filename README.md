@@ -127,7 +127,7 @@ After the last round, the best plan's idle pallets are left out (src/idle.stet) 
 
 On four cores, generated regions with 20 depots, 100 towns, 4 supplies and 200 scenarios took about a second. One with 50 depots, 300 towns, 5 supplies and 1,000 scenarios took 22 seconds and 200 MB. With 100 depots and 20 supplies, the bounds were still 8% apart after a minute. With stock in every depot, 30 depots, 150 towns, 5 supplies and 400 scenarios usually took 1 to 8 seconds. Moves that are free or nearly so are slower, as donated supplies are: 8 to 30 seconds, and with far more space than the storms need, the bounds were still 0.011% apart after 40. Closing the last hundredth of a percent can take far longer, and a few small problems don't finish either: 3 of 3,000 generated ones with up to 12 depots, all with a caution of 90 or more, and about 1 in 1,000 with numbers at the extremes.
 
-With flights, 30 depots, 150 towns, 5 supplies and 400 scenarios usually took 1 to 10 seconds, and cheap flights are the quickest. Two kinds of region are slow with or without flights, and can be slower with them. Where a town needs only about ten pallets of a supply, it can take half a minute, and the bounds of one were 0.02% apart after a minute. With three or more of the five supplies donated and far more space than the storms need, they were 0.01% to 0.12% apart after a minute, and with all five donated, up to 4% apart after 25 seconds.
+With flights, 30 depots, 150 towns, 5 supplies and 400 scenarios usually took 1 to 10 seconds, and cheap flights are the quickest. Two kinds of region are slow with or without flights, and can be slower with them. Where a town needs only about ten pallets of a supply, it can take half a minute, and the bounds of one were 0.02% apart after a minute. With three or more of the five supplies donated and far more space than the storms need, some were still 0.01% to 0.12% apart after a minute, and with all five donated, up to 4% apart after 25 seconds.
 
 ## What's proved, checked and tested
 
