@@ -132,31 +132,31 @@ With flights, 30 depots, 150 towns, 5 supplies and 400 scenarios usually took 1 
 ## What's proved, checked and tested
 
 **Proved,** for any run that gets as far as a report
-- Every plan that the search keeps is in whole pallets, within each depot's space, and its purchases and moves together are within the budget. The stock that's priced is the stock that's kept, slot for slot.
+- The plan is in whole pallets, fits each depot's space, and keeps its purchases and moves together within the budget. It's the very stock that's priced.
 - Carrying out the releases, moves and purchases on the stock on hand gives exactly the plan's stock, and no depot gives up a pallet that it doesn't have. They cost what the plan says is spent, and no other orders lead to that stock for less (`Orders.new` in src/orders.stet).
-- The plan never costs more than changing nothing. After the last round, that leans on the checks below.
-- No plan within those limits costs less than the lower bound, whatever it moves, however its pallets are delivered, and by whatever open roads or flights from depots that aren't lost. This holds after every round, whatever floating point proposes. It covers finding the routes, the cuts and their combining, the master's ranges and rules, and splitting and closing regions. One step leans on a check, which is the one on cuts below. `is_lower_bound` in src/rivals.stet is the exact statement.
-- The upper bound is the kept plan's cost. That's its purchases and moves plus the stated mix of its average loss and its average loss in the worst share, rounded up to a cent (`blended_loss` in src/risk.stet).
-- The headline that's chosen says "Optimal" exactly when the bounds, in whole cents, agree within the tolerance, and the gap is never rounded down. A run that prints a report exits with 0 only if they agree, and never with 1 if they do.
-- The report is made from a search of the problem that was read, with the caution, worst share and tolerance that were given.
+- The plan never costs more than changing nothing.
+- No plan within those limits costs less than the lower bound, whatever it moves, drives over open roads or flies from depots that aren't lost. This holds after every round, so it holds for a search that's stopped (`is_lower_bound` in src/rivals.stet).
+- The upper bound is the plan's cost: its purchases and moves, plus the stated blend of its scenarios' losses, rounded up to a cent (`blended_loss` in src/risk.stet). That those losses are right is checked on every run.
+- The headline says "Optimal" exactly when the bounds, in whole cents, agree within the tolerance, and the gap is never rounded down. A run that prints a report exits with 0 only if they agree, and never with 1 if they do.
+- The search uses the problem that was read, and the caution, worst share and tolerance that were given.
 
-The proofs start from the problem once it's been read, and stop at the numbers that are handed to the report. They rely on the claims of Stet's own libraries, such as its shortest paths and big integers. They don't say that the bounds ever meet, or that the checks below pass.
+The proofs start once the file has been read, and stop at the numbers that are handed to the report. They rely on Stet's own libraries, such as its shortest paths and big integers. Those about the lower bound and changing nothing also rely on the checks below. They don't say that those checks pass, or that the bounds ever meet.
 
 **Checked on every run,** where a failure stops the program before it prints a plan. The code that chooses deliveries and finds idle or useful pallets isn't proved, but these checks are proved to mean what they say here (`is_possible` in src/response.stet, and `has_no_idle_pallet` and `releases_nothing_useful` in src/season.stet).
-- No delivery starts at or passes through a lost depot, or uses a washed-out road, and each route leads to its town. That goes for flights too, and nothing is flown without an `airlift_cost`.
+- Nothing is driven or flown from a lost depot. Each route leads to its town, and passes no lost depot and no washed-out road. Nothing is flown without an `airlift_cost`.
 - No depot sends more than it holds, and each pallet that's needed is delivered or reported as short.
 - Each scenario's loss is what those deliveries and shortages cost, with each pallet that's flown at the `airlift_cost`.
-- Each scenario's loss meets its cut, so no other deliveries of that stock lose less. That's also why a region with one plan can be closed once the plan is priced.
+- No other way to deliver the plan's stock would lose less, in any scenario.
 - The reported plan has no idle pallet: without any one of its pallets, some scenario loses more, however the rest are delivered.
 - Leaving out idle pallets adds none anywhere, and changes no scenario's loss.
 - No pallet is released where the plan leaves room for it and keeping it would lower some scenario's loss. Keeping such pallets raises no loss, and doesn't raise the cost.
 
 **Only tested**
-- That the search finishes and finds the best plan. Small generated problems, with and without stock on hand and flights, are compared with trying every plan. Problems with 20 depots, 100 towns and 60 scenarios are compared, to the cent, with a best cost that test/regions.py works out another way. In those, each town can be reached from only one depot. Generated islands and very rare storms have to finish within a set number of rounds.
+- That the search finishes and finds the best plan. It doesn't always: on large regions with donated supplies it can stall, and with flights its plan can then be far from the best (see REVIEWS.md). Small generated problems, with and without stock on hand and flights, are compared with trying every plan. Problems with 20 depots, 100 towns and 60 scenarios, where each town can be reached from only one depot, are compared to the cent with a best cost that test/regions.py works out another way. Generated islands and very rare storms have to finish within a set number of rounds.
+- Speed, with 30 depots and 400 scenarios. Regions with stock on hand or flights have to be solved within a minute, but none of those has donated supplies. Donated regions of that size are stopped after 8 rounds, so they only show that leaving out idle pallets and keeping useful ones is quick.
 - The time limit, on a simulated clock and on the real one, and the limit on rounds.
 - That with nothing on hand, the reported plan is the last round's best, less its idle pallets, and that the last line of `--progress` has the report's bounds. Small generated problems go through the whole command for this, finished and stopped.
-- That leaving out idle pallets is quick, on donated regions with 30 depots and 400 scenarios, and that planning from stock on hand or with flights is too.
 - That a pallet goes by road when a flight would cost just the same.
 - Which depots give and receive, and that a kept pallet stays rather than one that's bought or moved.
-- That "Changing nothing would cost" isn't too low, since the deliveries behind it aren't audited.
+- That "Changing nothing would cost" isn't too low, since the deliveries behind it aren't checked.
 - Reading the file and the options, and putting the headline, the orders and the numbers into the report. Generated tests carry out the printed "What to do". test/regions.py checks the stock, orders, deliveries, shortages, costs and bounds that are printed for large problems against their files.
