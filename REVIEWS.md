@@ -46,3 +46,85 @@ tmp/main tmp/stall.json --progress
 - **Is a minute acceptable where towns need few pallets?** README.md names this case. `airlifted(region(30, 150, 5, 400, 10), 300)` takes 62 seconds, just past the default limit, against 3 without flights.
 
 The other gaps that NOTES.md names did no harm here. The time limit was overrun by under 3 seconds, and the runs that I measured took at most 233 MB.
+
+## 2027-01-09, a second look
+Three more bugs, all of time. None needs donated supplies, and the two above are still open. I found no wrong number, broken rule or panic.
+
+### What I tried
+- 34,800 generated problems of 8 to 25 depots, with many tied routes, needs of up to 100,000,000 pallets and extreme prices, weights and options, stopped after at most 40 rounds. The `check` in test/regions.py found nothing wrong in their reports. Two took over 15 seconds, and weren't checked. I didn't test the lower bound against another solver.
+- For time alone: about 16,000 variations of examples/coast.json, about 90 runs at 30 depots and 400 scenarios with other cautions, worst shares, prices, budgets and roads, and regions of up to 100 depots or 40 supplies.
+- 200 stocked regions of 30 depots and 400 scenarios, stopped early so that there's much to release and keep. Each took under 5 seconds.
+- Names in other scripts, a byte order mark, Windows line ends, a link, a pipe and a folder as the file, closed outputs, and one to four cores. Each was read rightly or refused, and the cores didn't change the report.
+
+The times below are for four cores. Other runs shared them during some of the longest ones.
+
+### Bug 3: with stock on hand in a large region, the time limit passes and no plan comes
+**Input.** 100 depots, 200 towns, 20 supplies and 50 scenarios, with stock in every depot and moves at 40. No options.
+
+```sh
+{ sed '/^with open/,$d' test/regions.py
+  echo 'print(json.dumps(stocked(region(100, 200, 20, 50, 100), 40)))'
+} | python3 - > tmp/overrun.json
+tmp/main tmp/overrun.json --progress
+```
+
+**The right answer** is the best plan so far, with exit code 1, soon after the default minute. README.md gives a result "after a minute" for that many depots and supplies, and with nothing on hand this region is reported in 63 seconds. NOTES.md does say that a round that has started is finished, but no planner would expect that to cover this.
+
+**What it did.** After 20 minutes, when I stopped it, it had printed nothing, not even a line of progress. Yet `--rounds 1` gives a plan in 27 seconds.
+
+- It doesn't take moves. With `None` for the 40, nothing had come after seven and a half minutes.
+- A smaller case is `stocked(region(50, 150, 20, 50, 100), 40)`, which takes 40 seconds with `--time-limit 10s`.
+- Even `--time-limit 0s` takes 25 seconds on the large file.
+
+### Bug 4: with flights and dear shortages, a region of the ticket's size takes minutes
+**Input.** 30 depots, 150 towns, 5 supplies and 400 scenarios, where the planner wants nobody to go short and can afford it. Each shortage costs 1,000,000, there's ten times the budget and three times the space, and flights cost 60. Every supply is bought at its usual price. No options.
+
+```sh
+{ sed '/^with open/,$d' test/regions.py; cat <<'END'
+p = region(30, 150, 5, 400, 100)
+p["budget"] *= 10
+for s in p["supplies"]: s["shortage_cost"] = 1_000_000
+for d in p["depots"]: d["space"] *= 3
+print(json.dumps(airlifted(p, 60)))
+END
+} | python3 - > tmp/dear.json
+tmp/main tmp/dear.json --progress
+```
+
+**The right answer** is an optimal plan in seconds, as the ticket on flights asks. It costs between 6,214,423.16 and 6,214,938.66. Without flights, the file takes 5 seconds. It's neither of the kinds of region that README.md calls slow.
+
+**What it did.** It stopped at the minute with exit code 1, and a plan that costs 6,245,140.66, at least 30,000 too much. On a busy machine, its best plan at the minute cost 6,811,147.08, over 9% too much, and it needed 132 seconds to finish.
+
+- With `Random(3)` for the `Random(1)` in `region`, it was still 5% apart after 200 seconds. With `Random(2)`, it took 98 seconds.
+- With shortages at 100,000, it took 57 seconds.
+
+### Bug 5: the coast example with seven supplies takes minutes
+**Input.** examples/coast.json, with its four depots and five scenarios, three times the space, a budget of 180,000 and four more supplies. Each shortage costs ten times the pallet. No stock on hand, flights or options.
+
+```sh
+python3 - > tmp/seven.json <<'END'
+import json
+p = json.load(open("examples/coast.json"))
+p["budget"] = 180000
+for d in p["depots"]: d["space"] *= 3
+for name, cost, like in [("blankets", 200, "food"), ("tents", 400, "food"), ("tarps", 100, "water"), ("fuel", 100, "food")]:
+    p["supplies"].append({"name": name, "cost": cost})
+    for s in p["scenarios"]:
+        for needs in s["needs"].values(): needs[name] = needs[like]
+for s in p["supplies"]: s["shortage_cost"] = 10 * s["cost"]
+print(json.dumps(p))
+END
+tmp/main tmp/seven.json --progress
+```
+
+**The right answer** is an optimal plan in seconds. The problem is tiny and its numbers are ordinary, and with a budget of 150,000 it takes under a tenth of a second. README.md says that a few small problems don't finish, but only with a caution of 90 or more, or with numbers at the extremes.
+
+**What it did.** It stopped at the minute with exit code 1, after about 380,000 rounds and 0.029% apart. Given longer, it took 138 seconds and over a million rounds. The plan at the minute is within 0.02% of the best, so the harm is the wait and the exit code.
+
+- Budgets of 170,000, 190,000 and 200,000 hadn't finished when I stopped them at 20 seconds.
+- A budget of 180,049 allows just the same plans as 180,000, and took 256 seconds.
+
+### For the owner to decide
+- **Should Ctrl-C report the best plan so far?** Today it ends the run with no report, so there's no way to get a plan out of a run like bug 3's.
+- **Does "seconds" cover planning for the very worst storm?** `airlifted(region(30, 150, 5, 400, 100), 300)` takes 4 seconds with no options, and 44 with `--caution 100 --worst 1`. With `--caution 100 --worst 0.01`, it was 0.6% apart after a minute, and 0.023% after four.
+- **Should a rare storm's chance be shown as 0.00%?** Give the Surge in examples/harbor.json a weight of 0.00001. Its row says 0.00%, which reads as impossible, though it still counts in the cost.
