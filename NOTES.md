@@ -15,6 +15,7 @@
 9. The plan never costs more than changing nothing.
 10. A pallet is never released if the plan leaves room in its depot and keeping it there would lower some scenario's loss.
 11. Each pallet that's flown is paid for in its scenario's loss.
+12. When my time is up, I soon get a plan, and it keeps every rule above, wherever the search was stopped.
 
 ## Other rules
 - A scenario's *loss* is the cost of its deliveries plus a price on each pallet that's short. A plan's *cost* is the price of its purchases and moves plus a blend of the average loss and the average loss in the worst scenarios (conditional value at risk). The planner sets the blend, and how much of the weight counts as the worst.
@@ -39,7 +40,7 @@
 - After the last round, a depot with room keeps more of its own pallets if that spends no more and lowers a loss, or does the job of a pallet that would be bought or moved. That goes for a depot that was to give pallets too, if one that was to release them can give instead. Where two supplies want the same room, the one that's listed first is tried first.
 - Idle pallets are only left out after the last round. The space that they free is only used to keep pallets that would be released, the money isn't used, and the search doesn't stop sooner for them.
 - If leaving them out, or keeping those, lowers the cost, `--progress` prints one more line, with the last round's number.
-- The time limit counts only the rounds, and a round that has started is finished. Reading the file, finding the routes, leaving out idle pallets, keeping useful ones and writing the report come on top.
+- The time limit counts only the rounds. In a round that's running when it's up, the master stops where it is, and that stock is still tried on the scenarios. Reading the file, finding the routes, leaving out idle pallets, keeping useful ones and writing the report come on top.
 - If the bounds don't meet, the best plan so far is reported, with exit code 1. The search's memory has no cap meanwhile.
 - A search that's stopped before it finds anything better reports the stock on hand, less its idle pallets.
 - A file is refused if it has an unknown field, an unknown or repeated name, a depot and a town with one name, a road from a place to itself, more pallets on hand than a depot's space, or no supply, depot or scenario. Names have to match exactly.

@@ -49,7 +49,7 @@ A pallet is **idle** if, without it, no scenario's loss would be any greater. A 
 | `--caution PERCENT` | 50 | How much the worst losses count. 0 plans for the average, and 100 only for the worst |
 | `--worst PERCENT` | 10 | How much of the scenarios' weight counts as the worst |
 | `--tolerance PERCENT` | 0.01 | The largest gap, as a share of the plan's cost, that counts as optimal. 0 means to the cent |
-| `--time-limit TIME` | 60s | Start no more rounds after this long, and report the best plan so far |
+| `--time-limit TIME` | 60s | Stop the search after this long, even partway through a round, and report the best plan so far |
 | `--rounds N` | | Stop after N rounds, and report the best plan so far |
 | `--deliveries` | | Also list each scenario's deliveries, routes and shortages, by town |
 | `--orders` | | Print only a page for the warehouse: the headline, what to do and the cost. It can't be given with `--deliveries` |

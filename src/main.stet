@@ -3,6 +3,7 @@ import cli
 import io
 import system
 import ./bounds { Bounds }
+import ./deadline { Deadline }
 import ./input
 import ./report
 import ./risk { Risk }
@@ -59,12 +60,12 @@ fn find_plan(edit search: Search, options: Options) -> Bool {
   claim search.best.has_no_idle_pallet(search.problem)
   claim search.best.releases_nothing_useful(search.problem)
 
-  start = Clock.monotonic()
+  deadline = Deadline.after(options.time_limit)
   while not search.bounds().agree_within(options.tolerance.units) {
-    if search.rounds == options.rounds or Clock.monotonic() - start >= options.time_limit { break }
+    if search.rounds == options.rounds or deadline.has_passed() { break }
 
     before = search.bounds()
-    search.run_round()
+    search.run_round(deadline)
     show_progress(search, before, options)
   }
 

@@ -13,6 +13,7 @@ part master_proof
 
 import ./certificate { Region, Row, meets }
 import ./cuts { Cut }
+import ./deadline { Deadline }
 import ./intake { Intake, is_worth_moving, less_costs_no_more, most_moved }
 import ./problem { Problem }
 import ./relaxation { Relaxation, Variable }
@@ -451,8 +452,13 @@ fn least_spent(problem: Problem, region: Region, index: Size, least: [i128]) -> 
 }
 
 // The best stock in the region that meets the rows, as far as the cuts know, or none if no plan
-// does.
-pub fn Master.propose(edit self, region: Region, rows: [Row] = []) -> Proposal? {
+// does. After the deadline it's any stock in the region, and the bound is weaker.
+pub fn Master.propose(
+  edit self,
+  region: Region,
+  rows: [Row] = [],
+  deadline: Deadline = Deadline {},
+) -> Proposal? {
   claim every rival: Rival {
     if @layout.has(rival) and region.holds(rival.point) and meets(rival.point, rows) {
       result is some(proposal) and proposal.bound <= rival.cost
@@ -460,7 +466,7 @@ pub fn Master.propose(edit self, region: Region, rows: [Row] = []) -> Proposal? 
   }
 
   if not @has_room(region) { return none }
-  solution = try @relaxation.solve(region, rows)
+  solution = try @relaxation.solve(region, rows, deadline)
   if solution.bound.negative { return Proposal { point: solution.point, bound: 0 } }
 
   // A region with no plan can have any bound, however high.

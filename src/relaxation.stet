@@ -2,6 +2,7 @@
 // then checked against the exact rows.
 import big { Integer }
 import ./certificate { Multiple, Region, Row, meets }
+import ./deadline { Deadline }
 import ./simplex { Simplex }
 import ./sums { Point, dot }
 
@@ -87,7 +88,12 @@ fn Relaxation.add_row(edit self, take row: Row, idle_solves: Int?) {
 }
 
 // Returns none if no point in the region meets the rows. The extra ones count for this solve only.
-pub fn Relaxation.solve(edit self, region: Region, extra_rows: [Row] = []) -> Solution? {
+pub fn Relaxation.solve(
+  edit self,
+  region: Region,
+  extra_rows: [Row] = [],
+  deadline: Deadline = Deadline {},
+) -> Solution? {
   claim every point: Point {
     if region.holds(point) and meets(point, old @rows) and meets(point, extra_rows) {
       result is some(solution) and @is_bound(solution.bound.value(), point)
@@ -96,7 +102,7 @@ pub fn Relaxation.solve(edit self, region: Region, extra_rows: [Row] = []) -> So
 
   claim every row in @rows { (old @rows).has(row) }
 
-  var solution = try @solve_own_rows(region)
+  var solution = try @solve_own_rows(region, deadline)
   var tight_rows = @simplex.tight_rows()
 
   // A row can't be removed while it's in the basis, so the extra ones are added to a copy.
@@ -108,7 +114,7 @@ pub fn Relaxation.solve(edit self, region: Region, extra_rows: [Row] = []) -> So
       narrowed.add_rule(row)
     }
 
-    solution = try narrowed.solve_own_rows(region)
+    solution = try narrowed.solve_own_rows(region, deadline)
     tight_rows += narrowed.simplex.tight_rows().filter(((row, _)) => row < @rows.size)
   }
 
@@ -116,7 +122,7 @@ pub fn Relaxation.solve(edit self, region: Region, extra_rows: [Row] = []) -> So
   solution
 }
 
-fn Relaxation.solve_own_rows(edit self, region: Region) -> Solution? {
+fn Relaxation.solve_own_rows(edit self, region: Region, deadline: Deadline) -> Solution? {
   claim @rows == old @rows
   claim every point: Point {
     if region.holds(point) and meets(point, @rows) {
@@ -124,8 +130,8 @@ fn Relaxation.solve_own_rows(edit self, region: Region) -> Solution? {
     }
   }
 
-  // If this gives up, the point is a worse guess and the bound is weaker, but the bound is true.
-  outcome = @simplex.solve(@scaled(region.low), @scaled(region.high))
+  // If this stops short, the point is a worse guess and the bound is weaker, but the bound is true.
+  outcome = @simplex.solve(@scaled(region.low), @scaled(region.high), deadline)
   if outcome is :conflict(weights) and certificate.rules_out(@rows, region, @multiples(weights)) {
     return none
   }

@@ -9,6 +9,7 @@ import ./bounds { Bounds }
 import ./branching { Branch, Brancher }
 import ./certificate { Region, Row, meets }
 import ./cuts { Cut }
+import ./deadline { Deadline }
 import ./intake { outlay }
 import ./master { Limit, Master, are_kept, slot_of }
 import ./problem { Problem }
@@ -119,14 +120,15 @@ pub fn Search.tidy_plan(edit self) {
   @best = @season.tidied(@best)
 }
 
-// Works on the region with the lowest bound.
-pub fn Search.run_round(edit self) {
+// Works on the region with the lowest bound. If the deadline passes meanwhile, the round makes do
+// with whatever the master has got to.
+pub fn Search.run_round(edit self, deadline: Deadline = Deadline {}) {
   claim identical(@problem, old @problem) and @risk == old @risk and @best.cost <= old @best.cost
 
   var node: Node = copy (@open.peek() else return)
   @rounds += 1
 
-  next = @tighten(edit node)
+  next = @tighten(edit node, deadline)
   @open.pop(is_more_promising)
   if next is not :go_on and node.origin is some(origin) {
     @brancher.record(origin.branch, min(node.bound, @best.cost) - origin.bound)
@@ -172,7 +174,7 @@ fn Node.half(self, branch: Branch) -> Node {
 
 // One exchange between the master and the scenarios, which may raise the region's bound or find a
 // better plan.
-fn Search.tighten(edit self, edit node: Node) -> Next {
+fn Search.tighten(edit self, edit node: Node, deadline: Deadline) -> Next {
   claim identical(@open, old @open)
     and identical(@master.layout, old @master.layout)
     and @best.cost <= old @best.cost
@@ -189,7 +191,7 @@ fn Search.tighten(edit self, edit node: Node) -> Next {
   }
 
   region = @master.region(node.limits)
-  proposal = @master.propose(region, node.rows()) else {
+  proposal = @master.propose(region, node.rows(), deadline) else {
     node.bound = @best.cost  // The region has no plan at all.
     return :close
   }

@@ -1,3 +1,4 @@
+import clock { FakeClock }
 import random
 import ./bounds { Gap }
 import ./input
@@ -54,6 +55,26 @@ test "it does so with flights, whatever they cost" (seed: Int) {
   tiny = samples.airlifted(samples.tiny(seed), seed)
   caution = [0, 10_000, rng.below(10_000)][rng.below(3)]
   expect_best_plan(each(tiny, samples.stocked(tiny, seed)), caution, rng.between(1, 10_000))
+}
+
+// Each look at the clock takes a millisecond, and there's one before every pivot.
+test "wherever in a round the time runs out, the bounds are true and the plan is sound" (seed: Int)
+    with Clock = FakeClock { step: 1 } {
+  var rng = random.stream(seed, 1)
+  plain = samples.tiny(seed)
+  tiny = each(plain, samples.airlifted(samples.stocked(plain, seed), seed))
+  (caution, worst) = (rng.between(0, 10_000), rng.between(1, 10_000))
+  var search = Search(tiny, Risk { caution, worst })
+  deadline = Deadline { ..Deadline.after(1ms * rng.below(30)), work_between_looks: 1 }
+  while not search.bounds().agree_within(0) and not deadline.has_passed() {
+    search.run_round(deadline)
+  }
+
+  search.tidy_plan()
+  stock = search.best.stock.by_supply()
+  expect search.bounds().lower <= model.best_cost(tiny, caution, worst)
+  expect model.cost(tiny, stock, caution, worst) == search.bounds().upper
+  expect not model.has_idle_pallet(tiny, stock) and not model.releases_useful_pallet(tiny, stock)
 }
 
 // Floating point can't tell these costs apart, so the exact checks and the splits have to.

@@ -4,6 +4,7 @@
 // constraints that hold with equality, one for each variable. It stays usable when rows are added
 // or the box changes, so each solve starts where the last one ended.
 import math
+import ./deadline { Deadline }
 
 // These suit rows of length 1, and costs of about 1 or less. Fine tolerances can see a cent beside
 // a shortage that costs millions, in a storm that hardly ever comes. But they're likelier to cycle,
@@ -34,7 +35,7 @@ type Constraint = low(variable: Size) | high(variable: Size) | row(index: Size)
 type Tight { constraint: Constraint, direction: List<F64>, price: F64 }
 
 // The rows in a conflict, each times its weight, add up to one that nothing in the box meets.
-pub type Outcome = solved | conflict(weights: List<(Size, F64)>) | gave_up
+pub type Outcome = solved | conflict(weights: List<(Size, F64)>) | gave_up | out_of_time
 
 pub type Simplex {
   costs: List<F64>,
@@ -42,6 +43,7 @@ pub type Simplex {
   first_rows: Size? = none,  // how many `put_rows_first` found
   low: List<F64> = [],
   high: List<F64> = [],
+  deadline: Deadline = Deadline {},
   basis: List<Tight>,
   pivots_since_inversion: Int = 0,
   pub readonly point: List<F64>,
@@ -86,10 +88,17 @@ pub fn Simplex.tight_rows(self) -> List<(Size, F64)> {
   })
 }
 
-// Moves `point` to the cheapest one in the box that meets every row, if there is one.
-pub fn Simplex.solve(edit self, low: [F64], high: [F64]) -> Outcome {
+// Moves `point` to the cheapest one in the box that meets every row, if there is one. If time runs
+// out first, the prices still give a lower bound.
+pub fn Simplex.solve(
+  edit self,
+  low: [F64],
+  high: [F64],
+  deadline: Deadline = Deadline {},
+) -> Outcome {
   @low = low
   @high = high
+  @deadline = deadline
   for tolerance in [Tolerance.fine, :fine, :coarse] {
     outcome = @pivot_to_end(tolerance)
     if outcome is not :gave_up { return outcome }
@@ -99,6 +108,11 @@ pub fn Simplex.solve(edit self, low: [F64], high: [F64]) -> Outcome {
   // Pivots never mend prices that have gone wrong, so every later solve would suffer too.
   @restart()
   @pivot_to_end(:coarse)
+}
+
+// No pivot takes much more than a multiplication for each entry of the directions.
+fn Simplex.is_out_of_time(self, pivot: Int) -> Bool {
+  @deadline.stops(pivot, @costs.size * @costs.size)
 }
 
 fn Simplex.restart(edit self) {
@@ -144,7 +158,8 @@ fn Simplex.pivot_to_end(edit self, tolerance: Tolerance) -> Outcome {
   @locate_point()
 
   // The method can cycle, so give up after more pivots than it usually takes.
-  for _ in 0..tolerance.pivots * (@costs.size + @rows.size) {
+  for pivot in 0..tolerance.pivots * (@costs.size + @rows.size) {
+    if @is_out_of_time(pivot) { return :out_of_time }
     if @pivots_since_inversion >= pivots_between_inversions { @invert_basis() }
     (entering, shortfall) = @most_violated(tolerance) else {
       return if @prices_agree() { :solved } else { :gave_up }
@@ -253,7 +268,8 @@ fn Simplex.invert_basis(edit self) {
   constraints = @basis.map(tight => tight.constraint).sorted_by(each => each is :row(_))
   @basis = lowest_corner(@costs)
   var is_free = List.filled(@costs.size, true)
-  for constraint in constraints {
+  for pivot, constraint in constraints {
+    if @is_out_of_time(pivot) { break }
     rates = @rates(constraint)
     sizes = List.filled_by(rates.size, i => if is_free[i] { rates[i].abs() } else { 0.0 })
     position = sizes.find_max_by(size => size) else panic("there's a rate for each constraint")
@@ -263,7 +279,7 @@ fn Simplex.invert_basis(edit self) {
   }
 
   for edit tight in @basis { tight.price = max(dot(@costs, tight.direction), 0.0) }
-  if is_free.has(true) { @restart() }  // The basis was singular.
+  if is_free.has(true) { @restart() }  // The basis was singular, or time ran out.
   @pivots_since_inversion = 0
   @locate_point()
 }

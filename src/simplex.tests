@@ -1,3 +1,4 @@
+import clock { FakeClock }
 import random
 
 test "it finds a corner, and follows it as rows and bounds change" {
@@ -11,6 +12,23 @@ test "it finds a corner, and follows it as rows and bounds change" {
   expect simplex.solve([0.0, 0.0], [1.0, 9.0]) is :solved and simplex.point == [1.0, 2.0]
   expect simplex.tight_rows() == [(0, 1.0)]
   expect simplex.solve([0.0, 0.0], [1.0, 1.0]) == :conflict([(0, 1.0)])
+}
+
+// Each look at the clock takes a millisecond, and each of the rows takes a pivot.
+test "it stops when its time is up, and can carry on from there"
+    with Clock = FakeClock { step: 1 } {
+  var simplex = Simplex([1.0; 3])
+  for coefficients in [[1.0, 0.0, 0.0], [0.0, 1.0, 0.0], [0.0, 0.0, 1.0]] {
+    simplex.add_row(Row { coefficients, floor: 1.0 })
+  }
+
+  pivots = each(0..3)
+  deadline = Deadline { ..Deadline.after(1ms * (pivots + 1)), work_between_looks: 1 }
+  expect simplex.solve([0.0; 3], [9.0; 3], deadline) is :out_of_time
+  expect simplex.tight_rows().size == pivots
+
+  simplex.invert_basis()
+  expect simplex.solve([0.0; 3], [9.0; 3]) is :solved and simplex.point == [1.0; 3]
 }
 
 test "each answer is feasible, and its prices show that it's the cheapest" (seed: Int) {
