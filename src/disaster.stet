@@ -52,6 +52,14 @@ pub fn Disaster.share_out(self, supply: Size, held: [Int]) -> Transport {
   transport.solve(@links, @needs[supply], held, @shortage_costs[supply])
 }
 
+// The same for every supply. The stock and the transports are in units of 1/`parts`.
+pub fn Disaster.share_out_each(self, stock: [List<Int>], parts: Int = 1) -> List<Transport> {
+  List.filled_by(stock.size, supply => {
+    needs = @needs[supply].map(need => need * parts)
+    transport.solve(@links, needs, stock[supply], @shortage_costs[supply])
+  })
+}
+
 pub data Outcome {
   transports: List<Transport>,  // by supply
   loss: i128,
@@ -69,8 +77,27 @@ pub fn Disaster.respond(self, stock: [List<Int>], parts: Int = 1) -> Outcome {
   claim result.cut.savings.size == stock.size * depot_count
   claim result.cut.never_overstates(@problem, @scenario)
 
-  // The loss is just what the cut says of this stock, so no response loses less. That's checked on
-  // every call, since the transport solver isn't proved.
+  // The loss is just what the cut says of this stock, so no response loses less.
+  claim every point: Point {
+    if parts == 1 and point.stores(stock) { result.loss == result.cut.exact_loss_at(point) }
+  }
+
+  @assess(stock, @share_out_each(stock, parts), parts)
+}
+
+// The outcome of deliveries that have been found already. The transport solver isn't proved, so
+// this checks that they're the cheapest possible.
+pub fn Disaster.assess(
+  self,
+  stock: [List<Int>],
+  take transports: List<Transport>,
+  parts: Int = 1,
+) -> Outcome {
+  spec depot_count = @problem.depots.size
+  proved require stock.size == @problem.supplies.size,
+    every held in stock { held.size == depot_count }
+  claim result.cut.savings.size == stock.size * depot_count
+  claim result.cut.never_overstates(@problem, @scenario)
   claim every point: Point {
     if parts == 1 and point.stores(stock) { result.loss == result.cut.exact_loss_at(point) }
   }
@@ -92,7 +119,8 @@ pub fn Disaster.respond(self, stock: [List<Int>], parts: Int = 1) -> Outcome {
     spec saved_before = saved
     shortage_cost = @shortage_costs[supply]
     needs = @needs[supply]
-    solved = transport.solve(@links, needs.map(need => need * parts), held, shortage_cost)
+    solved = transports[supply]
+    if solved.prices.size != held.size { panic("each depot has a price") }
 
     outcome.loss += solved.loss()
     for depot, price in solved.prices {
@@ -113,8 +141,6 @@ pub fn Disaster.respond(self, stock: [List<Int>], parts: Int = 1) -> Outcome {
     } by {
       dot_of_next_supply(before.savings, solved.prices, point, supply, depot_count)
     }
-
-    outcome.transports.push(solved)
   }
 
   // No deliveries lose less than the cut says, so ones that meet it are the best.
@@ -122,6 +148,7 @@ pub fn Disaster.respond(self, stock: [List<Int>], parts: Int = 1) -> Outcome {
     panic("the deliveries aren't the cheapest possible")
   }
 
+  outcome.transports = transports
   proof cuts.finish_cut(outcome.cut, @problem, @scenario)
   outcome
 }

@@ -10,6 +10,7 @@ import ./risk { Risk, Weighting, blended_loss, weights_of }
 import ./response { Response, sent }
 import ./stock { Stock }
 import ./sums { Point, at, stores_in_order }
+import ./transport { Transport }
 
 // Fractions of a pallet are tried to the nearest of this many parts.
 const parts_of_pallet = 1 << 20
@@ -281,6 +282,8 @@ fn Season.misses_every_pallet(self, plan: Plan, needs: [List<Need>]) -> Bool {
   proved require plan.stock.has_limits_of(@problem), plan.losses.size == @disasters.size
   claim if result { plan.has_no_idle_pallet(@problem) }
 
+  by_supply = plan.stock.by_supply()
+  transports = parallel.map(@disasters, disaster => disaster.share_out_each(by_supply))
   for depot, held in plan.stock.pallets {
     invariant every d in 0..depot, s in 0..plan.stock.supplies.size {
       not plan.has_idle_pallet_in(d, s, @problem)
@@ -291,15 +294,24 @@ fn Season.misses_every_pallet(self, plan: Plan, needs: [List<Need>]) -> Bool {
 
       if count == 0 { continue }
       i = needs[supply][depot].missed_in else return false
-      if not @misses(i, plan.stock, depot, supply, plan.losses[i]) { return false }
+      if not @misses(i, plan.stock, depot, supply, plan.losses[i], transports[i]) { return false }
     }
   }
 
   true
 }
 
-// Whether the scenario has to lose more than `loss` with one pallet fewer in this slot.
-fn Season.misses(self, index: Size, stock: Stock, depot: Size, supply: Size, loss: Int) -> Bool {
+// Whether the scenario has to lose more than `loss` with one pallet fewer in this slot. The other
+// supplies keep the stock's own `transports`.
+fn Season.misses(
+  self,
+  index: Size,
+  stock: Stock,
+  depot: Size,
+  supply: Size,
+  loss: Int,
+  take transports: List<Transport>,
+) -> Bool {
   proved require stock.has_limits_of(@problem), index < @disasters.size
   spec scenario = @problem.scenarios[index]
   claim if result { is_missed(stock, depot, supply, @problem, scenario, loss) }
@@ -307,7 +319,8 @@ fn Season.misses(self, index: Size, stock: Stock, depot: Size, supply: Size, los
   var fewer = copy stock
   fewer.remove(depot, supply, 1)
   held = fewer.by_supply()
-  outcome = @disasters[index].respond(held)
+  transports[supply] = @disasters[index].share_out(supply, held[supply])
+  outcome = @disasters[index].assess(held, transports)
 
   spec point = Point { values: held.flat_map(by_depot => by_depot) }
   proof stores_in_order(point, held, @problem.depots.size)
