@@ -16,7 +16,8 @@ table Tolerance | feasibility: F64 | cost: F64 | pivots: Int {
 
 const smallest_pivot = 1e-9
 
-// Rounding errors build up with each pivot, until the basis is inverted afresh.
+// Rounding errors build up with each pivot, until the basis is inverted afresh. That can take a
+// pivot for each variable, so a large basis waits for as many.
 const pivots_between_inversions = 300
 
 // A smaller pivot may be nothing but such an error, so it's only taken from a fresh inverse.
@@ -27,6 +28,29 @@ const duality_tolerance = 1e-8
 
 // Says that the sum of each coefficient times its variable is at least `floor`.
 pub data Row { coefficients: List<F64>, floor: F64 }
+
+type StoredRow { coefficients: List<F64>, floor: F64, support: Support }
+
+// Where a vector isn't zero, or none if that's too many places to be worth listing.
+type Support = List<Size>?
+
+fn support_of(values: [F64]) -> Support {
+  var support = List<Size>()
+  for i, value in values {
+    if value == 0.0 { continue }
+    if support.size >= values.size / 8 { return none }
+    support.push(i)
+  }
+
+  support
+}
+
+fn StoredRow.times(self, values: [F64]) -> F64 {
+  match @support {
+    some(variables) => variables.sum(i => @coefficients[i] * values[i])
+    none => dot(@coefficients, values)
+  }
+}
 
 type Constraint = low(variable: Size) | high(variable: Size) | row(index: Size)
 
@@ -39,7 +63,7 @@ pub type Outcome = solved | conflict(weights: List<(Size, F64)>) | gave_up | out
 
 pub type Simplex {
   costs: List<F64>,
-  rows: List<Row> = [],
+  rows: List<StoredRow> = [],
   first_rows: Size? = none,  // how many `put_rows_first` found
   low: List<F64> = [],
   high: List<F64> = [],
@@ -63,7 +87,11 @@ fn lowest_corner(costs: [F64]) -> List<Tight> {
   })
 }
 
-pub fn Simplex.add_row(edit self, take row: Row) { @rows.push(row) }
+pub fn Simplex.add_row(edit self, take row: Row) {
+  Row { coefficients, floor } = take row
+  support = support_of(coefficients)
+  @rows.push(StoredRow { coefficients, floor, support })
+}
 
 // From now on, later rows are only looked at once the point is in the box and meets the rows that
 // are here now, which mustn't be removed. That's quicker if most pivots are for these.
@@ -160,7 +188,7 @@ fn Simplex.pivot_to_end(edit self, tolerance: Tolerance) -> Outcome {
   // The method can cycle, so give up after more pivots than it usually takes.
   for pivot in 0..tolerance.pivots * (@costs.size + @rows.size) {
     if @is_out_of_time(pivot) { return :out_of_time }
-    if @pivots_since_inversion >= pivots_between_inversions { @invert_basis() }
+    if @pivots_since_inversion >= max(pivots_between_inversions, @costs.size) { @invert_basis() }
     (entering, shortfall) = @most_violated(tolerance) else {
       return if @prices_agree() { :solved } else { :gave_up }
     }
@@ -185,7 +213,7 @@ fn Simplex.shortfall(self, constraint: Constraint) -> F64 {
   match constraint {
     :low(variable) => @low[variable] - @point[variable]
     :high(variable) => @point[variable] - @high[variable]
-    :row(index) => @rows[index].floor - dot(@rows[index].coefficients, @point)
+    :row(index) => @rows[index].floor - @rows[index].times(@point)
   }
 }
 
@@ -225,7 +253,7 @@ fn Simplex.rates(self, constraint: Constraint) -> List<F64> {
   @basis.map(tight => match constraint {
     :low(variable) => tight.direction[variable]
     :high(variable) => -tight.direction[variable]
-    :row(index) => dot(@rows[index].coefficients, tight.direction)
+    :row(index) => @rows[index].times(tight.direction)
   })
 }
 
@@ -252,10 +280,15 @@ fn Simplex.choose_leaving(self, rates: [F64], tolerance: Tolerance) -> Size? {
 fn Simplex.exchange(edit self, leaving: Size, entering: Constraint, rates: [F64]) {
   direction = @basis[leaving].direction.map(step => step / rates[leaving])
   price = @basis[leaving].price / rates[leaving]
+  support = support_of(direction)
   for position, rate in rates {
     if rate == 0.0 { continue }
     edit tight = @basis[position]
-    add_scaled(edit tight.direction, direction, -rate)
+    match support {
+      some(variables) => for i in variables { tight.direction[i] -= rate * direction[i] }
+      none => add_scaled(edit tight.direction, direction, -rate)
+    }
+
     tight.price = max(tight.price - rate * price, 0.0)
   }
 
@@ -264,8 +297,12 @@ fn Simplex.exchange(edit self, leaving: Size, entering: Constraint, rates: [F64]
 
 // Works out the directions and prices afresh, by Gauss-Jordan elimination from the lowest corner.
 fn Simplex.invert_basis(edit self) {
-  // Bounds go first, since each can only replace its own variable's.
-  constraints = @basis.map(tight => tight.constraint).sorted_by(each => each is :row(_))
+  // Bounds go first, since each can only replace its own variable's. Full rows go last, so that
+  // the directions stay sparse for as long as they can.
+  constraints = @basis.map(tight => tight.constraint).sorted_by(each => {
+    (each is :row(_), each is :row(index) and @rows[index].support is none)
+  })
+
   @basis = lowest_corner(@costs)
   var is_free = List.filled(@costs.size, true)
   for pivot, constraint in constraints {

@@ -39,17 +39,25 @@ test "that's so when some rows are put first too" (seed: Int) {
   expect_cheapest_answers(seed, first_rows: each(0, 6))
 }
 
+test "that's so with many variables, few of which are in any row" (seed: Int) {
+  expect_cheapest_answers(seed, spread: 12)
+}
+
 test "a rounding error isn't taken for a conflict" { expect_cheapest_answers(1_048_580) }
 
-fn expect_cheapest_answers(seed: Int, first_rows: Int? = none) {
+// A row has about one variable in every `spread`.
+fn expect_cheapest_answers(seed: Int, first_rows: Int? = none, spread: Int = 1) {
   var rng = random.new(seed)
-  size = rng.between(1, 8)
+  size = spread * rng.between(1, 8)
   costs = List.filled_by(size, _ => F64(rng.below(4)))
   inside = costs.map(_ => F64(rng.below(5)))  // Every row and box allows this point.
   var simplex = Simplex(costs)
   for round in 0..20 {
     if round == first_rows { simplex.put_rows_first() }
-    coefficients = costs.map(_ => F64(rng.between(-3, 3)))
+    coefficients = costs.map(_ => {
+      if spread > 1 and rng.below(spread) > 0 { 0.0 } else { F64(rng.between(-3, 3)) }
+    })
+
     simplex.add_row(Row { coefficients, floor: dot(coefficients, inside) - F64(rng.below(3)) })
     low = inside.map(value => value - F64(rng.below(4)))
     high = inside.map(value => value + F64(rng.below(4)))
