@@ -1,7 +1,9 @@
 #!/usr/bin/env python3
 """Runs the built program, $PROGRAM, on regions where most of the stock makes little difference, but
 one pallet short makes a great deal. Each needs an optimal plan within the default minute."""
-from regions import airlifted, check, donated, region
+import random
+
+from regions import airlifted, check, donated, region, stocked
 
 
 def roomy(problem, times):
@@ -23,6 +25,22 @@ def dear(problem, shortage_cost):
     return problem
 
 
+def drawn(seed, *size):
+    """A region of one of those kinds, at any price of a flight, and perhaps with stock on hand."""
+    rng = random.Random(seed)
+    problem = region(*size, town_size=rng.choice([100, 100, 500]), seed=seed)
+    if rng.random() < 0.25:
+        problem = stocked(problem, rng.choice([None, 0, 40]))
+    if seed % 3 == 0:
+        problem = roomy(problem, rng.choice([1, 2, 3, 5, 10]))
+    elif seed % 3 == 1:
+        problem = dear(problem, rng.choice([10**5, 10**6, 10**7]))
+    else:
+        problem = donated(problem, rng.randint(3, 5))
+    airlift_cost = rng.choice([None, 20, 60, 60, 300])
+    return problem if airlift_cost is None else airlifted(problem, airlift_cost)
+
+
 def expect_optimal(problem, known_cost=None):
     lower, _ = check(problem, [], is_optimal=True, time_limit="1m")
     assert known_cost is None or lower <= known_cost
@@ -36,3 +54,7 @@ if __name__ == "__main__":
     expect_optimal(airlifted(donated(region(30, 150, 5, 400, 100), 5), 60), 167_924.59)
     expect_optimal(airlifted(donated(region(30, 150, 5, 400, 100), 3), 300), 2_488_970.41)
     expect_optimal(donated(region(30, 150, 5, 400, 100), 5))
+
+    # Rounds show a search that has lost its way, however fast the machine is.
+    for seed in range(12):
+        check(drawn(seed, 20, 100, 4, 100), ["--rounds", "60"], is_optimal=True, time_limit="1m")

@@ -1,0 +1,11 @@
+#!/usr/bin/env python3
+"""Like test/hard_regions.py, but draws regions of the full size, so it takes several minutes. Run it
+with the built program's path in $PROGRAM."""
+import os
+import sys
+
+sys.path.insert(0, os.path.join(os.path.dirname(__file__), "../test"))
+from hard_regions import drawn, expect_optimal
+
+for seed in range(24):
+    expect_optimal(drawn(seed, 30, 150, 5, 400))
