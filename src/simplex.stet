@@ -4,6 +4,7 @@
 // constraints that hold with equality, one for each variable. It stays usable when rows are added
 // or the box changes, so each solve starts where the last one ended.
 import math
+import random
 import ./deadline { Deadline }
 
 // These suit rows of length 1, and costs of about 1 or less. Fine tolerances can see a cent beside
@@ -14,6 +15,7 @@ table Tolerance | feasibility: F64 | cost: F64 | pivots: Int {
   coarse        | 1e-11            | 1e-13     | 20
 }
 
+// A pivot that's smaller than this, or than this share of the other rates, is a rounding error.
 const smallest_pivot = 1e-9
 
 // Rounding errors build up with each pivot, until the basis is inverted afresh. That can take a
@@ -22,6 +24,11 @@ const pivots_between_inversions = 300
 
 // A smaller pivot may be nothing but such an error, so it's only taken from a fresh inverse.
 const smallest_trusted_pivot = 1e-6
+
+// Free pallets leave many prices at zero, and pivots among those can go round for ever. After this
+// many in a row, each price is raised by about `nudge`, so that every pivot gains something.
+const most_stalled_pivots = 50
+const nudge = 1e-11
 
 // An answer is accepted if its prices account for all but this share of its cost.
 const duality_tolerance = 1e-8
@@ -185,7 +192,8 @@ fn Simplex.conflict(self, unmet: Constraint, rates: [F64]) -> Outcome {
 fn Simplex.pivot_to_end(edit self, tolerance: Tolerance) -> Outcome {
   @locate_point()
 
-  // The method can cycle, so give up after more pivots than it usually takes.
+  // The method can still cycle, so give up after more pivots than it usually takes.
+  var stalled_pivots = 0
   for pivot in 0..tolerance.pivots * (@costs.size + @rows.size) {
     if @is_out_of_time(pivot) { return :out_of_time }
     if @pivots_since_inversion >= max(pivots_between_inversions, @costs.size) { @invert_basis() }
@@ -203,9 +211,18 @@ fn Simplex.pivot_to_end(edit self, tolerance: Tolerance) -> Outcome {
     @exchange(leaving, entering, rates)
     add_scaled(edit @point, @basis[leaving].direction, shortfall)
     @pivots_since_inversion += 1
+
+    stalled_pivots = if @basis[leaving].price <= tolerance.cost { stalled_pivots + 1 } else { 0 }
+    if stalled_pivots >= most_stalled_pivots { @nudge_prices(pivot) }
   }
 
   :gave_up
+}
+
+// The next inversion undoes this.
+fn Simplex.nudge_prices(edit self, seed: Int) {
+  var rng = random.new(seed)
+  for edit tight in @basis { tight.price += nudge * (1.0 + rng.float()) }
 }
 
 // How far the point is from meeting a constraint, which is negative if it has room to spare.
@@ -259,14 +276,15 @@ fn Simplex.rates(self, constraint: Constraint) -> List<F64> {
 
 // Harris's ratio test: of the directions that are nearly the cheapest, take the steadiest.
 fn Simplex.choose_leaving(self, rates: [F64], tolerance: Tolerance) -> Size? {
+  least = smallest_pivot * max(dot(rates, rates).sqrt(), 1.0)
   var limit = F64.infinity()
   for position, rate in rates {
-    if rate > smallest_pivot {
+    if rate > least {
       limit = min(limit, (@basis[position].price + tolerance.cost) / rate)
     }
   }
 
-  var leaving: Size? = none, largest = smallest_pivot
+  var leaving: Size? = none, largest = least
   for position, rate in rates {
     if rate > largest and @basis[position].price / rate <= limit {
       leaving = position

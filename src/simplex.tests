@@ -45,6 +45,20 @@ test "that's so with many variables, few of which are in any row" (seed: Int) {
 
 test "a rounding error isn't taken for a conflict" { expect_cheapest_answers(1_048_580) }
 
+// Like a master whose cuts say that free pallets could cover every loss, if they're placed just so.
+test "it finds its way when every price is zero" {
+  var rng = random.new(each(0..3))
+  inside = List.filled_by(100, _ => rng.float())
+  var simplex = Simplex(inside.map(_ => 0.0))
+  for _ in 0..300 {
+    size = 10.0.powi(-rng.below(4))
+    coefficients = inside.map(_ => size * (rng.float() - 0.5))
+    simplex.add_row(Row { coefficients, floor: dot(coefficients, inside) })
+  }
+
+  expect simplex.solve(inside.map(_ => 0.0), inside.map(_ => 1.0)) is :solved
+}
+
 // A row has about one variable in every `spread`.
 fn expect_cheapest_answers(seed: Int, first_rows: Int? = none, spread: Int = 1) {
   var rng = random.new(seed)
