@@ -112,12 +112,11 @@ pub fn Master.new(problem: Problem, weighting: Weighting) -> Master {
     variables.grow_by(slot_count(problem), Variable { cost: 0, unit: 1.0 })
   }
 
-  // Counting money in pallets short gives every variable a similar size, however rare its group.
-  pallet_short = F64(max(problem.supplies.map(supply => Int(supply.shortage_cost)).max() else 1, 1))
-  variables.push(Variable { cost: weighting.tail, unit: pallet_short })
+  money = F64(unit_of_money(problem))
+  variables.push(Variable { cost: weighting.tail, unit: money })
   for group in groups {
     weight = group.sum(i => weighting.shares[i].base + weighting.shares[i].extra)
-    variables.push(Variable { cost: 1, unit: pallet_short * F64(weight) })
+    variables.push(Variable { cost: 1, unit: money * F64(weight) })
   }
 
   var relaxation = Relaxation(variables, weighting.scale)
@@ -130,6 +129,16 @@ pub fn Master.new(problem: Problem, weighting: Weighting) -> Master {
 
   widest = widest_region(problem, weighting, groups)
   Master { problem, weighting, groups, widest, relaxation, layout: proof_only(layout) }
+}
+
+// Counting money in pallets short gives every variable a similar size, however rare its group. But
+// where shortages dwarf every other price, the best plans have hardly any, and in such units the
+// cuts around those plans would be all but parallel.
+fn unit_of_money(problem: Problem) -> Int {
+  shortage = problem.supplies.map(supply => Int(supply.shortage_cost)).max() else 0
+  prices = problem.supplies.map(supply => supply.cost) + problem.roads.map(road => road.cost)
+  dearest = max(prices.max() else 0, problem.airlift_cost else 0)
+  max((20 * dearest).clamp(shortage / 1000, shortage), 1)
 }
 
 // Puts scenarios of a similar size together.

@@ -10,7 +10,7 @@ import ./sums { Point, dot }
 const multiple_bits = 80
 
 // A cut that has been slack for this many solves is forgotten. It's learned again if it's needed.
-const most_idle_solves = 12
+const most_idle_solves = 25
 
 // `unit` is how much of the variable counts as 1 in floating point.
 pub data Variable { cost: i128, unit: F64 }

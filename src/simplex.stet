@@ -30,13 +30,19 @@ const smallest_trusted_pivot = 1e-6
 const most_stalled_pivots = 50
 const nudge = 1e-11
 
+// Most rows are far from the point, so a pivot only looks at those that are watched. Once they're
+// all met, this many of the others are watched too, and if that's too many, only the basis's are
+// kept.
+const rows_watched_at_once = 15
+const most_watched_slack_rows = 100
+
 // An answer is accepted if its prices account for all but this share of its cost.
 const duality_tolerance = 1e-8
 
 // Says that the sum of each coefficient times its variable is at least `floor`.
 pub data Row { coefficients: List<F64>, floor: F64 }
 
-type StoredRow { coefficients: List<F64>, floor: F64, support: Support }
+type StoredRow { coefficients: List<F64>, floor: F64, support: Support, is_watched: Bool = true }
 
 // Where a vector isn't zero, or none if that's too many places to be worth listing.
 type Support = List<Size>?
@@ -244,9 +250,17 @@ fn Simplex.locate_point(edit self) {
   }
 }
 
-fn Simplex.most_violated(self, tolerance: Tolerance) -> (Constraint, F64)? {
+fn Simplex.most_violated(edit self, tolerance: Tolerance) -> (Constraint, F64)? {
+  least = tolerance.feasibility * (1.0 + dot(@point, @point).sqrt())
+  if @most_violated_of_watched(least) is some(worst) { return worst }
+
+  @watch_violated_rows(least)
+  @most_violated_of_watched(least)
+}
+
+fn Simplex.most_violated_of_watched(self, least: F64) -> (Constraint, F64)? {
   var worst: (Constraint, F64)? = none
-  var most = tolerance.feasibility * (1.0 + dot(@point, @point).sqrt())
+  var most = least
   for number in 0..2 * @costs.size + @rows.size {
     constraint: Constraint = if number < 2 * @costs.size {
       if number % 2 == 0 { :low(number / 2) } else { :high(number / 2) }
@@ -254,7 +268,11 @@ fn Simplex.most_violated(self, tolerance: Tolerance) -> (Constraint, F64)? {
       :row(number - 2 * @costs.size)
     }
 
-    if constraint is :row(index) and index == @first_rows and worst is not none { break }
+    if constraint is :row(index) {
+      if index == @first_rows and worst is not none { break }
+      if not @rows[index].is_watched { continue }
+    }
+
     shortfall = @shortfall(constraint)
     if shortfall > most {
       most = shortfall
@@ -263,6 +281,26 @@ fn Simplex.most_violated(self, tolerance: Tolerance) -> (Constraint, F64)? {
   }
 
   worst
+}
+
+fn Simplex.watch_violated_rows(edit self, least: F64) {
+  var violated = List<(Size, F64)>()
+  for index, row in @rows {
+    if row.is_watched { continue }
+    shortfall = @shortfall(:row(index))
+    if shortfall > least { violated.push((index, shortfall)) }
+  }
+
+  // The rows that were put first are always watched.
+  first = @first_rows else 0
+  tight = @tight_rows().filter(((index, _)) => index >= first)
+  if @rows[first..].count(row => row.is_watched) > tight.size + most_watched_slack_rows {
+    for edit row in @rows[first..] { row.is_watched = false }
+    for (index, _) in tight { @rows[index].is_watched = true }
+  }
+
+  violated.sort_by(((_, shortfall)) => -shortfall)
+  for (index, _) in violated.first_items(rows_watched_at_once) { @rows[index].is_watched = true }
 }
 
 // How fast a constraint is loosened along each of the basis's directions.

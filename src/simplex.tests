@@ -43,6 +43,16 @@ test "that's so with many variables, few of which are in any row" (seed: Int) {
   expect_cheapest_answers(seed, spread: 12)
 }
 
+test "a row that's no longer watched still has to be met" {
+  var simplex = Simplex([1.0])
+  for floor in 0..2 * most_watched_slack_rows {
+    simplex.add_row(Row { coefficients: [-1.0], floor: -F64(floor + 5) })
+  }
+
+  expect simplex.solve([0.0], [999.0]) is :solved and not simplex.rows[0].is_watched
+  expect simplex.solve([6.0], [999.0]) == :conflict([(0, 1.0)])
+}
+
 test "a rounding error isn't taken for a conflict" { expect_cheapest_answers(1_048_580) }
 
 // Like a master whose cuts say that free pallets could cover every loss, if they're placed just so.
