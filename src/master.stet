@@ -482,14 +482,38 @@ pub fn Master.propose(
   Proposal { point: solution.point, bound: solution.bound.to_int() else Int.max_value() }
 }
 
+// The best stock, as far as the cuts know, whose slots are each within about `radius` of the
+// center's.
+pub fn Master.propose_near(edit self, center: [F64], radius: F64, deadline: Deadline) -> Proposal {
+  var region = copy @widest
+  for slot, amount in center {
+    most = Int(region.high[slot])
+    region.low[slot] = (amount - radius).floor().to_int_clamped(0, most)
+    region.high[slot] = (amount + radius).ceil().to_int_clamped(0, most)
+  }
+
+  Proposal { point: @relaxation.explore(region, deadline), bound: 0 }
+}
+
 // Takes a cut from each scenario, and keeps what shows that the proposal was too hopeful. Returns
 // by about how many cents it was.
-pub fn Master.learn(edit self, cuts: [Cut], proposal: Proposal) -> F64 {
+//
+// The cuts teach most about the proposal itself, unless they come with the `losses` of some other
+// stock.
+pub fn Master.learn(edit self, cuts: [Cut], proposal: Proposal, losses: List<Int>? = none) -> F64 {
   proved require are_true(cuts, @layout.problem)
+
+  are_worst = match losses {
+    some(others) => {
+      threshold = @weighting.threshold(others)
+      others.map(loss => loss > threshold)
+    }
+    none => cuts.map(cut => cut.loss_at(proposal.point) > proposal.point[threshold_of(@problem)])
+  }
 
   var surprise = 0.0
   for group in 0..@groups.size {
-    row = @combine(group, cuts, proposal.point)
+    row = @combine(group, cuts, are_worst)
     var shortfall = F64(row.floor)
     for i, coefficient in row.coefficients { shortfall -= F64(coefficient) * proposal.point[i] }
     if shortfall > F64(row.floor) * 1e-13 {
@@ -502,15 +526,15 @@ pub fn Master.learn(edit self, cuts: [Cut], proposal: Proposal) -> F64 {
 }
 
 // Adds up a group's cuts. The row is true whichever scenarios are counted among the worst, and is
-// tightest at the point if they're the ones whose loss passes its threshold.
-fn Master.combine(self, group: Size, cuts: [Cut], point: [F64]) -> Row {
+// tightest at a point if they're the ones whose loss passes its threshold.
+fn Master.combine(self, group: Size, cuts: [Cut], are_worst: [Bool]) -> Row {
   proved require are_true(cuts, @problem)
   claim every rival: Rival {
     if @layout.has(rival) { result.value_at(rival.point) >= result.floor }
   }
 
   threshold = threshold_of(@problem)
-  var row = Row.zeros(point.size)
+  var row = Row.zeros(@relaxation.costs.size)
   row.add(loss_of(@problem, group), 1)
   for done, scenario in @groups[group] {
     invariant every rival: Rival {
@@ -526,7 +550,7 @@ fn Master.combine(self, group: Size, cuts: [Cut], point: [F64]) -> Row {
 
     cut = cuts[scenario]
     Share { base, extra } = @weighting.shares[scenario]
-    counted_extra = if cut.loss_at(point) > point[threshold] { extra } else { 0 }
+    counted_extra = if are_worst[scenario] { extra } else { 0 }
     proof cut_limits_term(@layout, cut, scenario, counted_extra)
     row.add(threshold, counted_extra)
     add_cut(edit row, cut, base + counted_extra)

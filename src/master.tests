@@ -21,6 +21,18 @@ test "it buys nothing until it has learned of a shortage" {
   expect master.learn([gale, surge], second) < 0.01
 }
 
+test "a proposal near a center goes no further than the radius" {
+  harbor = samples.harbor()
+  var master = Master(harbor, Weighting(harbor.scenarios, Risk { caution: 0, worst: 1000 }))
+  first = master.propose(master.region([])) else panic("an empty stock fits")
+  gale = Cut { constant: 500_000, savings: [49_500, 46_000] }
+  surge = Cut { constant: 900_000, savings: [0, 46_000] }
+  _ = master.learn([gale, surge], first)
+
+  nearby = master.propose_near([1.0, 3.5], 2.0, Deadline {})
+  expect nearby.point[0].is_near(3.0, 1e-9) and nearby.point[1].is_near(6.0, 1e-9)
+}
+
 test "a region that breaks the budget has no proposal" {
   var harbor = samples.harbor()
   harbor.budget = 200_000

@@ -136,15 +136,32 @@ fn Relaxation.solve_own_rows(edit self, region: Region, deadline: Deadline) -> S
     return none
   }
 
-  point = List.filled_by(@units.size, i => {
-    (@simplex.point[i] * @units[i]).clamp(F64(region.low[i]), F64(region.high[i]))
-  })
+  Solution { point: @unscaled(@simplex.point, region), bound: @exact_bound(region) }
+}
 
-  Solution { point, bound: @exact_bound(region) }
+// Nearly the cheapest point in a region that's far from the last one, with no bound. The next solve
+// still starts where the last one ended.
+pub fn Relaxation.explore(edit self, region: Region, deadline: Deadline) -> List<F64> {
+  claim @rows == old @rows
+
+  var simplex = copy @simplex
+  _ = simplex.solve(@scaled(region.low), @scaled(region.high), deadline)
+  for (row, _) in simplex.tight_rows() {
+    if @states[row].idle_solves is not none { @states[row].idle_solves = 0 }
+  }
+
+  @unscaled(simplex.point, region)
 }
 
 fn Relaxation.scaled(self, values: [i128]) -> List<F64> {
   List.filled_by(values.size, i => F64(values[i]) / @units[i])
+}
+
+fn Relaxation.unscaled(self, point: [F64], region: Region) -> List<F64> {
+  List.filled_by(
+    point.size,
+    i => (point[i] * @units[i]).clamp(F64(region.low[i]), F64(region.high[i])),
+  )
 }
 
 fn Relaxation.multiples(self, prices: [(Size, F64)]) -> List<Multiple> {

@@ -3,6 +3,8 @@
 // Each round asks the master for stock, tries it on the scenarios and teaches the master their
 // cuts. When cuts have little more to teach and the stock still has fractions, its region is split
 // in two. The open regions always hold every plan that could beat the best one so far.
+//
+// Where that would take long, some rounds try the stock that a guide chooses instead (guide.stet).
 part search_proof
 
 import ./bounds { Bounds }
@@ -10,8 +12,9 @@ import ./branching { Branch, Brancher }
 import ./certificate { Region, Row, meets }
 import ./cuts { Cut }
 import ./deadline { Deadline }
+import ./guide { Guide, spent_on_fractions }
 import ./intake { outlay }
-import ./master { Limit, Master, are_kept, slot_of }
+import ./master { Limit, Master, Proposal, are_kept, slot_of }
 import ./problem { Problem }
 import ./risk { Risk, Weighting, weights_of }
 import ./rivals { Layout, Rival, cut_limits_loss, is_lower_bound, is_thrifty_with, price, spending }
@@ -63,6 +66,7 @@ pub type Search {
   season: Season,
   master: Master,
   brancher: Brancher,
+  guide: Guide,
   open: Heap<Node>,
 }
   claim @best.stock.has_limits_of(@problem)
@@ -94,7 +98,8 @@ pub fn Search.new(problem: Problem, risk: Risk) -> Search {
   open = Heap.of([Node { limits: [], bound: 0 }], is_more_promising)
   brancher = Brancher(problem, season.islands())
   master = Master(problem, weighting)
-  Search { problem, risk, unchanged, best: unchanged, season, master, brancher, open }
+  guide = Guide(problem, unchanged)
+  Search { problem, risk, unchanged, best: unchanged, season, master, brancher, guide, open }
 }
 
 pub fn Search.bounds(self) -> Bounds {
@@ -200,18 +205,69 @@ fn Search.tighten(edit self, edit node: Node, deadline: Deadline) -> Next {
   node.bound = max(node.bound, proposal.bound)
   if node.bound >= @best.cost { return :close }
 
+  bounds = Bounds { lower: node.bound, upper: @best.cost }
+  if @guide.takes_round(@rounds, bounds) {
+    @follow_guide(proposal, bounds, deadline)
+    return :go_on
+  }
+
   amounts = amounts_at(@problem, proposal.point)
-  surprise = @master.learn(@season.cuts_at(amounts), proposal)
+  proposed_cuts = @season.cuts_at(amounts)
+  surprise = @master.learn(proposed_cuts, proposal)
+  @guide.consider(proposal.point, @cost_of(amounts, losses_at(proposal.point, proposed_cuts)))
+
   (plan, cuts) = @season.price(round_to_pallets(@problem, amounts))
   _ = @master.learn(cuts, proposal)
   is_exhausted = is_only_stock(plan.stock, region, @problem)
   proof none_beats_its_stock(@master.layout, plan, cuts)
+  @guide.consider_plan(plan)
   if plan.cost < @best.cost { @best = plan }
   if node.bound >= @best.cost { return :close }
 
   is_learning = surprise > least_useful_surprise * F64(@best.cost - node.bound)
   if is_learning and node.stalled_rounds < most_stalled_rounds { return :go_on }
   if is_exhausted { :close } else { :split(region, proposal.point) }
+}
+
+// Tries two stocks near the guide's center. They may be outside the proposal's region, but a cut is
+// true everywhere.
+fn Search.follow_guide(edit self, proposal: Proposal, bounds: Bounds, deadline: Deadline) {
+  claim identical(@open, old @open)
+    and identical(@master.layout, old @master.layout)
+    and @best.cost <= old @best.cost
+
+  slots = @guide.step_toward(proposal.point)
+  amounts = amounts_at(@problem, slots)
+  cuts = @season.cuts_at(amounts)
+  losses = losses_at(slots, cuts)
+  surprise = @master.learn(cuts, proposal, losses)
+  @guide.record_step(slots, @cost_of(amounts, losses), surprise, bounds)
+
+  nearby = @master.propose_near(@guide.center, @guide.radius, deadline)
+  (plan, nearby_surprise) = @try_rounded(nearby)
+  @guide.record_nearby(plan, nearby_surprise)
+}
+
+// Prices a proposal in whole pallets. Returns the plan, and how much it surprised the master.
+fn Search.try_rounded(edit self, proposal: Proposal) -> (Plan, F64) {
+  claim identical(@open, old @open)
+    and identical(@master.layout, old @master.layout)
+    and @best.cost <= old @best.cost
+
+  (plan, cuts) = @season.price(round_to_pallets(@problem, amounts_at(@problem, proposal.point)))
+  surprise = @master.learn(cuts, proposal)
+  if plan.cost < @best.cost { @best = plan }
+  (plan, surprise)
+}
+
+// About what a stock in fractions costs, which only the guide is told.
+fn Search.cost_of(self, amounts: [List<F64>], losses: [Int]) -> F64 {
+  spent_on_fractions(@problem, amounts) + F64(@season.weighting.blend(losses))
+}
+
+// About what each scenario loses at the point that its cut came from.
+fn losses_at(point: [F64], cuts: [Cut]) -> List<Int> {
+  cuts.map(cut => cut.loss_at(point).round().to_int() else panic("a loss fits in an Int"))
 }
 
 // Whether the region leaves no choice in any slot but what this stock holds.

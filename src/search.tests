@@ -7,9 +7,10 @@ import ./problem { Depot, Price, Road, Scenario, Supply, max_price }
 import ./samples
 
 // Runs the search to its end, and compares each round with the model.
-fn expect_best_plan(tiny: Problem, caution: Int, worst: Int) {
+fn expect_best_plan(tiny: Problem, caution: Int, worst: Int, rounds_before: Int = 0) {
   best_cost = model.best_cost(tiny, caution, worst)
   var search = Search(tiny, Risk { caution, worst })
+  search.rounds = rounds_before
   while not search.bounds().agree_within(0) {
     before = search.bounds()
     search.run_round()
@@ -57,6 +58,14 @@ test "it does so with flights, whatever they cost" (seed: Int) {
   expect_best_plan(each(tiny, samples.stocked(tiny, seed)), caution, rng.between(1, 10_000))
 }
 
+// A tiny problem would be solved before it had had enough rounds to be guided.
+test "it does so when it's guided from the start" (seed: Int) {
+  var rng = random.stream(seed, 1)
+  plain = samples.tiny(seed)
+  tiny = each(plain, samples.airlifted(samples.stocked(plain, seed), seed))
+  expect_best_plan(tiny, rng.between(0, 10_000), rng.between(1, 10_000), rounds_before: 1000)
+}
+
 // Each look at the clock takes a millisecond, and there's one before every pivot.
 test "wherever in a round the time runs out, the bounds are true and the plan is sound" (seed: Int)
     with Clock = FakeClock { step: 1 } {
@@ -65,6 +74,7 @@ test "wherever in a round the time runs out, the bounds are true and the plan is
   tiny = each(plain, samples.airlifted(samples.stocked(plain, seed), seed))
   (caution, worst) = (rng.between(0, 10_000), rng.between(1, 10_000))
   var search = Search(tiny, Risk { caution, worst })
+  search.rounds = each(0, 1000)  // The later rounds are guided.
   deadline = Deadline { ..Deadline.after(1ms * rng.below(30)), work_between_looks: 1 }
   while not search.bounds().agree_within(0) and not deadline.has_passed() {
     search.run_round(deadline)
