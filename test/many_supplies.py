@@ -1,0 +1,32 @@
+#!/usr/bin/env python3
+"""Runs the built program, $PROGRAM, on the coast example with more supplies. Every shortage costs the
+same multiple of its pallet, so a dollar does about as much good whatever it buys, and a great many
+ways to spend the budget are nearly tied. Each needs an optimal plan in seconds."""
+import copy
+
+from regions import check, coast
+
+
+def coast_with(more, budget, multiple=10, times=3):
+    """Each new supply has a cost, and is needed just like one of the first three."""
+    problem = {**copy.deepcopy(coast), "budget": budget}
+    for depot in problem["depots"]:
+        depot["space"] *= times
+    for number, (cost, like) in enumerate(more):
+        problem["supplies"].append({"name": f"supply {number}", "cost": cost})
+        for scenario in problem["scenarios"]:
+            for needs in scenario["needs"].values():
+                needs[f"supply {number}"] = needs.get(like, 0)
+    for supply in problem["supplies"]:
+        supply["shortage_cost"] = multiple * supply["cost"]
+    return problem
+
+
+def expect_optimal(problem):
+    return check(problem, ["--rounds", "40000"], is_optimal=True, time_limit="1m")
+
+
+four_more = [(200, "food"), (400, "food"), (100, "water"), (100, "food")]
+for budget in [180_000, 180_049, 150_000, 170_000, 190_000, 200_000]:
+    lower, _ = expect_optimal(coast_with(four_more, budget))
+    assert budget < 180_000 or lower <= 343_626.75
