@@ -3,6 +3,7 @@
 same multiple of its pallet, so a dollar does about as much good whatever it buys, and a great many
 ways to spend the budget are nearly tied. Each needs an optimal plan in seconds."""
 import copy
+import random
 
 from regions import check, coast
 
@@ -30,3 +31,9 @@ four_more = [(200, "food"), (400, "food"), (100, "water"), (100, "food")]
 for budget in [180_000, 180_049, 150_000, 170_000, 190_000, 200_000]:
     lower, _ = expect_optimal(coast_with(four_more, budget))
     assert budget < 180_000 or lower <= 343_626.75
+
+for seed in range(30):
+    rng = random.Random(seed)
+    costs = rng.choice([range(50, 650, 50), range(80, 500)])
+    more = [(rng.choice(costs), rng.choice(["water", "food", "medicine"])) for _ in range(rng.randint(3, 6))]
+    expect_optimal(coast_with(more, rng.randint(150_000, 230_000), rng.choice([8, 10, 12, 20]), rng.randint(2, 4)))
