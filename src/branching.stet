@@ -11,6 +11,11 @@ import ./rivals { counts_moves }
 import ./rounding { noise }
 import ./sums { Point }
 
+// A purchase, a move or a total goes first on trust, until this many of its halves have been tried.
+// After that, it has to be expected to close this share of a region's gap.
+const trusted_halves = 6
+const least_useful_gain = 0.05
+
 type Side = down | up
 
 // A row is shared by all the regions that are split from the one that it made.
@@ -89,8 +94,14 @@ pub fn Brancher.record(edit self, branch: Branch, gain: Int) {
 }
 
 // Returns two halves that between them hold all of the region's plans, or none if it has only one.
-// `rows` are those that earlier splits gave it.
-pub fn Brancher.split(self, region: Region, rows: [Row], point: [F64]) -> [Branch; 2]? {
+// `rows` are those that earlier splits gave it, and its bound is `gap` cents below the best plan.
+pub fn Brancher.split(
+  self,
+  region: Region,
+  rows: [Row],
+  point: [F64],
+  gap: Int = 0,
+) -> [Branch; 2]? {
   claim every plan: Point {
     if result is some([down, up]) and region.holds(plan) { down.allows(plan) != up.allows(plan) }
   }
@@ -99,10 +110,10 @@ pub fn Brancher.split(self, region: Region, rows: [Row], point: [F64]) -> [Branc
   if free.all(i => i >= @slot_count) { return none }
 
   values = point[..@variable_count] + @sums.map(slots => slots.sum(slot => point[slot]))
-  variable = try free.max_by(i => @score(i, values[i]))
+  variable = try free.max_by(i => @score(i, values[i], gap))
   sums = List.filled_by(@sums.size, i => Size(@variable_count + i))
-  if sums.max_by(i => @score(i, values[i])) is some(sum)
-      and @score(sum, values[sum]) > @score(variable, values[variable]) {
+  if sums.max_by(i => @score(i, values[i], gap)) is some(sum)
+      and @score(sum, values[sum], gap) > @score(variable, values[variable], gap) {
     both = split_sum(sum, values[sum], @sums[sum - @variable_count], point.size)
 
     // If the simplex method gave up, its point may break a row, and this split would never end.
@@ -149,17 +160,21 @@ fn halves(amount: Size, down: Narrowing, up: Narrowing, fraction: F64) -> [Branc
   ]
 }
 
-// A fraction of a purchase, a move or a total comes before any other. Within each kind, an amount
-// that hasn't been tried comes first.
-fn Brancher.score(self, amount: Size, value: F64) -> (Int, Bool, F64) {
+// A fraction of a purchase, a move or a total comes before any other, unless splitting it has done
+// little good. Where supplies are equally worth buying, its fraction just goes to the next supply.
+// Within each kind, an amount that hasn't been tried comes first.
+fn Brancher.score(self, amount: Size, value: F64, gap: Int) -> (Int, Bool, F64) {
   fraction = value - value.floor()
   nearest = min(fraction, 1.0 - fraction)
   if nearest <= noise { return (0, false, 0.0) }
 
-  priority = if @slot_count <= amount < @variable_count + @total_count { 2 } else { 1 }
   [down, up] = @gains[amount]
-  if down.count == 0 and up.count == 0 { return (priority, true, nearest) }
-  (priority, false, down.expected(fraction) * up.expected(1.0 - fraction))
+  tried = down.count + up.count
+  gain = (down.expected(fraction) * up.expected(1.0 - fraction)).sqrt()
+  is_total = @slot_count <= amount < @variable_count + @total_count
+  is_useful = tried < trusted_halves or gain >= least_useful_gain * F64(gap)
+  priority = if is_total and is_useful { 2 } else { 1 }
+  if tried == 0 { (priority, true, nearest) } else { (priority, false, gain) }
 }
 
 // This is at least a cent, so that a gain on one side still counts when the other has none.

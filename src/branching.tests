@@ -14,6 +14,21 @@ test "a purchase is split before a slot, on either side of its fraction" {
   expect up.narrowing == :limit(Limit { variable: 2, low: 5, high: 33 })
 }
 
+test "a purchase loses its place once its splits have gained too little of the gap" {
+  var brancher = Brancher(samples.harbor(), [])
+  point = [1.5, 2.0, 3.5]
+  for _ in 0..trusted_halves / 2 {
+    halves = brancher.split(region, [], point, gap: 1_000_000) else panic("it has many plans")
+    for branch in halves {
+      expect branch.amount == 2
+      brancher.record(branch, 100)
+    }
+  }
+
+  (gap, amount) = each((1900, 2), (2100, 0))
+  expect brancher.split(region, [], point, gap) is some([down, _]) and down.amount == amount
+}
+
 test "each slot is tried, and then the one that gained more is preferred" {
   var brancher = Brancher(samples.harbor(), [])
   for (variable, gain) in [(0, 5), (1, 900)] {

@@ -143,8 +143,8 @@ pub fn Search.run_round(edit self, deadline: Deadline = Deadline {}) {
     :close => {}
     :go_on => @open.push(node, is_more_promising)
     :split(region, point) => {
-      [down, up] =
-        @brancher.split(region, node.rows(), point) else panic("a region's only plan closes it")
+      [down, up] = @brancher.split(region, node.rows(), point, @best.cost - node.bound)
+        else panic("a region's only plan closes it")
       @open.push(node.half(down), is_more_promising)
       @open.push(node.half(up), is_more_promising)
     }
