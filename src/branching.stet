@@ -1,9 +1,9 @@
 // Chooses where to split a region, by how much earlier splits of each amount raised the bound.
 // Those averages are known as pseudocosts.
 //
-// An amount is one of the master's whole variables, a supply's total or a sum of an island's slots.
-// Without the sums, a fraction could just go to the next depot, or from a purchase to a move, and
-// leave the bound where it was.
+// An amount is one of the master's whole variables, a supply's total, all that's spent or a sum of
+// an island's slots. Without the sums, a fraction could just go to the next depot or supply, or
+// from a purchase to a move, and leave the bound where it was.
 import ./certificate { Region, Row }
 import ./master { Limit, are_kept, choice_count, move_of, purchase_of, slot_count, slot_of }
 import ./problem { Problem }
@@ -34,10 +34,15 @@ pub spec fn Branch.allows(self, point: Point) -> Bool {
 // The cents of bound gained for each pallet moved.
 type Gains { total: F64 = 0.0, count: Int = 0 }
 
+// A whole multiple of a variable, as part of a sum.
+type Term { variable: Int, times: Int = 1 }
+
+fn sum_of(variables: [Int]) -> List<Term> { variables.map(variable => Term { variable }) }
+
 pub type Brancher {
   slot_count: Size,
   variable_count: Size,
-  sums: List<List<Int>>,    // the variables in each
+  sums: List<List<Term>>,
   total_count: Size,        // The totals come first among the sums.
   gains: List<[Gains; 2]>,  // by amount, with the variables before the sums, and then by side
 }
@@ -46,8 +51,10 @@ pub type Brancher {
 // that cost less than a flight.
 pub fn Brancher.new(problem: Problem, islands: [List<Size>]) -> Brancher {
   variable_count = choice_count(problem)
-  totals = totals_of(problem)
-  sums = totals + islands.flat_map(depots => sums_of_island(problem, depots))
+  var totals = totals_of(problem).map(variables => sum_of(variables))
+  if total_spent(problem) is some(terms) { totals.push(terms) }
+  sums =
+    totals + islands.flat_map(depots => sums_of_island(problem, depots).map(slots => sum_of(slots)))
   gains = List.filled(variable_count + sums.size, [Gains {}; 2])
   Brancher {
     slot_count: slot_count(problem),
@@ -72,6 +79,22 @@ fn totals_of(problem: Problem) -> List<List<Int>> {
   }
 
   totals
+}
+
+// All that's spent, in the largest unit that divides every price. It's only worth splitting if the
+// budget ends with part of a unit, which fractions of a pallet can spend and no plan can.
+fn total_spent(problem: Problem) -> List<Term>? {
+  var terms = List<Term>(), unit = 0
+  for index, supply in problem.supplies {
+    terms.push(Term { variable: purchase_of(problem, index), times: supply.cost })
+    if counts_moves(problem) and problem.move_cost is some(cost) {
+      terms.push(Term { variable: move_of(problem, index), times: cost })
+    }
+  }
+
+  for term in terms { unit = unit.gcd(term.times) }
+  if unit == 0 or problem.budget % unit == 0 { return none }
+  terms.map(term => Term { ..term, times: term.times / unit })
 }
 
 // What it holds of each supply, and of all of them, unless that's a variable already.
@@ -109,7 +132,8 @@ pub fn Brancher.split(
   free = List.filled_by(@variable_count, i => Size(i)).filter(i => region.low[i] < region.high[i])
   if free.all(i => i >= @slot_count) { return none }
 
-  values = point[..@variable_count] + @sums.map(slots => slots.sum(slot => point[slot]))
+  values = point[..@variable_count]
+    + @sums.map(terms => terms.sum(term => F64(term.times) * point[term.variable]))
   variable = try free.max_by(i => @score(i, values[i], gap))
   sums = List.filled_by(@sums.size, i => Size(@variable_count + i))
   if sums.max_by(i => @score(i, values[i], gap)) is some(sum)
@@ -141,13 +165,13 @@ fn split_variable(variable: Size, value: F64, region: Region) -> [Branch; 2] {
   halves(variable, :limit(below), :limit(above), value - F64(middle))
 }
 
-fn split_sum(amount: Size, value: F64, slots: [Int], row_size: Size) -> [Branch; 2] {
+fn split_sum(amount: Size, value: F64, terms: [Term], row_size: Size) -> [Branch; 2] {
   claim every plan: Point { result[0].allows(plan) != result[1].allows(plan) }
 
   var sum = Row.zeros(row_size)
-  for slot in slots { sum.add(slot, 1) }
+  for term in terms { sum.add(term.variable, term.times) }
 
-  middle = value.floor().to_int() else panic("an amount fits in its depots")
+  middle = value.floor().to_int() else panic("an amount fits in the depots and the budget")
   below = Row { ..sum, floor: middle }.negated()
   above = Row { ..sum, floor: middle + 1 }
   halves(amount, :row(Frozen.of(below)), :row(Frozen.of(above)), value - F64(middle))

@@ -1,4 +1,4 @@
-import ./problem { Depot, Supply }
+import ./problem { Depot, Scenario, Supply }
 import ./samples
 
 // The harbor has two slots, and then one purchase.
@@ -66,6 +66,19 @@ test "an island's sum is split, but after a purchase and never twice in one plac
   expect narrowings(brancher, wide, [each(at_most, at_least)], point)[0] is :limit(_)
   expect narrowings(brancher, wide, [], [1.5, 2.0, 3.0, 6.5])[0]
     == :limit(Limit { variable: 3, low: 0, high: 6 })
+}
+
+test "what's spent is split where the budget ends with less than any plan could spend" {
+  sample = samples.harbor()
+  food = Supply { ..sample.supplies[0], cost: 15_000 }
+  scenarios = sample.scenarios.map(each => Scenario { ..each, needs: each.needs + each.needs })
+  harbor = Problem { ..sample, budget: 102_500, supplies: sample.supplies + [food], scenarios }
+
+  // That's 20 and a half units of 50, where water costs 2 and food 3.
+  wide = Region { low: List.filled(6, 0), high: List.filled(6, 9) }
+  at_most = Row { coefficients: [0, 0, 0, 0, -2, -3], floor: -20 }
+  expect narrowings(Brancher(harbor, []), wide, [], [4.25, 0.0, 4.0, 0.0, 4.25, 4.0])[0]
+    == :row(Frozen.of(at_most))
 }
 
 fn narrowings(brancher: Brancher, within: Region, rows: [Row], point: [F64]) -> List<Narrowing> {
