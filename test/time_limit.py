@@ -3,6 +3,7 @@
 come soon after the time limit, and pass the whole check."""
 import random
 
+from hard_regions import dear
 from regions import airlifted, check, donated, region, stocked
 
 check(stocked(region(50, 150, 20, 50, 100), 40), [], is_optimal=False, time_limit="10s", most_seconds=20)
@@ -10,6 +11,10 @@ check(stocked(region(50, 150, 20, 50, 100), 40), [], is_optimal=False, time_limi
 # These would get a minute by default. The wait after it is what matters.
 check(stocked(region(100, 200, 20, 50, 100), 40), [], is_optimal=False, time_limit="5s", most_seconds=35)
 check(stocked(region(100, 200, 20, 50, 100), None), [], is_optimal=False, time_limit="0s", most_seconds=15)
+
+# Only the very worst storms count here, so the search releases many pallets that are worth keeping.
+problem = stocked(dear(region(100, 200, 20, 50, 100, seed=26), 10**5), 0)
+check(problem, [], is_optimal=False, time_limit="4s", tolerance="0", caution="100", worst="2", most_seconds=22)
 
 # Whatever the region is like, and whatever the search is doing when its time is up.
 for seed in range(8):
