@@ -40,14 +40,21 @@ fn keep_more(edit stock: Stock, index: Size, disasters: [Disaster]) {
   trial[index] = wanted
   if improve(edit stock, trial, disasters) { return }
 
-  // That can take pallets that other depots were to get. One depot at a time can still have those
-  // that would be released.
+  // That can take pallets that other depots were to get. The depots can still have those that would
+  // be released, in turn. Each trial hands out all that there are, since it takes long to judge.
+  trial = stock.by_supply()
   for depot, count in wanted {
-    trial = stock.by_supply()
+    if count <= trial[index][depot] { continue }
+    if free_to_keep(supply, stock.move_cost, trial[index], depot) == 0 {
+      _ = improve(edit stock, trial, disasters)
+      trial = stock.by_supply()
+    }
+
     free = free_to_keep(supply, stock.move_cost, trial[index], depot)
     trial[index][depot] += min(max(count - trial[index][depot], 0), free)
-    _ = improve(edit stock, trial, disasters)
   }
+
+  _ = improve(edit stock, trial, disasters)
 }
 
 // With little room or few pallets to release, the same small change may come round a billion times.
