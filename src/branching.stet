@@ -16,6 +16,10 @@ import ./sums { Point }
 const trusted_halves = 6
 const least_useful_gain = 0.05
 
+// A split on an amount that hasn't been tried is often wasted. So while a purchase, a move or a
+// total has a fraction, only one split in this many is.
+const splits_per_experiment = 4
+
 type Side = down | up
 
 // A row is shared by all the regions that are split from the one that it made.
@@ -45,6 +49,7 @@ pub type Brancher {
   sums: List<List<Term>>,
   total_count: Size,        // The totals come first among the sums.
   gains: List<[Gains; 2]>,  // by amount, with the variables before the sums, and then by side
+  halves_tried: Int = 0,
 }
 
 // An island is a set of depots that some scenario leaves as a town's only sources, or its only ones
@@ -110,6 +115,7 @@ fn sums_of_island(problem: Problem, depots: [Size]) -> List<List<Int>> {
 }
 
 pub fn Brancher.record(edit self, branch: Branch, gain: Int) {
+  @halves_tried += 1
   if branch.distance <= noise { return }
   edit gains = @gains[branch.amount][Int(branch.side)]
   gains.total += F64(gain) / branch.distance
@@ -134,10 +140,14 @@ pub fn Brancher.split(
 
   values = point[..@variable_count]
     + @sums.map(terms => terms.sum(term => F64(term.times) * point[term.variable]))
-  variable = try free.max_by(i => @score(i, values[i], gap))
+  totals = values[@slot_count..@variable_count + @total_count]
+  may_experiment = @halves_tried % splits_per_experiment == 0
+    or totals.all(value => (value - value.round()).abs() <= noise)
+  variable = try free.max_by(i => @score(i, values[i], gap, may_experiment))
   sums = List.filled_by(@sums.size, i => Size(@variable_count + i))
-  if sums.max_by(i => @score(i, values[i], gap)) is some(sum)
-      and @score(sum, values[sum], gap) > @score(variable, values[variable], gap) {
+  if sums.max_by(i => @score(i, values[i], gap, may_experiment)) is some(sum)
+      and @score(sum, values[sum], gap, may_experiment)
+        > @score(variable, values[variable], gap, may_experiment) {
     both = split_sum(sum, values[sum], @sums[sum - @variable_count], point.size)
 
     // If the simplex method gave up, its point may break a row, and this split would never end.
@@ -186,11 +196,17 @@ fn halves(amount: Size, down: Narrowing, up: Narrowing, fraction: F64) -> [Branc
 
 // A fraction of a purchase, a move or a total comes before any other, unless splitting it has done
 // little good. Where supplies are equally worth buying, its fraction just goes to the next supply.
-// Within each kind, an amount that hasn't been tried comes first.
-fn Brancher.score(self, amount: Size, value: F64, gap: Int) -> (Int, Bool, F64) {
+// Within each kind, an amount that hasn't been tried comes first, if there may be an experiment.
+fn Brancher.score(
+  self,
+  amount: Size,
+  value: F64,
+  gap: Int,
+  may_experiment: Bool,
+) -> (Int, Bool, F64, Bool) {
   fraction = value - value.floor()
   nearest = min(fraction, 1.0 - fraction)
-  if nearest <= noise { return (0, false, 0.0) }
+  if nearest <= noise { return (0, false, 0.0, false) }
 
   [down, up] = @gains[amount]
   tried = down.count + up.count
@@ -198,7 +214,8 @@ fn Brancher.score(self, amount: Size, value: F64, gap: Int) -> (Int, Bool, F64) 
   is_total = @slot_count <= amount < @variable_count + @total_count
   is_useful = tried < trusted_halves or gain >= least_useful_gain * F64(gap)
   priority = if is_total and is_useful { 2 } else { 1 }
-  if tried == 0 { (priority, true, nearest) } else { (priority, false, gain) }
+  is_new = tried == 0 and (is_total or may_experiment)
+  (priority, is_new, if is_new { nearest } else { gain }, is_total)
 }
 
 // This is at least a cent, so that a gain on one side still counts when the other has none.

@@ -25,7 +25,9 @@ test "a purchase loses its place once its splits have gained too little of the g
     }
   }
 
-  (gap, amount) = each((1900, 2), (2100, 0))
+  // The slot hasn't been tried, so it also has to wait its turn.
+  (gap, is_turn, amount) = each((1900, true, 2), (2100, true, 0), (2100, false, 2))
+  brancher.halves_tried = splits_per_experiment + if is_turn { 0 } else { 1 }
   expect brancher.split(region, [], point, gap) is some([down, _]) and down.amount == amount
 }
 

@@ -15,7 +15,8 @@ table Tolerance | feasibility: F64 | cost: F64 | pivots: Int {
   coarse        | 1e-11            | 1e-13     | 20
 }
 
-// A pivot that's smaller than this, or than this share of the other rates, is a rounding error.
+// A smaller pivot is a rounding error. Once a solve has stalled, so is one that's a smaller share
+// of the other rates. Until then, it may be that of a storm that hardly ever comes.
 const smallest_pivot = 1e-9
 
 // Rounding errors build up with each pivot, until the basis is inverted afresh. That can take a
@@ -83,6 +84,7 @@ pub type Simplex {
   deadline: Deadline = Deadline {},
   basis: List<Tight>,
   pivots_since_inversion: Int = 0,
+  has_stalled: Bool = false,
   pub readonly point: List<F64>,
 }
 
@@ -225,8 +227,9 @@ fn Simplex.pivot_to_end(edit self, tolerance: Tolerance) -> Outcome {
   :gave_up
 }
 
-// The next inversion undoes this.
+// The next inversion works the prices out afresh.
 fn Simplex.nudge_prices(edit self, seed: Int) {
+  @has_stalled = true
   var rng = random.new(seed)
   for edit tight in @basis { tight.price += nudge * (1.0 + rng.float()) }
 }
@@ -314,7 +317,7 @@ fn Simplex.rates(self, constraint: Constraint) -> List<F64> {
 
 // Harris's ratio test: of the directions that are nearly the cheapest, take the steadiest.
 fn Simplex.choose_leaving(self, rates: [F64], tolerance: Tolerance) -> Size? {
-  least = smallest_pivot * max(dot(rates, rates).sqrt(), 1.0)
+  least = smallest_pivot * if @has_stalled { max(dot(rates, rates).sqrt(), 1.0) } else { 1.0 }
   var limit = F64.infinity()
   for position, rate in rates {
     if rate > least {
