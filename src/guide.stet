@@ -13,9 +13,9 @@ import ./intake { is_worth_moving }
 import ./problem { Problem }
 import ./season { Plan }
 
-// Plain rounds come first, until their number times the slots passes this. They're enough for most
-// small problems.
-const plain_slot_rounds = 200
+// Plain rounds come first, until they've tried this many slots in scenarios. That takes a moment,
+// and is enough for most small problems.
+const plain_work = 100_000
 
 // Once the center is within this share of the gap from the lower bound, the rest is down to whole
 // pallets, and only splits can close it.
@@ -32,8 +32,9 @@ const least_step = 0.05
 pub type Guide {
   pub readonly center: List<F64>,  // by slot
   pub readonly radius: F64,        // in pallets
-  cost: F64,                       // the center's, in cents
-  step: F64 = 0.3,                 // how much of the way to a proposal is gone
+  plain_rounds: Int,
+  cost: F64,        // the center's, in cents
+  step: F64 = 0.3,  // how much of the way to a proposal is gone
   doubt_to_beat: F64 = F64.infinity(),
   futile_rounds: Int = 0,
 }
@@ -43,7 +44,8 @@ pub fn Guide.new(problem: Problem, start: Plan) -> Guide {
   center = slots_of(start)
   needs = problem.scenarios.map(scenario => scenario.needs.sum(by_town => by_town.sum()))
   radius = max(F64(needs.max() else 0) / F64(4 * center.size), 1.0)
-  Guide { center, radius, cost: F64(start.cost) }
+  plain_rounds = max(plain_work / (center.size * problem.scenarios.size), 1)
+  Guide { center, radius, plain_rounds, cost: F64(start.cost) }
 }
 
 fn slots_of(plan: Plan) -> List<F64> {
@@ -55,7 +57,7 @@ fn Guide.doubt(self, bounds: Bounds) -> F64 { @cost - F64(bounds.lower) }
 
 // Whether this round is to be guided. Only so many can be, so every search ends.
 pub fn Guide.takes_round(edit self, round: Int, bounds: Bounds) -> Bool {
-  if round == 1 or round * @center.size <= plain_slot_rounds { return false }
+  if round <= @plain_rounds { return false }
 
   doubt = @doubt(bounds)
   if doubt <= least_doubt * F64(bounds.upper - bounds.lower) { return false }

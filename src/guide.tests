@@ -2,9 +2,8 @@ import random
 import ./model
 import ./samples
 
-// With this many slots, every round but the first may be guided.
 fn guide_at(cost: F64) -> Guide {
-  Guide { center: List.filled(plain_slot_rounds, 10.0), radius: 4.0, cost }
+  Guide { center: List.filled(2, 10.0), radius: 4.0, plain_rounds: 1, cost }
 }
 
 const apart = Bounds { lower: 1000, upper: 2000 }
@@ -23,9 +22,9 @@ test "a guide that gets nowhere retires" {
 
 test "the center only moves to a cheaper stock, and the step follows its luck" {
   var guide = guide_at(1500.0)
-  proposed = List.filled(plain_slot_rounds + 3, 20.0)
+  proposed = List.filled(5, 20.0)
   slots = guide.step_toward(proposed)
-  expect slots == List.filled(plain_slot_rounds, 13.0)
+  expect slots == List.filled(2, 13.0)
 
   (cost, surprise, center, step) =
     each((1400.0, 900.0, 13.0, 0.45), (1600.0, 900.0, 10.0, 0.24), (1600.0, 9.0, 10.0, 0.45))

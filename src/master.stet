@@ -132,13 +132,20 @@ pub fn Master.new(problem: Problem, weighting: Weighting) -> Master {
 }
 
 // Counting money in pallets short gives every variable a similar size, however rare its group. But
-// where shortages dwarf every other price, the best plans have hardly any, and in such units the
-// cuts around those plans would be all but parallel.
+// where shortages dwarf every other price and the budget can prevent them, the best plans have
+// hardly any. In such units, the cuts around those plans would be all but parallel.
 fn unit_of_money(problem: Problem) -> Int {
-  shortage = problem.supplies.map(supply => Int(supply.shortage_cost)).max() else 0
+  shortage = max(problem.supplies.map(supply => Int(supply.shortage_cost)).max() else 1, 1)
+  var price_of_needs: i128 = 0
+  for index, supply in problem.supplies {
+    price_of_needs += i128(greatest_need(problem, index)) * supply.cost
+  }
+
+  if price_of_needs > problem.budget { return shortage }
+
   prices = problem.supplies.map(supply => supply.cost) + problem.roads.map(road => road.cost)
   dearest = max(prices.max() else 0, problem.airlift_cost else 0)
-  max((20 * dearest).clamp(shortage / 1000, shortage), 1)
+  (20 * dearest).clamp(shortage.ceil_div(50), shortage)
 }
 
 // Puts scenarios of a similar size together.

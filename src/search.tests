@@ -63,7 +63,7 @@ test "it does so when it's guided from the start" (seed: Int) {
   var rng = random.stream(seed, 1)
   plain = samples.tiny(seed)
   tiny = each(plain, samples.airlifted(samples.stocked(plain, seed), seed))
-  expect_best_plan(tiny, rng.between(0, 10_000), rng.between(1, 10_000), rounds_before: 1000)
+  expect_best_plan(tiny, rng.between(0, 10_000), rng.between(1, 10_000), rounds_before: 100_000)
 }
 
 // Each look at the clock takes a millisecond, and there's one before every pivot.
@@ -74,7 +74,7 @@ test "wherever in a round the time runs out, the bounds are true and the plan is
   tiny = each(plain, samples.airlifted(samples.stocked(plain, seed), seed))
   (caution, worst) = (rng.between(0, 10_000), rng.between(1, 10_000))
   var search = Search(tiny, Risk { caution, worst })
-  search.rounds = each(0, 1000)  // The later rounds are guided.
+  search.rounds = each(0, 100_000)  // The later rounds are guided.
   deadline = Deadline { ..Deadline.after(1ms * rng.below(30)), work_between_looks: 1 }
   while not search.bounds().agree_within(0) and not deadline.has_passed() {
     search.run_round(deadline)

@@ -29,7 +29,7 @@ const smallest_trusted_pivot = 1e-6
 // Free pallets leave many prices at zero, and pivots among those can go round for ever. After this
 // many in a row, each price is raised by about `nudge`, so that every pivot gains something.
 const most_stalled_pivots = 50
-const nudge = 1e-11
+const nudge = 1e-14
 
 // Most rows are far from the point, so a pivot only looks at those that are watched. Once they're
 // all met, this many of the others are watched too, and if that's too many, only the basis's are
