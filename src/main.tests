@@ -528,3 +528,44 @@ test "a bad cost for a flight is refused" with scenarios {
     expect outcome.stderr.contains("airlift_cost")
   })
 }
+
+const lost_quay: Str = embed "../test/reports/lost_quay.txt"
+
+test "pallets aren't kept for a storm that takes their depot, even with flights" with scenarios {
+  expect_orders(stocked_harbor(18, 0, none).replace("3000", `0, "airlift_cost": 10`), lost_quay)
+}
+
+const stocked_mill: Str = embed "../test/cases/stocked_mill.json"
+const stopped_stocked_mill: Str = embed "../test/reports/stopped_stocked_mill.txt"
+
+test "with no time at all, the orders still release what's idle" with scenarios {
+  with_tool(() => {
+    expect run_command("- --orders --time-limit 0s", input: stocked_mill)
+      == CommandResult { exit_code: 1, stdout: stopped_stocked_mill }
+  })
+}
+
+const donated_mill: Str = embed "../test/cases/donated_mill.json"
+const cramped_donated_mill: Str = embed "../test/reports/cramped_donated_mill.txt"
+const roomy_donated_mill: Str = embed "../test/reports/roomy_donated_mill.txt"
+
+test "more space for donated supplies gives a better plan" with scenarios {
+  expect_orders(donated_mill, cramped_donated_mill)
+
+  roomy = donated_mill.replace(`"space": 2`, `"space": 9`).replace(`"space": 3`, `"space": 9`)
+  expect_orders(roomy, roomy_donated_mill)
+}
+
+const dear_mill: Str = embed "../test/cases/dear_mill.json"
+const dear_mill_report: Str = embed "../test/reports/dear_mill.txt"
+
+test "with flights and dear shortages, just enough is bought" with scenarios {
+  expect_orders(dear_mill, dear_mill_report)
+}
+
+const seven_supplies: Str = embed "../test/cases/seven_supplies.json"
+const seven_supplies_report: Str = embed "../test/reports/seven_supplies.txt"
+
+test "seven supplies that are nearly tied share the budget" with scenarios {
+  expect_orders(seven_supplies, seven_supplies_report)
+}
