@@ -1,7 +1,7 @@
 # Notes
 
 ## Open questions about the spec
-- **Can a lost depot fly its pallets?** The ticket on flights says that "any depot can fly the pallets that it holds straight to any town, whatever the storm has done". SPEC.md says that nothing is delivered from a depot that the scenario destroys (rule 2), and the ticket doesn't lift that. So nothing is flown from a lost depot, and its stock is lost with it. Every other depot can fly, even with all of its roads gone.
+None.
 
 ## Rules that must always hold
 1. I'm never told to store part of a pallet, to put more in a depot than it has space for, or to spend more than the budget on purchases and moves together.
@@ -24,6 +24,7 @@
 - No route passes through a lost depot. A depot that only stands beside a through road can be given a short road of its own.
 - An open road carries any number of pallets, and any number can be flown.
 - Without an `airlift_cost`, nothing is flown. With one of 0, flights are free.
+- Nothing is flown from a lost depot, whose stock is lost with it. Every other depot can fly, even with all of its roads gone.
 - A pallet goes by road if an open route from its depot costs no more than the flight, and is otherwise flown. So at equal prices it's driven. A flight goes straight from a depot to a town, and is never one leg of a route or a move.
 - A plan's cost is rounded up to a whole cent, and the lower bound is a bound on that rounded cost. The two average losses are each rounded up too.
 - A pallet isn't delivered if that would cost more than its shortage, even when it's in stock.
@@ -42,6 +43,7 @@
 - If leaving them out, or keeping those, lowers the cost, `--progress` prints one more line, with the last round's number.
 - The time limit counts only the rounds. In a round that's running when it's up, the master stops where it is, and that stock is still tried on the scenarios. Reading the file, finding the routes, leaving out idle pallets, keeping useful ones and writing the report come on top.
 - If the bounds don't meet, the best plan so far is reported, with exit code 1. The search's memory has no cap meanwhile.
+- `--orders` shows no gap, even for a search that was stopped. Ctrl-C prints no report. A very rare storm's chance may show as 0.00%, though it still counts.
 - A search that's stopped before it finds anything better reports the stock on hand, less its idle pallets.
 - A file is refused if it has an unknown field, an unknown or repeated name, a depot and a town with one name, a road from a place to itself, more pallets on hand than a depot's space, or no supply, depot or scenario. Names have to match exactly.
 - So that the arithmetic stays exact, a file is also refused beyond these limits: 1,000,000,000 pallets in one space or need; 10,000,000 for any cost of one pallet, including a move or a flight; 1,000,000,000,000 for the budget, or for all of one scenario's needs going short; and 1,000,000,000 for the weights together.

@@ -121,13 +121,30 @@ A pallet goes by road if an open route from its depot costs no more than the fli
 
 ## How it works
 
-It uses Benders decomposition inside branch and bound (src/search.stet). In each round, a master problem proposes stock, and every scenario's deliveries are solved exactly. Each scenario returns a *cut*, which says what one more pallet in each depot would have saved, and the master learns from those. The proposal, rounded to whole pallets, gives an upper bound, and the master gives a lower one. While fractions remain, the search splits on a supply's purchases, moves or total, on one depot's stock, or on the total in depots that a scenario cuts off together, or that reach a town for less than a flight. Floating point only makes proposals: both bounds are worked out in whole numbers.
+It uses Benders decomposition inside branch and bound (src/search.stet). In each round, a master problem proposes stock, and every scenario's deliveries are solved exactly. Each scenario returns a *cut*, which says what one more pallet in each depot would have saved, and the master learns from those. The proposal, rounded to whole pallets, gives an upper bound, and the master gives a lower one. While fractions remain, the search splits on a supply's purchases, moves or total, on all that's spent, on one depot's stock, or on the total in depots that a scenario cuts off together, or that reach a town for less than a flight. Floating point only makes proposals: both bounds are worked out in whole numbers.
+
+On a large problem, the master's proposals swing between far corners. So until the best stock in fractions is nearly known, a round instead tries two stocks near the cheapest so far (src/guide.stet).
 
 After the last round, the best plan's idle pallets are left out (src/idle.stet) and it's priced again. Its losses stay the same, and its cost can only fall, which may bring the bounds within the tolerance. With 30 depots, 150 towns, 5 supplies and 400 scenarios, that takes about a tenth of a second. With stock on hand, the search starts from that stock, and at the end each depot is also offered the pallets that it would give up (src/keeping.stet).
 
-On four cores, generated regions with 20 depots, 100 towns, 4 supplies and 200 scenarios took about a second. One with 50 depots, 300 towns, 5 supplies and 1,000 scenarios took 22 seconds and 200 MB. With 100 depots and 20 supplies, the bounds were still 8% apart after a minute. With stock in every depot, 30 depots, 150 towns, 5 supplies and 400 scenarios usually took 1 to 8 seconds. Moves that are free or nearly so are slower, as donated supplies are: 8 to 30 seconds, and with far more space than the storms need, the bounds were still 0.011% apart after 40. Closing the last hundredth of a percent can take far longer, and a few small problems don't finish either: 3 of 3,000 generated ones with up to 12 depots, all with a caution of 90 or more, and about 1 in 1,000 with numbers at the extremes.
+## How long it takes
 
-With flights, 30 depots, 150 towns, 5 supplies and 400 scenarios usually took 1 to 10 seconds, and cheap flights are the quickest. Two kinds of region are slow with or without flights, and can be slower with them. Where a town needs only about ten pallets of a supply, it can take half a minute, and the bounds of one were 0.02% apart after a minute. With three or more of the five supplies donated and far more space than the storms need, some were still 0.01% to 0.12% apart after a minute, and with all five donated, up to 4% apart after 25 seconds.
+These are for generated regions, on four cores and with no options.
+
+| Region | Time to an optimal plan |
+|-|-|
+| The coast example with up to nine supplies | Usually under a second, and at most a few |
+| 20 depots, 100 towns, 4 supplies and 100 scenarios | Under a second |
+| 30 depots, 150 towns, 5 supplies and 400 scenarios | 1 to 10 seconds, also with stock on hand, flights, donated supplies, ample space or dear shortages |
+| 50 depots, 300 towns, 5 supplies and 1,000 scenarios | About 25 seconds |
+
+These kinds may take the whole minute, and end with the best plan so far:
+- **Towns need only about ten pallets of a supply.** With 30 depots, the bounds were then 0.02% apart or less.
+- **`--caution 100` with a `--worst` of 1 or less.**
+- **100 depots and 20 supplies.** After a minute, the bounds were 3% apart with nothing on hand. With stock and moves they were 64% apart, the plan was 7% cheaper than changing nothing, and it took 700 MB.
+- **A few small problems,** mostly with `--tolerance 0`, a high caution or numbers at the extremes. In a generated mix with many such, about 1 in 100 hadn't finished after a second and a half, where most take milliseconds.
+
+The report comes soon after the time limit: within a second or so for 50 depots and 20 supplies, and about 5 seconds for 100 depots, 20 supplies and 50 scenarios. That wait grows with the region, and was 15 seconds with 200 scenarios.
 
 ## What's proved, checked and tested
 
@@ -152,11 +169,13 @@ The proofs start once the file has been read, and stop at the numbers that are h
 - No pallet is released where the plan leaves room for it and keeping it would lower some scenario's loss. Keeping such pallets raises no loss, and doesn't raise the cost.
 
 **Only tested**
-- That the search finishes and finds the best plan. It doesn't always: on large regions with donated supplies it can stall, and with flights its plan can then be far from the best (see REVIEWS.md). Small generated problems, with and without stock on hand and flights, are compared with trying every plan. Problems with 20 depots, 100 towns and 60 scenarios, where each town can be reached from only one depot, are compared to the cent with a best cost that test/regions.py works out another way. Generated islands and very rare storms have to finish within a set number of rounds.
-- Speed, with 30 depots and 400 scenarios. Regions with stock on hand or flights have to be solved within a minute, but none of those has donated supplies. Donated regions of that size are stopped after 8 rounds, so they only show that leaving out idle pallets and keeping useful ones is quick.
-- The time limit, on a simulated clock and on the real one, and the limit on rounds.
+- That the search finishes and finds the best plan. It doesn't always, as "How long it takes" says. Small generated problems, with and without stock on hand and flights, are compared with trying every plan. Problems with 20 depots, 100 towns and 60 scenarios, where each town can be reached from only one depot, are compared to the cent with a best cost that test/regions.py works out another way. Generated islands, very rare storms, coasts with many supplies, and regions with donated supplies or dear shortages have to finish within a set number of rounds.
+- Speed, with 30 depots and 400 scenarios. Regions with stock on hand, flights, donated supplies or dear shortages have to be solved within a minute.
+- The time limit, on a simulated clock and on the real one, and the limit on rounds. Small generated problems are stopped partway through a round and compared with trying every plan, and regions of up to 100 depots and 20 supplies have to be reported soon after the limit.
 - That with nothing on hand, the reported plan is the last round's best, less its idle pallets, and that the last line of `--progress` has the report's bounds. Small generated problems go through the whole command for this, finished and stopped.
 - That a pallet goes by road when a flight would cost just the same.
 - Which depots give and receive, and that a kept pallet stays rather than one that's bought or moved.
 - That "Changing nothing would cost" isn't too low, since the deliveries behind it aren't checked.
 - Reading the file and the options, and putting the headline, the orders and the numbers into the report. Generated tests carry out the printed "What to do". test/regions.py checks the stock, orders, deliveries, shortages, costs and bounds that are printed for large problems against their files.
+
+The scripts in slow/ draw more regions of those sizes. They take minutes, so `stet test --scripts` doesn't run them. Run each with the built program's path in `PROGRAM`.
