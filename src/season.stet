@@ -155,6 +155,26 @@ pub fn Season.islands(self) -> List<List<Size>> {
   islands.keys()
 }
 
+// Returns each scenario's loss and cut, for pallets that go by supply and then by depot. They
+// needn't fit the depots or the budget.
+pub fn Season.losses_and_cuts(self, held: [List<Int>]) -> (List<Int>, List<Cut>) {
+  proved require held.size == @problem.supplies.size
+  proved require every by_depot in held { by_depot.size == @problem.depots.size }
+  claim result.0.size == @problem.scenarios.size and are_true(result.1, @problem)
+  claim every point: Point {
+    if point.stores(held) {
+      every i, cut in result.1 { result.0[i] == cut.exact_loss_at(point) }
+    }
+  }
+
+  results = parallel.map(@disasters, disaster => {
+    outcome = disaster.respond(held)
+    (Int(outcome.loss), take outcome.cut)
+  })
+
+  (results.map(((loss, _)) => loss), results.map(((_, cut)) => cut))
+}
+
 // Returns the plan, and a cut from each scenario.
 pub fn Season.price(self, take stock: Stock) -> (Plan, List<Cut>) {
   proved require stock.has_limits_of(@problem)
@@ -169,15 +189,9 @@ pub fn Season.price(self, take stock: Stock) -> (Plan, List<Cut>) {
   claim result.0.adds_up(@problem, @weighting.risk) and result.0.cannot_do_better(@problem)
 
   held = stock.by_supply()
-  results = parallel.map(@disasters, disaster => {
-    outcome = disaster.respond(held)
-    (Int(outcome.loss), take outcome.cut)
-  })
-
-  losses = results.map(((loss, _)) => loss)
+  (losses, cuts) = @losses_and_cuts(held)
   cost = stock.spent + @weighting.blend(losses)
   plan = Plan { stock, losses, cost }
-  cuts = results.map(((_, cut)) => cut)
 
   spec own = Point { values: held.flat_map(by_depot => by_depot) }
   proof stores_in_order(own, held, @problem.depots.size)
@@ -230,12 +244,7 @@ fn Season.gains_nothing_by_keeping(self, plan: Plan) -> Bool {
   }
 
   if more == held { return true }
-  results = parallel.map(@disasters, disaster => {
-    outcome = disaster.respond(more)
-    (Int(outcome.loss), take outcome.cut)
-  })
-
-  losses = results.map(((loss, _)) => loss)
+  (losses, cuts) = @losses_and_cuts(more)
   spec point = Point { values: more.flat_map(by_depot => by_depot) }
   proof stores_in_order(point, more, @problem.depots.size)
   prove every depot in 0..stock.spaces.size, supply in 0..held.size, i, scenario in @problem.scenarios {
@@ -243,7 +252,7 @@ fn Season.gains_nothing_by_keeping(self, plan: Plan) -> Bool {
       is_no_help(stock, depot, supply, @problem, scenario, losses[i])
     }
   } by {
-    cut_shows_no_help(stock, depot, supply, @problem, scenario, results[i].1, point)
+    cut_shows_no_help(stock, depot, supply, @problem, scenario, cuts[i], point)
   }
 
   losses == plan.losses
