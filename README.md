@@ -159,7 +159,7 @@ The report comes soon after the time limit: within a second or so for 50 depots 
 
 The proofs start once the file has been read, and stop at the numbers that are handed to the report. They rely on Stet's own libraries, such as its shortest paths and big integers. Those about the lower bound and changing nothing also rely on the checks below. They don't say that those checks pass, or that the bounds ever meet.
 
-**Checked on every run,** where a failure stops the program before it prints a plan. The code that chooses deliveries and finds idle or useful pallets isn't proved, but these checks are proved to mean what they say here (`is_possible` in src/response.stet, and `has_no_idle_pallet` and `releases_nothing_useful` in src/season.stet).
+**Checked on every run,** where a failure stops the program before it prints a plan. The code that chooses deliveries and finds idle or useful pallets isn't proved, but these checks are proved to mean what they say here (`is_possible` in src/response.stet, `has_no_idle_pallet` in src/idle.stet and `releases_nothing_useful` in src/keeping.stet).
 - Nothing is driven or flown from a lost depot. Each route leads to its town, and passes no lost depot and no washed-out road. Nothing is flown without an `airlift_cost`.
 - No depot sends more than it holds, and each pallet that's needed is delivered or reported as short.
 - Each scenario's loss is what those deliveries and shortages cost, with each pallet that's flown at the `airlift_cost`.

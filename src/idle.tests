@@ -1,6 +1,7 @@
 import random
 import ./model
-import ./problem { Pallets, Problem }
+import ./risk { Risk, Weighting }
+import ./rounding
 import ./samples
 
 fn disasters_of(problem: Problem) -> List<Disaster> {
@@ -68,4 +69,23 @@ test "what's kept of any stock loses the same, and each pallet of it is missed" 
       expect model.loss(tiny, scenario, fewer) > model.loss(tiny, scenario, kept)
     }
   }
+}
+
+test "a plan without its idle pallets loses the same, and doesn't pay for them" {
+  harbor = samples.harbor()
+  season = Season(harbor, Weighting(harbor.scenarios, Risk { caution: 5000, worst: 1000 }))
+  (plan, _) = season.price(rounding.round_to_pallets(harbor, [[13.0, 12.0]]))
+  lean = without_idle_pallets(season, plan)
+  expect lean.stock.by_supply() == [[10, 12]]
+  expect lean.losses == plan.losses and lean.cost == plan.cost - 30_000
+}
+
+test "the check refuses an idle pallet, whichever scenario is said to miss it" {
+  harbor = samples.harbor()
+  season = Season(harbor, Weighting(harbor.scenarios, Risk { caution: 5000, worst: 1000 }))
+  at_quay = each(10, 11)
+  missed_in: Size? = each(0, 1, none)
+  (plan, _) = season.price(rounding.round_to_pallets(harbor, [[F64(at_quay), 12.0]]))
+  needs: List<Need> = [Need { pallets: at_quay, missed_in }, Need { pallets: 12, missed_in: 1 }]
+  expect misses_every_pallet(season, plan, [needs]) == (at_quay == 10 and missed_in == 0)
 }

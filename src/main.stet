@@ -4,7 +4,9 @@ import io
 import system
 import ./bounds { Bounds }
 import ./deadline { Deadline }
+import ./idle { has_no_idle_pallet }
 import ./input
+import ./keeping { releases_nothing_useful }
 import ./report
 import ./risk { Risk }
 import ./search { Search }
@@ -57,8 +59,8 @@ fn report_error(exit: Exit, message: Str) -> u8 {
 fn find_plan(edit search: Search, options: Options) -> Bool {
   claim result == search.bounds().agree_within(options.tolerance.units)
   claim identical(search.problem, old search.problem) and search.risk == old search.risk
-  claim search.best.has_no_idle_pallet(search.problem)
-  claim search.best.releases_nothing_useful(search.problem)
+  claim has_no_idle_pallet(search.best, search.problem)
+  claim releases_nothing_useful(search.best, search.problem)
 
   deadline = Deadline.after(options.time_limit)
   while not search.bounds().agree_within(options.tolerance.units) {
@@ -92,10 +94,10 @@ fn main() -> u8 {
   }
 
   // Nobody is told to store a pallet that no scenario would miss.
-  claim before report.render(search, _, _) { search.best.has_no_idle_pallet(search.problem) }
+  claim before report.render(search, _, _) { has_no_idle_pallet(search.best, search.problem) }
 
   // Nor to give away one that there's room for, and that a scenario could use.
-  claim before report.render(search, _, _) { search.best.releases_nothing_useful(search.problem) }
+  claim before report.render(search, _, _) { releases_nothing_useful(search.best, search.problem) }
 
   // It only exits with 0 after reporting bounds that agree.
   claim if result == 0 {

@@ -13,7 +13,9 @@ import ./certificate { Region, Row, meets }
 import ./cuts { Cut }
 import ./deadline { Deadline }
 import ./guide { Guide, spent_on_fractions }
+import ./idle { has_no_idle_pallet }
 import ./intake { outlay }
+import ./keeping { releases_nothing_useful }
 import ./master { Limit, Master, Proposal, are_kept, slot_of }
 import ./problem { Problem }
 import ./risk { Risk, Weighting, weights_of }
@@ -22,6 +24,7 @@ import ./rounding { round_to_pallets }
 import ./season { Plan, Season, are_true }
 import ./stock { Stock }
 import ./sums { Point }
+import ./tidying { tidied }
 
 // A region is split once new cuts explain less than this share of its gap.
 const least_useful_surprise = 0.2
@@ -120,9 +123,9 @@ pub fn Search.tidy_plan(edit self) {
   claim @best.stock.adds_only_its_own_to(old @best.stock)
   claim every i, loss in @best.losses { loss <= (old @best.losses)[i] }
   claim if not @problem.has_stock_on_hand() { @best.losses == old @best.losses }
-  claim @best.has_no_idle_pallet(@problem) and @best.releases_nothing_useful(@problem)
+  claim has_no_idle_pallet(@best, @problem) and releases_nothing_useful(@best, @problem)
 
-  @best = @season.tidied(@best)
+  @best = tidied(@season, @best)
 }
 
 // Works on the region with the lowest bound. If the deadline passes meanwhile, the round makes do
