@@ -5,6 +5,7 @@
 // an island's slots. Without the sums, a fraction could just go to the next depot or supply, or
 // from a purchase to a move, and leave the bound where it was.
 import ./certificate { Region, Row }
+import ./islands { Island }
 import ./master { Limit, are_kept, choice_count, move_of, purchase_of, slot_count, slot_of }
 import ./problem { Problem }
 import ./rivals { counts_moves }
@@ -52,9 +53,7 @@ pub type Brancher {
   halves_tried: Int = 0,
 }
 
-// An island is a set of depots that some scenario leaves as a town's only sources, or its only ones
-// that cost less than a flight.
-pub fn Brancher.new(problem: Problem, islands: [List<Size>]) -> Brancher {
+pub fn Brancher.new(problem: Problem, islands: [Island]) -> Brancher {
   variable_count = choice_count(problem)
   var totals = totals_of(problem).map(variables => sum_of(variables))
   if total_spent(problem) is some(terms) { totals.push(terms) }

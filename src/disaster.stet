@@ -1,6 +1,6 @@
 // The Benders subproblem: what a given stock loses in one scenario.
 import ./cuts { Cut }
-import ./problem { Price, Problem, Scenario }
+import ./problem { Problem, Scenario }
 import ./routes { Link, RoadMap, miss_no_route }
 import ./sums { Point, dot, dot_of_next_supply }
 import ./transport { Transport }
@@ -9,10 +9,9 @@ import ./transport { Transport }
 pub type Disaster {
   pub readonly problem: ProofOnly<Problem>,
   pub readonly scenario: ProofOnly<Scenario>,
-  links: List<List<Link>>,
+  pub readonly links: List<List<Link>>,  // by town
   needs: List<List<Int>>,
   shortage_costs: List<Int>,
-  airlift_cost: Price?,
 }
   claim @scenario.fits(@problem) and miss_no_route(@links, @problem, @scenario)
   claim @needs.size == @scenario.needs.size
@@ -29,22 +28,7 @@ pub fn Disaster.new(problem: Problem, scenario: Scenario) -> Disaster {
     links: RoadMap(problem, scenario).links(problem),
     needs: scenario.needs.map(needs => needs.map(need => Int(need))),
     shortage_costs: problem.supplies.map(supply => Int(supply.shortage_cost)),
-    airlift_cost: problem.airlift_cost,
   }
-}
-
-// For each town in need, the depots that can reach it, and those that can for less than a flight.
-pub fn Disaster.islands(self) -> List<List<Size>> {
-  var islands = List<List<Size>>()
-  for links in @links {
-    islands.push(links.map(link => link.depot).sorted())
-    if @airlift_cost is some(flight) {
-      islands.push(links.filter(link => link.cost < flight).map(link => link.depot).sorted())
-    }
-  }
-
-  islands.retain(depots => not depots.is_empty())
-  islands
 }
 
 // Finds the best deliveries of one supply's stock, which goes by depot.

@@ -34,11 +34,3 @@ test "the loss matches the model, and no cut overstates another stock's loss" (s
     expect cut.loss_at(amounts) <= F64(model.loss(tiny, scenario, other))
   }
 }
-
-test "with flights, the depots that cost less by road are an island too" {
-  harbor = samples.harbor()
-  gale = harbor.scenarios[0]
-  expect Disaster(harbor, gale).islands() == [[0, 1]]
-  expect Disaster(Problem { ..harbor, airlift_cost: 4000 }, gale).islands() == [[0, 1], [0]]
-  expect Disaster(Problem { ..harbor, airlift_cost: 0 }, gale).islands() == [[0, 1]]
-}

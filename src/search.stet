@@ -15,6 +15,7 @@ import ./deadline { Deadline }
 import ./guide { Guide, spent_on_fractions }
 import ./idle { has_no_idle_pallet }
 import ./intake { outlay }
+import ./islands { find_islands }
 import ./keeping { releases_nothing_useful }
 import ./master { Limit, Master, Proposal, are_kept, slot_of }
 import ./problem { Problem }
@@ -99,7 +100,7 @@ pub fn Search.new(problem: Problem, risk: Risk) -> Search {
   season = Season(problem, weighting)
   (unchanged, _) = season.price(Stock.on_hand(problem))
   open = Heap.of([Node { limits: [], bound: 0 }], is_more_promising)
-  brancher = Brancher(problem, season.islands())
+  brancher = Brancher(problem, find_islands(season.disasters, problem.airlift_cost))
   master = Master(problem, weighting)
   guide = Guide(problem, unchanged)
   Search { problem, risk, unchanged, best: unchanged, season, master, brancher, guide, open }

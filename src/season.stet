@@ -61,14 +61,6 @@ pub fn Season.new(problem: Problem, weighting: Weighting) -> Season {
   Season { problem: proof_only(problem), weighting, disasters }
 }
 
-// Each set of depots that some scenario leaves as a town's only sources, or its only ones that cost
-// less than a flight.
-pub fn Season.islands(self) -> List<List<Size>> {
-  var islands = Set<List<Size>>()
-  for disaster in @disasters { islands.extend(disaster.islands()) }
-  islands.keys()
-}
-
 // Returns each scenario's loss and cut, for pallets that go by supply and then by depot. They
 // needn't fit the depots or the budget.
 pub fn Season.losses_and_cuts(self, held: [List<Int>]) -> (List<Int>, List<Cut>) {
