@@ -9,7 +9,6 @@
 // These are known as in-out separation and a trust region. They only choose what's tried, so no
 // bound relies on them. Slots go by supply and then by depot.
 import ./bounds { Bounds }
-import ./intake { is_worth_moving }
 import ./problem { Problem }
 import ./season { Plan }
 
@@ -100,22 +99,4 @@ pub fn Guide.record_nearby(edit self, plan: Plan, surprise: F64) {
   if saving > surprise { @radius *= growth }
   if saving < 0.0 { @radius = max(@radius * shrinkage, 1.0) }
   @consider_plan(plan)
-}
-
-// What an `Intake` would cost for amounts that needn't be whole. They go by supply and then by
-// depot.
-pub fn spent_on_fractions(problem: Problem, amounts: [List<F64>]) -> F64 {
-  var spent = 0.0
-  for index, supply in problem.supplies {
-    var lacked = 0.0, spare = 0.0
-    for depot, amount in amounts[index] {
-      lacked += max(amount - F64(supply.on_hand[depot]), 0.0)
-      spare += max(F64(supply.on_hand[depot]) - amount, 0.0)
-    }
-
-    moved = if is_worth_moving(supply, problem.move_cost) { min(lacked, spare) } else { 0.0 }
-    spent += (lacked - moved) * F64(supply.cost) + moved * F64(problem.move_cost else 0)
-  }
-
-  spent
 }

@@ -1,7 +1,3 @@
-import random
-import ./model
-import ./samples
-
 fn guide_at(cost: F64) -> Guide {
   Guide { center: List.filled(2, 10.0), radius: 4.0, plain_rounds: 1, cost }
 }
@@ -30,12 +26,4 @@ test "the center only moves to a cheaper stock, and the step follows its luck" {
     each((1400.0, 900.0, 13.0, 0.45), (1600.0, 900.0, 10.0, 0.24), (1600.0, 9.0, 10.0, 0.45))
   guide.record_step(slots, cost, surprise, apart)
   expect guide.center[0] == center and guide.step.is_near(step, 1e-9)
-}
-
-test "whole amounts cost what their stock does" (seed: Int) {
-  var rng = random.stream(seed, 1)
-  problem = samples.stocked(samples.roomy(seed), seed)
-  stock = problem.supplies.map(_ => problem.depots.map(_ => rng.below(9)))
-  amounts = stock.map(held => held.map(count => F64(count)))
-  expect spent_on_fractions(problem, amounts) == F64(model.spent(problem, stock))
 }

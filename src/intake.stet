@@ -2,7 +2,7 @@
 // plan's. What's `held` is the plan's stock of that supply, by depot.
 part intake_proof
 
-import ./problem { Price, Supply }
+import ./problem { Price, Problem, Supply }
 import ./sums { at }
 
 pub data Intake { moved: Int, bought: Int }
@@ -58,6 +58,24 @@ pub fn Intake.cost(self, supply: Supply, move_cost: Price?) -> i128 {
   claim result == @bought * supply.cost + @moved * (move_cost else 0)
 
   i128(@bought) * supply.cost + i128(@moved) * (move_cost else 0)
+}
+
+// What every supply's intake would cost for amounts that needn't be whole. They go by supply and
+// then by depot.
+pub fn spent_on_fractions(problem: Problem, amounts: [List<F64>]) -> F64 {
+  var spent = 0.0
+  for index, supply in problem.supplies {
+    var lacked = 0.0, spare = 0.0
+    for depot, amount in amounts[index] {
+      lacked += max(amount - F64(supply.on_hand[depot]), 0.0)
+      spare += max(F64(supply.on_hand[depot]) - amount, 0.0)
+    }
+
+    moved = if is_worth_moving(supply, problem.move_cost) { min(lacked, spare) } else { 0.0 }
+    spent += (lacked - moved) * F64(supply.cost) + moved * F64(problem.move_cost else 0)
+  }
+
+  spent
 }
 
 // The depot could keep one more of its own pallets, with no more bought or moved.

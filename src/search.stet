@@ -12,9 +12,9 @@ import ./branching { Branch, Brancher }
 import ./certificate { Region, Row, meets }
 import ./cuts { Cut }
 import ./deadline { Deadline }
-import ./guide { Guide, spent_on_fractions }
+import ./guide { Guide }
 import ./idle { has_no_idle_pallet }
-import ./intake { outlay }
+import ./intake { outlay, spent_on_fractions }
 import ./islands { find_islands }
 import ./keeping { releases_nothing_useful }
 import ./master { Limit, Master, Proposal, are_kept, slot_of }
