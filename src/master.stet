@@ -490,8 +490,8 @@ pub fn Master.propose(
 }
 
 // The best stock, as far as the cuts know, whose slots are each within about `radius` of the
-// center's.
-pub fn Master.propose_near(edit self, center: [F64], radius: F64, deadline: Deadline) -> Proposal {
+// center's. It's only a point to try, and bounds nothing.
+pub fn Master.propose_near(edit self, center: [F64], radius: F64, deadline: Deadline) -> List<F64> {
   var region = copy @widest
   for slot, amount in center {
     most = Int(region.high[slot])
@@ -499,30 +499,36 @@ pub fn Master.propose_near(edit self, center: [F64], radius: F64, deadline: Dead
     region.high[slot] = (amount + radius).ceil().to_int_clamped(0, most)
   }
 
-  Proposal { point: @relaxation.explore(region, deadline), bound: 0 }
+  @relaxation.explore(region, deadline)
 }
 
-// Takes a cut from each scenario, and keeps what shows that the proposal was too hopeful. Returns
-// by about how many cents it was.
-//
-// The cuts teach most about the proposal itself, unless they come with the `losses` of some other
-// stock.
-pub fn Master.learn(edit self, cuts: [Cut], proposal: Proposal, losses: List<Int>? = none) -> F64 {
+// Takes a cut from each scenario, and keeps what shows that one of the master's points was too
+// hopeful. Returns by about how many cents it was, which is called the surprise.
+pub fn Master.learn(edit self, cuts: [Cut], point: [F64]) -> F64 {
   proved require are_true(cuts, @layout.problem)
 
-  are_worst = match losses {
-    some(others) => {
-      threshold = @weighting.threshold(others)
-      others.map(loss => loss > threshold)
-    }
-    none => cuts.map(cut => cut.loss_at(proposal.point) > proposal.point[threshold_of(@problem)])
-  }
+  threshold = point[threshold_of(@problem)]
+  @add_violated_cuts(cuts, cuts.map(cut => cut.loss_at(point) > threshold), point)
+}
+
+// The same, for cuts that were made at some other stock, which has these losses. What's kept is
+// then tightest at that stock, and not at the master's point.
+pub fn Master.learn_from_other_stock(edit self, cuts: [Cut], losses: [Int], point: [F64]) -> F64 {
+  proved require are_true(cuts, @layout.problem)
+
+  threshold = @weighting.threshold(losses)
+  @add_violated_cuts(cuts, losses.map(loss => loss > threshold), point)
+}
+
+// Adds each group's row if the point falls short of it, and returns the surprise.
+fn Master.add_violated_cuts(edit self, cuts: [Cut], are_worst: [Bool], point: [F64]) -> F64 {
+  proved require are_true(cuts, @layout.problem)
 
   var surprise = 0.0
   for group in 0..@groups.size {
     row = @combine(group, cuts, are_worst)
     var shortfall = F64(row.floor)
-    for i, coefficient in row.coefficients { shortfall -= F64(coefficient) * proposal.point[i] }
+    for i, coefficient in row.coefficients { shortfall -= F64(coefficient) * point[i] }
     if shortfall > F64(row.floor) * 1e-13 {
       surprise += shortfall / F64(@weighting.scale)
       @relaxation.add_cut(row)

@@ -12,13 +12,13 @@ test "it buys nothing until it has learned of a shortage" {
   // These are the cuts at an empty stock, whose average loss is 5,400.
   gale = Cut { constant: 500_000, savings: [49_500, 46_000] }
   surge = Cut { constant: 900_000, savings: [0, 46_000] }
-  expect master.learn([gale, surge], first).is_near(540_000.0, 0.01)
+  expect master.learn([gale, surge], first.point).is_near(540_000.0, 0.01)
 
   // The cheapest way to cover the gale is 500 / 46 pallets on the hill, which leaves 4,000 of the
   // surge's loss.
   second = master.propose(master.region([])) else panic("an empty stock fits")
   expect second.point[1].is_near(500.0 / 46.0, 1e-9) and second.bound == 108_696 + 40_000
-  expect master.learn([gale, surge], second) < 0.01
+  expect master.learn([gale, surge], second.point) < 0.01
 }
 
 test "a proposal near a center goes no further than the radius" {
@@ -27,10 +27,10 @@ test "a proposal near a center goes no further than the radius" {
   first = master.propose(master.region([])) else panic("an empty stock fits")
   gale = Cut { constant: 500_000, savings: [49_500, 46_000] }
   surge = Cut { constant: 900_000, savings: [0, 46_000] }
-  _ = master.learn([gale, surge], first)
+  _ = master.learn([gale, surge], first.point)
 
   nearby = master.propose_near([1.0, 3.5], 2.0, Deadline {})
-  expect nearby.point[0].is_near(3.0, 1e-9) and nearby.point[1].is_near(6.0, 1e-9)
+  expect nearby[0].is_near(3.0, 1e-9) and nearby[1].is_near(6.0, 1e-9)
 }
 
 test "a region that breaks the budget has no proposal" {

@@ -17,7 +17,7 @@ import ./idle { has_no_idle_pallet }
 import ./intake { outlay, spent_on_fractions }
 import ./islands { find_islands }
 import ./keeping { releases_nothing_useful }
-import ./master { Limit, Master, Proposal, are_kept, slot_of }
+import ./master { Limit, Master, are_kept, slot_of }
 import ./problem { Problem }
 import ./risk { Risk, Weighting, weights_of }
 import ./rivals { Layout, Rival, cut_limits_loss, is_lower_bound, is_thrifty_with, price, spending }
@@ -211,17 +211,17 @@ fn Search.tighten(edit self, edit node: Node, deadline: Deadline) -> Next {
 
   bounds = Bounds { lower: node.bound, upper: @best.cost }
   if @guide.takes_round(@rounds, bounds) {
-    @follow_guide(proposal, bounds, deadline)
+    @follow_guide(proposal.point, bounds, deadline)
     return :go_on
   }
 
   amounts = amounts_at(@problem, proposal.point)
   proposed_cuts = @season.cuts_at(amounts)
-  surprise = @master.learn(proposed_cuts, proposal)
+  surprise = @master.learn(proposed_cuts, proposal.point)
   @guide.consider(proposal.point, @cost_of(amounts, losses_at(proposal.point, proposed_cuts)))
 
   (plan, cuts) = @season.price(round_to_pallets(@problem, amounts))
-  _ = @master.learn(cuts, proposal)
+  _ = @master.learn(cuts, proposal.point)
   is_exhausted = is_only_stock(plan.stock, region, @problem)
   proof none_beats_its_stock(@master.layout, plan, cuts)
   @guide.consider_plan(plan)
@@ -235,16 +235,16 @@ fn Search.tighten(edit self, edit node: Node, deadline: Deadline) -> Next {
 
 // Tries two stocks near the guide's center. They may be outside the proposal's region, but a cut is
 // true everywhere.
-fn Search.follow_guide(edit self, proposal: Proposal, bounds: Bounds, deadline: Deadline) {
+fn Search.follow_guide(edit self, proposed: [F64], bounds: Bounds, deadline: Deadline) {
   claim identical(@open, old @open)
     and identical(@master.layout, old @master.layout)
     and @best.cost <= old @best.cost
 
-  slots = @guide.step_toward(proposal.point)
+  slots = @guide.step_toward(proposed)
   amounts = amounts_at(@problem, slots)
   cuts = @season.cuts_at(amounts)
   losses = losses_at(slots, cuts)
-  surprise = @master.learn(cuts, proposal, losses)
+  surprise = @master.learn_from_other_stock(cuts, losses, proposed)
   @guide.record_step(slots, @cost_of(amounts, losses), surprise, bounds)
 
   nearby = @master.propose_near(@guide.center, @guide.radius, deadline)
@@ -252,14 +252,15 @@ fn Search.follow_guide(edit self, proposal: Proposal, bounds: Bounds, deadline: 
   @guide.record_nearby(plan, nearby_surprise)
 }
 
-// Prices a proposal in whole pallets. Returns the plan, and how much it surprised the master.
-fn Search.try_rounded(edit self, proposal: Proposal) -> (Plan, F64) {
+// Prices one of the master's points in whole pallets. Returns the plan, and how much it surprised
+// the master.
+fn Search.try_rounded(edit self, point: [F64]) -> (Plan, F64) {
   claim identical(@open, old @open)
     and identical(@master.layout, old @master.layout)
     and @best.cost <= old @best.cost
 
-  (plan, cuts) = @season.price(round_to_pallets(@problem, amounts_at(@problem, proposal.point)))
-  surprise = @master.learn(cuts, proposal)
+  (plan, cuts) = @season.price(round_to_pallets(@problem, amounts_at(@problem, point)))
+  surprise = @master.learn(cuts, point)
   if plan.cost < @best.cost { @best = plan }
   (plan, surprise)
 }
