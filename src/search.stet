@@ -53,11 +53,32 @@ spec fn Node.has_distinct_limits(self) -> Bool {
   every i, limit in @limits, j in 0..i { @limits[j].variable != limit.variable }
 }
 
+// Takes the master's bound if that's higher, and otherwise counts the round as stalled.
+fn Node.raise_bound(edit self, bound: Int) {
+  @stalled_rounds = if bound > @bound { 0 } else { @stalled_rounds + 1 }
+  @bound = max(@bound, bound)
+}
+
+// Whether more cuts are still likely to do more good than a split.
+fn Node.is_learning(self, surprise: F64, best_cost: Int) -> Bool {
+  surprise > least_useful_surprise * F64(best_cost - @bound)
+    and @stalled_rounds < most_stalled_rounds
+}
+
 // The split that made a region, and the bound before it.
 type Origin { branch: Branch, bound: Int }
 
 // What's left to do with a region after a round.
 type Next = close | go_on | split(Region, point: List<F64>)
+
+// If the point was in the region, it's still in an open one afterward.
+spec fn Next.leaves_open(self, point: Point) -> Bool {
+  match self {
+    :close => false
+    :go_on => true
+    :split(region, _) => region.holds(point)
+  }
+}
 
 fn is_more_promising(a: Node, b: Node) -> Bool { (a.bound, -a.depth) < (b.bound, -b.depth) }
 
@@ -191,11 +212,7 @@ fn Search.tighten(edit self, edit node: Node, deadline: Deadline) -> Next {
   // The region stays open, with a true bound, while anything in it could beat the best plan.
   claim every rival: Rival {
     if @master.layout.has(rival) and (old node).covers(rival) and rival.cost < @best.cost {
-      node.covers(rival) and match result {
-        :close => false
-        :go_on => true
-        :split(region, _) => region.holds(rival.point)
-      }
+      node.covers(rival) and result.leaves_open(rival.point)
     }
   }
 
@@ -205,8 +222,7 @@ fn Search.tighten(edit self, edit node: Node, deadline: Deadline) -> Next {
     return :close
   }
 
-  node.stalled_rounds = if proposal.bound > node.bound { 0 } else { node.stalled_rounds + 1 }
-  node.bound = max(node.bound, proposal.bound)
+  node.raise_bound(proposal.bound)
   if node.bound >= @best.cost { return :close }
 
   bounds = Bounds { lower: node.bound, upper: @best.cost }
@@ -215,64 +231,101 @@ fn Search.tighten(edit self, edit node: Node, deadline: Deadline) -> Next {
     return :go_on
   }
 
-  amounts = amounts_at(@problem, proposal.point)
-  proposed_cuts = @season.cuts_at(amounts)
-  surprise = @master.learn(proposed_cuts, proposal.point)
-  @guide.consider(proposal.point, @cost_of(amounts, losses_at(proposal.point, proposed_cuts)))
-
-  (plan, cuts) = @season.price(round_to_pallets(@problem, amounts))
-  _ = @master.learn(cuts, proposal.point)
-  is_exhausted = is_only_stock(plan.stock, region, @problem)
-  proof none_beats_its_stock(@master.layout, plan, cuts)
-  @guide.consider_plan(plan)
-  if plan.cost < @best.cost { @best = plan }
-  if node.bound >= @best.cost { return :close }
-
-  is_learning = surprise > least_useful_surprise * F64(@best.cost - node.bound)
-  if is_learning and node.stalled_rounds < most_stalled_rounds { return :go_on }
-  if is_exhausted { :close } else { :split(region, proposal.point) }
+  (plan, surprise) = @follow_master(proposal.point)
+  @decide_next(node, region, proposal.point, plan.stock, surprise)
 }
 
-// Tries two stocks near the guide's center. They may be outside the proposal's region, but a cut is
-// true everywhere.
+// What to do with a region once the master's point in it has been tried. The `priced` stock is that
+// point in whole pallets.
+fn Search.decide_next(
+  self,
+  node: Node,
+  take region: Region,
+  point: [F64],
+  priced: Stock,
+  surprise: F64,
+) -> Next {
+  proved require priced.has_limits_of(@problem)
+  claim every other: Point {
+    if node.bound < @best.cost and (old region).holds(other) and not priced.is_at(other) {
+      result.leaves_open(other)
+    }
+  }
+
+  if node.bound >= @best.cost { return :close }
+  if node.is_learning(surprise, @best.cost) { return :go_on }
+  if is_only_stock(priced, region, @problem) { :close } else { :split(region, point) }
+}
+
+// A plain round tries the master's point, first as it is and then in whole pallets. Returns the
+// plan, and how much the point itself surprised the master.
+fn Search.follow_master(edit self, proposed: [F64]) -> (Plan, F64) {
+  claim identical(@open, old @open)
+    and identical(@master.layout, old @master.layout)
+    and @best.cost <= old @best.cost
+  claim @has_priced(result.0.stock)
+
+  trial = @try_fractions(proposed)
+  surprise = @master.learn(trial.cuts, proposed)
+  @guide.consider(proposed, trial.cost)
+
+  (plan, _) = @try_rounded(proposed)
+  @guide.consider_plan(plan)
+  (plan, surprise)
+}
+
+// A guided round tries two stocks near the guide's center. They may be outside the region that the
+// master's point is in, but a cut is true everywhere.
 fn Search.follow_guide(edit self, proposed: [F64], bounds: Bounds, deadline: Deadline) {
   claim identical(@open, old @open)
     and identical(@master.layout, old @master.layout)
     and @best.cost <= old @best.cost
 
   slots = @guide.step_toward(proposed)
-  amounts = amounts_at(@problem, slots)
-  cuts = @season.cuts_at(amounts)
-  losses = losses_at(slots, cuts)
-  surprise = @master.learn_from_other_stock(cuts, losses, proposed)
-  @guide.record_step(slots, @cost_of(amounts, losses), surprise, bounds)
+  trial = @try_fractions(slots)
+  surprise = @master.learn_from_other_stock(trial.cuts, trial.losses, proposed)
+  @guide.record_step(slots, trial.cost, surprise, bounds)
 
   nearby = @master.propose_near(@guide.center, @guide.radius, deadline)
   (plan, nearby_surprise) = @try_rounded(nearby)
   @guide.record_nearby(plan, nearby_surprise)
 }
 
-// Prices one of the master's points in whole pallets. Returns the plan, and how much it surprised
-// the master.
+// What the scenarios say of a stock in fractions. The cuts are exact. The losses and the cost are
+// only estimates, which no bound relies on.
+type Trial { cuts: List<Cut>, losses: List<Int>, cost: F64 }
+
+// The point's slots come first.
+fn Search.try_fractions(self, point: [F64]) -> Trial {
+  claim are_true(result.cuts, @problem)
+
+  amounts = amounts_at(@problem, point)
+  cuts = @season.cuts_at(amounts)
+  losses = cuts.map(cut => cut.loss_at(point).round().to_int() else panic("a loss fits in an Int"))
+  cost = spent_on_fractions(@problem, amounts) + F64(@season.weighting.blend(losses))
+  Trial { cuts, losses, cost }
+}
+
+// Prices one of the master's points in whole pallets, and keeps the plan if it's the best so far.
+// Returns the plan, and how much it surprised the master.
 fn Search.try_rounded(edit self, point: [F64]) -> (Plan, F64) {
   claim identical(@open, old @open)
     and identical(@master.layout, old @master.layout)
     and @best.cost <= old @best.cost
+  claim @has_priced(result.0.stock)
 
   (plan, cuts) = @season.price(round_to_pallets(@problem, amounts_at(@problem, point)))
   surprise = @master.learn(cuts, point)
+  proof none_beats_its_stock(@master.layout, plan, cuts)
   if plan.cost < @best.cost { @best = plan }
   (plan, surprise)
 }
 
-// About what a stock in fractions costs, which only the guide is told.
-fn Search.cost_of(self, amounts: [List<F64>], losses: [Int]) -> F64 {
-  spent_on_fractions(@problem, amounts) + F64(@season.weighting.blend(losses))
-}
-
-// About what each scenario loses at the point that its cut came from.
-fn losses_at(point: [F64], cuts: [Cut]) -> List<Int> {
-  cuts.map(cut => cut.loss_at(point).round().to_int() else panic("a loss fits in an Int"))
+// The stock is within the limits, and nothing with that stock could beat the best plan.
+spec fn Search.has_priced(self, stock: Stock) -> Bool {
+  stock.has_limits_of(@problem) and every rival: Rival {
+    if @master.layout.has(rival) and stock.is_at(rival.point) { @best.cost <= rival.cost }
+  }
 }
 
 // Whether the region leaves no choice in any slot but what this stock holds.
