@@ -1,9 +1,9 @@
 // Chooses where to split a region, by how much earlier splits of each amount raised the bound.
 // Those averages are known as pseudocosts.
 //
-// An amount is one of the master's whole variables, a supply's total, all that's spent or a sum of
-// an island's slots. Without the sums, a fraction could just go to the next depot or supply, or
-// from a purchase to a move, and leave the bound where it was.
+// An amount is one of the master's whole variables, or a sum of them. Without the sums, a fraction
+// could just go to the next depot or supply, or from a purchase to a move, and leave the bound
+// where it was.
 import ./certificate { Region, Row }
 import ./islands { Island }
 import ./master { Limit, are_kept, choice_count, move_of, purchase_of, slot_count, slot_of }
@@ -12,13 +12,21 @@ import ./rivals { counts_moves }
 import ./rounding { noise }
 import ./sums { Point }
 
-// A purchase, a move or a total goes first on trust, until this many of its halves have been tried.
-// After that, it has to be expected to close this share of a region's gap.
+// What an amount counts. The leading kinds are usually split first, as `Score` says.
+table Kind | is_leading: Bool {
+  slot     | false  // one supply in one depot
+  intake   | true   // the pallets of one supply that are bought, or those that are moved
+  total    | true   // all that's stored or brought in of one supply, or all that's spent
+  island   | false  // what an island holds of one supply, or of all of them
+}
+
+// A leading amount goes first on trust, until this many of its halves have been tried. After that,
+// it has to be expected to close this share of a region's gap.
 const trusted_halves = 6
 const least_useful_gain = 0.05
 
-// A split on an amount that hasn't been tried is often wasted. So while a purchase, a move or a
-// total has a fraction, only one split in this many is.
+// A split on an amount that hasn't been tried is often wasted. So while a leading amount has a
+// fraction, only one split in this many is.
 const splits_per_experiment = 4
 
 type Side = down | up
@@ -26,7 +34,8 @@ type Side = down | up
 // A row is shared by all the regions that are split from the one that it made.
 pub type Narrowing = limit(Limit) | row(Frozen<Row>)
 
-// One half of a split. It moves its amount by `distance` from the point that was proposed.
+// One half of a split. It moves the amount with this index by `distance` from the point that was
+// proposed.
 pub type Branch { pub readonly narrowing: Narrowing, amount: Size, side: Side, distance: F64 }
 
 pub spec fn Branch.allows(self, point: Point) -> Bool {
@@ -36,49 +45,65 @@ pub spec fn Branch.allows(self, point: Point) -> Bool {
   }
 }
 
-// The cents of bound gained for each pallet moved.
-type Gains { total: F64 = 0.0, count: Int = 0 }
+// For each half that has been tried, the cents of bound gained for each pallet moved.
+type Gains { cents: F64 = 0.0, count: Int = 0 }
+
+// This is at least a cent, so that a gain on one side still counts when the other has none.
+fn Gains.expected(self, distance: F64) -> F64 { max(distance * @cents / F64(max(@count, 1)), 1.0) }
 
 // A whole multiple of a variable, as part of a sum.
 type Term { variable: Int, times: Int = 1 }
 
-fn sum_of(variables: [Int]) -> List<Term> { variables.map(variable => Term { variable }) }
+type Formula = variable(Size) | sum(List<Term>)
+
+fn sum_of(variables: [Int]) -> Formula { :sum(variables.map(variable => Term { variable })) }
+
+type Amount {
+  kind: Kind,
+  formula: Formula,
+  gains: [Gains; 2] = [Gains {}; 2],  // by side
+}
+
+fn Amount.value_at(self, point: [F64]) -> F64 {
+  match @formula {
+    :variable(variable) => point[variable]
+    :sum(terms) => terms.sum(term => F64(term.times) * point[term.variable])
+  }
+}
 
 pub type Brancher {
-  slot_count: Size,
-  variable_count: Size,
-  sums: List<List<Term>>,
-  total_count: Size,        // The totals come first among the sums.
-  gains: List<[Gains; 2]>,  // by amount, with the variables before the sums, and then by side
+  amounts: List<Amount>,  // The variables come first, each at its own number.
   halves_tried: Int = 0,
 }
 
 pub fn Brancher.new(problem: Problem, islands: [Island]) -> Brancher {
-  variable_count = choice_count(problem)
-  var totals = totals_of(problem).map(variables => sum_of(variables))
-  if total_spent(problem) is some(terms) { totals.push(terms) }
-  sums =
-    totals + islands.flat_map(depots => sums_of_island(problem, depots).map(slots => sum_of(slots)))
-  gains = List.filled(variable_count + sums.size, [Gains {}; 2])
-  Brancher {
-    slot_count: slot_count(problem),
-    variable_count,
-    sums,
-    total_count: totals.size,
-    gains,
+  var amounts = List.filled_by(choice_count(problem), variable => Amount {
+    kind: if variable < slot_count(problem) { :slot } else { :intake },
+    formula: :variable(variable),
+  })
+
+  for formula in totals_by_supply(problem) { amounts.push(Amount { kind: :total, formula }) }
+  if total_spent(problem) is some(formula) { amounts.push(Amount { kind: :total, formula }) }
+  for island in islands {
+    for formula in sums_of_island(problem, island) {
+      amounts.push(Amount { kind: :island, formula })
+    }
   }
+
+  Brancher { amounts }
 }
 
 // With nothing on hand, a supply's purchase is both all that's stored of it and all that's brought
 // in. Otherwise those are sums of their own.
-fn totals_of(problem: Problem) -> List<List<Int>> {
-  var totals = List<List<Int>>()
+fn totals_by_supply(problem: Problem) -> List<Formula> {
+  var totals = List<Formula>()
   if not problem.has_stock_on_hand() { return totals }
 
   for supply in 0..problem.supplies.size {
-    totals.push(List.filled_by(problem.depots.size, depot => slot_of(problem, supply, depot)))
+    slots = List.filled_by(problem.depots.size, depot => slot_of(problem, supply, depot))
+    totals.push(sum_of(slots))
     if counts_moves(problem) {
-      totals.push([purchase_of(problem, supply), move_of(problem, supply)])
+      totals.push(sum_of([purchase_of(problem, supply), move_of(problem, supply)]))
     }
   }
 
@@ -87,7 +112,7 @@ fn totals_of(problem: Problem) -> List<List<Int>> {
 
 // All that's spent, in the largest unit that divides every price. It's only worth splitting if the
 // budget ends with part of a unit, which fractions of a pallet can spend and no plan can.
-fn total_spent(problem: Problem) -> List<Term>? {
+fn total_spent(problem: Problem) -> Formula? {
   var terms = List<Term>(), unit = 0
   for index, supply in problem.supplies {
     terms.push(Term { variable: purchase_of(problem, index), times: supply.cost })
@@ -98,11 +123,11 @@ fn total_spent(problem: Problem) -> List<Term>? {
 
   for term in terms { unit = unit.gcd(term.times) }
   if unit == 0 or problem.budget % unit == 0 { return none }
-  terms.map(term => Term { ..term, times: term.times / unit })
+  Formula.sum(terms.map(term => Term { ..term, times: term.times / unit }))
 }
 
 // What it holds of each supply, and of all of them, unless that's a variable already.
-fn sums_of_island(problem: Problem, depots: [Size]) -> List<List<Int>> {
+fn sums_of_island(problem: Problem, depots: Island) -> List<Formula> {
   by_supply = List.filled_by(problem.supplies.size, supply => {
     depots.map(depot => slot_of(problem, supply, depot))
   })
@@ -110,14 +135,14 @@ fn sums_of_island(problem: Problem, depots: [Size]) -> List<List<Int>> {
   var sums = List<List<Int>>()
   if 1 < depots.size < problem.depots.size { sums.extend(by_supply) }
   if by_supply.size > 1 { sums.push(by_supply.flat_map(slots => slots)) }
-  sums
+  sums.map(slots => sum_of(slots))
 }
 
 pub fn Brancher.record(edit self, branch: Branch, gain: Int) {
   @halves_tried += 1
   if branch.distance <= noise { return }
-  edit gains = @gains[branch.amount][Int(branch.side)]
-  gains.total += F64(gain) / branch.distance
+  edit gains = @amounts[branch.amount].gains[Int(branch.side)]
+  gains.cents += F64(gain) / branch.distance
   gains.count += 1
 }
 
@@ -134,26 +159,75 @@ pub fn Brancher.split(
     if result is some([down, up]) and region.holds(plan) { down.allows(plan) != up.allows(plan) }
   }
 
-  free = List.filled_by(@variable_count, i => Size(i)).filter(i => region.low[i] < region.high[i])
-  if free.all(i => i >= @slot_count) { return none }
+  var candidates = @candidates(region, point, gap)
+  if not candidates.any(each => each.amount.kind is :slot) { return none }
 
-  values = point[..@variable_count]
-    + @sums.map(terms => terms.sum(term => F64(term.times) * point[term.variable]))
-  totals = values[@slot_count..@variable_count + @total_count]
-  may_experiment = @halves_tried % splits_per_experiment == 0
-    or totals.all(value => (value - value.round()).abs() <= noise)
-  variable = try free.max_by(i => @score(i, values[i], gap, may_experiment))
-  sums = List.filled_by(@sums.size, i => Size(@variable_count + i))
-  if sums.max_by(i => @score(i, values[i], gap, may_experiment)) is some(sum)
-      and @score(sum, values[sum], gap, may_experiment)
-        > @score(variable, values[variable], gap, may_experiment) {
-    both = split_sum(sum, values[sum], @sums[sum - @variable_count], point.size)
+  if candidates.max_by(each => each.score) is some(best) and best.amount.formula is :sum(terms) {
+    both = split_sum(best.index, best.value, terms, point.size)
 
     // If the simplex method gave up, its point may break a row, and this split would never end.
     if not both.any(half => half.narrowing is :row(row) and rows.has(row.value)) { return both }
   }
 
-  split_variable(variable, values[variable], region)
+  candidates.retain(each => each.amount.formula is :variable(_))
+  chosen = candidates.max_by(each => each.score) else panic("some slot isn't fixed")
+  split_variable(chosen.index, chosen.value, region)
+}
+
+type Candidate { index: Size, amount: read Amount, value: F64, score: Score }
+
+// Every amount but the variables that the region fixes.
+fn Brancher.candidates(self, region: Region, point: [F64], gap: Int) -> List<Candidate> {
+  may_experiment = @halves_tried % splits_per_experiment == 0
+    or not @amounts.any(amount => amount.kind.is_leading and has_fraction(amount.value_at(point)))
+
+  var candidates = List<Candidate>()
+  for index, amount in @amounts {
+    if amount.formula is :variable(i) and region.low[i] >= region.high[i] { continue }
+    value = amount.value_at(point)
+    score = amount.score(value, gap, may_experiment)
+    candidates.push(Candidate { index, amount, value, score })
+  }
+
+  candidates
+}
+
+fn distance_from_whole(value: F64) -> F64 { (value - value.round()).abs() }
+
+fn has_fraction(value: F64) -> Bool { distance_from_whole(value) > noise }
+
+// The amount with the greatest score is split, or of several the first. Scores are compared field
+// by field, in this order.
+type Score {
+  has_fraction: Bool = false,
+
+  // It's a leading amount, and splitting it hasn't done too little good. Where supplies are equally
+  // worth buying, one's fraction just goes to the next.
+  goes_first: Bool = false,
+
+  is_experiment: Bool = false,  // It hasn't been tried, and may be now.
+  merit: F64 = 0.0,             // an experiment's distance from whole, or else the expected gain
+  is_leading: Bool = false,
+}
+
+Score is Ordered
+
+fn Amount.score(self, value: F64, gap: Int, may_experiment: Bool) -> Score {
+  if not has_fraction(value) { return Score {} }
+
+  fraction = value - value.floor()
+  [down, up] = @gains
+  tried = down.count + up.count
+  gain = (down.expected(fraction) * up.expected(1.0 - fraction)).sqrt()
+  is_useful = tried < trusted_halves or gain >= least_useful_gain * F64(gap)
+  is_experiment = tried == 0 and (@kind.is_leading or may_experiment)
+  Score {
+    has_fraction: true,
+    goes_first: @kind.is_leading and is_useful,
+    is_experiment,
+    merit: if is_experiment { distance_from_whole(value) } else { gain },
+    is_leading: @kind.is_leading,
+  }
 }
 
 fn split_variable(variable: Size, value: F64, region: Region) -> [Branch; 2] {
@@ -192,30 +266,3 @@ fn halves(amount: Size, down: Narrowing, up: Narrowing, fraction: F64) -> [Branc
     Branch { narrowing: up, amount, side: :up, distance: 1.0 - fraction },
   ]
 }
-
-// A fraction of a purchase, a move or a total comes before any other, unless splitting it has done
-// little good. Where supplies are equally worth buying, its fraction just goes to the next supply.
-// Within each kind, an amount that hasn't been tried comes first, if there may be an experiment.
-fn Brancher.score(
-  self,
-  amount: Size,
-  value: F64,
-  gap: Int,
-  may_experiment: Bool,
-) -> (Int, Bool, F64, Bool) {
-  fraction = value - value.floor()
-  nearest = min(fraction, 1.0 - fraction)
-  if nearest <= noise { return (0, false, 0.0, false) }
-
-  [down, up] = @gains[amount]
-  tried = down.count + up.count
-  gain = (down.expected(fraction) * up.expected(1.0 - fraction)).sqrt()
-  is_total = @slot_count <= amount < @variable_count + @total_count
-  is_useful = tried < trusted_halves or gain >= least_useful_gain * F64(gap)
-  priority = if is_total and is_useful { 2 } else { 1 }
-  is_new = tried == 0 and (is_total or may_experiment)
-  (priority, is_new, if is_new { nearest } else { gain }, is_total)
-}
-
-// This is at least a cent, so that a gain on one side still counts when the other has none.
-fn Gains.expected(self, distance: F64) -> F64 { max(distance * @total / F64(max(@count, 1)), 1.0) }
