@@ -253,52 +253,64 @@ fn Simplex.locate_point(edit self) {
   }
 }
 
+// The most violated constraint that has been looked at. To take its place, or to count at all if
+// there's none yet, another has to fall short by more than `shortfall`.
+type Worst { constraint: Constraint? = none, shortfall: F64 }
+
+inline fn Simplex.look_at(self, constraint: Constraint, edit worst: Worst) {
+  shortfall = @shortfall(constraint)
+  if shortfall > worst.shortfall { worst = Worst { constraint, shortfall } }
+}
+
+// Chooses the constraint to bring into the basis, and says how far short it falls. Two shortcuts
+// spare most pivots from looking at every row:
+// - If some rows were put first, the later ones wait until those and the box are met.
+// - Of the later ones, the rows that aren't watched wait until all else is met.
 fn Simplex.most_violated(edit self, tolerance: Tolerance) -> (Constraint, F64)? {
   least = tolerance.feasibility * (1.0 + dot(@point, @point).sqrt())
-  if @most_violated_of_watched(least) is some(worst) { return worst }
-
-  @watch_violated_rows(least)
-  @most_violated_of_watched(least)
-}
-
-fn Simplex.most_violated_of_watched(self, least: F64) -> (Constraint, F64)? {
-  var worst: (Constraint, F64)? = none
-  var most = least
-  for number in 0..2 * @costs.size + @rows.size {
-    constraint: Constraint = if number < 2 * @costs.size {
-      if number % 2 == 0 { :low(number / 2) } else { :high(number / 2) }
-    } else {
-      :row(number - 2 * @costs.size)
-    }
-
-    if constraint is :row(index) {
-      if index == @first_rows and worst is not none { break }
-      if not @rows[index].is_watched { continue }
-    }
-
-    shortfall = @shortfall(constraint)
-    if shortfall > most {
-      most = shortfall
-      worst = (constraint, shortfall)
-    }
+  var worst = Worst { shortfall: least }
+  for variable in 0..@costs.size {
+    @look_at(:low(variable), edit worst)
+    @look_at(:high(variable), edit worst)
   }
 
-  worst
+  if @first_rows is some(count) {
+    for index in 0..count { @look_at(:row(index), edit worst) }
+    if worst.constraint is some(constraint) { return (constraint, worst.shortfall) }
+  }
+
+  @look_at_watched_rows(edit worst)
+  if worst.constraint is none {
+    @watch_violated_rows(least)
+    @look_at_watched_rows(edit worst)
+  }
+
+  (try worst.constraint, worst.shortfall)
 }
 
+// Where the rows that weren't put first begin. Being watched only matters for those.
+fn Simplex.start_of_later_rows(self) -> Size { @first_rows else 0 }
+
+fn Simplex.look_at_watched_rows(self, edit worst: Worst) {
+  for index in @start_of_later_rows()..@rows.size {
+    if @rows[index].is_watched { @look_at(:row(index), edit worst) }
+  }
+}
+
+// Watches the most violated of the other rows, after letting the slack ones go if there are too
+// many.
 fn Simplex.watch_violated_rows(edit self, least: F64) {
+  start = @start_of_later_rows()
   var violated = List<(Size, F64)>()
-  for index, row in @rows {
-    if row.is_watched { continue }
+  for index in start..@rows.size {
+    if @rows[index].is_watched { continue }
     shortfall = @shortfall(:row(index))
     if shortfall > least { violated.push((index, shortfall)) }
   }
 
-  // The rows that were put first are always watched.
-  first = @first_rows else 0
-  tight = @tight_rows().filter(((index, _)) => index >= first)
-  if @rows[first..].count(row => row.is_watched) > tight.size + most_watched_slack_rows {
-    for edit row in @rows[first..] { row.is_watched = false }
+  tight = @tight_rows().filter(((index, _)) => index >= start)
+  if @rows[start..].count(row => row.is_watched) > tight.size + most_watched_slack_rows {
+    for edit row in @rows[start..] { row.is_watched = false }
     for (index, _) in tight { @rows[index].is_watched = true }
   }
 
