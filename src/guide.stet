@@ -20,8 +20,13 @@ const plain_work = 100_000
 // pallets, and only splits can close it.
 const least_doubt = 0.2
 
-// The guide retires after this many rounds in a row that leave nearly all of the doubt.
+// A round is futile unless the doubt is below this share of what it was at the last round that
+// wasn't. The guide retires after so many futile rounds in a row.
+const futile_share = 0.99
 const most_futile_rounds = 30
+
+// A step is timid if its cuts surprise the master by less than this share of the doubt.
+const least_bold_surprise = 0.1
 
 // The step and the radius grow quickly when they could be bolder, and otherwise shrink slowly.
 const growth = 1.5
@@ -62,7 +67,7 @@ pub fn Guide.takes_round(edit self, round: Int, bounds: Bounds) -> Bool {
   if doubt <= least_doubt * F64(bounds.upper - bounds.lower) { return false }
   if @futile_rounds >= most_futile_rounds { return false }
   if doubt < @doubt_to_beat {
-    @doubt_to_beat = 0.99 * doubt
+    @doubt_to_beat = futile_share * doubt
     @futile_rounds = 0
   } else {
     @futile_rounds += 1
@@ -87,7 +92,7 @@ pub fn Guide.consider_plan(edit self, plan: Plan) { @consider(slots_of(plan), F6
 
 // A step could be longer if it led somewhere cheaper, or if its cuts hardly surprised the master.
 pub fn Guide.record_step(edit self, slots: [F64], cost: F64, surprise: F64, bounds: Bounds) {
-  is_timid = cost < @cost or surprise < 0.1 * @doubt(bounds)
+  is_timid = cost < @cost or surprise < least_bold_surprise * @doubt(bounds)
   @step = (@step * if is_timid { growth } else { shrinkage }).clamp(least_step, 1.0)
   @consider(slots, cost)
 }

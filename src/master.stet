@@ -29,6 +29,14 @@ import ./sums { Point, at, dot, dot_with_zeros, greatest }
 // More groups learn more from each round, but make the master slower to solve.
 const most_groups = 40
 
+// Where shortages dwarf every other price, money is counted in units of this many times the dearest
+// of those prices. But the dearest shortage is never split into more than so many units.
+const prices_in_unit_of_money = 20
+const most_units_in_shortage = 50
+
+// A point that misses a row by no more than this share of its floor does so by a rounding error.
+const row_tolerance = 1e-13
+
 // Narrows one variable to a range.
 pub data Limit { variable: Size, low: Int, high: Int }
 
@@ -145,7 +153,7 @@ fn unit_of_money(problem: Problem) -> Int {
 
   prices = problem.supplies.map(supply => supply.cost) + problem.roads.map(road => road.cost)
   dearest = max(prices.max() else 0, problem.airlift_cost else 0)
-  (20 * dearest).clamp(shortage.ceil_div(50), shortage)
+  (prices_in_unit_of_money * dearest).clamp(shortage.ceil_div(most_units_in_shortage), shortage)
 }
 
 // Puts scenarios of a similar size together.
@@ -529,7 +537,7 @@ fn Master.add_violated_cuts(edit self, cuts: [Cut], are_worst: [Bool], point: [F
     row = @combine(group, cuts, are_worst)
     var shortfall = F64(row.floor)
     for i, coefficient in row.coefficients { shortfall -= F64(coefficient) * point[i] }
-    if shortfall > F64(row.floor) * 1e-13 {
+    if shortfall > F64(row.floor) * row_tolerance {
       surprise += shortfall / F64(@weighting.scale)
       @relaxation.add_cut(row)
     }

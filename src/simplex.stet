@@ -15,8 +15,9 @@ table Tolerance | feasibility: F64 | cost: F64 | pivots: Int {
   coarse        | 1e-11            | 1e-13     | 20
 }
 
-// A smaller pivot is a rounding error. Once a solve has stalled, so is one that's a smaller share
-// of the other rates. Until then, it may be that of a storm that hardly ever comes.
+// A smaller pivot is a rounding error. One that's only a smaller share of the other rates may be
+// that of a storm that hardly ever comes, so it's taken until pivots first stall. From then on it's
+// refused too, in that solve and in every later one.
 const smallest_pivot = 1e-9
 
 // Rounding errors build up with each pivot, until the basis is inverted afresh. That can take a
@@ -84,7 +85,7 @@ pub type Simplex {
   deadline: Deadline = Deadline {},
   basis: List<Tight>,
   pivots_since_inversion: Int = 0,
-  has_stalled: Bool = false,
+  has_ever_stalled: Bool = false,
   pub readonly point: List<F64>,
 }
 
@@ -142,6 +143,9 @@ pub fn Simplex.solve(
   @low = low
   @high = high
   @deadline = deadline
+
+  // The first try uses the inverse that the last solve left, whose rounding errors may be why it
+  // gives up. So the fine tolerance gets a second try from a fresh inverse, before the coarse one.
   for tolerance in [Tolerance.fine, :fine, :coarse] {
     outcome = @pivot_to_end(tolerance)
     if outcome is not :gave_up { return outcome }
@@ -229,7 +233,7 @@ fn Simplex.pivot_to_end(edit self, tolerance: Tolerance) -> Outcome {
 
 // The next inversion works the prices out afresh.
 fn Simplex.nudge_prices(edit self, seed: Int) {
-  @has_stalled = true
+  @has_ever_stalled = true
   var rng = random.new(seed)
   for edit tight in @basis { tight.price += nudge * (1.0 + rng.float()) }
 }
@@ -329,7 +333,7 @@ fn Simplex.rates(self, constraint: Constraint) -> List<F64> {
 
 // Harris's ratio test: of the directions that are nearly the cheapest, take the steadiest.
 fn Simplex.choose_leaving(self, rates: [F64], tolerance: Tolerance) -> Size? {
-  least = smallest_pivot * if @has_stalled { max(dot(rates, rates).sqrt(), 1.0) } else { 1.0 }
+  least = smallest_pivot * if @has_ever_stalled { max(dot(rates, rates).sqrt(), 1.0) } else { 1.0 }
   var limit = F64.infinity()
   for position, rate in rates {
     if rate > least {
