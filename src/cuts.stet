@@ -2,7 +2,7 @@
 part cut_proof, scenario_proof
 
 import ./problem { Problem, Scenario, max_price }
-import ./response { Response, received, sent }
+import ./response { Response }
 import ./routes { Link, has_link, miss_no_route }
 import ./sums { Point, dot, dot_of_next_supply }
 
