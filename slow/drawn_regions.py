@@ -5,7 +5,8 @@ import os
 import sys
 
 sys.path.insert(0, os.path.join(os.path.dirname(__file__), "../test"))
-from hard_regions import drawn, expect_optimal
+from hard_regions import expect_optimal
+from support.problems import hard_region
 
 for seed in range(24):
-    expect_optimal(drawn(seed, 30, 150, 5, 400))
+    expect_optimal(hard_region(seed, 30, 150, 5, 400))

@@ -6,15 +6,16 @@ import random
 import sys
 
 sys.path.insert(0, os.path.join(os.path.dirname(__file__), "../test"))
-from hard_regions import dear
-from regions import airlifted, check, donated, region, stocked
+from regions import check
+from support.problems import region
+from support.variations import airlifted, dear, donated, roomy, stocked
 
 # Whatever the region is like, and whatever the search is doing when its time is up.
 for seed in range(16):
     rng = random.Random(seed)
     problem = region(rng.randint(50, 100), 150, rng.randint(12, 24), 30, rng.choice([30, 100, 10**5]), seed)
     if seed % 4 == 1:
-        problem = donated(problem, 3)
+        problem = roomy(donated(problem, 3), 20)
     if seed % 4 == 3:
         problem = dear(problem, 10**4)
     if seed % 4 != 2:

@@ -2,17 +2,16 @@
 """Runs the built program, $PROGRAM, on the coast example with more supplies. Every shortage costs the
 same multiple of its pallet, so a dollar does about as much good whatever it buys, and a great many
 ways to spend the budget are nearly tied. Each needs an optimal plan in seconds."""
-import copy
 import random
 
-from regions import check, coast
+from regions import check
+from support.problems import coast
+from support.variations import roomy
 
 
 def coast_with(more, budget, multiple=10, times=3):
     """Each new supply has a cost, and is needed just like one of the first three."""
-    problem = {**copy.deepcopy(coast), "budget": budget}
-    for depot in problem["depots"]:
-        depot["space"] *= times
+    problem = {**roomy(coast(), times), "budget": budget}
     for number, (cost, like) in enumerate(more):
         problem["supplies"].append({"name": f"supply {number}", "cost": cost})
         for scenario in problem["scenarios"]:

@@ -2,11 +2,10 @@
 """Runs the built program, $PROGRAM, on generated regions of a real size and on the largest numbers
 that it accepts. Each printed report is then checked against its problem, from the text alone.
 For islands, whose best plan can be worked out another way, so are the bounds. The other scripts
-import the regions and the check from here."""
+import the check from here."""
 import json
 import math
 import os
-import random
 import re
 import subprocess
 import time
@@ -14,137 +13,8 @@ from collections import Counter
 from fractions import Fraction
 from operator import add, mul
 
-
-def region(depot_count, town_count, supply_count, scenario_count, town_size, seed=1):
-    """Scatters places over a square. Each storm does the most harm near its eye."""
-    rng = random.Random(seed)
-    depots = [f"Depot {i}" for i in range(depot_count)]
-    towns = [f"Town {i}" for i in range(town_count)]
-    at = {place: (rng.random(), rng.random()) for place in depots + towns}
-    pairs = {
-        tuple(sorted((a, b)))
-        for a in at
-        for b in sorted(at, key=lambda b: math.dist(at[a], at[b]))[1:5]
-    }
-    roads = [
-        {"name": f"Road {i}", "between": [a, b], "cost": round(200 * math.dist(at[a], at[b]))}
-        for i, (a, b) in enumerate(sorted(pairs))
-    ]
-    costs = [rng.randint(100, 900) for _ in range(supply_count)]
-    supplies = [
-        {"name": f"supply {i}", "cost": cost, "shortage_cost": cost * rng.randint(4, 12)}
-        for i, cost in enumerate(costs)
-    ]
-
-    def storm(number):
-        eye, radius = (rng.random(), rng.random()), rng.uniform(0.15, 0.5)
-        harm = {place: max(0, 1 - math.dist(eye, at[place]) / radius) for place in at}
-        return {
-            "name": f"Storm {number}",
-            "weight": rng.randint(1, 20),
-            "needs": {
-                town: {s["name"]: int(town_size * harm[town] * rng.random()) for s in supplies}
-                for town in towns
-                if harm[town] > 0
-            },
-            "washed_out_roads": [r["name"] for r in roads if rng.random() < harm[r["between"][0]] / 2],
-            "lost_depots": [depot for depot in depots if rng.random() < harm[depot] * 0.7],
-        }
-
-    scenarios = [storm(number) for number in range(scenario_count)]
-    peak = max(sum(sum(needs.values()) for needs in s["needs"].values()) for s in scenarios)
-    return {
-        "budget": int(0.6 * peak * sum(costs) / supply_count),
-        "supplies": supplies,
-        "depots": [{"name": d, "space": int(rng.uniform(0.5, 2.5) * peak / depot_count)} for d in depots],
-        "towns": towns,
-        "roads": roads,
-        "scenarios": scenarios,
-    }
-
-
-def donated(problem, supply_count):
-    """The first few supplies are free, and the depots have room to spare."""
-    for supply in problem["supplies"][:supply_count]:
-        supply["cost"] = 0
-    for depot in problem["depots"]:
-        depot["space"] = min(20 * depot["space"], 10**9)
-    return problem
-
-
-def stocked(problem, move_cost):
-    """Each depot is already partly filled, with no thought for the storms."""
-    rng = random.Random(2)
-    if move_cost is not None:
-        problem["move_cost"] = move_cost
-    for depot in problem["depots"]:
-        shares = {supply["name"]: rng.random() for supply in problem["supplies"]}
-        total = depot["space"] * rng.uniform(0.3, 1)
-        depot["on_hand"] = {name: int(total * share / sum(shares.values())) for name, share in shares.items()}
-    return problem
-
-
-def airlifted(problem, airlift_cost):
-    return {**problem, "airlift_cost": airlift_cost}
-
-
-def largest_numbers():
-    """Every number is at its limit, and each scenario could lose the most that's allowed."""
-    return {
-        "budget": 10**12,
-        "supplies": [
-            {"name": "water", "cost": 1, "shortage_cost": 1000},
-            {"name": "serum", "cost": 10**6, "shortage_cost": 10**7},
-        ],
-        "depots": [{"name": name, "space": 10**9} for name in ["East", "West"]],
-        "towns": ["City"],
-        "roads": [
-            {"name": "East Road", "between": ["East", "City"], "cost": 3},
-            {"name": "West Road", "between": ["West", "City"], "cost": 7},
-            {"name": "Air Bridge", "between": ["West", "East"], "cost": 10**7},
-        ],
-        "scenarios": [
-            {"name": "Drought", "weight": 10**9 - 1, "needs": {"City": {"water": 10**9}}},
-            {"name": "Plague", "weight": 1, "needs": {"City": {"serum": 10**5}}, "lost_depots": ["East"]},
-        ],
-    }
-
-
-def islands(seed):
-    """Twenty depots, each with five towns of its own. Each storm needs and destroys all that the one
-    before it does, and a little more, so the storms' losses come in that order whatever is stored."""
-    rng = random.Random(seed)
-    depots = [{"name": f"Depot {i}", "space": rng.randint(40, 120)} for i in range(20)]
-    towns = [f"Town {i}" for i in range(100)]
-    roads = [
-        {"name": f"Road {i}", "between": [f"Depot {i // 5}", town], "cost": rng.randint(0, 900)}
-        for i, town in enumerate(towns)
-    ]
-    needs = {town: Counter() for town in towns}
-    scenarios, washed_out, lost = [], [], []
-    for rank in range(60):
-        for town in towns:
-            needs[town].update(rng.choices(["water", "food"], k=rng.randint(0, 2)))
-        washed_out += [r["name"] for r in roads if r["name"] not in washed_out and rng.random() < 0.003]
-        lost += [d["name"] for d in depots if d["name"] not in lost and rng.random() < 0.002]
-        scenarios.append({
-            "name": f"Storm {rank}",
-            "weight": rng.randint(1, 70 - rank),
-            "needs": {town: dict(each) for town, each in needs.items()},
-            "washed_out_roads": list(washed_out),
-            "lost_depots": list(lost),
-        })
-    return {
-        "budget": rng.randint(150_000, 300_000),
-        "supplies": [
-            {"name": "water", "cost": 200, "shortage_cost": 1500},
-            {"name": "food", "cost": 300, "shortage_cost": 1900},
-        ],
-        "depots": depots,
-        "towns": towns,
-        "roads": roads,
-        "scenarios": scenarios,
-    }
+from support.problems import coast, islands, largest_numbers, region
+from support.variations import airlifted, donated, roomy, stocked
 
 
 def island_losses(problem, depot, supply, counts):
@@ -318,11 +188,8 @@ def check(
     return lower, upper
 
 
-with open(os.path.join(os.path.dirname(__file__), "../examples/coast.json")) as example:
-    coast = json.load(example)
-
 if __name__ == "__main__":
-    check(coast, [], is_optimal=True)
+    check(coast(), [], is_optimal=True)
     check(largest_numbers(), [], is_optimal=True)
     check(region(10, 40, 3, 100, town_size=8), [], is_optimal=True)
 
@@ -332,9 +199,9 @@ if __name__ == "__main__":
     assert early_lower <= final_upper
 
     # Leaving out idle pallets has to be quick, however many there are.
-    check(donated(largest_numbers(), 2), [], is_optimal=True)
+    check(roomy(donated(largest_numbers()), 20), [], is_optimal=True)
     for supply_count, town_size in [(2, 100), (5, 10**6)]:
-        problem = donated(region(30, 150, 5, 400, town_size), supply_count)
+        problem = roomy(donated(region(30, 150, 5, 400, town_size), supply_count), 20)
         check(problem, ["--rounds", "8"], is_optimal=False, most_seconds=20)
 
     # Planning from the stock on hand has to be quick too, whatever a move costs.
@@ -342,7 +209,7 @@ if __name__ == "__main__":
         check(stocked(largest_numbers(), move_cost), [], is_optimal=True)
         check(stocked(region(10, 40, 3, 100, town_size=8), move_cost), [], is_optimal=True)
     check(stocked(region(30, 150, 5, 400, town_size=100), 40), [], is_optimal=True, most_seconds=60)
-    problem = stocked(donated(region(30, 150, 5, 400, town_size=10**6), 2), 40)
+    problem = stocked(roomy(donated(region(30, 150, 5, 400, town_size=10**6), 2), 20), 40)
     check(problem, ["--rounds", "8"], is_optimal=False, caution="100", most_seconds=30)
 
     # So does planning with flights, whether they're free, rival the roads or only reach cut-off towns.

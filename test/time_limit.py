@@ -1,8 +1,9 @@
 #!/usr/bin/env python3
 """Stops the built program, $PROGRAM, in regions that are too large for it to finish. A report has to
 come soon after the time limit, and pass the whole check."""
-from hard_regions import dear
-from regions import check, region, stocked
+from regions import check
+from support.problems import region
+from support.variations import dear, stocked
 
 check(stocked(region(50, 150, 20, 50, 100), 40), [], is_optimal=False, time_limit="10s", most_seconds=20)
 
