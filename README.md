@@ -169,13 +169,13 @@ The proofs start once the file has been read, and stop at the numbers that are h
 - No pallet is released where the plan leaves room for it and keeping it would lower some scenario's loss. Keeping such pallets raises no loss, and doesn't raise the cost.
 
 **Only tested**
-- That the search finishes and finds the best plan. It doesn't always, as "How long it takes" says. Small generated problems, with and without stock on hand and flights, are compared with trying every plan. Problems with 20 depots, 100 towns and 60 scenarios, where each town can be reached from only one depot, are compared to the cent with a best cost that test/regions.py works out another way. Generated islands, very rare storms, coasts with many supplies, and regions with donated supplies or dear shortages have to finish within a set number of rounds.
+- That the search finishes and finds the best plan. It doesn't always, as "How long it takes" says. Small generated problems, with and without stock on hand and flights, are compared with trying every plan. Problems with 20 depots, 100 towns and 60 scenarios, where each town can be reached from only one depot, are compared to the cent with a best cost that test/support/island_model.py works out another way. Generated islands, very rare storms, coasts with many supplies, and regions with donated supplies or dear shortages have to finish within a set number of rounds.
 - Speed, with 30 depots and 400 scenarios. Regions with stock on hand, flights, donated supplies or dear shortages have to be solved within a minute.
 - The time limit, on a simulated clock and on the real one, and the limit on rounds. Small generated problems are stopped partway through a round and compared with trying every plan, and regions of up to 100 depots and 20 supplies have to be reported soon after the limit.
 - That with nothing on hand, the reported plan is the last round's best, less its idle pallets, and that the last line of `--progress` has the report's bounds. Small generated problems go through the whole command for this, finished and stopped.
 - That a pallet goes by road when a flight would cost just the same.
 - Which depots give and receive, and that a kept pallet stays rather than one that's bought or moved.
 - That "Changing nothing would cost" isn't too low, since the deliveries behind it aren't checked.
-- Reading the file and the options, and putting the headline, the orders and the numbers into the report. Generated tests carry out the printed "What to do". test/regions.py checks the stock, orders, deliveries, shortages, costs and bounds that are printed for large problems against their files.
+- Reading the file and the options, and putting the headline, the orders and the numbers into the report. Generated tests carry out the printed "What to do". test/support/checks.py checks the stock, orders, deliveries, shortages, costs and bounds that are printed for large problems against their files.
 
 The scripts in slow/ draw more regions of those sizes. They take minutes, so `stet test --scripts` doesn't run them. Run each with the built program's path in `PROGRAM`.

@@ -5,7 +5,7 @@ import os
 import sys
 
 sys.path.insert(0, os.path.join(os.path.dirname(__file__), "../test"))
-from hard_regions import expect_optimal
+from support.checks import expect_optimal
 from support.problems import hard_region
 
 for seed in range(24):

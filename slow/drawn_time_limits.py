@@ -6,7 +6,7 @@ import random
 import sys
 
 sys.path.insert(0, os.path.join(os.path.dirname(__file__), "../test"))
-from regions import check
+from support.checks import check
 from support.problems import region
 from support.variations import airlifted, dear, donated, roomy, stocked
 
@@ -24,4 +24,4 @@ for seed in range(16):
         problem = airlifted(problem, rng.choice([60, 300]))
     seconds = rng.uniform(0, 3)
     risk = rng.choice([{}, {"caution": "100", "worst": "2"}])
-    check(problem, [], False, time_limit=f"{seconds:.3f}s", tolerance="0", most_seconds=seconds + 15, **risk)
+    check(problem, is_optimal=False, time_limit=f"{seconds:.3f}s", tolerance="0", most_seconds=seconds + 15, **risk)
