@@ -1,6 +1,6 @@
 import ./problem { Price, Problem, Road }
-import ./rounding
 import ./samples
+import ./setup { stock_of }
 
 // Audits one delivery in the harbor's surge, with 5 pallets on the quay and 12 on the hill. Road 2
 // joins the two depots, and road 3 is washed out.
@@ -10,7 +10,7 @@ fn passes(depot: Size, pallets: Int, roads: List<Size>, short: Int) -> Bool {
   harbor.roads.push(Road { name: "Ford", ends: (2, 1), cost: 1 })
   harbor.scenarios[1].washed_out_roads.add(3)
 
-  stock = rounding.round_to_pallets(harbor, [[5.0, 12.0]])
+  stock = stock_of(harbor, [[5, 12]])
   deliveries: List<Delivery> = [
     Delivery { supply: 0, depot, town: 0, pallets, route: :by_road(roads) },
   ]
@@ -39,7 +39,7 @@ test "the audit refuses pallets that don't add up" {
 
 test "the audit refuses more pallets than the town needs" {
   harbor = samples.harbor()
-  stock = rounding.round_to_pallets(harbor, [[0.0, 12.0]])
+  stock = stock_of(harbor, [[0, 12]])
   deliveries: List<Delivery> = [
     Delivery { supply: 0, depot: 1, town: 0, pallets: 6, route: :by_road([1]) },
   ]
@@ -52,7 +52,7 @@ fn flight_passes(depot: Size, pallets: Int, airlift_cost: Price?) -> Bool {
   var harbor = Problem { ..samples.harbor(), airlift_cost }
   harbor.scenarios[1].washed_out_roads = Set.of([0, 1])
 
-  stock = rounding.round_to_pallets(harbor, [[5.0, 12.0]])
+  stock = stock_of(harbor, [[5, 12]])
   deliveries: List<Delivery> = [Delivery { supply: 0, depot, town: 0, pallets, route: :by_air }]
   is_valid(harbor, harbor.scenarios[1], stock, Response { deliveries, shortages: [[18 - pallets]] })
 }

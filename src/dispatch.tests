@@ -1,18 +1,13 @@
 import random
 import ./model
-import ./risk { Risk, Weighting }
 import ./rounding
 import ./samples
-import ./season { Season }
-
-fn plan_for(problem: Problem, amounts: [List<F64>]) -> Plan {
-  season = Season(problem, Weighting(problem.scenarios, Risk { caution: 0, worst: 1 }))
-  season.price(rounding.round_to_pallets(problem, amounts)).0
-}
+import ./setup { season_of, stock_of }
 
 test "stock in a lost depot stays there" {
   harbor = samples.harbor()
-  expect respond(harbor, plan_for(harbor, [[15.0, 12.0]]), 1) == Response {
+  (plan, _) = season_of(harbor).price(stock_of(harbor, [[15, 12]]))
+  expect respond(harbor, plan, 1) == Response {
     deliveries: [Delivery { supply: 0, depot: 1, town: 0, pallets: 12, route: :by_road([1]) }],
     shortages: [[6]],
   }
@@ -21,7 +16,8 @@ test "stock in a lost depot stays there" {
 test "any stock's deliveries pass the audit, and lose what the model says" (seed: Int) {
   tiny = each(samples.tiny(seed), samples.airlifted(samples.tiny(seed), seed))
   var rng = random.stream(seed, 1)
-  plan = plan_for(tiny, tiny.supplies.map(_ => tiny.depots.map(_ => rng.float() * 3.0)))
+  amounts = tiny.supplies.map(_ => tiny.depots.map(_ => rng.float() * 3.0))
+  (plan, _) = season_of(tiny).price(rounding.round_to_pallets(tiny, amounts))
   for index, scenario in tiny.scenarios {
     response = respond(tiny, plan, index)
     expect response.loss(tiny) == model.loss(tiny, scenario, plan.stock.by_supply())

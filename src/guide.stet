@@ -36,7 +36,7 @@ const least_step = 0.05
 pub type Guide {
   pub readonly center: List<F64>,  // by slot
   pub readonly radius: F64,        // in pallets
-  plain_rounds: Int,
+  pub readonly plain_rounds: Int,
   cost: F64,        // the center's, in cents
   step: F64 = 0.3,  // how much of the way to a proposal is gone
   doubt_to_beat: F64 = F64.infinity(),

@@ -1,12 +1,7 @@
 import random
 import ./model
-import ./risk { Risk, Weighting }
-import ./rounding
 import ./samples
-
-fn disasters_of(problem: Problem) -> List<Disaster> {
-  problem.scenarios.map(scenario => Disaster(problem, scenario))
-}
+import ./setup { disasters_of, season_of, stock_of }
 
 test "the quay keeps what the gale needs, and the hill what the surge does" {
   disasters = disasters_of(samples.harbor())
@@ -73,8 +68,8 @@ test "what's kept of any stock loses the same, and each pallet of it is missed" 
 
 test "a plan without its idle pallets loses the same, and doesn't pay for them" {
   harbor = samples.harbor()
-  season = Season(harbor, Weighting(harbor.scenarios, Risk { caution: 5000, worst: 1000 }))
-  (plan, _) = season.price(rounding.round_to_pallets(harbor, [[13.0, 12.0]]))
+  season = season_of(harbor)
+  (plan, _) = season.price(stock_of(harbor, [[13, 12]]))
   lean = without_idle_pallets(season, plan)
   expect lean.stock.by_supply() == [[10, 12]]
   expect lean.losses == plan.losses and lean.cost == plan.cost - 30_000
@@ -82,10 +77,10 @@ test "a plan without its idle pallets loses the same, and doesn't pay for them" 
 
 test "the check refuses an idle pallet, whichever scenario is said to miss it" {
   harbor = samples.harbor()
-  season = Season(harbor, Weighting(harbor.scenarios, Risk { caution: 5000, worst: 1000 }))
+  season = season_of(harbor)
   at_quay = each(10, 11)
   missed_in: Size? = each(0, 1, none)
-  (plan, _) = season.price(rounding.round_to_pallets(harbor, [[F64(at_quay), 12.0]]))
+  (plan, _) = season.price(stock_of(harbor, [[at_quay, 12]]))
   needs: List<Need> = [Need { pallets: at_quay, missed_in }, Need { pallets: 12, missed_in: 1 }]
   expect misses_every_pallet(season, plan, [needs]) == (at_quay == 10 and missed_in == 0)
 }

@@ -1,16 +1,12 @@
 import random
 import ./model
-import ./problem { Depot, Problem, Road, Scenario, Supply, max_pallets }
-import ./rounding
+import ./problem { Depot, Road, Supply, max_pallets }
 import ./samples
+import ./setup { disasters_of, stock_of, stock_that_fits }
 
 // Both go by supply and then by depot.
 fn kept(problem: Problem, held: [List<Int>]) -> List<List<Int>> {
-  stock = rounding.round_to_pallets(problem, held.map(counts => counts.map(count => F64(count))))
-  expect stock.by_supply() == held
-
-  disasters = problem.scenarios.map(scenario => Disaster(problem, scenario))
-  keep_useful_pallets(disasters, stock).by_supply()
+  keep_useful_pallets(disasters_of(problem), stock_of(problem, held)).by_supply()
 }
 
 test "the quay keeps what the gale can use, and no more" {
@@ -71,10 +67,10 @@ test "from any stock, nothing gets worse, and no idle pallet or useful release i
     for edit road in problem.roads { road.cost %= 2 }
   }
 
-  disasters = problem.scenarios.map(scenario => Disaster(problem, scenario))
-  amounts = problem.supplies.map(_ => problem.depots.map(_ => F64(rng.below(4))))
-  any_stock = rounding.round_to_pallets(problem, amounts)
-  before = List.filled_by(amounts.size, supply => {
+  disasters = disasters_of(problem)
+  held = problem.supplies.map(_ => problem.depots.map(_ => rng.below(4)))
+  any_stock = stock_that_fits(problem, held)
+  before = List.filled_by(held.size, supply => {
     needed(disasters, any_stock, supply, any_stock.by_supply()[supply])
   })
 

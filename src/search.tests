@@ -5,12 +5,19 @@ import ./input
 import ./model
 import ./problem { Depot, Price, Road, Scenario, Supply, max_price }
 import ./samples
+import ./setup { usual_risk }
+
+// A tiny problem would be solved in its plain rounds, so a search that's to be guided skips those.
+fn start_search(tiny: Problem, risk: Risk, is_guided: Bool) -> Search {
+  var search = Search(tiny, risk)
+  if is_guided { search.rounds = search.guide.plain_rounds }
+  search
+}
 
 // Runs the search to its end, and compares each round with the model.
-fn expect_best_plan(tiny: Problem, caution: Int, worst: Int, rounds_before: Int = 0) {
+fn expect_best_plan(tiny: Problem, caution: Int, worst: Int, is_guided: Bool = false) {
   best_cost = model.best_cost(tiny, caution, worst)
-  var search = Search(tiny, Risk { caution, worst })
-  search.rounds = rounds_before
+  var search = start_search(tiny, Risk { caution, worst }, is_guided)
   while not search.bounds().agree_within(0) {
     before = search.bounds()
     search.run_round()
@@ -30,13 +37,13 @@ fn best_stock(problem: Problem, risk: Risk) -> List<List<Int>> {
 
 test "caution moves the stock from the quay to the hill" {
   harbor = samples.harbor()
-  expect best_stock(harbor, Risk { caution: 0, worst: 1000 }) == [[0, 10]]
-  expect best_stock(harbor, Risk { caution: 5000, worst: 1000 }) == [[0, 15]]
+  expect best_stock(harbor, Risk { ..usual_risk, caution: 0 }) == [[0, 10]]
+  expect best_stock(harbor, usual_risk) == [[0, 15]]
 
   var rare_surge = harbor
   rare_surge.scenarios[1].weight = 1000
   expect best_stock(rare_surge, Risk { caution: 0, worst: 10 }) == [[10, 0]]
-  expect best_stock(rare_surge, Risk { caution: 5000, worst: 10 }) == [[0, 15]]
+  expect best_stock(rare_surge, Risk { ..usual_risk, worst: 10 }) == [[0, 15]]
 }
 
 test "it finds the best plan, and its lower bound never passes it" (seed: Int) {
@@ -58,12 +65,11 @@ test "it does so with flights, whatever they cost" (seed: Int) {
   expect_best_plan(each(tiny, samples.stocked(tiny, seed)), caution, rng.between(1, 10_000))
 }
 
-// A tiny problem would be solved before it had had enough rounds to be guided.
 test "it does so when it's guided from the start" (seed: Int) {
   var rng = random.stream(seed, 1)
   plain = samples.tiny(seed)
   tiny = each(plain, samples.airlifted(samples.stocked(plain, seed), seed))
-  expect_best_plan(tiny, rng.between(0, 10_000), rng.between(1, 10_000), rounds_before: 100_000)
+  expect_best_plan(tiny, rng.between(0, 10_000), rng.between(1, 10_000), is_guided: true)
 }
 
 // Each look at the clock takes a millisecond, and there's one before every pivot.
@@ -73,8 +79,7 @@ test "wherever in a round the time runs out, the bounds are true and the plan is
   plain = samples.tiny(seed)
   tiny = each(plain, samples.airlifted(samples.stocked(plain, seed), seed))
   (caution, worst) = (rng.between(0, 10_000), rng.between(1, 10_000))
-  var search = Search(tiny, Risk { caution, worst })
-  search.rounds = each(0, 100_000)  // The later rounds are guided.
+  var search = start_search(tiny, Risk { caution, worst }, is_guided: each(false, true))
   deadline = Deadline { ..Deadline.after(1ms * rng.below(30)), work_between_looks: 1 }
   while not search.bounds().agree_within(0) and not deadline.has_passed() {
     search.run_round(deadline)
@@ -139,14 +144,14 @@ test "it doesn't trust a plan in fractions" {
     scenarios,
   }
 
-  expect_best_plan(triangle, 5000, 1000)
-  expect best_stock(triangle, Risk { caution: 5000, worst: 1000 })[0].sum() == triangle.budget / 10
+  expect_best_plan(triangle, usual_risk.caution, usual_risk.worst)
+  expect best_stock(triangle, usual_risk)[0].sum() == triangle.budget / 10
 }
 
 // Cuts nearly always close such a region first, so these two are made to have stalled.
 test "a region with one plan is closed once that's priced, and one with two is split" {
   harbor = samples.harbor()
-  var search = Search(harbor, Risk { caution: 5000, worst: 1000 })
+  var search = Search(harbor, usual_risk)
   least = each(14, 15)
   limits: List<Limit> = [
     Limit { variable: 0, low: 0, high: 0 },
@@ -171,13 +176,12 @@ fn solve_within(most_rounds: Int, problem: Problem, risk: Risk, tolerance: Gap =
   search.best
 }
 
-const usual_risk = Risk { caution: 5000, worst: 1000 }
 const dear_shortages: Str = embed "../test/cases/dear_shortages.json"
 
 // Its cuts are nearly parallel. That once spoiled the simplex method's prices for good, and the
 // lower bound stopped rising.
 test "the bounds meet when shortages cost far more than anything else" {
-  _ = solve_within(500, input.read_problem(dear_shortages), Risk { caution: 5000, worst: 100 })
+  _ = solve_within(500, input.read_problem(dear_shortages), Risk { ..usual_risk, worst: 100 })
 }
 
 const drought_or_famine: Str = embed "../test/cases/drought_or_famine.json"
@@ -223,7 +227,7 @@ const free_moves: Str = embed "../test/cases/free_moves.json"
 // Each took thousands of rounds until a supply's totals could be split.
 test "the bounds meet when a move costs just what a purchase does, or nothing" {
   problem = input.read_problem(each(moves_at_cost, free_moves))
-  _ = solve_within(100, problem, Risk { caution: 10_000, worst: 1000 }, tolerance: 0)
+  _ = solve_within(100, problem, Risk { ..usual_risk, caution: 10_000 }, tolerance: 0)
 }
 
 const rare_tsunami: Str = embed "../test/cases/rare_tsunami.json"

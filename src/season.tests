@@ -1,11 +1,10 @@
-import ./risk { Risk }
-import ./rounding
 import ./samples
+import ./setup { season_of, stock_of }
 
 test "a plan costs its price and its blended loss" {
   harbor = samples.harbor()
-  season = Season(harbor, Weighting(harbor.scenarios, Risk { caution: 5000, worst: 1000 }))
-  (plan, cuts) = season.price(rounding.round_to_pallets(harbor, [[4.0, 12.0]]))
+  season = season_of(harbor)
+  (plan, cuts) = season.price(stock_of(harbor, [[4, 12]]))
 
   // The gale loses 4 * 5 + 6 * 40, and the surge 12 * 40 + 6 * 500. Their average is 582.
   expect plan.losses == [26_000, 348_000]
