@@ -2,9 +2,13 @@
 import clock { FakeClock }
 import random
 import server/scenarios { CommandResult, run_command, start_command }
+import ./files {
+  case_json, coast_json, donated_coast, harbor_json, harbor_with_water_at, saved_report,
+  stocked_harbor,
+}
 import ./model
-import ./problem { Problem }
-import ./samples { harbor_json }
+import ./printed { carry_out, has_line, numbers_in_row, stock_shown }
+import ./samples
 
 fn with_tool(scene: fn()) {
   scenarios.run(main, autostart: false, files: [("harbor.json", harbor_json)], scene)
@@ -40,11 +44,6 @@ const harbor_report = """
 
   """
 
-// Whether the output has this line, with any amount of space between its words.
-fn has_line(output: Str, words: Str) -> Bool {
-  output.lines().any(line => line.words().list().join(" ") == words)
-}
-
 test "the problem comes from a file or from standard input" with scenarios {
   with_tool(() => {
     expect run_command("harbor.json") == CommandResult { stdout: harbor_report }
@@ -75,8 +74,6 @@ test "a search that's stopped early isn't called optimal, and exits with 1" with
     expect has_line(stopped.stdout, "Gap, with a tolerance of 0.01% 100%")
   })
 }
-
-const coast_json: Str = embed "../examples/coast.json"
 
 // Each look at the clock takes this long. There's one before each round, so round n would start
 // after n of them.
@@ -181,60 +178,35 @@ test "a reader that goes away ends the tool with 141" with scenarios {
   })
 }
 
-fn harbor_with_water_at(cost: Int) -> Text {
-  harbor_json.replace(`"cost": 100`, "\"cost\": {cost}")
-}
-
-// The coast with free water, and four times the space in each depot.
-fn donated_coast() -> Text {
-  var json = coast_json.replace(`"cost": 350`, `"cost": 0`)
-  for space in [120, 70, 110, 25] {
-    json = json.replace("\"space\": {space}}", "\"space\": {4 * space}}")
-  }
-
-  json
-}
-
-const donated_coast_report: Str = embed "../test/reports/donated_coast.txt"
-const donated_harbor_report: Str = embed "../test/reports/donated_harbor.txt"
-
 test "donated water isn't stored beyond what a scenario can use" with scenarios {
   with_tool(() => {
     expect run_command("- --tolerance 0", input: donated_coast())
-      == CommandResult { stdout: donated_coast_report }
+      == CommandResult { stdout: saved_report("donated_coast") }
     expect run_command("-", input: harbor_with_water_at(0))
-      == CommandResult { stdout: donated_harbor_report }
+      == CommandResult { stdout: saved_report("donated_harbor") }
   })
 }
-
-const harbor_and_ford: Str = embed "../test/cases/harbor_and_ford.json"
-const harbor_and_ford_report: Str = embed "../test/reports/harbor_and_ford.txt"
 
 // The gale could serve the ford from the quay, but the hill's stock gets there as cheaply.
 test "a pallet that's sent is left out if another could do its job" with scenarios {
   with_tool(() => {
-    expect run_command("-", input: harbor_and_ford)
-      == CommandResult { stdout: harbor_and_ford_report }
+    expect run_command("-", input: case_json("harbor_and_ford"))
+      == CommandResult { stdout: saved_report("harbor_and_ford") }
   })
 }
-
-const cautious_donated_coast_report: Str = embed "../test/reports/cautious_donated_coast.txt"
 
 // The worst storm loses the island's school, so its water does nothing for the cost.
 test "a pallet that only helps in a mild storm is kept, whatever the caution" with scenarios {
   with_tool(() => {
     expect run_command("- --tolerance 0 --caution 100 --worst 2", input: donated_coast())
-      == CommandResult { stdout: cautious_donated_coast_report }
+      == CommandResult { stdout: saved_report("cautious_donated_coast") }
   })
 }
-
-const cheap_harbor_report: Str = embed "../test/reports/cheap_harbor.txt"
-const tolerant_cheap_harbor_report: Str = embed "../test/reports/tolerant_cheap_harbor.txt"
 
 test "a search that's stopped doesn't pay for an idle pallet" with scenarios {
   with_tool(() => {
     expect run_command("- --rounds 4", input: harbor_with_water_at(10))
-      == CommandResult { exit_code: 1, stdout: cheap_harbor_report }
+      == CommandResult { exit_code: 1, stdout: saved_report("cheap_harbor") }
   })
 }
 
@@ -242,7 +214,7 @@ test "a search that's stopped doesn't pay for an idle pallet" with scenarios {
 test "leaving out a bought pallet can make the plan optimal" with scenarios {
   with_tool(() => {
     expect run_command("- --rounds 4 --tolerance 1", input: harbor_with_water_at(10))
-      == CommandResult { stdout: tolerant_cheap_harbor_report }
+      == CommandResult { stdout: saved_report("tolerant_cheap_harbor") }
   })
 }
 
@@ -250,19 +222,6 @@ test "--progress ends with the bounds of the plan that's shown" with scenarios {
   with_tool(() => {
     outcome = run_command("- --rounds 4 --progress", input: harbor_with_water_at(10))
     expect outcome.stderr.ends_with("round 4: 1,419.29 to 1,427.50, a gap of 0.5752%\n")
-  })
-}
-
-// The numbers at the end of the report's row with this name. Money is in cents.
-fn numbers_in_row(output: Str, name: Str) -> List<Int> {
-  row = output.lines().first_where(line => line.starts_with("{name}  ")) else panic("no {name}")
-  row[name.size..].replace(",", "").replace(".", "").words().filter_map(word => word.to_int())
-}
-
-// By supply, and then by depot.
-fn stock_shown(output: Str, problem: Problem) -> List<List<Int>> {
-  List.filled_by(problem.supplies.size, supply => {
-    problem.depots.map(depot => numbers_in_row(output, depot.name)[supply])
   })
 }
 
@@ -307,15 +266,6 @@ test "the report is of the search's plan, less its idle pallets" (seed: Int) wit
   })
 }
 
-// The harbor with water on hand.
-fn stocked_harbor(quay: Int, hill: Int, move_cost: Int? = 30) -> Text {
-  json = harbor_json
-    .replace(`"space": 20`, "\"space\": 20, \"on_hand\": \{\"water\": {quay}}")
-    .replace(`"space": 15`, "\"space\": 15, \"on_hand\": \{\"water\": {hill}}")
-  cost = move_cost else return json
-  json.replace(`"budget"`, "\"move_cost\": {cost}, \"budget\"")
-}
-
 fn expect_orders(input: Str, page: Str, options: Str = "") {
   with_tool(() => {
     expect run_command("- --orders --tolerance 0 {options}", input: input)
@@ -323,47 +273,39 @@ fn expect_orders(input: Str, page: Str, options: Str = "") {
   })
 }
 
-const move_to_hill: Str = embed "../test/reports/move_to_hill.txt"
-const move_and_buy: Str = embed "../test/reports/move_and_buy.txt"
-const nothing_to_do: Str = embed "../test/reports/nothing_to_do.txt"
-
 test "stock on hand is moved rather than bought again" with scenarios {
-  expect_orders(stocked_harbor(18, 0), move_to_hill)
+  expect_orders(stocked_harbor(18, 0), saved_report("move_to_hill"))
 }
 
 test "moves and purchases share the budget" with scenarios {
-  expect_orders(stocked_harbor(12, 0).replace("3000", "559.99"), move_and_buy)
+  expect_orders(stocked_harbor(12, 0).replace("3000", "559.99"), saved_report("move_and_buy"))
 }
 
 test "if the stock on hand is the best plan, there's nothing to do" with scenarios {
-  expect_orders(stocked_harbor(10, 15), nothing_to_do)
+  expect_orders(stocked_harbor(10, 15), saved_report("nothing_to_do"))
 }
-
-const cautious_stocked_harbor: Str = embed "../test/reports/cautious_stocked_harbor.txt"
 
 test "a pallet that only helps in a mild storm isn't released, whatever the caution"
     with scenarios {
-  expect_orders(stocked_harbor(14, 0, none), cautious_stocked_harbor, "--caution 100")
+  expect_orders(
+    stocked_harbor(14, 0, none),
+    saved_report("cautious_stocked_harbor"),
+    "--caution 100",
+  )
 }
-
-const four_depots: Str = embed "../test/cases/four_depots.json"
-const four_depots_report: Str = embed "../test/reports/four_depots.txt"
 
 test "releases, moves and purchases each go by supply and then by depot" with scenarios {
-  expect_orders(four_depots, four_depots_report)
+  expect_orders(case_json("four_depots"), saved_report("four_depots"))
 }
 
-const full_swap: Str = embed "../test/cases/full_swap.json"
-const full_swap_report: Str = embed "../test/reports/full_swap.txt"
-
-test "two full depots can swap" with scenarios { expect_orders(full_swap, full_swap_report) }
-
-const stopped_stocked_harbor: Str = embed "../test/reports/stopped_stocked_harbor.txt"
+test "two full depots can swap" with scenarios {
+  expect_orders(case_json("full_swap"), saved_report("full_swap"))
+}
 
 test "a search that finds nothing reports the stock on hand, less its idle pallets" with scenarios {
   with_tool(() => {
     expect run_command("- --time-limit 0s", input: stocked_harbor(14, 6))
-      == CommandResult { exit_code: 1, stdout: stopped_stocked_harbor }
+      == CommandResult { exit_code: 1, stdout: saved_report("stopped_stocked_harbor") }
   })
 }
 
@@ -398,38 +340,10 @@ test "a name in what to do can't send control characters to the terminal" with s
   with_tool(() => {
     outcome = run_command(
       "- --orders",
-      input: full_swap.replace(each("North", "South", "water"), `\u001b[2J`),
+      input: case_json("full_swap").replace(each("North", "South", "water"), `\u001b[2J`),
     )
     expect outcome.exit_code == 0 and not outcome.stdout.bytes.has(0x1b)
   })
-}
-
-// The stock after the warehouse has done what a page says, and what it has paid for purchases and
-// for moves. A sample's names end with their positions.
-fn carry_out(page: Str, problem: Problem) -> (List<List<Int>>, Int, Int) {
-  var own = problem.supplies.map(supply => supply.on_hand.map(count => Int(count)))
-  var stock = copy own, purchases = 0, moves = 0
-  for line in page.lines()[3..] {
-    if line == "" or line == "Nothing." { break }
-    [count, supply, depot, ..] = line.words().filter_map(word => word.to_int()) else panic("{line}")
-    expect count > 0
-    if line.starts_with("Buy") {
-      stock[supply][depot] += count
-      purchases += count * problem.supplies[supply].cost
-      continue
-    }
-
-    expect count <= own[supply][depot]
-    own[supply][depot] -= count
-    stock[supply][depot] -= count
-    if line.starts_with("Move") {
-      receiver = line.words().last()?.to_int() else panic("{line}")
-      stock[supply][receiver] += count
-      moves += count * (problem.move_cost else panic("nothing can be moved"))
-    }
-  }
-
-  (stock, purchases, moves)
 }
 
 test "what to do leads to the plan that's priced, which breaks no rule" (seed: Int) with scenarios {
@@ -466,49 +380,36 @@ test "what to do leads to the plan that's priced, which breaks no rule" (seed: I
   })
 }
 
-const gull_island: Str = embed "../test/cases/gull_island.json"
-const flights_to_island: Str = embed "../test/reports/flights_to_island.txt"
-const no_flights_to_island: Str = embed "../test/reports/no_flights_to_island.txt"
-
 test "pallets are stored for a town that's cut off, but only if they can be flown" with scenarios {
-  expect_orders(gull_island, flights_to_island)
-  expect_orders(gull_island.replace(`"airlift_cost": 200,`, ""), no_flights_to_island)
+  expect_orders(case_json("gull_island"), saved_report("flights_to_island"))
+  expect_orders(
+    case_json("gull_island").replace(`"airlift_cost": 200,`, ""),
+    saved_report("no_flights_to_island"),
+  )
 }
-
-const gull_island_medicine: Str = embed "../test/cases/gull_island_medicine.json"
-const flights_of_medicine: Str = embed "../test/reports/flights_of_medicine.txt"
 
 test "a supply isn't flown if its shortage costs less" with scenarios {
-  expect_orders(gull_island_medicine, flights_of_medicine)
+  expect_orders(case_json("gull_island_medicine"), saved_report("flights_of_medicine"))
 }
 
-const no_roads: Str = embed "../test/cases/no_roads.json"
-const free_flights: Str = embed "../test/reports/free_flights.txt"
-
-test "free flights need no roads" with scenarios { expect_orders(no_roads, free_flights) }
-
-const flights_from_stock: Str = embed "../test/reports/flights_from_stock.txt"
+test "free flights need no roads" with scenarios {
+  expect_orders(case_json("no_roads"), saved_report("free_flights"))
+}
 
 test "flights count in the cost of changing nothing, and not against the budget" with scenarios {
-  stocked = gull_island.replace(`"space": 20`, `"space": 20, "on_hand": {"water": 19}`)
-  expect_orders(stocked.replace("3000", "0"), flights_from_stock)
+  stocked = case_json("gull_island").replace(`"space": 20`, `"space": 20, "on_hand": {"water": 19}`)
+  expect_orders(stocked.replace("3000", "0"), saved_report("flights_from_stock"))
 }
-
-const island_school: Str = embed "../test/cases/island_school.json"
-const move_or_fly: Str = embed "../test/reports/move_or_fly.txt"
 
 test "pallets are moved before the season if that saves dearer flights" with scenarios {
-  expect_orders(island_school, move_or_fly)
+  expect_orders(case_json("island_school"), saved_report("move_or_fly"))
 }
-
-const four_towns: Str = embed "../test/cases/four_towns.json"
-const driven_and_flown: Str = embed "../test/reports/driven_and_flown.txt"
 
 // The ford's roads cost just what a flight does, and the peak's a cent more.
 test "--deliveries lists flights among the other deliveries" with scenarios {
   with_tool(() => {
-    expect run_command("- --deliveries --time-limit 0s", input: four_towns)
-      == CommandResult { exit_code: 1, stdout: driven_and_flown }
+    expect run_command("- --deliveries --time-limit 0s", input: case_json("four_towns"))
+      == CommandResult { exit_code: 1, stdout: saved_report("driven_and_flown") }
   })
 }
 
@@ -523,49 +424,39 @@ test "nothing is flown from a lost depot" with scenarios {
 
 test "a bad cost for a flight is refused" with scenarios {
   with_tool(() => {
-    outcome = run_command("-", input: gull_island.replace("200", "-1"))
+    outcome = run_command("-", input: case_json("gull_island").replace("200", "-1"))
     expect outcome.exit_code == 2 and outcome.stdout == ""
     expect outcome.stderr.contains("airlift_cost")
   })
 }
 
-const lost_quay: Str = embed "../test/reports/lost_quay.txt"
-
 test "pallets aren't kept for a storm that takes their depot, even with flights" with scenarios {
-  expect_orders(stocked_harbor(18, 0, none).replace("3000", `0, "airlift_cost": 10`), lost_quay)
+  expect_orders(
+    stocked_harbor(18, 0, none).replace("3000", `0, "airlift_cost": 10`),
+    saved_report("lost_quay"),
+  )
 }
-
-const stocked_mill: Str = embed "../test/cases/stocked_mill.json"
-const stopped_stocked_mill: Str = embed "../test/reports/stopped_stocked_mill.txt"
 
 test "with no time at all, the orders still release what's idle" with scenarios {
   with_tool(() => {
-    expect run_command("- --orders --time-limit 0s", input: stocked_mill)
-      == CommandResult { exit_code: 1, stdout: stopped_stocked_mill }
+    expect run_command("- --orders --time-limit 0s", input: case_json("stocked_mill"))
+      == CommandResult { exit_code: 1, stdout: saved_report("stopped_stocked_mill") }
   })
 }
 
-const donated_mill: Str = embed "../test/cases/donated_mill.json"
-const cramped_donated_mill: Str = embed "../test/reports/cramped_donated_mill.txt"
-const roomy_donated_mill: Str = embed "../test/reports/roomy_donated_mill.txt"
-
 test "more space for donated supplies gives a better plan" with scenarios {
-  expect_orders(donated_mill, cramped_donated_mill)
+  expect_orders(case_json("donated_mill"), saved_report("cramped_donated_mill"))
 
-  roomy = donated_mill.replace(`"space": 2`, `"space": 9`).replace(`"space": 3`, `"space": 9`)
-  expect_orders(roomy, roomy_donated_mill)
+  roomy = case_json("donated_mill")
+    .replace(`"space": 2`, `"space": 9`)
+    .replace(`"space": 3`, `"space": 9`)
+  expect_orders(roomy, saved_report("roomy_donated_mill"))
 }
-
-const dear_mill: Str = embed "../test/cases/dear_mill.json"
-const dear_mill_report: Str = embed "../test/reports/dear_mill.txt"
 
 test "with flights and dear shortages, just enough is bought" with scenarios {
-  expect_orders(dear_mill, dear_mill_report)
+  expect_orders(case_json("dear_mill"), saved_report("dear_mill"))
 }
 
-const seven_supplies: Str = embed "../test/cases/seven_supplies.json"
-const seven_supplies_report: Str = embed "../test/reports/seven_supplies.txt"
-
 test "seven supplies that are nearly tied share the budget" with scenarios {
-  expect_orders(seven_supplies, seven_supplies_report)
+  expect_orders(case_json("seven_supplies"), saved_report("seven_supplies"))
 }

@@ -1,14 +1,15 @@
 // Problems that several modules' tests use.
 import json
 import random
+import ./files { case_json, harbor_json }
 import ./input
 import ./problem { Depot, Pallets, Price, Problem, Road, Scenario, Supply, max_price }
-
-pub const harbor_json: Str = embed "../examples/harbor.json"
 
 pub fn harbor() -> Problem {
   input.read_problem(harbor_json) catch e { panic("{e.message}") }
 }
+
+pub fn read_case(name: Str) -> Problem { input.read_problem(case_json(name)) }
 
 type Money = Decimal(2)
 type Millionths = Decimal(6)

@@ -1,7 +1,6 @@
 import clock { FakeClock }
 import random
 import ./bounds { Gap }
-import ./input
 import ./model
 import ./problem { Depot, Price, Road, Scenario, Supply, max_price }
 import ./samples
@@ -176,27 +175,21 @@ fn solve_within(most_rounds: Int, problem: Problem, risk: Risk, tolerance: Gap =
   search.best
 }
 
-const dear_shortages: Str = embed "../test/cases/dear_shortages.json"
-
 // Its cuts are nearly parallel. That once spoiled the simplex method's prices for good, and the
 // lower bound stopped rising.
 test "the bounds meet when shortages cost far more than anything else" {
-  _ = solve_within(500, input.read_problem(dear_shortages), Risk { ..usual_risk, worst: 100 })
+  _ = solve_within(500, samples.read_case("dear_shortages"), Risk { ..usual_risk, worst: 100 })
 }
-
-const drought_or_famine: Str = embed "../test/cases/drought_or_famine.json"
 
 // The depots hold 251 pallets, so in fractions each supply would get 125 and a half.
 test "the bounds meet when two supplies compete for the last space" {
-  plan = solve_within(100, input.read_problem(drought_or_famine), usual_risk)
+  plan = solve_within(100, samples.read_case("drought_or_famine"), usual_risk)
   expect plan.stock.by_supply().map(held => held.sum()).sorted() == [125, 126]
 }
 
-const two_islands: Str = embed "../test/cases/two_islands.json"
-
 // The budget buys 251 pallets, so in fractions each island would get about 125 and a half.
 test "the bounds meet when two islands compete for the last of the budget" {
-  plan = solve_within(100, input.read_problem(two_islands), usual_risk)
+  plan = solve_within(100, samples.read_case("two_islands"), usual_risk)
   expect plan.stock.by_supply() == [[60, 60, 5, 0, 0, 60, 60, 6, 0, 0]]
 }
 
@@ -221,20 +214,15 @@ test "the bounds soon meet when only dear flights join the islands" {
   }
 }
 
-const moves_at_cost: Str = embed "../test/cases/moves_at_cost.json"
-const free_moves: Str = embed "../test/cases/free_moves.json"
-
 // Each took thousands of rounds until a supply's totals could be split.
 test "the bounds meet when a move costs just what a purchase does, or nothing" {
-  problem = input.read_problem(each(moves_at_cost, free_moves))
+  problem = samples.read_case(each("moves_at_cost", "free_moves"))
   _ = solve_within(100, problem, Risk { ..usual_risk, caution: 10_000 }, tolerance: 0)
 }
 
-const rare_tsunami: Str = embed "../test/cases/rare_tsunami.json"
-
 // The quay serves the cove first, and the hill serves the harbor. That loses 548,818 in a tsunami.
 test "the bounds meet when the only storm is very rare, and a shortage very dear" {
-  expect solve_within(100, input.read_problem(rare_tsunami), usual_risk).cost == 302
+  expect solve_within(100, samples.read_case("rare_tsunami"), usual_risk).cost == 302
 }
 
 // With one storm and nothing to buy, the best stock in fractions is already whole. So only rounding
