@@ -14,6 +14,22 @@ fn with_tool(scene: fn()) {
   scenarios.run(main, autostart: false, files: [("harbor.json", harbor_json)], scene)
 }
 
+// Each look at the clock takes this long. There's one before each round, so round n would start
+// after n of them.
+fn with_slow_clock(look: Duration, scene: fn()) {
+  files: List<(Str, [u8])> = [("coast.json", coast_json)]
+  scenarios.run(() => {
+    with Clock = FakeClock { step: look.ms() } { main() }
+  }, autostart: false, files: files, scene)
+}
+
+fn expect_orders(input: Str, page: Str, options: Str = "") {
+  with_tool(() => {
+    expect run_command("- --orders --tolerance 0 {options}", input: input)
+      == CommandResult { stdout: page }
+  })
+}
+
 // The hill's 15 pallets cover the gale at 40 each, and leave the surge 3 short at 500 each.
 const harbor_report = """
   Optimal plan: its cost bounds agree within the tolerance.
@@ -44,6 +60,8 @@ const harbor_report = """
 
   """
 
+// --- The report and its options ---
+
 test "the problem comes from a file or from standard input" with scenarios {
   with_tool(() => {
     expect run_command("harbor.json") == CommandResult { stdout: harbor_report }
@@ -62,44 +80,6 @@ test "the options set how the worst losses count" with scenarios {
     fine = run_command("harbor.json --caution 80.01 --worst 12.51").stdout
     expect has_line(fine, "Average loss in the worst 12.51% 1,758.92")
     expect has_line(fine, "Blended loss, 19.99% average and 80.01% worst 1,521.25")
-  })
-}
-
-test "a search that's stopped early isn't called optimal, and exits with 1" with scenarios {
-  with_tool(() => {
-    stopped = run_command("harbor.json {each("--rounds 1", "--time-limit 0s")}")
-    expect stopped.exit_code == 1 and stopped.stdout.starts_with("Best plan so far")
-    expect has_line(stopped.stdout, "This plan costs 7,200.00")
-    expect has_line(stopped.stdout, "Another could save at most 7,200.00")
-    expect has_line(stopped.stdout, "Gap, with a tolerance of 0.01% 100%")
-  })
-}
-
-// Each look at the clock takes this long. There's one before each round, so round n would start
-// after n of them.
-fn with_slow_clock(look: Duration, scene: fn()) {
-  files: List<(Str, [u8])> = [("coast.json", coast_json)]
-  scenarios.run(() => {
-    with Clock = FakeClock { step: look.ms() } { main() }
-  }, autostart: false, files: files, scene)
-}
-
-test "no round starts once the time is up, and none is refused before then" with scenarios {
-  with_slow_clock(1s, () => {
-    (time_limit, rounds) = each((1001ms, 1), (5s, 4), (5001ms, 5), (12s, 11), (13s, 12))
-    timed = run_command("coast.json --time-limit {time_limit}")
-    expect timed.stdout.contains("Bounds after {rounds} round")
-    expect timed == run_command("coast.json --rounds {rounds}")
-
-    // The bounds meet in round 12.
-    expect timed.exit_code == if rounds == 12 { 0 } else { 1 }
-  })
-}
-
-test "the time limit is a minute unless another is given" with scenarios {
-  (look, rounds) = each((15s, 3), (14_999ms, 4))
-  with_slow_clock(look, () => {
-    expect run_command("coast.json").stdout.contains("Bounds after {rounds} rounds")
   })
 }
 
@@ -139,11 +119,10 @@ test "--progress shows the bounds as they meet" with scenarios {
   })
 }
 
-test "a name can't send control characters to the terminal" with scenarios {
+test "--progress ends with the bounds of the plan that's shown" with scenarios {
   with_tool(() => {
-    name = each("Gale", "Hill", "Harbor", "water")
-    outcome = run_command("- --deliveries", input: harbor_json.replace(name, `\u001b[2J`))
-    expect outcome.exit_code == 0 and not outcome.stdout.bytes.has(0x1b)
+    outcome = run_command("- --rounds 4 --progress", input: harbor_with_water_at(10))
+    expect outcome.stderr.ends_with("round 4: 1,419.29 to 1,427.50, a gap of 0.5752%\n")
   })
 }
 
@@ -154,6 +133,8 @@ test "with no money, everything is short" with scenarios {
     expect has_line(broke.stdout, "Surge 10.00% 18 9,000.00")
   })
 }
+
+// --- Refusals, and output that needs care ---
 
 test "input that can't be used exits with 2" with scenarios {
   with_tool(() => {
@@ -170,6 +151,49 @@ test "input that can't be used exits with 2" with scenarios {
   })
 }
 
+test "more on hand than a depot's space is refused" with scenarios {
+  with_tool(() => {
+    expect run_command("-", input: stocked_harbor(0, 16, none)) == CommandResult {
+      exit_code: 2,
+      stderr: "relief: depot \"Hill\": it has more pallets on hand than it has space for\n",
+    }
+  })
+}
+
+test "a bad cost for a flight is refused" with scenarios {
+  with_tool(() => {
+    outcome = run_command("-", input: case_json("gull_island").replace("200", "-1"))
+    expect outcome.exit_code == 2 and outcome.stdout == ""
+    expect outcome.stderr.contains("airlift_cost")
+  })
+}
+
+test "--orders can't be given with --deliveries" with scenarios {
+  with_tool(() => {
+    outcome = run_command("harbor.json --orders --deliveries")
+    expect outcome.exit_code == 2 and outcome.stdout == ""
+    expect outcome.stderr.contains("--orders can't be given with --deliveries")
+  })
+}
+
+test "a name can't send control characters to the terminal" with scenarios {
+  with_tool(() => {
+    name = each("Gale", "Hill", "Harbor", "water")
+    outcome = run_command("- --deliveries", input: harbor_json.replace(name, `\u001b[2J`))
+    expect outcome.exit_code == 0 and not outcome.stdout.bytes.has(0x1b)
+  })
+}
+
+test "a name in what to do can't send control characters to the terminal" with scenarios {
+  with_tool(() => {
+    outcome = run_command(
+      "- --orders",
+      input: case_json("full_swap").replace(each("North", "South", "water"), `\u001b[2J`),
+    )
+    expect outcome.exit_code == 0 and not outcome.stdout.bytes.has(0x1b)
+  })
+}
+
 test "a reader that goes away ends the tool with 141" with scenarios {
   with_tool(() => {
     process = start_command("harbor.json")
@@ -177,6 +201,53 @@ test "a reader that goes away ends the tool with 141" with scenarios {
     expect process.wait_for_exit(1m) == 141
   })
 }
+
+// --- The limits on time and rounds ---
+
+test "a search that's stopped early isn't called optimal, and exits with 1" with scenarios {
+  with_tool(() => {
+    stopped = run_command("harbor.json {each("--rounds 1", "--time-limit 0s")}")
+    expect stopped.exit_code == 1 and stopped.stdout.starts_with("Best plan so far")
+    expect has_line(stopped.stdout, "This plan costs 7,200.00")
+    expect has_line(stopped.stdout, "Another could save at most 7,200.00")
+    expect has_line(stopped.stdout, "Gap, with a tolerance of 0.01% 100%")
+  })
+}
+
+test "no round starts once the time is up, and none is refused before then" with scenarios {
+  with_slow_clock(1s, () => {
+    (time_limit, rounds) = each((1001ms, 1), (5s, 4), (5001ms, 5), (12s, 11), (13s, 12))
+    timed = run_command("coast.json --time-limit {time_limit}")
+    expect timed.stdout.contains("Bounds after {rounds} round")
+    expect timed == run_command("coast.json --rounds {rounds}")
+
+    // The bounds meet in round 12.
+    expect timed.exit_code == if rounds == 12 { 0 } else { 1 }
+  })
+}
+
+test "the time limit is a minute unless another is given" with scenarios {
+  (look, rounds) = each((15s, 3), (14_999ms, 4))
+  with_slow_clock(look, () => {
+    expect run_command("coast.json").stdout.contains("Bounds after {rounds} rounds")
+  })
+}
+
+test "a search that finds nothing reports the stock on hand, less its idle pallets" with scenarios {
+  with_tool(() => {
+    expect run_command("- --time-limit 0s", input: stocked_harbor(14, 6))
+      == CommandResult { exit_code: 1, stdout: saved_report("stopped_stocked_harbor") }
+  })
+}
+
+test "with no time at all, the orders still release what's idle" with scenarios {
+  with_tool(() => {
+    expect run_command("- --orders --time-limit 0s", input: case_json("stocked_mill"))
+      == CommandResult { exit_code: 1, stdout: saved_report("stopped_stocked_mill") }
+  })
+}
+
+// --- Idle pallets ---
 
 test "donated water isn't stored beyond what a scenario can use" with scenarios {
   with_tool(() => {
@@ -215,13 +286,6 @@ test "leaving out a bought pallet can make the plan optimal" with scenarios {
   with_tool(() => {
     expect run_command("- --rounds 4 --tolerance 1", input: harbor_with_water_at(10))
       == CommandResult { stdout: saved_report("tolerant_cheap_harbor") }
-  })
-}
-
-test "--progress ends with the bounds of the plan that's shown" with scenarios {
-  with_tool(() => {
-    outcome = run_command("- --rounds 4 --progress", input: harbor_with_water_at(10))
-    expect outcome.stderr.ends_with("round 4: 1,419.29 to 1,427.50, a gap of 0.5752%\n")
   })
 }
 
@@ -266,12 +330,7 @@ test "the report is of the search's plan, less its idle pallets" (seed: Int) wit
   })
 }
 
-fn expect_orders(input: Str, page: Str, options: Str = "") {
-  with_tool(() => {
-    expect run_command("- --orders --tolerance 0 {options}", input: input)
-      == CommandResult { stdout: page }
-  })
-}
+// --- Stock on hand, and what to do ---
 
 test "stock on hand is moved rather than bought again" with scenarios {
   expect_orders(stocked_harbor(18, 0), saved_report("move_to_hill"))
@@ -302,22 +361,6 @@ test "two full depots can swap" with scenarios {
   expect_orders(case_json("full_swap"), saved_report("full_swap"))
 }
 
-test "a search that finds nothing reports the stock on hand, less its idle pallets" with scenarios {
-  with_tool(() => {
-    expect run_command("- --time-limit 0s", input: stocked_harbor(14, 6))
-      == CommandResult { exit_code: 1, stdout: saved_report("stopped_stocked_harbor") }
-  })
-}
-
-test "more on hand than a depot's space is refused" with scenarios {
-  with_tool(() => {
-    expect run_command("-", input: stocked_harbor(0, 16, none)) == CommandResult {
-      exit_code: 2,
-      stderr: "relief: depot \"Hill\": it has more pallets on hand than it has space for\n",
-    }
-  })
-}
-
 test "with nothing on hand, only --orders says what to do" with scenarios {
   with_tool(() => {
     expect run_command("-", input: stocked_harbor(0, 0)) == CommandResult { stdout: harbor_report }
@@ -325,24 +368,6 @@ test "with nothing on hand, only --orders says what to do" with scenarios {
     page = run_command("harbor.json --orders").stdout
     expect page.contains("\n\nWhat to do\nBuy 15 water for Hill\n\nCost\n")
     expect has_line(page, "Moves 0.00") and has_line(page, "Changing nothing would cost 7,200.00")
-  })
-}
-
-test "--orders can't be given with --deliveries" with scenarios {
-  with_tool(() => {
-    outcome = run_command("harbor.json --orders --deliveries")
-    expect outcome.exit_code == 2 and outcome.stdout == ""
-    expect outcome.stderr.contains("--orders can't be given with --deliveries")
-  })
-}
-
-test "a name in what to do can't send control characters to the terminal" with scenarios {
-  with_tool(() => {
-    outcome = run_command(
-      "- --orders",
-      input: case_json("full_swap").replace(each("North", "South", "water"), `\u001b[2J`),
-    )
-    expect outcome.exit_code == 0 and not outcome.stdout.bytes.has(0x1b)
   })
 }
 
@@ -379,6 +404,8 @@ test "what to do leads to the plan that's priced, which breaks no rule" (seed: I
     expect not model.releases_useful_pallet(problem, stock)
   })
 }
+
+// --- Flights ---
 
 test "pallets are stored for a town that's cut off, but only if they can be flown" with scenarios {
   expect_orders(case_json("gull_island"), saved_report("flights_to_island"))
@@ -422,14 +449,6 @@ test "nothing is flown from a lost depot" with scenarios {
   })
 }
 
-test "a bad cost for a flight is refused" with scenarios {
-  with_tool(() => {
-    outcome = run_command("-", input: case_json("gull_island").replace("200", "-1"))
-    expect outcome.exit_code == 2 and outcome.stdout == ""
-    expect outcome.stderr.contains("airlift_cost")
-  })
-}
-
 test "pallets aren't kept for a storm that takes their depot, even with flights" with scenarios {
   expect_orders(
     stocked_harbor(18, 0, none).replace("3000", `0, "airlift_cost": 10`),
@@ -437,12 +456,7 @@ test "pallets aren't kept for a storm that takes their depot, even with flights"
   )
 }
 
-test "with no time at all, the orders still release what's idle" with scenarios {
-  with_tool(() => {
-    expect run_command("- --orders --time-limit 0s", input: case_json("stocked_mill"))
-      == CommandResult { exit_code: 1, stdout: saved_report("stopped_stocked_mill") }
-  })
-}
+// --- Problems whose plans are nearly tied ---
 
 test "more space for donated supplies gives a better plan" with scenarios {
   expect_orders(case_json("donated_mill"), saved_report("cramped_donated_mill"))
