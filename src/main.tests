@@ -83,6 +83,10 @@ test "the options set how the worst losses count" with scenarios {
   })
 }
 
+test "the worst share can end partway through a scenario" with scenarios {
+  expect_orders(case_json("valley"), saved_report("cautious_valley"), "--caution 80 --worst 12.5")
+}
+
 test "the tolerance decides whether the same bounds are optimal" with scenarios {
   with_tool(() => {
     expect run_command("harbor.json --rounds 1 --tolerance 99.9999").exit_code == 1
@@ -126,6 +130,22 @@ test "--progress ends with the bounds of the plan that's shown" with scenarios {
   })
 }
 
+test "--progress leaves the page of orders alone" with scenarios {
+  with_tool(() => {
+    outcome =
+      run_command("- --orders --tolerance 0 --caution 0 --progress", input: case_json("valley"))
+    expect outcome.exit_code == 0 and outcome.stdout == saved_report("average_valley")
+    expect outcome.stderr.contains("1,268.98")
+  })
+}
+
+test "if nothing is ever needed, the empty plan is optimal before any round" with scenarios {
+  with_tool(() => {
+    expect run_command("-", input: case_json("calm_valley"))
+      == CommandResult { stdout: saved_report("calm_valley") }
+  })
+}
+
 test "with no money, everything is short" with scenarios {
   with_tool(() => {
     broke = run_command("-", input: harbor_json.replace("3000", "99.99"))
@@ -151,6 +171,14 @@ test "input that can't be used exits with 2" with scenarios {
   })
 }
 
+test "a washed-out road that doesn't exist is refused by name" with scenarios {
+  with_tool(() => {
+    outcome =
+      run_command("-", input: case_json("forked_roads").replace(`["Coast Road"]`, `["Coastway"]`))
+    expect outcome.exit_code == 2 and outcome.stdout == "" and outcome.stderr.contains("Coastway")
+  })
+}
+
 test "more on hand than a depot's space is refused" with scenarios {
   with_tool(() => {
     expect run_command("-", input: stocked_harbor(0, 16, none)) == CommandResult {
@@ -170,7 +198,7 @@ test "a bad cost for a flight is refused" with scenarios {
 
 test "--orders can't be given with --deliveries" with scenarios {
   with_tool(() => {
-    outcome = run_command("harbor.json --orders --deliveries")
+    outcome = run_command("- --orders --deliveries", input: each(harbor_json, case_json("valley")))
     expect outcome.exit_code == 2 and outcome.stdout == ""
     expect outcome.stderr.contains("--orders can't be given with --deliveries")
   })
@@ -244,6 +272,14 @@ test "with no time at all, the orders still release what's idle" with scenarios 
   with_tool(() => {
     expect run_command("- --orders --time-limit 0s", input: case_json("stocked_mill"))
       == CommandResult { exit_code: 1, stdout: saved_report("stopped_stocked_mill") }
+  })
+}
+
+// The surge's route has to go round the lost quay, and the tsunami's chance shows as 0.00%.
+test "with no time at all, the stock on hand is still delivered by its best routes" with scenarios {
+  with_tool(() => {
+    expect run_command("- --deliveries --time-limit 0s", input: case_json("forked_roads"))
+      == CommandResult { exit_code: 1, stdout: saved_report("stopped_forked_roads") }
   })
 }
 
@@ -351,6 +387,11 @@ test "a pallet that only helps in a mild storm isn't released, whatever the caut
     saved_report("cautious_stocked_harbor"),
     "--caution 100",
   )
+}
+
+// The track costs just what a pallet of water that's short does, and a cent less than one of food.
+test "a pallet is released if delivering it would save nothing" with scenarios {
+  expect_orders(case_json("dear_track"), saved_report("dear_track"))
 }
 
 test "releases, moves and purchases each go by supply and then by depot" with scenarios {
