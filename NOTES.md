@@ -40,7 +40,7 @@ These are the ones that neither SPEC.md nor README.md gives.
 - If either of those lowers the cost, `--progress` prints one more line, with the last round's number.
 
 **Stopping early**
-- The time limit counts only the rounds. In a round that's running when it's up, the master stops where it is, and that stock is still tried on the scenarios. Reading the file, finding the routes, leaving out idle pallets, keeping useful ones and writing the report come on top.
+- The time limit counts only the rounds. In a round that's running when it's up, the search stops choosing stock, and the stock that it has got to is still tried on the scenarios. Reading the file, finding the routes, leaving out idle pallets, keeping useful ones and writing the report come on top.
 - A search that's stopped before it finds anything better reports the stock on hand, less its idle pallets.
 - `--orders` shows no gap, even for a search that was stopped. Ctrl-C prints no report. The search's memory has no cap.
 

@@ -2,6 +2,7 @@
 
 pub const harbor_json: Str = embed "../examples/harbor.json"
 pub const coast_json: Str = embed "../examples/coast.json"
+pub const gull_island_json: Str = embed "../examples/gull_island.json"
 const cases = embed "../test/cases/"
 const reports = embed "../test/reports/"
 

@@ -3,8 +3,8 @@ import clock { FakeClock }
 import random
 import server/scenarios { CommandResult, run_command, start_command }
 import ./files {
-  case_json, coast_json, donated_coast, harbor_json, harbor_with_water_at, saved_report,
-  stocked_harbor,
+  case_json, coast_json, donated_coast, gull_island_json, harbor_json, harbor_with_water_at,
+  saved_report, stocked_harbor,
 }
 import ./model
 import ./printed { carry_out, has_line, numbers_in_row, stock_shown }
@@ -190,7 +190,7 @@ test "more on hand than a depot's space is refused" with scenarios {
 
 test "a bad cost for a flight is refused" with scenarios {
   with_tool(() => {
-    outcome = run_command("-", input: case_json("gull_island").replace("200", "-1"))
+    outcome = run_command("-", input: gull_island_json.replace("200", "-1"))
     expect outcome.exit_code == 2 and outcome.stdout == ""
     expect outcome.stderr.contains("airlift_cost")
   })
@@ -449,9 +449,9 @@ test "what to do leads to the plan that's priced, which breaks no rule" (seed: I
 // --- Flights ---
 
 test "pallets are stored for a town that's cut off, but only if they can be flown" with scenarios {
-  expect_orders(case_json("gull_island"), saved_report("flights_to_island"))
+  expect_orders(gull_island_json, saved_report("flights_to_island"))
   expect_orders(
-    case_json("gull_island").replace(`"airlift_cost": 200,`, ""),
+    gull_island_json.replace(`"airlift_cost": 200,`, ""),
     saved_report("no_flights_to_island"),
   )
 }
@@ -465,7 +465,7 @@ test "free flights need no roads" with scenarios {
 }
 
 test "flights count in the cost of changing nothing, and not against the budget" with scenarios {
-  stocked = case_json("gull_island").replace(`"space": 20`, `"space": 20, "on_hand": {"water": 19}`)
+  stocked = gull_island_json.replace(`"space": 20`, `"space": 20, "on_hand": {"water": 19}`)
   expect_orders(stocked.replace("3000", "0"), saved_report("flights_from_stock"))
 }
 
@@ -514,4 +514,28 @@ test "with flights and dear shortages, just enough is bought" with scenarios {
 
 test "seven supplies that are nearly tied share the budget" with scenarios {
   expect_orders(case_json("seven_supplies"), saved_report("seven_supplies"))
+}
+
+// --- README.md ---
+
+const readme: Str = embed "../README.md"
+const examples = embed "../examples/"
+
+test "each command in README.md runs, and prints what's shown below it" with scenarios {
+  paths = examples.map(((name, _)) => "examples/{name}")
+  files: List<(Str, [u8])> = List.filled_by(paths.size, i => (paths[i][..], examples[i].1))
+  passages = readme.split_text("\n    tmp/relief ")[1..]
+  expect passages.size == 4 and readme.contains(harbor_json)
+
+  scenarios.run(main, autostart: false, files: files, () => {
+    for passage in passages {
+      outcome = run_command(passage.cut('\n').0)
+      expect outcome.exit_code == 0
+
+      section = passage.cut_text("\n#").0
+      if section.cut_text("```\n").1 is some(shown) {
+        expect outcome.stdout.ends_with(shown.cut_text("```").0)
+      }
+    }
+  })
 }
